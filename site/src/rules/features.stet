@@ -1,0 +1,100 @@
+// A feature is one fact about a species. The catalog's filters and the evidence from a specimen
+// are both lists of features.
+import ./names { Author, Genus }
+import ./traits { Antennae, Color, Head, Length, Markings, Shape, Traits }
+
+pub table Region | label: Str {
+  fells          | "North Fells"
+  wood           | "Great Wood"
+  mountains      | "Ash Mountains"
+  marshes        | "Sedge Marshes"
+  plains         | "Ochre Plains"
+  coast          | "Amber Coast"
+  gull           | "Gull Islands"
+  cinder         | "Cinder Isles"
+}
+
+pub table Facet | label: Str {
+  genus         | "Genus"
+  region        | "Region"
+  color         | "Color"
+  markings      | "Markings"
+  shape         | "Shape"
+  antennae      | "Antennae"
+  head          | "Head"
+  length        | "Length"
+  author        | "Author"
+}
+
+pub type Feature =
+  | genus(Genus)
+  | region(Region)
+  | color(Color)
+  | markings(Markings)
+  | shape(Shape)
+  | antennae(Antennae)
+  | head(Head)
+  | length(Length)
+  | author(Author)
+
+pub fn Facet.features(self) -> List<Feature> {
+  match self {
+    :genus => Genus.all.map(genus => Feature.genus(genus))
+    :region => Region.all.map(region => Feature.region(region))
+    :color => Color.all.map(color => Feature.color(color))
+    :markings => Markings.all.map(markings => Feature.markings(markings))
+    :shape => Shape.all.map(shape => Feature.shape(shape))
+    :antennae => Antennae.all.map(antennae => Feature.antennae(antennae))
+    :head => Head.all.map(head => Feature.head(head))
+    :length => Length.all.map(length => Feature.length(length))
+    :author => Author.all.map(author => Feature.author(author))
+  }
+}
+
+pub const all_features: List<Feature> = Facet.all.flat_map(facet => facet.features())
+
+pub fn Feature.facet(self) -> Facet {
+  match self {
+    :genus(_) => :genus
+    :region(_) => :region
+    :color(_) => :color
+    :markings(_) => :markings
+    :shape(_) => :shape
+    :antennae(_) => :antennae
+    :head(_) => :head
+    :length(_) => :length
+    :author(_) => :author
+  }
+}
+
+pub fn Feature.label(self) -> Text {
+  match self {
+    :genus(genus) => genus.label
+    :region(region) => region.label
+    :color(color) => color.label
+    :markings(markings) => markings.label
+    :shape(shape) => shape.label
+    :antennae(antennae) => antennae.label
+    :head(head) => head.label
+    :length(length) => length.label
+    :author(author) => author.label
+  }
+}
+
+// The word that stands for a feature in the page's address.
+pub fn Feature.slug(self) -> Text { @label().lower_ascii().replace(" ", "-") }
+
+pub fn Feature.from_slug(slug: Str) -> Feature? {
+  all_features.first_where(feature => feature.slug() == slug)
+}
+
+pub fn features_of(traits: Traits) -> List<Feature> {
+  [
+    :color(traits.color), :markings(traits.markings), :shape(traits.shape),
+    :antennae(traits.antennae), :head(traits.head), :length(traits.length),
+  ]
+}
+
+expect all_features.all(feature => Feature.from_slug(feature.slug()) == feature)
+expect Feature.from_slug("plaid") is none
+expect Facet.all.all(facet => facet.features().all(feature => feature.facet() == facet))
