@@ -1,0 +1,109 @@
+// The beetles never change, but opinions about them do. A population is a real group of beetles,
+// and a concept is one opinion: that certain populations are one species, with a certain name.
+// Every revision ends some concepts and begins others, which have the ended ones as their parents.
+import ./features { Feature }
+import ./names { Name }
+
+pub data Concept {
+  name: Name,
+  // It's accepted from this year, and up to but not in the year `until`.
+  from: Int,
+  until: Int? = none,
+  parents: List<Int> = [],
+  populations: List<Int> = [],
+  features: List<Feature> = [],
+}
+
+pub fn Concept.is_accepted_in(self, year: Int) -> Bool {
+  claim result == (@from <= year and not (@until is some(until) and until <= year))
+
+  end = @until else return @from <= year
+  @from <= year < end
+}
+
+// A concept's id is its position in the list.
+pub type History { pub readonly concepts: List<Concept> }
+  claim every id in 0..@concepts.size { follows_its_parents(@concepts, id) }
+  claim every id in 0..@concepts.size { is_never_lost(@concepts, id) }
+  claim every id in 0..@concepts.size {
+    every earlier in 0..id { inherits_from(@concepts, id, earlier) }
+  }
+
+// A concept lasts at least a year, and begins in the year that its parents end.
+fn follows_its_parents(concepts: [Concept], id: Int) -> Bool {
+  concept = concepts[id]
+  concept.is_accepted_in(concept.from)
+    and concept.parents.all(parent => 0 <= parent < id and concepts[parent].until == concept.from)
+}
+
+// A concept that has ended has a successor.
+fn is_never_lost(concepts: [Concept], id: Int) -> Bool {
+  concepts[id].until is none or concepts.any(other => other.parents.has(id))
+}
+
+// Each population that an earlier concept held too has been handed down through a parent.
+fn inherits_from(concepts: [Concept], id: Int, earlier: Int) -> Bool {
+  concepts[id].populations.all(
+    population => not concepts[earlier].populations.has(population)
+      or concepts[id].parents.any(
+        parent => earlier <= parent < id and concepts[parent].populations.has(population)
+      )
+  )
+}
+
+pub data UnsoundConcept { id: Int }
+
+pub fn History.new(take concepts: List<Concept>) -> History {
+  for id in 0..concepts.size {
+    if not follows_its_parents(concepts, id) or not is_never_lost(concepts, id) {
+      fail UnsoundConcept { id }
+    }
+
+    for earlier in 0..id {
+      if not inherits_from(concepts, id, earlier) { fail UnsoundConcept { id } }
+    }
+  }
+
+  History { concepts }
+}
+
+pub fn History.ids(self) -> List<Int> { List.filled_by(@concepts.size, id => id) }
+
+// Whether some chain of revisions, which may be empty, leads from one concept to another.
+pub spec fn History.leads_to(self, start: Int, end: Int) -> Bool {
+  decreases end
+
+  0 <= end < @concepts.size
+    and (start == end
+      or any parent in @concepts[end].parents { 0 <= parent < end and @leads_to(start, parent) })
+}
+
+// A concept has ended by the time that anything it leads to begins.
+pub proof fn ends_before_successors(history: History, start: Int, end: Int) {
+  require history.leads_to(start, end) and start != end
+  claim 0 <= start < end
+  claim history.concepts[start].until is some(until) and until <= history.concepts[end].from
+  decreases end
+
+  if history.concepts[end].parents.first_where(parent => history.leads_to(start, parent))
+      is some(parent) {
+    if parent != start { ends_before_successors(history, start, parent) }
+  }
+}
+
+// Revisions connect any two concepts that hold the same beetles.
+pub proof fn follows_population(history: History, start: Int, end: Int, population: Int) {
+  require 0 <= start <= end < history.concepts.size
+  require history.concepts[start].populations.has(population)
+  require history.concepts[end].populations.has(population)
+  claim history.leads_to(start, end)
+  decreases end
+
+  if start < end {
+    prove inherits_from(history.concepts, end, start)
+    holder = history.concepts[end].parents.first_where(
+      parent => start <= parent < end and history.concepts[parent].populations.has(population)
+    )
+    if holder is some(parent) { follows_population(history, start, parent, population) }
+  }
+}

@@ -1,0 +1,32 @@
+import ./samples { sample_concepts, sample_history }
+
+test "a concept is accepted in the year that it begins, and not in the year that it ends" {
+  concepts = sample_history().concepts
+  expect [1909, 1910, 1949, 1950].map(year => concepts[1].is_accepted_in(year))
+    == [false, true, true, false]
+  expect concepts[7].is_accepted_in(9999)
+}
+
+test "a name can't end without a successor" {
+  var concepts = sample_concepts()
+  concepts[4].until = 2000
+  expect History(concepts) fails UnsoundConcept { id: 4 }
+}
+
+test "a name can't outlast the revision that replaced it" {
+  var concepts = sample_concepts()
+  concepts[3].until = 1951
+  expect History(concepts) fails UnsoundConcept { id: 5 }
+}
+
+test "two species can't hold the same beetles" {
+  var concepts = sample_concepts()
+  concepts[7].populations.push(1)
+  expect History(concepts) fails UnsoundConcept { id: 7 }
+}
+
+test "a parent has to come earlier" {
+  var concepts = sample_concepts()
+  concepts[2].parents.push(each(-1, 2, 99))
+  expect History(concepts) fails UnsoundConcept { id: 2 }
+}

@@ -1,0 +1,105 @@
+// Follows the name on a label through the revisions, to the species that it could be today.
+import ./history { Concept, History, ends_before_successors, follows_population }
+
+// A label from the year of a revision may have been written before it or after it.
+fn was_in_use(concept: Concept, year: Int) -> Bool {
+  claim result == (concept.from <= year and not (concept.until is some(until) and until < year))
+
+  concept.from <= year <= (concept.until else year)
+}
+
+// Returns the concepts that a label's writer could have meant. If the label has no date, or the
+// name wasn't in use then, there's no telling which book they had, so no meaning is ruled out.
+pub fn meanings(history: History, binomial: Str, dated: Int?) -> List<Int> {
+  spec concepts = history.concepts
+  spec is_in_use = dated is some(year) and any concept in concepts {
+    concept.name.binomial() == binomial and was_in_use(concept, year)
+  }
+
+  claim every id in result { 0 <= id < concepts.size }
+  claim every id in 0..concepts.size {
+    result.has(id)
+      == (concepts[id].name.binomial() == binomial
+        and (not is_in_use or (dated is some(year) and was_in_use(concepts[id], year))))
+  }
+
+  all = history.ids().filter(id => history.concepts[id].name.binomial() == binomial)
+  year = dated else return all
+  current = all.filter(id => was_in_use(history.concepts[id], year))
+  if current.is_empty() { all } else { current }
+}
+
+// Returns the starts, and every concept that they lead to.
+pub fn descendants(history: History, starts: [Int]) -> List<Int> {
+  claim every id in result { 0 <= id < history.concepts.size }
+  claim every id in 0..history.concepts.size {
+    result.has(id) == any start in starts { history.leads_to(start, id) }
+  }
+
+  // Parents come before their children, so one pass finds them all.
+  var found = List<Int>()
+  for id, concept in history.concepts {
+    invariant every done in found { 0 <= done < id }
+    invariant every done in 0..id {
+      found.has(done) == any start in starts { history.leads_to(start, done) }
+    }
+
+    if starts.has(id) or concept.parents.any(parent => found.has(parent)) { found.push(id) }
+  }
+
+  found
+}
+
+// Returns all of today's species that the starts lead to.
+pub fn candidates(history: History, starts: [Int]) -> List<Int> {
+  claim every id in result { 0 <= id < history.concepts.size }
+  claim every id in 0..history.concepts.size {
+    result.has(id)
+      == (history.concepts[id].until is none
+        and any start in starts { history.leads_to(start, id) })
+  }
+
+  descendants(history, starts).filter(id => history.concepts[id].until is none)
+}
+
+// If a specimen was rightly named in its day, then its true species is among the candidates.
+pub proof fn true_species_is_a_candidate(
+  history: History,
+  starts: [Int],
+  start: Int,
+  today: Int,
+  population: Int,
+) {
+  require starts.has(start) and 0 <= start < history.concepts.size
+  require 0 <= today < history.concepts.size and history.concepts[today].until is none
+  require history.concepts[start].populations.has(population)
+  require history.concepts[today].populations.has(population)
+  claim candidates(history, starts).has(today)
+
+  if start <= today {
+    follows_population(history, start, today, population)
+  } else {
+    follows_population(history, today, start, population)
+    ends_before_successors(history, today, start)
+  }
+}
+
+// No name is a dead end.
+pub proof fn some_candidate_exists(history: History, starts: [Int], start: Int) {
+  require starts.has(start) and 0 <= start < history.concepts.size
+  claim not candidates(history, starts).is_empty()
+
+  follow_to_today(history, starts, start, start)
+}
+
+proof fn follow_to_today(history: History, starts: [Int], start: Int, reached: Int) {
+  require starts.has(start) and history.leads_to(start, reached)
+  claim not candidates(history, starts).is_empty()
+  decreases history.concepts.size - reached
+
+  if history.concepts.find_where(concept => concept.parents.has(reached)) is some(child) {
+    follow_to_today(history, starts, start, child)
+  } else {
+    prove candidates(history, starts).has(reached)
+  }
+}
