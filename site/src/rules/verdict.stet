@@ -1,0 +1,57 @@
+// Weighs a label's candidates against the evidence: where the specimen was caught, and its traits.
+import ./features { Feature }
+import ./history { Concept, History }
+
+pub type Verdict =
+  | settled(Int)
+  | ambiguous(List<Int>)
+  // The evidence fits no candidate, so it or the label is wrong, and nothing is ruled out.
+  | contradicted
+
+pub fn mismatches(concept: Concept, evidence: [Feature]) -> List<Feature> {
+  claim every clue: Feature {
+    result.has(clue) == (evidence.has(clue) and not concept.features.has(clue))
+  }
+
+  evidence.filter(clue => not concept.features.has(clue))
+}
+
+spec fn fits(concept: Concept, evidence: [Feature]) -> Bool {
+  every clue in evidence { concept.features.has(clue) }
+}
+
+pub fn judge(history: History, candidates: [Int], evidence: [Feature]) -> Verdict {
+  require every id in candidates { 0 <= id < history.concepts.size }
+  spec concepts = history.concepts
+  claim (result is :contradicted) == every id in candidates { not fits(concepts[id], evidence) }
+
+  // A label is settled exactly when one candidate fits, and the evidence rules out all the others.
+  claim every only: Int {
+    (result == :settled(only))
+      == (candidates.has(only)
+        and every id in candidates { fits(concepts[id], evidence) == (id == only) })
+  }
+
+  claim if result is :ambiguous(left) {
+    every id: Int {
+      left.has(id) == (candidates.has(id) and fits(concepts[id], evidence))
+    }
+  }
+
+  // A curator is never given a guess: with no evidence, only a sole candidate is the answer.
+  claim if evidence.is_empty() and result is :settled(only) {
+    every id in candidates { id == only }
+  }
+
+  left = candidates.filter(id => mismatches(history.concepts[id], evidence).is_empty())
+  first = left.first() else return :contradicted
+  if left.all(id => id == first) { :settled(first) } else { :ambiguous(left) }
+}
+
+pub fn Verdict.still_possible(self, candidates: [Int]) -> List<Int> {
+  match self {
+    :settled(only) => [only]
+    :ambiguous(left) => left
+    :contradicted => candidates
+  }
+}
