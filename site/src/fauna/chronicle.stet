@@ -29,7 +29,8 @@ pub fn Chronicle.add_population(edit self, epithet: Str, regions: [Region], trai
 }
 
 // Makes each group of populations one species, in place of the species that held them until now.
-// That covers a first description, a split, a merger and a move to another genus.
+// That covers a first description, a split, a merger and a move to another genus. A species takes
+// the oldest name in its group, and if there's none, one is coined for the first population.
 pub fn Chronicle.revise(
   edit self,
   work: Work,

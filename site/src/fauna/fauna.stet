@@ -1,0 +1,40 @@
+// The catalog's contents. They're worked out when the page is built, and an unsound history stops
+// the build.
+import ../rules/history { Concept, History }
+import ./chronicle { Chronicle, Population, Revision }
+import ./tangles { write_tangles }
+
+pub data Fauna {
+  history: History,
+  populations: List<Population>,
+  name_bearers: List<Int>,
+  revisions: List<Revision>,
+}
+
+pub const fauna: Fauna = compile()
+
+fn compile() -> Fauna {
+  var book = Chronicle()
+  write_tangles(edit book)
+  history = History(book.concepts) catch error { panic("concept {error.id} is unsound") }
+  Fauna {
+    history,
+    populations: book.populations,
+    name_bearers: book.name_bearers,
+    revisions: book.revisions,
+  }
+}
+
+pub fn concept_of(id: Int) -> read Concept { fauna.history.concepts[id] }
+
+pub fn binomial_of(id: Int) -> Text { concept_of(id).name.binomial() }
+
+// Returns the population that a concept's name was coined for, which is the one that's drawn.
+pub fn name_bearer(id: Int) -> read Population { fauna.populations[fauna.name_bearers[id]] }
+
+// Returns the species that a population belonged to in a year, unless it was still unknown.
+pub fn holder_in(population: Int, year: Int) -> Int? {
+  fauna.history.concepts.find_where(
+    concept => concept.is_accepted_in(year) and concept.populations.has(population)
+  )
+}
