@@ -2,6 +2,7 @@
 // the build.
 import ../rules/history { Concept, History }
 import ./chronicle { Chronicle, Population, Revision }
+import ./invention { invent_species }
 import ./tangles { write_tangles }
 
 pub data Fauna {
@@ -16,6 +17,7 @@ pub const fauna: Fauna = compile()
 fn compile() -> Fauna {
   var book = Chronicle()
   write_tangles(edit book)
+  invent_species(edit book)
   history = History(book.concepts) catch error { panic("concept {error.id} is unsound") }
   Fauna {
     history,

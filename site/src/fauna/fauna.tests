@@ -1,4 +1,6 @@
+import ../rules/facets { listing }
 import ../rules/trace { candidates, meanings }
+import ./literature { Work, present_year }
 
 fn today(binomial: Str, dated: Int?) -> Text {
   candidates(fauna.history, meanings(fauna.history, binomial, dated)).map(binomial_of).join(", ")
@@ -24,3 +26,28 @@ test "a name that came back has a new meaning" {
 expect today("Aurelissa vidua", 1925) == "Taurella rex, Taurella regulus"
 expect today("Limnaria ignea", 1936) == "Vesperina aurora, Vesperina ignea"
 expect today("Nasuvia gemina", 1964) == "Cryptavia gemina, Cryptavia occulta"
+
+expect 250 <= listing(fauna.history, present_year, []).size <= 400
+
+test "each population has an epithet of its own, since that's its address" {
+  expect Set.of(fauna.populations.map(population => population.epithet)).size
+    == fauna.populations.size
+}
+
+test "no name is accepted twice at once, apart from the two called Noctivella obscura" {
+  year = each(Work.all).year
+  names = listing(fauna.history, year, []).map(binomial_of)
+  expect names.size - Set.of(names).size == if 1930 <= year < 1957 { 1 } else { 0 }
+}
+
+test "no species is in a genus before it's founded, or while it's abolished" {
+  year = each(Work.all).year
+  genera = listing(fauna.history, year, []).map(id => concept_of(id).name.genus)
+  expect genera.has(:ocellina) == (1926 <= year < 1953 or year >= 2004)
+  expect genera.has(:limnaria) == (year < 1953)
+  expect genera.has(:chrysalba) == (year >= 1934)
+  expect genera.has(:taurella) == (year >= 1961)
+  expect genera.has(:filivora) == (year >= 1972)
+  expect genera.has(:serravia) == (year >= 1989)
+  expect genera.has(:cryptavia) == (year >= 2016)
+}
