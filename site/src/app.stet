@@ -1,12 +1,16 @@
 import ./fauna/fauna { fauna }
-import ./fauna/literature { present_year }
+import ./place
 import ./rules/facets { listing }
 import ./views/beetle { BeetleDefinitions }
+import ./views/masthead { Masthead }
 import ./views/plates { Plates }
+import ./views/timeline { Timeline }
 
 view Page() {
   <div class="sheet light">
     <BeetleDefinitions/>
-    <main><Plates species={listing(fauna.history, present_year, [])}/></main>
+    <Masthead/>
+    <Timeline/>
+    <main><Plates species={listing(fauna.history, place.year, place.filters)}/></main>
   </div>
 }

@@ -1,0 +1,51 @@
+// All that the page shows is decided by its address, so a view can be bookmarked or shared. Only
+// the query is used, so that any host of plain files can serve it.
+import url
+import ./fauna/literature { first_year, present_year }
+import ./rules/features { Feature }
+
+pub type Year = Int where first_year <= it <= present_year
+
+pub data Address { year: Year = present_year, filters: List<Feature> = [] }
+
+// A year outside the catalog's span becomes the nearest one inside it.
+pub fn Address.in_year(self, year: Int) -> Address {
+  claim if first_year <= year <= present_year { result.year == year }
+  claim identical(Address { ..result, year: @year }, self)
+
+  Address { ..self, year: year.clamp(first_year, present_year) }
+}
+
+// Whatever can't be read is left at its default.
+pub fn Address.parse(query: Str) -> Address {
+  year = url.find_param(query, "year")?.to_int() else present_year
+  Address { filters: parse_features(query, "only") }.in_year(year)
+}
+
+fn parse_features(query: Str, name: Str) -> List<Feature> {
+  slugs = url.find_param(query, name) else return []
+  var features = List<Feature>()
+  for slug in slugs.split('.') {
+    if Feature.from_slug(slug) is some(feature) { features.push_unique(feature) }
+  }
+
+  features
+}
+
+pub fn Address.query(self) -> Text {
+  var query = ""
+  if @year != present_year { url.add_param(edit query, "year", "{@year}") }
+  add_features(edit query, "only", @filters)
+  query
+}
+
+fn add_features(edit query: Text, name: Str, features: [Feature]) {
+  if features.is_empty() { return }
+  url.add_param(edit query, name, features.map(feature => feature.slug()).join("."))
+}
+
+pub fn Address.href(self) -> Href {
+  query = @query()
+  if query.is_empty() { return "/" }
+  Href.on_this_site("/?{query}") else panic("an encoded query is always a valid address")
+}

@@ -1,0 +1,15 @@
+// The page's state, which is all in its address.
+import router
+import ./address { Address }
+import ./rules/features { Feature }
+
+pub live here = Address.parse(query_of(router.url))
+pub live year = @here.year
+pub live filters = @here.filters
+
+fn query_of(url: Str) -> Text { url.cut('#').0.cut('?').1 else "" }
+
+// A whole drag of the slider is one step for the Back button.
+pub fn show_year(new_year: Int) { router.step(@here.in_year(new_year).href(), name: "year") }
+
+pub fn set_filters(chosen: [Feature]) { router.step(Address { ..@here, filters: chosen }.href()) }
