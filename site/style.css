@@ -27,6 +27,8 @@ h1, h2, h3 { margin: 0; font-family: var(--font-heading); }
   color: var(--ink);
 }
 
+.notice { margin: 0 0 1rem; padding: 0.75rem 1rem; background: #f3ead3; font: 1.05rem/1.4 var(--font-heading); }
+
 /* Two genera that exchange species have colors that are easy to tell apart. */
 .genus-aurelissa { --genus: #7fc4a6; }
 .genus-chrysalba { --genus: #f0c655; }

@@ -1,9 +1,6 @@
-import ./fauna/fauna { fauna }
-import ./place
-import ./rules/facets { listing }
 import ./views/beetle { BeetleDefinitions }
+import ./views/catalog { Catalog }
 import ./views/masthead { Masthead }
-import ./views/plates { Plates }
 import ./views/timeline { Timeline }
 
 view Page() {
@@ -11,6 +8,6 @@ view Page() {
     <BeetleDefinitions/>
     <Masthead/>
     <Timeline/>
-    <main><Plates species={listing(fauna.history, place.year, place.filters)}/></main>
+    <main><Catalog/></main>
   </div>
 }

@@ -1,4 +1,6 @@
 import test_tabs { css, open_tab, wait }
+import ./fauna/fauna { fauna, holder_in }
+import ./rules/features { Feature, all_features, features_of }
 
 with test_tabs
 
@@ -41,4 +43,60 @@ test "playing starts over from 1901, and stops when the slider is moved" {
   tab.click("Play the century")
   wait(5s)
   expect tab.value("Year") == "2027" and tab.is_visible("Play the century")
+}
+
+// This counts from the populations, and not from the features that each concept lists.
+fn count_by_population(year: Int, feature: Feature) -> Int {
+  var species = Set<Int>()
+  for index, population in fauna.populations {
+    holder = holder_in(index, year) else continue
+    name = fauna.history.concepts[holder].name
+    has_feature = match feature {
+      :genus(genus) => name.genus == genus
+      :author(author) => name.author == author
+      :region(region) => population.regions.has(region)
+      else => features_of(population.traits).has(feature)
+    }
+
+    if has_feature { species.add(holder) }
+  }
+
+  species.size
+}
+
+test "every facet's count matches the species accepted in the year" {
+  tab = open_tab("/")
+  for year in [1901, 1947, 1948, 2027] {
+    tab.type("Year", "{year}")
+    expect tab.texts(css(".count"))
+      == all_features.map(feature => "{count_by_population(year, feature)}")
+  }
+}
+
+test "a count says how many species choosing it will show" {
+  tab = open_tab("/?year=1950&only=great-wood")
+  promised = tab.texts(css("#count-green"))
+  tab.click("Green")
+  expect promised == ["{tab.count(css(".specimen"))}"]
+
+  // In 1950 the blue insularis includes the green beetles that used to be montana.
+  expect tab.is_visible("Aurelissa insularis") and not tab.is_visible("Aurelissa montana")
+}
+
+test "moving the slider keeps the filters, even through years when nothing fits them" {
+  tab = open_tab("/")
+  for filter in ["Ocellina", "Marchetti", "Eye-spotted", "Blue", "Amber Coast"] {
+    tab.click(filter)
+  }
+
+  expect tab.texts(css(".specimen i")) == ["Ocellina pavonina"]
+  tab.type("Year", "1960")
+  expect tab.texts(css(".tally")) == ["0 species in 0 genera, as accepted in 1960"]
+  expect tab.is_checked("Ocellina") and tab.has_text(css(".notice"), "Try another year")
+  tab.type("Year", "1940")
+  expect tab.texts(css(".tally")) == ["1 species in 1 genus, as accepted in 1940"]
+  tab.click("Remove Blue")
+  expect not tab.is_checked("Blue") and tab.is_checked("Marchetti")
+  tab.click("Clear filters")
+  expect tab.count(css(".specimen")) == 259
 }
