@@ -1,0 +1,32 @@
+const known: List<Text> = ["Aurelissa montana", "Aurelissa picta", "Chrysalba picta"]
+
+test "a name is read whatever its case, spacing, accents and author" {
+  expect read_name(
+    each("Aurelissa picta", " aurélissa  PICTA ", "Aurelissa picta (Voss, 1911)"),
+    known,
+  ) == "Aurelissa picta"
+}
+
+test "a doubtful name isn't guessed" {
+  expect read_name(
+    each("", "picta", "A. picta", "Aurelissa pictus", "Aurelissa picta var. montana"),
+    known,
+  ) is none
+}
+
+expect suggestions("C. picta", known) == ["Chrysalba picta"]
+expect suggestions("pic", known) == ["Aurelissa picta", "Chrysalba picta"]
+expect suggestions("Aurelisa pictus", known) == ["Aurelissa picta"]
+expect suggestions("Guttella montana", known) == ["Aurelissa montana"]
+expect suggestions("Aurelissa picta var. montana", known).size == 3
+expect suggestions(each("", "?!", "Homo sapiens"), known).is_empty()
+
+test "a year is found in the usual ways of writing a date" {
+  expect read_year(each("1923", "14.vii.1923", "1923-07-14", "1923-07", "July 14, 1923"), 2027)
+    == 1923
+}
+
+test "a date without one clear year has none" {
+  expect read_year(each("", "14.vii.23", "1920s", "1921-1923", "1921–23", "2028", "19233"), 2027)
+    is none
+}
