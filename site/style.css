@@ -27,6 +27,19 @@ h1, h2, h3 { margin: 0; font-family: var(--font-heading); }
   color: var(--ink);
 }
 
+main { outline: none; }
+h1 { font-size: clamp(2rem, 4.4vw, 3.1rem); line-height: 1.05; letter-spacing: -0.015em; }
+.standfirst { margin: 1rem 0 0; font: 1.15rem/1.45 var(--font-heading); }
+
+.kicker {
+  margin: 0 0 0.5rem;
+  color: var(--red-ink);
+  font-size: 0.75rem;
+  font-weight: 700;
+  letter-spacing: 0.08em;
+  text-transform: uppercase;
+}
+
 .notice { margin: 0 0 1rem; padding: 0.75rem 1rem; background: #f3ead3; font: 1.05rem/1.4 var(--font-heading); }
 
 /* Two genera that exchange species have colors that are easy to tell apart. */

@@ -1,12 +1,19 @@
 // All that the page shows is decided by its address, so a view can be bookmarked or shared. Only
 // the query is used, so that any host of plain files can serve it.
 import url
+import ./fauna/fauna { fauna, population_named }
 import ./fauna/literature { first_year, present_year }
 import ./rules/features { Feature }
 
 pub type Year = Int where first_year <= it <= present_year
 
-pub data Address { year: Year = present_year, filters: List<Feature> = [] }
+pub type Screen = catalog | species(population: Int)
+
+pub data Address {
+  screen: Screen = :catalog,
+  year: Year = present_year,
+  filters: List<Feature> = [],
+}
 
 // A year outside the catalog's span becomes the nearest one inside it.
 pub fn Address.in_year(self, year: Int) -> Address {
@@ -19,7 +26,12 @@ pub fn Address.in_year(self, year: Int) -> Address {
 // Whatever can't be read is left at its default.
 pub fn Address.parse(query: Str) -> Address {
   year = url.find_param(query, "year")?.to_int() else present_year
-  Address { filters: parse_features(query, "only") }.in_year(year)
+  Address { screen: parse_screen(query), filters: parse_features(query, "only") }.in_year(year)
+}
+
+fn parse_screen(query: Str) -> Screen {
+  population = population_named(url.find_param(query, "page") else "") else return :catalog
+  :species(population)
 }
 
 fn parse_features(query: Str, name: Str) -> List<Feature> {
@@ -34,6 +46,10 @@ fn parse_features(query: Str, name: Str) -> List<Feature> {
 
 pub fn Address.query(self) -> Text {
   var query = ""
+  if @screen is :species(population) {
+    url.add_param(edit query, "page", fauna.populations[population].epithet)
+  }
+
   if @year != present_year { url.add_param(edit query, "year", "{@year}") }
   add_features(edit query, "only", @filters)
   query

@@ -1,6 +1,8 @@
+import ./place
 import ./views/beetle { BeetleDefinitions }
 import ./views/catalog { Catalog }
 import ./views/masthead { Masthead }
+import ./views/species { SpeciesPage }
 import ./views/timeline { Timeline }
 
 view Page() {
@@ -8,6 +10,11 @@ view Page() {
     <BeetleDefinitions/>
     <Masthead/>
     <Timeline/>
-    <main><Catalog/></main>
+    <main>
+      match place.here.screen {
+        :catalog => <Catalog/>
+        :species(population) => <SpeciesPage population={population}/>
+      }
+    </main>
   </div>
 }

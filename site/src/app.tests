@@ -100,3 +100,26 @@ test "moving the slider keeps the filters, even through years when nothing fits 
   tab.click("Clear filters")
   expect tab.count(css(".specimen")) == 259
 }
+
+test "a species' page has its traits and its range, and keeps the filters for the way back" {
+  tab = open_tab("/?year=1930&only=striped")
+  tab.click("Aurelissa montana")
+  expect tab.texts(css("h1, .citation")) == ["Aurelissa montana", "Voss, 1922"]
+  expect tab.texts(css(".portrait .state"))
+    == ["Green", "Striped", "Oval", "Threadlike", "Bare", "10 to 20 mm"]
+  expect tab.count(css(".portrait .shell-green")) == 1
+  expect tab.texts(css("text.inhabited")) == ["Great Wood", "Ash Mountains"]
+  tab.click("Beetle Names Through Time")
+  expect tab.is_checked("Striped") and tab.value("Year") == "1930"
+}
+
+test "the slider changes a beetle's name and its known range" {
+  tab = open_tab("/?page=fumosa")
+  expect tab.texts(css("text.inhabited")) == ["Amber Coast", "Cinder Isles"]
+  tab.type("Year", "1950")
+  expect tab.texts(css("h1")) == ["Aurelissa insularis"]
+  expect tab.count(css(".land.inhabited")) == 5 and tab.count(css(".forms .beetle")) == 2
+  tab.type("Year", "1910")
+  expect tab.has_text(css(".profile .kicker"), "Unknown in 1910")
+    and tab.count(css(".land.inhabited")) == 0
+}

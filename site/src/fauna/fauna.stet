@@ -3,6 +3,7 @@
 import ../rules/history { Concept, History }
 import ./chronicle { Chronicle, Population, Revision }
 import ./invention { invent_species }
+import ./literature { present_year }
 import ./tangles { write_tangles }
 
 pub data Fauna {
@@ -39,4 +40,15 @@ pub fn holder_in(population: Int, year: Int) -> Int? {
   fauna.history.concepts.find_where(
     concept => concept.is_accepted_in(year) and concept.populations.has(population)
   )
+}
+
+// A population that no survey happened to find has no page.
+pub fn population_named(epithet: Str) -> Int? {
+  population = try fauna.populations.find_where(other => other.epithet == epithet)
+  if holder_in(population, present_year) is none { none } else { population }
+}
+
+// Returns every species that a population has belonged to, the earliest first.
+pub fn holders_of(population: Int) -> List<Int> {
+  fauna.history.ids().filter(id => concept_of(id).populations.has(population))
 }

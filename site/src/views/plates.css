@@ -27,3 +27,17 @@ ul {
 }
 
 .specimen i { display: block; font: italic 1rem/1.15 var(--font-heading); }
+.specimen:hover, .specimen:focus-within { background: var(--bright-paper); box-shadow: 0 0 0 1px var(--rule); }
+.specimen a { display: block; color: var(--ink); text-decoration: none; }
+
+/* The link covers the whole card. */
+.specimen a::after { content: ""; position: absolute; inset: 0; }
+
+.change {
+  display: block;
+  width: fit-content;
+  margin: 0.2rem auto 0;
+  padding: 0 0.4rem;
+  background: var(--highlight);
+  font-size: 0.7rem;
+}

@@ -1,5 +1,8 @@
 // The catalog's species, on one plate for each genus.
 import ../fauna/fauna { concept_of, fauna, name_bearer }
+import ../fauna/literature { first_year, latest_work }
+import ../fauna/stories { origin_of }
+import ../place
 import ../rules/names { Genus }
 import ./beetle { Beetle }
 
@@ -18,12 +21,20 @@ pub view Plates(species: [Int]) {
   }
 }
 
+// Whether the latest monograph made this concept. The first one made them all, which isn't news.
+fn is_fresh(id: Int) -> Bool {
+  first_year < concept_of(id).from and concept_of(id).from == latest_work(place.year).year
+}
+
 view Card(id: Int) {
   name = concept_of(id).name
 
   <li class="specimen">
     <Beetle traits={name_bearer(id).traits}/>
-    <i>{name.binomial()}</i>
+    <a href={place.link_to_species(id)}><i>{name.binomial()}</i></a>
     <small>{name.citation()}</small>
+    if is_fresh(id) {
+      <span class="change">"{origin_of(id).label} {concept_of(id).from}"</span>
+    }
   </li>
 }
