@@ -8,6 +8,7 @@
   --font-typewriter: "American Typewriter", "Courier New", "Liberation Mono", monospace;
   --radius: 3px;
   --paper: #faf6ec;
+  --background: var(--paper);
   --bright-paper: #fffdf7;
   --ink: #221d18;
   --faint-ink: #675e52;
@@ -16,14 +17,12 @@
   --highlight: #fbe7a1;
 }
 
-body { background: var(--paper); color: var(--ink); }
 h1, h2, h3 { margin: 0; font-family: var(--font-heading); }
 
 .sheet {
   max-width: 82rem;
   margin: 0 auto;
   padding: 0 clamp(1rem, 3vw, 2.5rem) 3rem;
-  background: var(--paper);
   color: var(--ink);
 }
 
@@ -40,6 +39,9 @@ h1 { font-size: clamp(2rem, 4.4vw, 3.1rem); line-height: 1.05; letter-spacing: -
   text-transform: uppercase;
 }
 
+.graphic { margin-top: 1.75rem; padding-top: 0.75rem; border-top: 2px solid var(--ink); }
+.graphic h2 { font-size: 1.6rem; }
+.legend { max-width: 44rem; margin: 0.2rem 0 1.25rem; color: var(--faint-ink); font-size: 0.9rem; }
 .notice { margin: 0 0 1rem; padding: 0.75rem 1rem; background: #f3ead3; font: 1.05rem/1.4 var(--font-heading); }
 
 /* Two genera that exchange species have colors that are easy to tell apart. */

@@ -123,3 +123,19 @@ test "the slider changes a beetle's name and its known range" {
   expect tab.has_text(css(".profile .kicker"), "Unknown in 1910")
     and tab.count(css(".land.inhabited")) == 0
 }
+
+test "the ribbon chart lights the names that a beetle has carried, and annotates each revision" {
+  tab = open_tab("/?page=vidua")
+  expect tab.texts(css(".annotations b")) == ["1901", "1917", "1961", "1983", "2021"]
+  expect tab.texts(css(".deed")) == ["Described", "Described", "Moved", "Merged", "Split"]
+  expect tab.texts(css(".annotations p"))[2] == "Okafor moves rex to Taurella."
+  expect tab.texts(css(".glow-lit > g > .epithet")) == ["vidua", "rex", "rex"]
+  expect tab.count(css(".joint")) == 5 and tab.count(css(".joint.glow-lit")) == 2
+  expect tab.texts(css(".today .epithet")) == ["rex", "regulus"]
+}
+
+test "a ribbon leads to its name, in a year when that was accepted" {
+  tab = open_tab("/?page=vidua")
+  tab.click("Cornavia rex, 1901 to 1961")
+  expect tab.texts(css("h1")) == ["Cornavia rex"] and tab.value("Year") == "1901"
+}

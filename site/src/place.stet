@@ -1,7 +1,8 @@
 // The page's state, which is all in its address.
 import router
 import ./address { Address, Screen }
-import ./fauna/fauna { fauna }
+import ./fauna/fauna { concept_of, fauna }
+import ./fauna/literature { present_year }
 import ./rules/features { Feature }
 
 pub live here = Address.parse(query_of(router.url))
@@ -18,4 +19,10 @@ pub fn set_filters(chosen: [Feature]) { router.step(Address { ..@here, filters: 
 // A link keeps the year and the filters.
 pub fn link_to(screen: Screen) -> Href { Address { screen, year: @year, filters: @filters }.href() }
 
-pub fn link_to_species(id: Int) -> Href { link_to(:species(fauna.name_bearers[id])) }
+// If the concept isn't accepted in the chosen year, the link goes to a year when it is.
+pub fn link_to_species(id: Int) -> Href {
+  concept = concept_of(id)
+  address = Address { screen: :species(fauna.name_bearers[id]), year: @year, filters: @filters }
+  if concept.is_accepted_in(@year) { return address.href() }
+  address.in_year(if concept.until is none { present_year } else { concept.from }).href()
+}

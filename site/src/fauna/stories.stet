@@ -1,5 +1,5 @@
 // Puts revisions into words. Asterisks mark the italics.
-import ./fauna { binomial_of, concept_of, holders_of }
+import ./fauna { binomial_of, concept_of, fauna, holders_of, name_bearer }
 
 pub table Change | label: Str {
   described      | "Described"
@@ -48,4 +48,36 @@ fn chapter(id: Int) -> Text {
     :renamed => "In {year} it was renamed {name}."
     :redrawn => "In {year} the lines were redrawn, and it fell under {name}."
   }
+}
+
+// Returns a note on each of a year's revisions that touched a family of concepts.
+pub fn notes_on(family: [Int], year: Int) -> List<Text> {
+  var notes = List<Text>()
+  for revision in fauna.revisions {
+    if revision.work.year != year { continue }
+    begun = revision.begun.filter(id => family.has(id))
+    if begun.is_empty() { continue }
+    notes.push(revision.note else "{revision.work.author.label} {routine_deed(begun)}.")
+  }
+
+  notes
+}
+
+fn routine_deed(begun: [Int]) -> Text {
+  first = concept_of(begun[0])
+  ended = first.parents
+  match origin_of(begun[0]) {
+    :described => "describes {epithets(begun)} from the {name_bearer(begun[0]).regions[0].label}"
+    :split => "splits {epithets(begun, except: ended)} from {epithets(ended)}, which now means less than it did"
+    :merged => "sinks {epithets(ended, except: begun)} into {epithets(begun)}, which has priority"
+    :moved => "moves {epithets(begun)} to *{first.name.genus.label}*"
+    :renamed => "renames {epithets(ended)} as {epithets(begun)}"
+    :redrawn => "redraws the line between {epithets(begun)}"
+  }
+}
+
+fn epithets(concepts: [Int], except: [Int] = []) -> Text {
+  left_out = except.map(id => concept_of(id).name.epithet)
+  all = concepts.map(id => concept_of(id).name.epithet)
+  in_words(all.filter(epithet => not left_out.has(epithet)).map(epithet => "*{epithet}*"))
 }

@@ -1,4 +1,4 @@
-// The tangled histories, which are written by hand.
+// The tangled histories, which are written by hand. Asterisks in a note mark the italics.
 import ../rules/traits { Antennae, Color, Head, Length, Markings, Shape, Traits }
 import ./chronicle { Chronicle }
 
@@ -62,25 +62,25 @@ fn jewels(edit book: Chronicle) {
     :voss_1922,
     :aurelissa,
     [[picta], [montana]],
-    note: "“Mr. Thorne cannot tell a stripe from a spot.” From now on picta means less than it did.",
+    note: "“Mr. Thorne cannot tell a stripe from a spot.” From now on *picta* means less than it did.",
   )
   book.revise(
     :voss_1934,
     :chrysalba,
     [[picta]],
-    note: "Voss moves the spotted picta, alone, to her new genus Chrysalba.",
+    note: "Voss moves the spotted *picta*, alone, to her new genus *Chrysalba*.",
   )
   book.revise(
     :grimsdale_1948,
     :aurelissa,
     [[montana, insularis, fumosa]],
-    note: "Grimsdale calls color “an accident of the weather”, and sinks montana into insularis.",
+    note: "Grimsdale calls color “an accident of the weather”, and sinks *montana* into *insularis*.",
   )
   book.revise(
     :desai_1995,
     :aurelissa,
     [[montana], [insularis], [fumosa]],
-    note: "Desai revives montana, and finds a third beetle hiding in Voss’s own series.",
+    note: "Desai revives *montana*, and finds a third beetle hiding in Voss’s own series.",
   )
 }
 
@@ -108,13 +108,13 @@ fn namesakes(edit book: Chronicle) {
     :okafor_1957,
     :noctivella,
     [[junior, lucerna]],
-    note: "After 27 years, Okafor reads the footnote. The younger obscura becomes marchettii.",
+    note: "After 27 years, Okafor reads the footnote. The younger *obscura* becomes *marchettii*.",
   )
   book.revise(
     :lindqvist_1972,
     :filivora,
     [[junior], [lucerna]],
-    note: "Lindqvist moves it to Filivora, and splits off the banded ones.",
+    note: "Lindqvist moves it to *Filivora*, and splits off the banded ones.",
   )
 }
 
@@ -165,19 +165,19 @@ fn crossing(edit book: Chronicle) {
     :thorne_1906,
     :limnaria,
     [[aurora, flava]],
-    note: "All the gold ones are aurora, says Thorne.",
+    note: "All the gold ones are *aurora*, says Thorne.",
   )
   book.revise(
     :pellew_1917,
     :limnaria,
     [[ignea, rubella]],
-    note: "All the red ones are ignea, says Pellew.",
+    note: "All the red ones are *ignea*, says Pellew.",
   )
   book.revise(
     :grimsdale_1953,
     :vesperina,
     [[aurora, flava], [rubella, ignea]],
-    note: "Grimsdale abolishes the genus Limnaria in a single sentence.",
+    note: "Grimsdale abolishes the genus *Limnaria* in a single sentence.",
   )
   book.revise(
     :quayle_1983,
@@ -210,13 +210,13 @@ fn round_trip(edit book: Chronicle) {
     :grimsdale_1953,
     :guttella,
     [[argus, pavonina], [caeca]],
-    note: "Grimsdale sends them all back to Guttella, and loses pavonina on the way.",
+    note: "Grimsdale sends them all back to *Guttella*, and loses *pavonina* on the way.",
   )
   book.revise(
     :desai_2004,
     :ocellina,
     [[argus], [pavonina]],
-    note: "DNA vindicates Pellew’s genus and Marchetti’s species. Only caeca stays behind.",
+    note: "DNA vindicates Pellew’s genus and Marchetti’s species. Only *caeca* stays behind.",
   )
 }
 

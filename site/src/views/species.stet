@@ -1,4 +1,5 @@
 // A species' page. It follows one population, so the slider shows what that beetle was called.
+import ../drawing/ribbons { family_of }
 import ../fauna/fauna { binomial_of, concept_of, fauna, holder_in, holders_of }
 import ../fauna/stories { biography }
 import ../place
@@ -7,9 +8,11 @@ import ./beetle { Beetle, describe }
 import ./portrait { Portrait }
 import ./prose { Prose }
 import ./range_map { RangeMap }
+import ./ribbon_chart { Lighting, RibbonChart }
 
 pub view SpeciesPage(population: Int) {
   live holders = holders_of(population)
+  live family = family_of(fauna.history, @holders)
   live holder = holder_in(population, place.year)
   live shown = concept_of(@holder else @holders[0])
 
@@ -41,6 +44,14 @@ pub view SpeciesPage(population: Int) {
       />
     </figure>
   </article>
+  <section class="graphic">
+    <h2>"The life of its name"</h2>
+    <p class="legend">
+      "Each ribbon is a name with one meaning, colored by its genus. The wider it is, the more it "
+      "takes in. The bright ones are the names that this beetle has carried."
+    </p>
+    <RibbonChart family={@family} lighting={Lighting { lit: @holders, faded: @family }}/>
+  </section>
 }
 
 view OtherForms(populations: [Int]) {
