@@ -139,3 +139,8 @@ test "a ribbon leads to its name, in a year when that was accepted" {
   tab.click("Cornavia rex, 1901 to 1961")
   expect tab.texts(css("h1")) == ["Cornavia rex"] and tab.value("Year") == "1901"
 }
+
+test "a real browser draws the ribbons" {
+  tab = open_tab("/?page=obscura")
+  expect tab.bounding_box(css(".band")).width > 500.0
+}

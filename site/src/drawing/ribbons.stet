@@ -8,7 +8,6 @@ const strand = 38.0
 const lane = 68.0
 const top_margin = 10.0
 const bottom_margin = 24.0
-const joint = 50.0
 const least_column_width = 150.0
 const least_span = 1020.0
 const right_margin = 190.0
@@ -83,7 +82,7 @@ pub fn Chart.width(self) -> F64 { @today_x() + right_margin }
 
 // Ribbons run level as far as this, and then bend toward the next column.
 fn Chart.right_of(self, column: Int) -> F64 {
-  if column == @years.size - 1 { @today_x() } else { @left_of(column + 1) - joint }
+  if column == @years.size - 1 { @today_x() } else { @left_of(column + 1) - @column_width / 3.0 }
 }
 
 // A year before the first description isn't on the chart.

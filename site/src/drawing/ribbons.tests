@@ -8,13 +8,13 @@ test "a year is placed within its own column" {
   expect chart.years == [1901, 1910, 1920, 1950, 1990] and chart.column_width == 204.0
   expect chart.x_of(1900, 2027) is none
   expect chart.x_of(1920, 2027) == 408.0
-  expect chart.x_of(1935, 2027) == 485.0
+  expect chart.x_of(1935, 2027) == 476.0
   expect chart.x_of(2027, 2027) == 1020.0
 }
 
 test "a ribbon runs from its first year to its last" {
   ribbon = Chart(sample_history(), sample_history().ids()).ribbon(1)
-  expect ribbon.left == Point(204.0, 180.0) and ribbon.right == Point(562.0, 180.0)
+  expect ribbon.left == Point(204.0, 180.0) and ribbon.right == Point(544.0, 180.0)
 }
 
 test "in every chart of the catalog, no ribbons overlap and every parent is linked" {

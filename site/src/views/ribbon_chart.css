@@ -23,6 +23,8 @@ svg { display: block; width: 100%; }
   transition-delay: calc(var(--x) * 0.4ms);
 }
 
+/* Where two ribbons cross, both show. */
+.band, .joint { mix-blend-mode: multiply; }
 .band { fill: var(--tint); }
 stop { stop-color: var(--tint); }
 

@@ -91,23 +91,26 @@ view NamedRibbon(ribbon: Ribbon, glow: Glow, is_pinned: Bool) {
   name = concept.name
   end = if concept.until is some(until) { "{until}" } else { "today" }
 
-  <a
-    class="ribbon glow-{glow.name} genus-{name.genus.name}"
-    href={place.link_to_species(ribbon.concept)}
-    aria-label="{name.binomial()}, {concept.from} to {end}"
-  >
-    <path class="band" d={ribbon.outline} style.--x="{ribbon.left.x}"/>
-    <g transform="translate({ribbon.left.plus(9.0, 0.0).pair()})"><Caption name={name}/></g>
-    if is_pinned { <g transform="translate({ribbon.right.pair()})"><Pin/></g> }
-    if concept.until is none {
-      <g class="today" transform="translate({ribbon.right.pair()})">
-        <g transform="translate(38 -3) scale(0.31)">
-          <Body traits={name_bearer(ribbon.concept).traits}/>
+  // Without the group around it, the link would be an HTML element, which an SVG doesn't draw.
+  <g>
+    <a
+      class="ribbon glow-{glow.name} genus-{name.genus.name}"
+      href={place.link_to_species(ribbon.concept)}
+      aria-label="{name.binomial()}, {concept.from} to {end}"
+    >
+      <path class="band" d={ribbon.outline} style.--x="{ribbon.left.x}"/>
+      <g transform="translate({ribbon.left.plus(9.0, 0.0).pair()})"><Caption name={name}/></g>
+      if is_pinned { <g transform="translate({ribbon.right.pair()})"><Pin/></g> }
+      if concept.until is none {
+        <g class="today" transform="translate({ribbon.right.pair()})">
+          <g transform="translate(38 -3) scale(0.31)">
+            <Body traits={name_bearer(ribbon.concept).traits}/>
+          </g>
+          <g transform="translate(72 0)"><Caption name={name}/></g>
         </g>
-        <g transform="translate(72 0)"><Caption name={name}/></g>
-      </g>
-    }
-  </a>
+      }
+    </a>
+  </g>
 }
 
 view Caption(name: Name) {
