@@ -19,9 +19,8 @@ fn compile() -> Fauna {
   var book = Chronicle()
   write_tangles(edit book)
   invent_species(edit book)
-  history = History(book.concepts) catch error { panic("concept {error.id} is unsound") }
   Fauna {
-    history,
+    history: History(book.concepts),
     populations: book.populations,
     name_bearers: book.name_bearers,
     revisions: book.revisions,

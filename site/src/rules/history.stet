@@ -22,12 +22,18 @@ pub fn Concept.is_accepted_in(self, year: Int) -> Bool {
 }
 
 // A concept's id is its position in the list.
-pub type History { pub readonly concepts: List<Concept> }
-  claim every id in 0..@concepts.size { follows_its_parents(@concepts, id) }
-  claim every id in 0..@concepts.size { is_never_lost(@concepts, id) }
-  claim every id in 0..@concepts.size {
-    every earlier in 0..id { inherits_from(@concepts, id, earlier) }
+pub type History { pub readonly concepts: List<Concept> } where is_sound(concepts)
+
+// This panics if the concepts are unsound, which is a mistake in the catalog's own data.
+pub fn History.new(take concepts: List<Concept>) -> History { History { concepts } }
+
+fn is_sound(concepts: [Concept]) -> Bool {
+  every id in 0..concepts.size {
+    follows_its_parents(concepts, id)
+      and is_never_lost(concepts, id)
+      and every earlier in 0..id { inherits_from(concepts, id, earlier) }
   }
+}
 
 // A concept lasts at least a year, and begins in the year that its parents end.
 fn follows_its_parents(concepts: [Concept], id: Int) -> Bool {
@@ -49,22 +55,6 @@ fn inherits_from(concepts: [Concept], id: Int, earlier: Int) -> Bool {
         parent => earlier <= parent < id and concepts[parent].populations.has(population)
       )
   )
-}
-
-pub data UnsoundConcept { id: Int }
-
-pub fn History.new(take concepts: List<Concept>) -> History {
-  for id in 0..concepts.size {
-    if not follows_its_parents(concepts, id) or not is_never_lost(concepts, id) {
-      fail UnsoundConcept { id }
-    }
-
-    for earlier in 0..id {
-      if not inherits_from(concepts, id, earlier) { fail UnsoundConcept { id } }
-    }
-  }
-
-  History { concepts }
 }
 
 pub fn History.ids(self) -> List<Int> { List.filled_by(@concepts.size, id => id) }

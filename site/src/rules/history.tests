@@ -10,23 +10,23 @@ test "a concept is accepted in the year that it begins, and not in the year that
 test "a name can't end without a successor" {
   var concepts = sample_concepts()
   concepts[4].until = 2000
-  expect History(concepts) fails UnsoundConcept { id: 4 }
+  expect not is_sound(concepts) and not is_never_lost(concepts, 4)
 }
 
 test "a name can't outlast the revision that replaced it" {
   var concepts = sample_concepts()
   concepts[3].until = 1951
-  expect History(concepts) fails UnsoundConcept { id: 5 }
+  expect not is_sound(concepts) and not follows_its_parents(concepts, 5)
 }
 
 test "two species can't hold the same beetles" {
   var concepts = sample_concepts()
   concepts[7].populations.push(1)
-  expect History(concepts) fails UnsoundConcept { id: 7 }
+  expect not is_sound(concepts) and not inherits_from(concepts, 7, 6)
 }
 
 test "a parent has to come earlier" {
   var concepts = sample_concepts()
   concepts[2].parents.push(each(-1, 2, 99))
-  expect History(concepts) fails UnsoundConcept { id: 2 }
+  expect not is_sound(concepts) and not follows_its_parents(concepts, 2)
 }

@@ -2,7 +2,7 @@
 import ./history { Concept, History, ends_before_successors, follows_population }
 
 // A label from the year of a revision may have been written before it or after it.
-fn was_in_use(concept: Concept, year: Int) -> Bool {
+pub fn was_in_use(concept: Concept, year: Int) -> Bool {
   claim result == (concept.from <= year and not (concept.until is some(until) and until < year))
 
   concept.from <= year <= (concept.until else year)
@@ -60,6 +60,24 @@ pub fn candidates(history: History, starts: [Int]) -> List<Int> {
   }
 
   descendants(history, starts).filter(id => history.concepts[id].until is none)
+}
+
+// Returns the concepts that lie on some path from a start to an end.
+pub fn on_the_way(history: History, starts: [Int], ends: [Int]) -> List<Int> {
+  claim every id in 0..history.concepts.size {
+    result.has(id)
+      == ((any start in starts { history.leads_to(start, id) })
+        and any end in ends { history.leads_to(id, end) })
+  }
+
+  descendants(history, starts).filter(id => leads_to_any(history, id, ends))
+}
+
+fn leads_to_any(history: History, start: Int, ends: [Int]) -> Bool {
+  claim result == any end in ends { history.leads_to(start, end) }
+
+  reached = descendants(history, [start])
+  ends.any(end => reached.has(end))
 }
 
 // If a specimen was rightly named in its day, then its true species is among the candidates.
