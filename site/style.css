@@ -39,6 +39,18 @@ h1 { font-size: clamp(2rem, 4.4vw, 3.1rem); line-height: 1.05; letter-spacing: -
   text-transform: uppercase;
 }
 
+.beside-form {
+  display: grid;
+  grid-template-columns: minmax(0, 1fr) 23rem;
+  align-items: center;
+  gap: 1.25rem 3rem;
+  margin: 1.5rem 0;
+}
+
+@media (max-width: 48rem) {
+  .beside-form { grid-template-columns: minmax(0, 1fr); }
+}
+
 .graphic { margin-top: 1.75rem; padding-top: 0.75rem; border-top: 2px solid var(--ink); }
 .graphic h2 { font-size: 1.6rem; }
 .legend { max-width: 44rem; margin: 0.2rem 0 1.25rem; color: var(--faint-ink); font-size: 0.9rem; }

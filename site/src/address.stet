@@ -4,15 +4,17 @@ import url
 import ./fauna/fauna { fauna, population_named }
 import ./fauna/literature { first_year, present_year }
 import ./rules/features { Feature }
+import ./rules/label { Label }
 
 pub type Year = Int where first_year <= it <= present_year
 
-pub type Screen = catalog | species(population: Int)
+pub type Screen = catalog | tracer | species(population: Int)
 
 pub data Address {
   screen: Screen = :catalog,
   year: Year = present_year,
   filters: List<Feature> = [],
+  written: Label? = none,
 }
 
 // A year outside the catalog's span becomes the nearest one inside it.
@@ -26,12 +28,22 @@ pub fn Address.in_year(self, year: Int) -> Address {
 // Whatever can't be read is left at its default.
 pub fn Address.parse(query: Str) -> Address {
   year = url.find_param(query, "year")?.to_int() else present_year
-  Address { screen: parse_screen(query), filters: parse_features(query, "only") }.in_year(year)
+  Address {
+    screen: parse_screen(query),
+    filters: parse_features(query, "only"),
+    written: parse_label(query),
+  }.in_year(year)
 }
 
 fn parse_screen(query: Str) -> Screen {
-  population = population_named(url.find_param(query, "page") else "") else return :catalog
-  :species(population)
+  match url.find_param(query, "page") else "" {
+    "trace" => :tracer
+    epithet => :species(population_named(epithet) else return :catalog)
+  }
+}
+
+fn parse_label(query: Str) -> Label? {
+  Label { name: try url.find_param(query, "name"), date: url.find_param(query, "date") else "" }
 }
 
 fn parse_features(query: Str, name: Str) -> List<Feature> {
@@ -46,8 +58,15 @@ fn parse_features(query: Str, name: Str) -> List<Feature> {
 
 pub fn Address.query(self) -> Text {
   var query = ""
-  if @screen is :species(population) {
-    url.add_param(edit query, "page", fauna.populations[population].epithet)
+  match @screen {
+    :catalog => {}
+    :tracer => url.add_param(edit query, "page", "trace")
+    :species(population) => url.add_param(edit query, "page", fauna.populations[population].epithet)
+  }
+
+  if @written is some(written) {
+    url.add_param(edit query, "name", written.name)
+    if written.date != "" { url.add_param(edit query, "date", written.date) }
   }
 
   if @year != present_year { url.add_param(edit query, "year", "{@year}") }

@@ -4,6 +4,7 @@ import ./views/catalog { Catalog }
 import ./views/masthead { Masthead }
 import ./views/species { SpeciesPage }
 import ./views/timeline { Timeline }
+import ./views/tracer { Tracer }
 
 view Page() {
   <div class="sheet light">
@@ -13,6 +14,7 @@ view Page() {
     <main>
       match place.here.screen {
         :catalog => <Catalog/>
+        :tracer => <Tracer/>
         :species(population) => <SpeciesPage population={population}/>
       }
     </main>

@@ -1,4 +1,4 @@
-import test_tabs { css, open_tab, wait }
+import test_tabs { BrowserTab, css, open_tab, wait }
 import ./fauna/fauna { fauna, holder_in }
 import ./rules/features { Feature, all_features, features_of }
 
@@ -143,4 +143,75 @@ test "a ribbon leads to its name, in a year when that was accepted" {
 test "a real browser draws the ribbons" {
   tab = open_tab("/?page=obscura")
   expect tab.bounding_box(css(".band")).width > 500.0
+}
+
+fn trace_on(tab: BrowserTab, name: Str, date: Str) {
+  tab.type("Name on the label", name)
+  tab.type("Date on the label", date)
+  tab.click("Trace it")
+}
+
+fn lit_ribbons(tab: BrowserTab) -> List<Text> { tab.texts(css(".glow-lit > g > .epithet")) }
+
+test "a label's date decides which ribbons light up" {
+  tab = open_tab("/?page=trace")
+  expect tab.is_disabled("Trace it")
+  trace_on(tab, "aurelissa picta Thorne", "14.vii.1908")
+  expect tab.texts(css("h1")) == ["Today it could be any of 4 species"]
+  expect lit_ribbons(tab).join(" ")
+    == "picta picta montana picta insularis montana insularis fumosa"
+  expect tab.texts(css(".glow-unlit > g > .epithet")) == ["insularis"]
+  expect tab.count(css(".pin")) == 1 and tab.count(css(".joint.glow-unlit")) == 1
+  tab.type("Year", "1950")
+  expect tab.texts(css(".filing"))
+    == ["In 1950, it would have been filed under Chrysalba picta or Aurelissa insularis."]
+  trace_on(tab, "Aurelissa picta", "1925")
+  expect tab.texts(css("h1")) == ["Today it is Chrysalba picta"]
+  expect lit_ribbons(tab) == ["picta", "picta"]
+  tab.back()
+  expect tab.value("Date on the label") == "14.vii.1908"
+}
+
+test "a doubtful date rules nothing out, and the page says why" {
+  (date, reason) = each(
+    ("", "has no date"),
+    ("'25", "one full year"),
+    ("2925", "one full year"),
+    ("1960", "wasn’t in use in 1960"),
+    ("1922", "had 2 meanings"),
+  )
+  tab = open_tab("/?page=trace")
+  trace_on(tab, "Aurelissa picta", date)
+  expect tab.texts(css("h1")) == ["Today it could be any of 4 species"]
+  expect tab.has_text(css(".standfirst"), reason)
+}
+
+test "a misspelled name gets suggestions, which keep the date" {
+  tab = open_tab("/?page=trace")
+  trace_on(tab, "Tyrannosaurus", "1925")
+  expect tab.has_text(css(".standfirst"), "Nothing in the catalog")
+    and tab.count(css(".ribbon")) == 0
+  trace_on(tab, "Aurelisa pictus", "1925")
+  tab.click(css(".guesses a", text: "Aurelissa picta"))
+  expect tab.texts(css("h1")) == ["Today it is Chrysalba picta"]
+}
+
+test "picking a suggested name moves on to the date" {
+  tab = open_tab("/?page=trace")
+  tab.type("Name on the label", "C. picta")
+  tab.press("down")
+  tab.press("enter")
+  expect tab.value("Name on the label") == "Chrysalba picta" and tab.is_focused("Date on the label")
+}
+
+test "a species' page lights its own chart, and sends other labels to the tracer" {
+  tab = open_tab("/?page=fumosa")
+  trace_on(tab, "Aurelissa picta", "1925")
+  expect tab.texts(css("h1")) == ["Aurelissa fumosa"] and lit_ribbons(tab) == ["picta", "picta"]
+  tab.click("Put the label away")
+  expect lit_ribbons(tab) == ["insularis", "insularis", "fumosa"]
+    and tab.value("Name on the label") == ""
+  trace_on(tab, "Noctivella obscura", "1941")
+  expect tab.texts(css("h1")) == ["Today it could be any of 3 species"]
+    and tab.count(css(".pin")) == 2
 }

@@ -1,13 +1,18 @@
 // The page's state, which is all in its address.
 import router
 import ./address { Address, Screen }
-import ./fauna/fauna { concept_of, fauna }
+import ./drawing/ribbons { family_of }
+import ./fauna/fauna { concept_of, fauna, holders_of }
+import ./fauna/findings { trace_label }
 import ./fauna/literature { present_year }
 import ./rules/features { Feature }
+import ./rules/label { Label }
 
 pub live here = Address.parse(query_of(router.url))
 pub live year = @here.year
 pub live filters = @here.filters
+pub live written = @here.written
+pub live traced = if @written is some(written) { trace_label(written) } else { none }
 
 fn query_of(url: Str) -> Text { url.cut('#').0.cut('?').1 else "" }
 
@@ -15,6 +20,29 @@ fn query_of(url: Str) -> Text { url.cut('#').0.cut('?').1 else "" }
 pub fn show_year(new_year: Int) { router.step(@here.in_year(new_year).href(), name: "year") }
 
 pub fn set_filters(chosen: [Feature]) { router.step(Address { ..@here, filters: chosen }.href()) }
+
+// A label is traced where it was entered, if the chart on that page has its ribbons.
+pub fn enter_label(name: Str, date: Str) {
+  entered = Label { name, date }
+  if is_on_this_chart(entered) {
+    router.step(Address { ..@here, written: entered }.href())
+  } else {
+    router.push(link_to_label(name, date))
+  }
+}
+
+pub fn remove_label() { router.step(Address { ..@here, written: none }.href()) }
+
+fn is_on_this_chart(entered: Label) -> Bool {
+  :species(population) = @here.screen else return false
+  found = trace_label(entered) else return false
+  family = family_of(fauna.history, holders_of(population))
+  found.starts.all(id => family.has(id))
+}
+
+pub fn link_to_label(name: Str, date: Str) -> Href {
+  Address { screen: :tracer, year: @year, filters: @filters, written: Label { name, date } }.href()
+}
 
 // A link keeps the year and the filters.
 pub fn link_to(screen: Screen) -> Href { Address { screen, year: @year, filters: @filters }.href() }

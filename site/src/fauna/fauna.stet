@@ -51,3 +51,6 @@ pub fn population_named(epithet: Str) -> Int? {
 pub fn holders_of(population: Int) -> List<Int> {
   fauna.history.ids().filter(id => concept_of(id).populations.has(population))
 }
+
+// Every name that was ever used, in alphabetical order.
+pub const binomials: List<Text> = Set.of(fauna.history.ids().map(binomial_of)).keys().sorted()

@@ -1,18 +1,20 @@
 // A species' page. It follows one population, so the slider shows what that beetle was called.
 import ../drawing/ribbons { family_of }
 import ../fauna/fauna { binomial_of, concept_of, fauna, holder_in, holders_of }
+import ../fauna/findings { headline, reading }
 import ../fauna/stories { biography }
 import ../place
 import ../rules/features { Facet }
 import ./beetle { Beetle, describe }
+import ./label_form { LabelForm }
 import ./portrait { Portrait }
 import ./prose { Prose }
 import ./range_map { RangeMap }
 import ./ribbon_chart { Lighting, RibbonChart }
+import ./tracer { TrailLegend, lighting_for }
 
 pub view SpeciesPage(population: Int) {
   live holders = holders_of(population)
-  live family = family_of(fauna.history, @holders)
   live holder = holder_in(population, place.year)
   live shown = concept_of(@holder else @holders[0])
 
@@ -44,13 +46,39 @@ pub view SpeciesPage(population: Int) {
       />
     </figure>
   </article>
+  <NameHistory holders={@holders}/>
+}
+
+view NameHistory(holders: [Int]) {
+  live family = family_of(fauna.history, holders)
+  live lighting = if place.traced is some(traced) {
+    lighting_for(traced)
+  } else {
+    Lighting { lit: holders, faded: @family }
+  }
+
   <section class="graphic">
-    <h2>"The life of its name"</h2>
-    <p class="legend">
-      "Each ribbon is a name with one meaning, colored by its genus. The wider it is, the more it "
-      "takes in. The bright ones are the names that this beetle has carried."
-    </p>
-    <RibbonChart family={@family} lighting={Lighting { lit: @holders, faded: @family }}/>
+    <div class="beside-form">
+      <header aria-live="polite">
+        if place.traced is some(traced) and place.written is some(written) {
+          <h2>"The label: " <Prose text={headline(traced)}/></h2>
+          <p class="reading">
+            <Prose text="{reading(traced, written.date)} "/>
+            <button class="link" on.click={place.remove_label()}>"Put the label away"</button>
+          </p>
+          <TrailLegend traced={traced}/>
+        } else {
+          <h2>"The life of its name"</h2>
+          <p class="legend">
+            "Each ribbon is a name with one meaning, colored by its genus. The wider it is, the "
+            "more it takes in. The bright ones are the names that this beetle has carried. Enter "
+            "a label to light up the ribbons that it could have followed instead."
+          </p>
+        }
+      </header>
+      <LabelForm/>
+    </div>
+    <RibbonChart family={@family} lighting={@lighting}/>
   </section>
 }
 

@@ -1,0 +1,55 @@
+// Traces a label through the catalog, and puts the result into words. Asterisks mark the italics.
+import ../rules/label { Label, read_name, read_year }
+import ../rules/tracing { Tracing }
+import ./fauna { binomial_of, binomials, concept_of, fauna }
+import ./literature { present_year }
+import ./stories { in_words }
+
+// Returns none if nobody ever published the name.
+pub fn trace_label(written: Label) -> Tracing? {
+  binomial = try read_name(written.name, binomials)
+  Tracing(fauna.history, binomial, read_year(written.date, present_year), written.evidence)
+}
+
+pub fn headline(traced: Tracing) -> Text {
+  match traced.outcome {
+    :settled(only) => "Today it is *{binomial_of(only)}*"
+    :ambiguous(left) if left.size == 2 => "Today it could be either of 2 species"
+    :ambiguous(left) => "Today it could be any of {left.size} species"
+    :contradicted => "The specimen doesn’t fit its label"
+  }
+}
+
+// Explains which meanings of the name were followed, and why.
+pub fn reading(traced: Tracing, date: Str) -> Text {
+  name = "*{traced.binomial}*"
+  fallback = "so every meaning that {name} has had is followed."
+  year = traced.dated else {
+    if date.is_blank() { return "The label has no date, {fallback}" }
+    return "The date doesn’t give one full year up to {present_year}, {fallback}"
+  }
+
+  if not traced.is_dated_in_use(fauna.history) {
+    return "The name wasn’t in use in {year}, {fallback}"
+  }
+
+  if traced.starts.size > 1 {
+    return "In {year}, {name} had {traced.starts.size} meanings, and the label doesn’t say which it took."
+  }
+
+  meant = concept_of(traced.starts[0])
+  if meant.until is some(until) {
+    "In {year}, {name} had the meaning that it kept from {meant.from} to {until}."
+  } else {
+    "In {year}, {name} already meant what it means today."
+  }
+}
+
+// Says what the specimen would have been called in a year.
+pub fn filing(traced: Tracing, year: Int) -> Text {
+  names = traced.followed
+    .filter(id => concept_of(id).is_accepted_in(year))
+    .map(id => "*{binomial_of(id)}*")
+  if names.is_empty() { return "In {year}, its trail hadn’t begun." }
+  "In {year}, it would have been filed under {in_words(Set.of(names).keys(), conjunction: "or")}."
+}

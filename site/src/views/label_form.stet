@@ -1,0 +1,47 @@
+// A form that looks like the label on a specimen's pin.
+import widgets/combobox { Combobox }
+import ../fauna/fauna { binomials }
+import ../place
+import ../rules/label { Label, suggestions }
+
+const max_suggestions = 8
+
+pub view LabelForm() {
+  live entered_name = place.written?.name else ""
+  live entered_date = place.written?.date else ""
+  var name = ""
+  var date = ""
+  live offered: List<Text> = suggestions(@name, binomials).first_items(max_suggestions)
+
+  task follow_address {
+    restart on @entered_name, @entered_date
+
+    (@name, @date) = (@entered_name, @entered_date)
+  }
+
+  <form class="specimen-label" on.submit={place.enter_label(@name.trim(), @date.trim())}>
+    <label class="name">
+      "Name on the label"
+      <Combobox
+        id="label-name"
+        placeholder="Genus species"
+        spellcheck="false"
+        text={@name}
+        options={@offered}
+        no_options=""
+        on.input={@name = value}
+        on.pick={
+          @name = value
+          Window.focus("label-date")
+        }
+      >
+        view row(binomial) { <i>{binomial}</i> }
+      </Combobox>
+    </label>
+    <label>
+      "Date on the label"
+      <input id="label-date" placeholder="Year, if any" autocomplete="off" value={edit @date}/>
+    </label>
+    <button class="primary" disabled={@name.is_blank()}>"Trace it"</button>
+  </form>
+}

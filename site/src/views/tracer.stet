@@ -1,0 +1,80 @@
+// The page for tracing a label.
+import ../drawing/ribbons { family_of }
+import ../fauna/fauna { binomials, fauna }
+import ../fauna/findings { filing, headline, reading }
+import ../fauna/literature { present_year }
+import ../place
+import ../rules/label { Label, suggestions }
+import ../rules/tracing { Tracing }
+import ./label_form { LabelForm }
+import ./prose { Prose }
+import ./ribbon_chart { Lighting, RibbonChart }
+
+pub view Tracer() {
+  <title>"Trace a label · Beetle Names Through Time"</title>
+  <div class="beside-form">
+    <header aria-live="polite">
+      <p class="kicker">"Trace a label"</p>
+      match (place.written, place.traced) {
+        (some(written), some(traced)) => {
+          <h1><Prose text={headline(traced)}/></h1>
+          <p class="standfirst"><Prose text={reading(traced, written.date)}/></p>
+        }
+        (some(written), none) => <UnknownName written={written}/>
+        else => {
+          <h1>"What does the label say?"</h1>
+          <p class="standfirst">
+            "Copy its name and its date, since one name could mean different beetles in different years."
+          </p>
+        }
+      }
+    </header>
+    <LabelForm/>
+  </div>
+  if place.traced is some(traced) {
+    <section class="graphic">
+      <h2>"The paths that it could have taken"</h2>
+      <TrailLegend traced={traced}/>
+      <RibbonChart
+        family={family_of(fauna.history, traced.starts)}
+        lighting={lighting_for(traced)}
+      />
+    </section>
+  }
+}
+
+pub fn lighting_for(traced: Tracing) -> Lighting {
+  Lighting { lit: traced.followed, faded: traced.reached, pinned: traced.starts }
+}
+
+pub view TrailLegend(traced: Tracing) {
+  <p class="legend">
+    "A pin marks what the label could have meant, and the bright ribbons are where that could have led. "
+    "Gray ones are out of its reach, and pale ones are ruled out by the specimen. "
+    <span class="filing">
+      if place.year == present_year {
+        "Move the year slider to see where it would have been filed along the way."
+      } else {
+        <Prose text={filing(traced, place.year)}/>
+      }
+    </span>
+  </p>
+}
+
+view UnknownName(written: Label) {
+  live offered = suggestions(written.name, binomials)
+
+  <h1>"No monograph has quite that name"</h1>
+  if @offered.is_empty() {
+    <p class="standfirst">
+      "Nothing in the catalog is spelled like it. Try just the first letters of either word."
+    </p>
+  } else {
+    <p class="standfirst">"Could the label mean one of these?"</p>
+    <ul class="guesses">
+      for binomial in @offered.first_items(12) {
+        <li><a href={place.link_to_label(binomial, written.date)}><i>{binomial}</i></a></li>
+      }
+    </ul>
+  }
+}
