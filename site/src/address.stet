@@ -43,7 +43,14 @@ fn parse_screen(query: Str) -> Screen {
 }
 
 fn parse_label(query: Str) -> Label? {
-  Label { name: try url.find_param(query, "name"), date: url.find_param(query, "date") else "" }
+  var written = Label {
+    name: try url.find_param(query, "name"),
+    date: url.find_param(query, "date") else "",
+  }
+
+  for clue in parse_features(query, "seen") { written = written.observing(clue.facet(), clue) }
+
+  written
 }
 
 fn parse_features(query: Str, name: Str) -> List<Feature> {
@@ -67,6 +74,7 @@ pub fn Address.query(self) -> Text {
   if @written is some(written) {
     url.add_param(edit query, "name", written.name)
     if written.date != "" { url.add_param(edit query, "date", written.date) }
+    add_features(edit query, "seen", written.evidence)
   }
 
   if @year != present_year { url.add_param(edit query, "year", "{@year}") }

@@ -215,3 +215,61 @@ test "a species' page lights its own chart, and sends other labels to the tracer
   expect tab.texts(css("h1")) == ["Today it could be any of 3 species"]
     and tab.count(css(".pin")) == 2
 }
+
+const jewel_label = "/?page=trace&name=Aurelissa+picta&date=1908"
+
+fn standings(tab: BrowserTab) -> List<Text> { tab.texts(css(".candidate .kicker")) }
+
+test "the candidates appear side by side, with their differences called out" {
+  tab = open_tab(jewel_label)
+  expect tab.texts(css(".candidate h3"))
+    == ["Chrysalba picta", "Aurelissa montana", "Aurelissa insularis", "Aurelissa fumosa"]
+  expect tab.texts(css(".candidate:first-child dd"))
+    == ["Great Wood or Amber Coast", "Green", "Spotted", "Threadlike"]
+  expect tab.texts(css(".candidate:last-child .state")) == ["Blue", "Banded", "Combed"]
+  expect tab.texts(css(".candidate:last-child text.inhabited")) == ["Amber Coast", "Cinder Isles"]
+  expect tab.texts(css("mark"))
+    == ["Ash Mountains", "Striped", "Gull Islands", "Cinder Isles", "Banded", "Combed"]
+  expect tab.texts(css(".alike")) == ["They’re alike in shape, head and length."]
+}
+
+test "a label stays ambiguous until locality and traits settle it" {
+  tab = open_tab(jewel_label)
+  tab.type("Caught in", "Great Wood")
+  expect tab.texts(css("h1, .progress"))
+    == ["Today it could be either of 2 species", "Still ambiguous: 2 of the 4 fit."]
+  expect standings(tab) == ["Possible", "Possible", "Ruled out by region", "Ruled out by region"]
+  tab.type("Markings", "Striped")
+  tab.type("Year", "1950")
+  tab.reload()
+  expect tab.texts(css("h1")) == ["Today it is Aurelissa montana"]
+  expect standings(tab)[..2] == ["Ruled out by markings", "This is it"]
+  expect lit_ribbons(tab) == ["picta", "montana", "insularis", "montana"]
+  tab.type("Markings", "Not known")
+  expect tab.texts(css("h1")) == ["Today it could be either of 2 species"]
+}
+
+test "clues that disagree settle nothing, and the next label starts without them" {
+  tab = open_tab(jewel_label)
+  tab.type("Caught in", "Gull Islands")
+  tab.type("Color", "Green")
+  expect tab.texts(css("h1")) == ["The specimen doesn’t fit its label"]
+  expect standings(tab)
+    == ["Differs in region", "Differs in region", "Differs in color", "Differs in region and color"]
+  trace_on(tab, "Aurelissa montana", "1930")
+  expect standings(tab) == ["Possible", "Possible", "Possible"] and tab.value("Color") == ""
+}
+
+test "twins from the region that they share can't be settled" {
+  tab = open_tab("/?page=trace&name=Nasuvia+gemina&date=1964")
+  tab.type("Caught in", "Ash Mountains")
+  expect tab.has_text(css(".progress"), "nothing else on the specimen can tell these 2 apart")
+  tab.type("Caught in", "Ochre Plains")
+  expect tab.texts(css("h1")) == ["Today it is Cryptavia occulta"]
+}
+
+test "a variable species is drawn in the form that the filters ask for" {
+  tab = open_tab("/?year=1950&only=red")
+  expect tab.is_visible("Cornavia rex")
+  expect tab.count(css(".specimen .shell-red")) == tab.count(css(".specimen"))
+}

@@ -5,7 +5,7 @@ import ./drawing/ribbons { family_of }
 import ./fauna/fauna { concept_of, fauna, holders_of }
 import ./fauna/findings { trace_label }
 import ./fauna/literature { present_year }
-import ./rules/features { Feature }
+import ./rules/features { Facet, Feature }
 import ./rules/label { Label }
 
 pub live here = Address.parse(query_of(router.url))
@@ -29,6 +29,10 @@ pub fn enter_label(name: Str, date: Str) {
   } else {
     router.push(link_to_label(name, date))
   }
+}
+
+pub fn observe(facet: Facet, clue: Feature?) {
+  router.step(Address { ..@here, written: @written?.observing(facet, clue) }.href())
 }
 
 pub fn remove_label() { router.step(Address { ..@here, written: none }.href()) }

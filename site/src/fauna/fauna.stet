@@ -1,6 +1,8 @@
 // The catalog's contents. They're worked out when the page is built, and an unsound history stops
 // the build.
+import ../rules/features { Feature, features_of }
 import ../rules/history { Concept, History }
+import ../rules/traits { Traits }
 import ./chronicle { Chronicle, Population, Revision }
 import ./invention { invent_species }
 import ./literature { present_year }
@@ -31,7 +33,7 @@ pub fn concept_of(id: Int) -> read Concept { fauna.history.concepts[id] }
 
 pub fn binomial_of(id: Int) -> Text { concept_of(id).name.binomial() }
 
-// Returns the population that a concept's name was coined for, which is the one that's drawn.
+// Returns the population that a concept's name was coined for.
 pub fn name_bearer(id: Int) -> read Population { fauna.populations[fauna.name_bearers[id]] }
 
 // Returns the species that a population belonged to in a year, unless it was still unknown.
@@ -54,3 +56,19 @@ pub fn holders_of(population: Int) -> List<Int> {
 
 // Every name that was ever used, in alphabetical order.
 pub const binomials: List<Text> = Set.of(fauna.history.ids().map(binomial_of)).keys().sorted()
+
+// A variable species is drawn in the form that has the most of the wanted features, so that a
+// search for red beetles shows red ones. The name's own population wins a tie.
+pub fn closest_form(id: Int, wanted: [Feature]) -> Traits {
+  var best = name_bearer(id).traits
+  for population in concept_of(id).populations {
+    traits = fauna.populations[population].traits
+    if likeness(traits, wanted) > likeness(best, wanted) { best = traits }
+  }
+
+  best
+}
+
+fn likeness(traits: Traits, wanted: [Feature]) -> Int {
+  features_of(traits).count(feature => wanted.has(feature))
+}

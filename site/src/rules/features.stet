@@ -26,6 +26,9 @@ pub table Facet | label: Str {
   author        | "Author"
 }
 
+// A genus and an author are opinions, so a specimen is no evidence of them.
+pub fn Facet.is_observable(self) -> Bool { self != :genus and self != :author }
+
 pub type Feature =
   | genus(Genus)
   | region(Region)

@@ -1,9 +1,16 @@
 // Reads what a curator copies from a specimen's label.
 import text_search
-import ./features { Feature }
+import ./features { Facet, Feature }
 import ./names { Author }
 
 pub data Label { name: Text, date: Text = "", evidence: List<Feature> = [] }
+
+// A specimen has one state of each facet, so a new observation replaces the last.
+pub fn Label.observing(self, facet: Facet, clue: Feature?) -> Label {
+  var evidence = @evidence.filter(other => other.facet() != facet)
+  if clue is some(seen) and facet.is_observable() { evidence.push(seen) }
+  Label { ..self, evidence }
+}
 
 const max_typos = 3
 

@@ -1,4 +1,4 @@
-.portrait { display: block; width: 100%; }
+.portrait { display: block; width: 100%; overflow: visible; }
 path { fill: none; stroke: var(--callout, var(--faint-ink)); stroke-width: 0.6; }
 circle { fill: white; stroke: var(--ink); stroke-width: 0.7; }
 

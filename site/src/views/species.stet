@@ -6,6 +6,7 @@ import ../fauna/stories { biography }
 import ../place
 import ../rules/features { Facet }
 import ./beetle { Beetle, describe }
+import ./comparison { Comparison }
 import ./label_form { LabelForm }
 import ./portrait { Portrait }
 import ./prose { Prose }
@@ -47,6 +48,7 @@ pub view SpeciesPage(population: Int) {
     </figure>
   </article>
   <NameHistory holders={@holders}/>
+  if place.traced is some(traced) { <Comparison traced={traced}/> }
 }
 
 view NameHistory(holders: [Int]) {

@@ -6,6 +6,7 @@ import ../fauna/literature { present_year }
 import ../place
 import ../rules/label { Label, suggestions }
 import ../rules/tracing { Tracing }
+import ./comparison { Comparison }
 import ./label_form { LabelForm }
 import ./prose { Prose }
 import ./ribbon_chart { Lighting, RibbonChart }
@@ -40,6 +41,7 @@ pub view Tracer() {
         lighting={lighting_for(traced)}
       />
     </section>
+    <Comparison traced={traced}/>
   }
 }
 

@@ -1,0 +1,120 @@
+// A label's candidates side by side, under the questions that could settle it.
+import ../fauna/fauna { concept_of, closest_form }
+import ../fauna/findings { progress }
+import ../fauna/stories { in_words }
+import ../place
+import ../rules/differences { is_decisive, states_of, tells_apart }
+import ../rules/features { Facet, Feature }
+import ../rules/tracing { Tracing }
+import ../rules/verdict { mismatches }
+import ./portrait { Portrait }
+import ./prose { Prose }
+import ./range_map { RangeMap }
+
+const observable: List<Facet> = Facet.all.filter(facet => facet.is_observable())
+
+pub view Comparison(traced: Tracing) {
+  live rivals = traced.today.map(id => copy concept_of(id))
+
+  // A sole candidate has no differences, so all of its traits are shown, to check the specimen by.
+  live compared = observable.filter(facet => @rivals.size == 1 or tells_apart(facet, @rivals))
+  live alike = observable.filter(facet => not @compared.has(facet))
+
+  <section class="graphic">
+    <h2>
+      if @rivals.size == 1 {
+        "The only candidate"
+      } else {
+        "The {@rivals.size} candidates, side by side"
+      }
+    </h2>
+    <p class="legend">
+      if @rivals.size > 1 {
+        "Their differences are called out, and any highlighted one would settle the label by itself."
+      } else {
+        "Check the specimen against it, in case the label was wrong from the start."
+      }
+      if not @alike.is_empty() {
+        <span class="alike">
+          " They’re alike in {in_words(@alike.map(facet => facet.label.lower_ascii()))}."
+        </span>
+      }
+    </p>
+    <Questions traced={traced} compared={@compared}/>
+    <ul class="candidates" class.sole={@rivals.size == 1}>
+      for id in traced.today {
+        <Candidate id={id} traced={traced} compared={@compared}/>
+      }
+    </ul>
+  </section>
+}
+
+view Questions(traced: Tracing, compared: [Facet]) {
+  <div class="questions">
+    for facet in observable {
+      answer = traced.evidence.first_where(clue => clue.facet() == facet)
+      if answer is none and not compared.has(facet) { continue }
+      <label>
+        if facet == :region { "Caught in" } else { {facet.label} }
+        <select
+          value={answer?.slug() else ""}
+          on.change={place.observe(facet, Feature.from_slug(value))}
+        >
+          <option value="">"Not known"</option>
+          for state in facet.features() key state.slug() {
+            <option value={state.slug()}>{state.label()}</option>
+          }
+        </select>
+      </label>
+    }
+    <p class="progress" role="status"><Prose text={progress(traced)}/></p>
+  </div>
+}
+
+view Candidate(id: Int, traced: Tracing, compared: [Facet]) {
+  concept = concept_of(id)
+  objections =
+    in_words(mismatches(concept, traced.evidence).map(clue => clue.facet().label.lower_ascii()))
+  is_possible = traced.outcome.still_possible(traced.today).has(id)
+  is_answer = traced.outcome == :settled(id)
+
+  // A note on the picture would mislead about a trait that varies within the species.
+  constant = compared.filter(facet => states_of(concept, facet).size == 1)
+
+  <li class="candidate" class.ruled-out={not is_possible} class.answer={is_answer}>
+    <header>
+      <p class="kicker">
+        if is_answer {
+          "This is it"
+        } else if not is_possible {
+          "Ruled out by {objections}"
+        } else if objections != "" {
+          "Differs in {objections}"
+        } else {
+          "Possible"
+        }
+      </p>
+      <h3><a href={place.link_to_species(id)}><i>{concept.name.binomial()}</i></a></h3>
+      <small>{concept.name.citation()}</small>
+    </header>
+    <div class="picture">
+      <Portrait traits={closest_form(id, traced.evidence)} noted={constant}/>
+    </div>
+    <dl>
+      for facet in compared { <States id={id} facet={facet} today={traced.today}/> }
+    </dl>
+    <div class="range"><RangeMap features={concept.features}/></div>
+  </li>
+}
+
+view States(id: Int, facet: Facet, today: [Int]) {
+  rivals = today.map(other => copy concept_of(other))
+
+  <dt>{facet.label}</dt>
+  <dd>
+    for i, state in states_of(concept_of(id), facet) key i {
+      if i > 0 { " or " }
+      if is_decisive(state, rivals) { <mark>{state.label()}</mark> } else { {state.label()} }
+    }
+  </dd>
+}
