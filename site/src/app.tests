@@ -4,19 +4,23 @@ import ./rules/features { Feature, all_features, features_of }
 
 with test_tabs
 
+fn is_listed(tab: BrowserTab, binomial: Text) -> Bool {
+  tab.texts(css(".specimen i")).has(binomial)
+}
+
 test "the catalog opens on today's species, each with its picture" {
   tab = open_tab("/")
   expect tab.count(css(".specimen .beetle")) == 288
-  expect tab.is_visible("Chrysalba picta") and not tab.is_visible("Aurelissa vidua")
+  expect is_listed(tab, "Chrysalba picta") and not is_listed(tab, "Aurelissa vidua")
 }
 
 test "the slider shows the names of its year" {
   tab = open_tab("/")
   tab.type("Year", "1933")
-  expect tab.is_visible("Aurelissa picta") and tab.is_visible("Aurelissa vidua")
-  expect not tab.is_visible("Chrysalba picta")
+  expect is_listed(tab, "Aurelissa picta") and is_listed(tab, "Aurelissa vidua")
+  expect not is_listed(tab, "Chrysalba picta")
   tab.type("Year", "1934")
-  expect tab.is_visible("Chrysalba picta") and not tab.is_visible("Aurelissa picta")
+  expect is_listed(tab, "Chrysalba picta") and not is_listed(tab, "Aurelissa picta")
   tab.reload()
   expect tab.value("Year") == "1934"
 }
@@ -80,7 +84,7 @@ test "a count says how many species choosing it will show" {
   expect promised == ["{tab.count(css(".specimen"))}"]
 
   // In 1950 the blue insularis includes the green beetles that used to be montana.
-  expect tab.is_visible("Aurelissa insularis") and not tab.is_visible("Aurelissa montana")
+  expect is_listed(tab, "Aurelissa insularis") and not is_listed(tab, "Aurelissa montana")
 }
 
 test "moving the slider keeps the filters, even through years when nothing fits them" {
@@ -173,17 +177,19 @@ test "a label's date decides which ribbons light up" {
 }
 
 test "a doubtful date rules nothing out, and the page says why" {
-  (date, reason) = each(
+  doubts = [
     ("", "has no date"),
     ("'25", "one full year"),
     ("2925", "one full year"),
     ("1960", "wasn’t in use in 1960"),
     ("1922", "had 2 meanings"),
-  )
+  ]
   tab = open_tab("/?page=trace")
-  trace_on(tab, "Aurelissa picta", date)
-  expect tab.texts(css("h1")) == ["Today it could be any of 4 species"]
-  expect tab.has_text(css(".standfirst"), reason)
+  for (date, reason) in doubts {
+    trace_on(tab, "Aurelissa picta", date)
+    expect tab.texts(css("h1")) == ["Today it could be any of 4 species"]
+    expect tab.has_text(css(".standfirst"), reason)
+  }
 }
 
 test "a misspelled name gets suggestions, which keep the date" {
@@ -270,6 +276,22 @@ test "twins from the region that they share can't be settled" {
 
 test "a variable species is drawn in the form that the filters ask for" {
   tab = open_tab("/?year=1950&only=red")
-  expect tab.is_visible("Cornavia rex")
+  expect is_listed(tab, "Cornavia rex")
   expect tab.count(css(".specimen .shell-red")) == tab.count(css(".specimen"))
+}
+
+test "the front page traces a label, and keeps the filters meanwhile" {
+  tab = open_tab("/?only=nyberg")
+  trace_on(tab, "Aurelissa vidua", "1925")
+  expect tab.texts(css(".candidate h3")) == ["Taurella rex", "Taurella regulus"]
+  tab.click("Catalog")
+  expect tab.is_checked("Nyberg")
+}
+
+test "each sample label is a tangle with several candidates" {
+  tab = open_tab("/?page=trace")
+  for tangle, total in [4, 3, 2, 2, 3, 2] {
+    tab.click(css("li:nth-child({tangle + 1}) > .sample"))
+    expect tab.count(css(".candidate")) == total
+  }
 }

@@ -10,6 +10,7 @@ import ./comparison { Comparison }
 import ./label_form { LabelForm }
 import ./prose { Prose }
 import ./ribbon_chart { Lighting, RibbonChart }
+import ./sample_labels { SampleLabels }
 
 pub view Tracer() {
   <title>"Trace a label · Beetle Names Through Time"</title>
@@ -43,6 +44,7 @@ pub view Tracer() {
     </section>
     <Comparison traced={traced}/>
   }
+  <SampleLabels/>
 }
 
 pub fn lighting_for(traced: Tracing) -> Lighting {
