@@ -8,7 +8,7 @@ import ./rules/label { Label }
 
 pub type Year = Int where first_year <= it <= present_year
 
-pub type Screen = catalog | tracer | species(population: Int)
+pub type Screen = catalog | tracer | index | species(population: Int)
 
 pub data Address {
   screen: Screen = :catalog,
@@ -38,6 +38,7 @@ pub fn Address.parse(query: Str) -> Address {
 fn parse_screen(query: Str) -> Screen {
   match url.find_param(query, "page") else "" {
     "trace" => :tracer
+    "index" => :index
     epithet => :species(population_named(epithet) else return :catalog)
   }
 }
@@ -68,6 +69,7 @@ pub fn Address.query(self) -> Text {
   match @screen {
     :catalog => {}
     :tracer => url.add_param(edit query, "page", "trace")
+    :index => url.add_param(edit query, "page", "index")
     :species(population) => url.add_param(edit query, "page", fauna.populations[population].epithet)
   }
 

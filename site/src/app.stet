@@ -2,6 +2,7 @@ import ./place
 import ./views/beetle { BeetleDefinitions }
 import ./views/catalog { Catalog }
 import ./views/masthead { Masthead }
+import ./views/name_index { NameIndex }
 import ./views/species { SpeciesPage }
 import ./views/timeline { Timeline }
 import ./views/tracer { Tracer }
@@ -15,6 +16,7 @@ view Page() {
       match place.here.screen {
         :catalog => <Catalog/>
         :tracer => <Tracer/>
+        :index => <NameIndex/>
         :species(population) => <SpeciesPage population={population}/>
       }
     </main>

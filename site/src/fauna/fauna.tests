@@ -51,3 +51,10 @@ test "no species is in a genus before it's founded, or while it's abolished" {
   expect genera.has(:serravia) == (year >= 1989)
   expect genera.has(:cryptavia) == (year >= 2016)
 }
+
+test "once a population is known, it's in some species ever after" {
+  for concept in fauna.history.concepts {
+    until = concept.until else continue
+    expect concept.populations.all(population => holder_in(population, until) is not none)
+  }
+}

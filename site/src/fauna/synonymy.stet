@@ -1,0 +1,32 @@
+// The index of names, which has an entry for every name that was ever used.
+import fields
+import ../rules/trace { candidates, meanings }
+import ./fauna { binomial_of, binomials, concept_of, fauna, holder_in }
+
+pub data Entry { name: Text, author: Text, since: Int, standing: Text = "", today: Text }
+
+pub Entry is fields.Fields
+
+const uses: List<List<Int>> = binomials.map(binomial => meanings(fauna.history, binomial, none))
+const entries: List<Entry> = uses.map(concepts => entry_for(concepts))
+
+fn entry_for(concepts: [Int]) -> Entry {
+  Entry {
+    name: binomial_of(concepts[0]),
+    author: Set.of(concepts.map(id => concept_of(id).name.citation())).keys().join(" and "),
+    since: concept_of(concepts[0]).from,
+    today: candidates(fauna.history, concepts).map(binomial_of).join(", "),
+  }
+}
+
+pub fn entries_in(year: Int) -> List<Entry> {
+  List.filled_by(entries.size, i => Entry { ..entries[i], standing: standing(uses[i], year) })
+}
+
+// A name that's out of use is a synonym of the species that has the population it was coined for.
+fn standing(concepts: [Int], year: Int) -> Text {
+  if concepts.any(id => concept_of(id).is_accepted_in(year)) { return "Accepted" }
+  last = concepts.last_where(id => concept_of(id).from <= year) else return "Not yet used"
+  holder = holder_in(fauna.name_bearers[last], year) else panic("a population was lost")
+  "Synonym of *{binomial_of(holder)}*"
+}

@@ -1,0 +1,35 @@
+import extra/data_table { DataTable }
+import ../fauna/synonymy { entries_in }
+import ../place
+import ./prose { Prose }
+
+pub view NameIndex() {
+  live entries = entries_in(place.year)
+  live columns = [
+    data_table.column("name", "Name"),
+    data_table.column("author", "Author"),
+    data_table.column("since", "First used"),
+    data_table.column("standing", "In {place.year}"),
+    data_table.column("today", "Today, an undated label could be"),
+  ]
+  live table = data_table.table(@entries, entry => entry.name, @columns, default_sort: "name")
+
+  <title>"Index of names · Beetle Names Through Time"</title>
+  <header>
+    <p class="kicker">"Index of names"</p>
+    <h1>"All {@entries.size} names, and what became of them"</h1>
+  </header>
+  <DataTable table={@table} label="Names">
+    view cell(entry, field) {
+      match field {
+        "name" => <a class="row-link" href={place.link_to_label(entry.name, "")}>
+          <i>{entry.name}</i>
+        </a>
+        "since" => "{entry.since}"
+        "standing" => <span><Prose text={entry.standing}/></span>
+        "today" => <i class="candidates">{entry.today}</i>
+        else => "{@table.cell_text(entry, field)}"
+      }
+    }
+  </DataTable>
+}
