@@ -26,6 +26,9 @@ h1, h2, h3 { margin: 0; font-family: var(--font-heading); }
   color: var(--ink);
 }
 
+/* The timeline sticks to the top, and mustn't cover what has the focus. */
+html { scroll-padding-top: 6.5rem; }
+
 main { outline: none; }
 h1 { font-size: clamp(2rem, 4.4vw, 3.1rem); line-height: 1.05; letter-spacing: -0.015em; }
 .standfirst { margin: 1rem 0 0; font: 1.15rem/1.45 var(--font-heading); }

@@ -165,6 +165,10 @@ test "a label's date decides which ribbons light up" {
   expect lit_ribbons(tab).join(" ")
     == "picta picta montana picta insularis montana insularis fumosa"
   expect tab.texts(css(".glow-unlit > g > .epithet")) == ["insularis"]
+  expect tab.texts(css(".standfirst")) == [
+    "In 1908, Aurelissa picta meant what Thorne had meant by it in 1901. "
+      + "That held until Voss’s revision of 1922.",
+  ]
   expect tab.count(css(".pin")) == 1 and tab.count(css(".joint.glow-unlit")) == 1
   tab.type("Year", "1950")
   expect tab.texts(css(".filing"))
@@ -243,7 +247,7 @@ test "a label stays ambiguous until locality and traits settle it" {
   tab = open_tab(jewel_label)
   tab.type("Caught in", "Great Wood")
   expect tab.texts(css("h1, .progress"))
-    == ["Today it could be either of 2 species", "Still ambiguous: 2 of the 4 fit."]
+    == ["Today it could be either of two species", "Still ambiguous: 2 of the 4 fit."]
   expect standings(tab) == ["Possible", "Possible", "Ruled out by region", "Ruled out by region"]
   tab.type("Markings", "Striped")
   tab.type("Year", "1950")
@@ -252,7 +256,7 @@ test "a label stays ambiguous until locality and traits settle it" {
   expect standings(tab)[..2] == ["Ruled out by markings", "This is it"]
   expect lit_ribbons(tab) == ["picta", "montana", "insularis", "montana"]
   tab.type("Markings", "Not known")
-  expect tab.texts(css("h1")) == ["Today it could be either of 2 species"]
+  expect tab.texts(css("h1")) == ["Today it could be either of two species"]
 }
 
 test "clues that disagree settle nothing, and the next label starts without them" {
@@ -312,4 +316,19 @@ test "the index gives a name's standing in the chosen year, and its candidates t
   expect tab.texts(css("tbody td"))[3] == "Not yet used"
   tab.click("Aurelissa vidua")
   expect tab.texts(css(".candidate h3")) == ["Taurella rex", "Taurella regulus"]
+}
+
+test "a trait that varies in every candidate is spelled out, and isn't called a difference" {
+  tab = open_tab("/?page=trace&name=Limnaria+aurora&date=1936")
+  expect tab.has_text(css(".alike"), "color (each can be red or gold)")
+  expect tab.texts(css(".candidate .state")) == ["Combed", "Clubbed"]
+}
+
+test "every screen fits a phone" {
+  tab = open_tab("/?only=nyberg")
+  tab.resize(360, 740)
+  for path in ["/?only=nyberg", "/?page=montana&year=1950", jewel_label, "/?page=index"] {
+    tab.visit(path)
+    expect not tab.overflows_horizontally(css("html"))
+  }
 }

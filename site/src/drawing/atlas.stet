@@ -39,7 +39,7 @@ pub table center_of(region: Region) -> Point {
   :fells     => Point(200.0, 50.0)
   :wood      => Point(143.0, 124.0)
   :mountains => Point(236.0, 116.0)
-  :marshes   => Point(324.0, 126.0)
+  :marshes   => Point(334.0, 126.0)
   :plains    => Point(272.0, 196.0)
   :coast     => Point(174.0, 222.0)
   :gull      => Point(48.0, 218.0)

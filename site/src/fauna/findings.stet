@@ -4,7 +4,7 @@ import ../rules/features { Facet, Feature }
 import ../rules/label { Label, read_name, read_year }
 import ../rules/tracing { Tracing }
 import ./fauna { binomial_of, binomials, concept_of, fauna }
-import ./literature { present_year }
+import ./literature { latest_work, present_year }
 import ./stories { in_words }
 
 // Returns none if nobody ever published the name.
@@ -16,7 +16,7 @@ pub fn trace_label(written: Label) -> Tracing? {
 pub fn headline(traced: Tracing) -> Text {
   match traced.outcome {
     :settled(only) => "Today it is *{binomial_of(only)}*"
-    :ambiguous(left) if left.size == 2 => "Today it could be either of 2 species"
+    :ambiguous(left) if left.size == 2 => "Today it could be either of two species"
     :ambiguous(left) => "Today it could be any of {left.size} species"
     :contradicted => "The specimen doesn’t fit its label"
   }
@@ -41,7 +41,8 @@ pub fn reading(traced: Tracing, date: Str) -> Text {
 
   meant = concept_of(traced.starts[0])
   if meant.until is some(until) {
-    "In {year}, {name} had the meaning that it kept from {meant.from} to {until}."
+    "In {year}, {name} meant what {latest_work(meant.from).author.label} had meant by it in "
+      + "{meant.from}. That held until {latest_work(until).author.label}’s revision of {until}."
   } else {
     "In {year}, {name} already meant what it means today."
   }

@@ -14,6 +14,9 @@ pub fn Label.observing(self, facet: Facet, clue: Feature?) -> Label {
 
 const max_typos = 3
 
+// This is longer than any name, and keeps a pasted page of text from stalling the suggestions.
+const max_compared_bytes = 60
+
 fn words_of(text: Str) -> List<Text> {
   var spaced = ""
   for letter in text_search.fold(text).chars {
@@ -48,7 +51,7 @@ pub fn suggestions(text: Str, binomials: [Text]) -> List<Text> {
 
   if not begun.is_empty() { return begun }
 
-  wanted = typed.join(" ")
+  wanted = typed.join(" ").first_bytes(max_compared_bytes)
   binomials
     .filter(
       binomial => typed.has(binomial.cut(' ').1 else "") or typos(wanted, binomial) <= max_typos

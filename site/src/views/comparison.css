@@ -5,7 +5,7 @@ label { flex: 0 1 9.5rem; gap: 0.15rem; margin: 0; font-size: 0.78rem; }
 .candidates {
   display: grid;
   grid: repeat(4, auto) / auto-flow minmax(14.5rem, 1fr);
-  margin: 1rem 0 0;
+  margin: 1rem 0 2.5rem;
   padding: 0;
   overflow-x: auto;
   list-style: none;
@@ -44,7 +44,7 @@ dl { display: grid; grid-template-columns: 4.75rem 1fr; align-content: start; ga
 dt, dd { margin: 0; padding: 0.3rem 0; border-top: 1px solid var(--rule); font-weight: 400; }
 
 /* A range often takes two lines, and the rows below it should still line up across the candidates. */
-dd:first-of-type { min-height: calc(2lh + 0.7rem); }
+.candidates:not(.sole) dd:first-of-type { min-height: calc(2lh + 0.7rem); }
 mark { padding: 0 0.15rem; background: var(--highlight); color: inherit; white-space: nowrap; }
 
 @media (min-width: 48rem) {

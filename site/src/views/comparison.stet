@@ -5,6 +5,7 @@ import ../fauna/stories { in_words }
 import ../place
 import ../rules/differences { is_decisive, states_of, tells_apart }
 import ../rules/features { Facet, Feature }
+import ../rules/history { Concept }
 import ../rules/tracing { Tracing }
 import ../rules/verdict { mismatches }
 import ./portrait { Portrait }
@@ -36,7 +37,7 @@ pub view Comparison(traced: Tracing) {
       }
       if not @alike.is_empty() {
         <span class="alike">
-          " They’re alike in {in_words(@alike.map(facet => facet.label.lower_ascii()))}."
+          " They’re alike in {in_words(@alike.map(facet => shared_trait(facet, @rivals[0])))}."
         </span>
       }
     </p>
@@ -47,6 +48,13 @@ pub view Comparison(traced: Tracing) {
       }
     </ul>
   </section>
+}
+
+// A trait that varies is spelled out, since the pictures may show different forms of it.
+fn shared_trait(facet: Facet, concept: Concept) -> Text {
+  states = states_of(concept, facet).map(state => state.label().lower_ascii())
+  if states.size == 1 or facet == :region { return facet.label.lower_ascii() }
+  "{facet.label.lower_ascii()} (each can be {in_words(states, conjunction: "or")})"
 }
 
 view Questions(traced: Tracing, compared: [Facet]) {

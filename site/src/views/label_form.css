@@ -26,7 +26,7 @@
 
 .name { grid-column: 1 / -1; }
 label { gap: 0; margin: 0; color: var(--faint-ink); font-size: 0.75rem; font-weight: 400; }
-button { margin: 0; }
+button { align-self: end; margin: 0; }
 
 label :global(input) {
   width: 100%;

@@ -2,7 +2,7 @@
 import widgets/combobox { Combobox }
 import ../fauna/fauna { binomials }
 import ../place
-import ../rules/label { Label, suggestions }
+import ../rules/label { read_name, suggestions }
 
 const max_suggestions = 8
 
@@ -11,7 +11,13 @@ pub view LabelForm() {
   live entered_date = place.written?.date else ""
   var name = ""
   var date = ""
-  live offered: List<Text> = suggestions(@name, binomials).first_items(max_suggestions)
+
+  // Once the name is complete, the list would only cover the date's field.
+  live offered: List<Text> = if read_name(@name, binomials) is none {
+    suggestions(@name, binomials).first_items(max_suggestions)
+  } else {
+    []
+  }
 
   task follow_address {
     restart on @entered_name, @entered_date

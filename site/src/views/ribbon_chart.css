@@ -1,4 +1,5 @@
 .scroller { overflow-x: auto; }
+.hint { margin: 0 0 0.75rem; color: var(--red-ink); font-size: 0.8rem; }
 svg { display: block; width: 100%; }
 
 .annotations { display: flex; align-items: flex-end; margin: 0; padding: 0; list-style: none; }
@@ -13,19 +14,21 @@ svg { display: block; width: 100%; }
 .cursor text { fill: var(--red-ink); font-size: 13px; font-weight: 700; }
 
 .glow-lit { --strength: 100%; }
-.glow-faded { --strength: 25%; }
+.glow-faded { --strength: 30%; }
 .glow-unlit { --strength: 0%; }
 
 /* The delay makes a change of light run along the ribbons from left to right. */
 .band, stop {
-  --tint: color-mix(in srgb, var(--genus) var(--strength), #ebe6da);
-  transition: fill 0.3s, stop-color 0.3s;
+  --tint: color-mix(in srgb, var(--genus) var(--strength), #e6e2d9);
+  transition: fill 0.3s, stroke 0.3s, stop-color 0.3s;
   transition-delay: calc(var(--x) * 0.4ms);
 }
 
 /* Where two ribbons cross, both show. */
-.band, .joint { mix-blend-mode: multiply; }
-.band { fill: var(--tint); }
+.joints { isolation: isolate; }
+.joint { mix-blend-mode: multiply; }
+
+.band { fill: var(--tint); stroke: var(--tint); stroke-width: 0.8; }
 stop { stop-color: var(--tint); }
 
 .ribbon { fill: var(--faint-ink); text-decoration: none; }

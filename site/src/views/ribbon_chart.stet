@@ -26,6 +26,7 @@ pub view RibbonChart(family: [Int], lighting: Lighting) {
   live links = @chart.links(fauna.history)
   live all_ribbons = family.map(id => @chart.ribbon(id))
 
+  <p class="hint narrow-only">"Scroll the chart sideways to reach today →"</p>
   <div class="scroller" tabindex="0" role="group" aria-label="Ribbon chart">
     <div class="chart" style.min-width="{@chart.width() * 0.76}px">
       <ol class="annotations">
@@ -40,9 +41,11 @@ pub view RibbonChart(family: [Int], lighting: Lighting) {
           <path class="leader" d="M{@chart.left_of(column) + 0.5} 0V{@chart.height - 24.0}"/>
         }
         <YearCursor chart={@chart}/>
-        for link in @links key "{link.parent}-{link.child}" {
-          <Joint link={link} glow={lighting.between(link.parent, link.child)}/>
-        }
+        <g class="joints">
+          for link in @links key "{link.parent}-{link.child}" {
+            <Joint link={link} glow={lighting.between(link.parent, link.child)}/>
+          }
+        </g>
         for ribbon in @all_ribbons {
           <NamedRibbon
             ribbon={ribbon}
@@ -60,7 +63,7 @@ view Annotation(family: [Int], year: Int) {
 
   <div>
     <b>"{year}"</b>
-    for change in changes { <span class="deed">" {change.label}"</span> }
+    <span class="deed">" {changes.keys().map(change => Text(change.label)).join(", ")}"</span>
     for note in notes_on(family, year) { <p><Prose text={note}/></p> }
   </div>
 }
@@ -100,7 +103,9 @@ view NamedRibbon(ribbon: Ribbon, glow: Glow, is_pinned: Bool) {
     >
       <path class="band" d={ribbon.outline} style.--x="{ribbon.left.x}"/>
       <g transform="translate({ribbon.left.plus(9.0, 0.0).pair()})"><Caption name={name}/></g>
-      if is_pinned { <g transform="translate({ribbon.right.pair()})"><Pin/></g> }
+      if is_pinned {
+        <g transform="translate({ribbon.left.plus(94.0, 0.0).pair()})"><Pin/></g>
+      }
       if concept.until is none {
         <g class="today" transform="translate({ribbon.right.pair()})">
           <g transform="translate(38 -3) scale(0.31)">

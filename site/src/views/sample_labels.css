@@ -1,4 +1,3 @@
-section { margin-top: 1.25rem; }
 h2 { color: var(--faint-ink); font: 0.8rem var(--font-sans); letter-spacing: 0; }
 
 ul {
@@ -28,4 +27,4 @@ li { margin: 0; }
 
 .sample:hover { border-color: var(--red-ink); }
 b { display: block; font: 700 0.95rem/1.1 var(--font-heading); }
-small { display: block; margin-top: 0.25rem; color: var(--faint-ink); font: 0.7rem/1.15 var(--font-typewriter); }
+small { display: block; margin-top: 0.25rem; color: var(--faint-ink); font: 0.7rem/1.15 var(--font-typewriter); letter-spacing: -0.04em; }

@@ -20,7 +20,7 @@ view Sample(tangle: Tangle) {
   <li>
     <a class="sample" href={place.link_to_label(tangle.binomial, "{tangle.dated}")}>
       <Beetle traits={name_bearer(meant).traits}/>
-      <span><b>{tangle.title}</b> <small>"{tangle.binomial}, {tangle.dated}"</small></span>
+      <span><b>{tangle.title}</b> <small>{tangle.binomial} <br/> "{tangle.dated}"</small></span>
     </a>
   </li>
 }

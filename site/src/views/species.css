@@ -3,6 +3,8 @@
 figure { margin: 0; padding-left: 2rem; border-left: 1px solid var(--rule); }
 figcaption { margin: 0 0 0.75rem; color: var(--ink); font-size: 0.9rem; font-weight: 700; }
 
+.beside-form { align-items: start; margin: 0.25rem 0 1.25rem; }
+
 /* The room is kept when it's empty, so that the page holds still while the slider moves. */
 .forms { display: flex; align-items: center; min-height: 5.5rem; }
 .forms p { flex: 1 0 5rem; margin: 0; color: var(--faint-ink); font-size: 0.8rem; line-height: 1.25; }
@@ -10,7 +12,7 @@ figcaption { margin: 0 0 0.75rem; color: var(--ink); font-size: 0.9rem; font-wei
 
 @media (max-width: 64rem) {
   .profile { grid-template-columns: 1.3fr 1fr; }
-  header { grid-column: 1 / -1; }
+  .profile header { grid-column: 1 / -1; }
   figure { padding: 0; border: 0; }
 }
 

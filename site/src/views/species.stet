@@ -63,8 +63,9 @@ view NameHistory(holders: [Int]) {
     <div class="beside-form">
       <header aria-live="polite">
         if place.traced is some(traced) and place.written is some(written) {
-          <h2>"The label: " <Prose text={headline(traced)}/></h2>
-          <p class="reading">
+          <p class="kicker">"Your label"</p>
+          <h2><Prose text={headline(traced)}/></h2>
+          <p>
             <Prose text="{reading(traced, written.date)} "/>
             <button class="link" on.click={place.remove_label()}>"Put the label away"</button>
           </p>

@@ -44,19 +44,19 @@ input::-webkit-slider-thumb {
   width: 14px;
   height: 2.6rem;
   margin: 0;
-  border: 3px solid var(--paper);
+  border: 2px solid var(--paper);
   border-radius: 7px;
   background: var(--red-ink);
-  box-shadow: 0 0 0 1px var(--red-ink);
+  box-shadow: none;
 }
 
 input::-moz-range-thumb {
-  width: 8px;
+  width: 10px;
   height: 2.2rem;
-  border: 3px solid var(--paper);
+  border: 2px solid var(--paper);
   border-radius: 7px;
   background: var(--red-ink);
-  box-shadow: 0 0 0 1px var(--red-ink);
+  box-shadow: none;
 }
 
 .latest-work {
