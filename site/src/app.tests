@@ -332,3 +332,9 @@ test "every screen fits a phone" {
     expect not tab.overflows_horizontally(css("html"))
   }
 }
+
+test "random use doesn't break any screen" {
+  set_time_limit(3m)
+  tab = open_tab(each("/?only=nyberg", "/?page=argus", "/?page=index", jewel_label))
+  tab.run_random_steps(25)
+}

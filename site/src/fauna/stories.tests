@@ -19,3 +19,9 @@ expect story_of("picta").contains("In 1922 it kept that name through a split.")
 expect story_of("marchettii").contains("In 1957 it was renamed *Noctivella marchettii*.")
 expect story_of("obscura").ends_with("Nobody has seen a reason to change that.")
 expect in_words(["a"]) == "a" and in_words(["a", "b", "c"], conjunction: "or") == "a, b or c"
+
+test "a routine note says which names were split off or sunk" {
+  // These are the jewel beetles' concepts of 1922 and 1948.
+  expect routine_deed([2, 3]) == "splits *montana* from *picta*, which now means less than it did"
+  expect routine_deed([5]) == "sinks *montana* into *insularis*, which has priority"
+}
