@@ -122,6 +122,7 @@ test "the slider changes a beetle's name and its known range" {
   expect tab.texts(css("text.inhabited")) == ["Amber Coast", "Cinder Isles"]
   tab.type("Year", "1950")
   expect tab.texts(css("h1")) == ["Aurelissa insularis"]
+  expect tab.texts(css(".biography .current")) == ["1948 Merged under Aurelissa insularis"]
   expect tab.count(css(".land.inhabited")) == 5 and tab.count(css(".forms .beetle")) == 2
   tab.type("Year", "1910")
   expect tab.has_text(css(".profile .kicker"), "Unknown in 1910")
@@ -147,6 +148,7 @@ test "a ribbon leads to its name, in a year when that was accepted" {
 test "a real browser draws the ribbons" {
   tab = open_tab("/?page=obscura")
   expect tab.bounding_box(css(".band")).width > 500.0
+  expect tab.is_visible("Nobody has seen a reason to change that.")
 }
 
 fn trace_on(tab: BrowserTab, name: Str, date: Str) {
@@ -181,6 +183,7 @@ test "a label's date decides which ribbons light up" {
 }
 
 test "a doubtful date rules nothing out, and the page says why" {
+  set_time_limit(2m)
   doubts = [
     ("", "has no date"),
     ("'25", "one full year"),

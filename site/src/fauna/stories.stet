@@ -1,5 +1,5 @@
 // Puts revisions into words. Asterisks mark the italics.
-import ./fauna { binomial_of, concept_of, fauna, holders_of, name_bearer }
+import ./fauna { binomial_of, concept_of, fauna, name_bearer }
 
 pub table Change | label: Str {
   described      | "Described"
@@ -28,25 +28,18 @@ pub fn in_words(items: [Text], conjunction: Str = "and") -> Text {
   "{items[..items.size - 1].join(", ")} {conjunction} {items[items.size - 1]}"
 }
 
-// Tells what has happened to a population, from its discovery until today.
-pub fn biography(population: Int) -> Text {
-  holders = holders_of(population)
-  var sentences = holders.map(chapter)
-  if holders.size == 1 { sentences.push("Nobody has seen a reason to change that.") }
-  sentences.join(" ")
-}
-
-fn chapter(id: Int) -> Text {
-  (name, year) = ("*{binomial_of(id)}*", concept_of(id).from)
+// Says what happened to a beetle when it came under a concept.
+pub fn chapter(id: Int) -> Text {
+  name = "*{binomial_of(id)}*"
   kept_name = concept_of(id).parents.any(parent => binomial_of(parent) == binomial_of(id))
   match origin_of(id) {
-    :described => "It entered the books in {year} as {name}."
-    :split if kept_name => "In {year} it kept that name through a split."
-    :split => "In {year} it was split off as {name}."
-    :merged => "In {year} it was merged with another species under {name}."
-    :moved => "In {year} a change of genus made it {name}."
-    :renamed => "In {year} it was renamed {name}."
-    :redrawn => "In {year} the lines were redrawn, and it fell under {name}."
+    :described => "Enters the books as {name}"
+    :split if kept_name => "Stays {name} in a split"
+    :split => "Split off as {name}"
+    :merged => "Merged under {name}"
+    :moved => "Moves, becoming {name}"
+    :renamed => "Renamed {name}"
+    :redrawn => "Regrouped under {name}"
   }
 }
 

@@ -1,23 +1,24 @@
-import ./fauna { population_named }
+import ./fauna { holders_of, population_named }
 
-fn story_of(epithet: Str) -> Text {
-  biography(population_named(epithet) else panic("no such beetle"))
+fn story_of(epithet: Str) -> List<Text> {
+  holders_of(population_named(epithet) else panic("no such beetle")).map(chapter)
 }
 
-expect story_of("montana")
-  == "It entered the books in 1901 as *Aurelissa picta*. "
-    + "In 1922 it was split off as *Aurelissa montana*. "
-    + "In 1948 it was merged with another species under *Aurelissa insularis*. "
-    + "In 1995 it was split off as *Aurelissa montana*."
+expect story_of("montana") == [
+  "Enters the books as *Aurelissa picta*",
+  "Split off as *Aurelissa montana*",
+  "Merged under *Aurelissa insularis*",
+  "Split off as *Aurelissa montana*",
+]
 
-expect story_of("rubella")
-  == "It entered the books in 1917 as *Limnaria ignea*. "
-    + "In 1953 a change of genus made it *Vesperina ignea*. "
-    + "In 1983 the lines were redrawn, and it fell under *Vesperina aurora*."
+expect story_of("rubella") == [
+  "Enters the books as *Limnaria ignea*",
+  "Moves, becoming *Vesperina ignea*",
+  "Regrouped under *Vesperina aurora*",
+]
 
-expect story_of("picta").contains("In 1922 it kept that name through a split.")
-expect story_of("marchettii").contains("In 1957 it was renamed *Noctivella marchettii*.")
-expect story_of("obscura").ends_with("Nobody has seen a reason to change that.")
+expect story_of("picta")[1] == "Stays *Aurelissa picta* in a split"
+expect story_of("marchettii")[1] == "Renamed *Noctivella marchettii*"
 expect in_words(["a"]) == "a" and in_words(["a", "b", "c"], conjunction: "or") == "a, b or c"
 
 test "a routine note says which names were split off or sunk" {

@@ -1,5 +1,15 @@
-.scroller { overflow-x: auto; }
-.hint { margin: 0 0 0.75rem; color: var(--red-ink); font-size: 0.8rem; }
+.scroller { --least-width: calc(var(--full-width) * 0.7); container-type: inline-size; overflow-x: auto; }
+.chart { min-width: var(--least-width); }
+
+/* The hint has no height unless the chart is wider than its box. */
+.hint {
+  height: clamp(0px, (var(--least-width) - 100cqw) * 99, 1.75rem);
+  margin: 0;
+  overflow: hidden;
+  color: var(--red-ink);
+  font-size: 0.8rem;
+}
+
 svg { display: block; width: 100%; }
 
 .annotations { display: flex; align-items: flex-end; margin: 0; padding: 0; list-style: none; }

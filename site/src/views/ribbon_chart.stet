@@ -26,9 +26,15 @@ pub view RibbonChart(family: [Int], lighting: Lighting) {
   live links = @chart.links(fauna.history)
   live all_ribbons = family.map(id => @chart.ribbon(id))
 
-  <p class="hint narrow-only">"Scroll the chart sideways to reach today →"</p>
-  <div class="scroller" tabindex="0" role="group" aria-label="Ribbon chart">
-    <div class="chart" style.min-width="{@chart.width() * 0.76}px">
+  <div
+    class="scroller"
+    tabindex="0"
+    role="group"
+    aria-label="Ribbon chart"
+    style.--full-width="{@chart.width()}px"
+  >
+    <p class="hint" aria-hidden="true">"Scroll the chart sideways to reach today →"</p>
+    <div class="chart">
       <ol class="annotations">
         for year in @chart.years {
           <li style.width="{@chart.column_width / @chart.width() * 100.0}%">

@@ -3,6 +3,10 @@
 figure { margin: 0; padding-left: 2rem; border-left: 1px solid var(--rule); }
 figcaption { margin: 0 0 0.75rem; color: var(--ink); font-size: 0.9rem; font-weight: 700; }
 
+.biography { margin: 1.1rem 0 0; padding: 0; font: 1rem/1.25 var(--font-heading); list-style: none; }
+.biography li { display: grid; grid-template-columns: 2.75rem 1fr; margin: 0; padding: 0.3rem; border-top: 1px solid var(--rule); }
+.current { background: var(--highlight); }
+
 .beside-form { align-items: start; margin: 0.25rem 0 1.25rem; }
 
 /* The room is kept when it's empty, so that the page holds still while the slider moves. */

@@ -2,7 +2,7 @@
 import ../drawing/ribbons { family_of }
 import ../fauna/fauna { binomial_of, concept_of, fauna, holder_in, holders_of }
 import ../fauna/findings { headline, reading }
-import ../fauna/stories { biography }
+import ../fauna/stories { chapter }
 import ../place
 import ../rules/features { Facet }
 import ./beetle { Beetle, describe }
@@ -31,7 +31,7 @@ pub view SpeciesPage(population: Int) {
       </p>
       <h1><i>{@shown.name.binomial()}</i></h1>
       <p class="citation">{@shown.name.citation()}</p>
-      <p class="standfirst"><Prose text={biography(population)}/></p>
+      <Biography holders={@holders}/>
     </header>
     <figure>
       <figcaption>"How to know it"</figcaption>
@@ -49,6 +49,20 @@ pub view SpeciesPage(population: Int) {
   </article>
   <NameHistory holders={@holders}/>
   if place.traced is some(traced) { <Comparison traced={traced}/> }
+}
+
+view Biography(holders: [Int]) {
+  <ol class="biography">
+    for id in holders {
+      <li class.current={concept_of(id).is_accepted_in(place.year)}>
+        <b>"{concept_of(id).from} "</b>
+        <span><Prose text={chapter(id)}/></span>
+      </li>
+    }
+  </ol>
+  if holders.size == 1 {
+    <p class="standfirst">"Nobody has seen a reason to change that."</p>
+  }
 }
 
 view NameHistory(holders: [Int]) {
