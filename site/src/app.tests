@@ -341,3 +341,10 @@ test "random use doesn't break any screen" {
   tab = open_tab(each("/?only=nyberg", "/?page=argus", "/?page=index", jewel_label))
   tab.run_random_steps(25)
 }
+
+test "a link from far down a page opens the next one at its top" {
+  tab = open_tab(jewel_label)
+  tab.click(css(".candidate a", text: "Aurelissa fumosa"))
+  expect tab.texts(css("h1")) == ["Aurelissa fumosa"]
+  expect 100.0 < tab.bounding_box(css("h1")).y < 400.0
+}
