@@ -90,7 +90,6 @@ pub proof fn follows_population(history: History, start: Int, end: Int, populati
   decreases end
 
   if start < end {
-    prove inherits_from(history.concepts, end, start)
     holder = history.concepts[end].parents.first_where(
       parent => start <= parent < end and history.concepts[parent].populations.has(population)
     )

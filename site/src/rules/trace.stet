@@ -40,6 +40,8 @@ pub fn descendants(history: History, starts: [Int]) -> List<Int> {
   var found = List<Int>()
   for id, concept in history.concepts {
     invariant every done in found { 0 <= done < id }
+
+    // Of the concepts so far, just those that a start leads to have been found.
     invariant every done in 0..id {
       found.has(done) == any start in starts { history.leads_to(start, done) }
     }
@@ -97,6 +99,7 @@ pub proof fn true_species_is_a_candidate(
   if start <= today {
     follows_population(history, start, today, population)
   } else {
+    // This can't happen, since today's species would lead to the start, and so would have ended.
     follows_population(history, today, start, population)
     ends_before_successors(history, today, start)
   }
@@ -117,7 +120,5 @@ proof fn follow_to_today(history: History, starts: [Int], start: Int, reached: I
 
   if history.concepts.find_where(concept => concept.parents.has(reached)) is some(child) {
     follow_to_today(history, starts, start, child)
-  } else {
-    prove candidates(history, starts).has(reached)
   }
 }
