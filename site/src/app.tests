@@ -1,4 +1,6 @@
 import test_tabs { BrowserTab, css, open_tab, wait }
+import ./drawing/anatomy { build_of }
+import ./drawing/atlas { outline_of }
 import ./fauna/fauna { fauna, holder_in }
 import ./rules/features { Feature, all_features, features_of }
 
@@ -347,4 +349,44 @@ test "a link from far down a page opens the next one at its top" {
   tab.click(css(".candidate a", text: "Aurelissa fumosa"))
   expect tab.texts(css("h1")) == ["Aurelissa fumosa"]
   expect 100.0 < tab.bounding_box(css("h1")).y < 400.0
+}
+
+test "each plate counts its own species, and marks only the latest monograph's changes" {
+  tab = open_tab("/?year=1950&only=aurelissa.cornavia")
+  totals = [css(".genus-aurelissa .specimen"), css(".genus-cornavia .specimen")].map(
+    cards => "{tab.count(cards)} species"
+  )
+  expect tab.texts(css(".plate h3 small")) == totals
+  expect Set.of(tab.texts(css(".change"))).keys() == ["Merged 1948"]
+}
+
+test "the portrait and the map are drawn from the beetle's own traits and range" {
+  tab = open_tab("/?page=marchettii")
+  build = build_of(:slender)
+  expect tab.attribute(css(".portrait .beetle > :first-child .markings"), "d")
+    == build.markings(:chevrons)
+  expect tab.attribute(css(".portrait .beetle > :first-child .antenna"), "d")
+    == build.antenna(:whip)
+  expect tab.attribute(css(".land.inhabited"), "d") == outline_of(:cinder)
+  expect tab.count(css(".portrait .weapon")) == 0
+  tab.visit("/?page=rex")
+  expect tab.attribute(css(".portrait .beetle > :first-child .weapon"), "d")
+    == build_of(:stout).weapon(:horn)
+}
+
+test "the chart's cursor follows the slider" {
+  tab = open_tab("/?page=montana&year=1922")
+
+  // 1922 begins the third of six columns, which are 170 wide.
+  expect tab.attribute(css(".cursor"), "transform") == "translate(340 0)"
+  tab.type("Year", "2027")
+  expect tab.attribute(css(".cursor"), "transform") == "translate(1020 0)"
+}
+
+test "ribbons that the specimen rules out are pale, and those out of reach are gray" {
+  tab = open_tab(jewel_label)
+  tab.type("Color", "Green")
+  expect tab.texts(css(".glow-faded > g > .epithet")) == ["insularis", "fumosa"]
+  expect tab.attribute(css(".ribbon.glow-unlit"), "aria-label")
+    == "Aurelissa insularis, 1911 to 1948"
 }
