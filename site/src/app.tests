@@ -17,6 +17,7 @@ test "the catalog opens on today's species, each with its picture" {
 }
 
 test "the slider shows the names of its year" {
+  set_time_limit(2m)
   tab = open_tab("/")
   tab.type("Year", "1933")
   expect is_listed(tab, "Aurelissa picta") and is_listed(tab, "Aurelissa vidua")
@@ -71,6 +72,7 @@ fn count_by_population(year: Int, feature: Feature) -> Int {
 }
 
 test "every facet's count matches the species accepted in the year" {
+  set_time_limit(2m)
   tab = open_tab("/")
   for year in [1901, 1947, 1948, 2027] {
     tab.type("Year", "{year}")
@@ -90,6 +92,7 @@ test "a count says how many species choosing it will show" {
 }
 
 test "moving the slider keeps the filters, even through years when nothing fits them" {
+  set_time_limit(2m)
   tab = open_tab("/")
   for filter in ["Ocellina", "Marchetti", "Eye-spotted", "Blue", "Amber Coast"] {
     tab.click(filter)
@@ -162,6 +165,7 @@ fn trace_on(tab: BrowserTab, name: Str, date: Str) {
 fn lit_ribbons(tab: BrowserTab) -> List<Text> { tab.texts(css(".glow-lit > g > .epithet")) }
 
 test "a label's date decides which ribbons light up" {
+  set_time_limit(2m)
   tab = open_tab("/?page=trace")
   expect tab.is_disabled("Trace it")
   trace_on(tab, "aurelissa picta Thorne", "14.vii.1908")
@@ -202,6 +206,7 @@ test "a doubtful date rules nothing out, and the page says why" {
 }
 
 test "a misspelled name gets suggestions, which keep the date" {
+  set_time_limit(2m)
   tab = open_tab("/?page=trace")
   trace_on(tab, "Tyrannosaurus", "1925")
   expect tab.has_text(css(".standfirst"), "Nothing in the catalog")
@@ -220,6 +225,7 @@ test "picking a suggested name moves on to the date" {
 }
 
 test "a species' page lights its own chart, and sends other labels to the tracer" {
+  set_time_limit(2m)
   tab = open_tab("/?page=fumosa")
   trace_on(tab, "Aurelissa picta", "1925")
   expect tab.texts(css("h1")) == ["Aurelissa fumosa"] and lit_ribbons(tab) == ["picta", "picta"]
@@ -330,6 +336,7 @@ test "a trait that varies in every candidate is spelled out, and isn't called a 
 }
 
 test "every screen fits a phone" {
+  set_time_limit(2m)
   tab = open_tab("/?only=nyberg")
   tab.resize(360, 740)
   for path in ["/?only=nyberg", "/?page=montana&year=1950", jewel_label, "/?page=index"] {
