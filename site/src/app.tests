@@ -205,6 +205,26 @@ test "a doubtful date rules nothing out, and the page says why" {
   }
 }
 
+test "a label with an approximate date stays ambiguous until its locality settles it" {
+  set_time_limit(2m)
+  tab = open_tab("/?page=trace")
+  trace_on(tab, "Aurelissa picta", "before 1925")
+  expect tab.texts(css("h1")) == ["Today it could be any of 4 species"]
+  tab.type("Caught in", "Ash Mountains")
+  expect tab.texts(css("h1")) == ["Today it is Aurelissa montana"]
+}
+
+test "the page says that an approximate date gave no clear year, even with a sole candidate" {
+  set_time_limit(2m)
+  tab = open_tab("/?page=trace")
+  trace_on(tab, "Aurelissa devia", "c. 1923")
+  expect tab.texts(css("h1")) == ["Today it is Aurelissa devia"]
+  expect tab.texts(css(".standfirst")) == [
+    "The date gave no clear year, so every meaning that Aurelissa devia has had is followed. "
+      + "You can type the year alone if you’re sure of it: one full year, up to 2027.",
+  ]
+}
+
 test "a misspelled name gets suggestions, which keep the date" {
   set_time_limit(2m)
   tab = open_tab("/?page=trace")

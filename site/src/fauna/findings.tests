@@ -23,3 +23,46 @@ test "a specimen isn't filed anywhere before its name was published" {
   expect filing(traced, 1916) == "In 1916, its trail hadn’t begun."
   expect filing(traced, 1917) == "In 1917, it would have been filed under *Aurelissa vidua*."
 }
+
+const four_jewels: List<Text> = [
+  "Chrysalba picta",
+  "Aurelissa montana",
+  "Aurelissa insularis",
+  "Aurelissa fumosa",
+]
+
+fn could_be(name: Str, date: Str) -> List<Text> {
+  traced = trace_label(Label { name, date }) else panic("no such name")
+  traced.today.map(binomial_of)
+}
+
+test "an approximate date leaves every candidate" {
+  expect could_be("Aurelissa picta", each("before 1925", "pre-1925", "<1925")) == four_jewels
+}
+
+test "a guessed date leaves every candidate" {
+  expect could_be("Aurelissa picta", each("ca. 1923", "~1923", "1925?", "[1925]", "1930's"))
+    == four_jewels
+}
+
+test "an approximate date follows a name's later meanings too" {
+  expect could_be("Noctivella obscura", "after 1925")
+    == ["Noctivella obscura", "Filivora marchettii", "Filivora lucerna"]
+}
+
+test "a span of years leaves every candidate" {
+  expect could_be("Aurelissa picta", each("1923-25", "1923–1925")) == four_jewels
+}
+
+test "a date with a clear year follows that year's meaning alone" {
+  date = each(
+    "1925",
+    "14.vii.1925",
+    "14/7/1925",
+    "1925-07-14",
+    "July 14, 1925",
+    "Sept. 1925",
+    "3rd Aug 1925",
+  )
+  expect could_be("Aurelissa picta", date) == ["Chrysalba picta"]
+}
