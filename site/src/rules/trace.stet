@@ -105,6 +105,14 @@ pub proof fn true_species_is_a_candidate(
   }
 }
 
+// Whichever year an unclear date stands for, tracing it as undated loses none of that year's
+// candidates.
+pub proof fn undated_covers_every_year(history: History, binomial: Str, year: Int) {
+  claim every id in candidates(history, meanings(history, binomial, year)) {
+    candidates(history, meanings(history, binomial, none)).has(id)
+  }
+}
+
 // No name is a dead end.
 pub proof fn some_candidate_exists(history: History, starts: [Int], start: Int) {
   require starts.has(start) and 0 <= start < history.concepts.size
