@@ -23,6 +23,28 @@ only been tried in Chromium.
 
 The year, the filters and the label are in the address, so they can be bookmarked or shared.
 
+## Dates on labels
+
+A date has a clear year only if it holds one four-digit year and, beside that, at most a day and a
+month, as in "14.vii.1925", "1925-07-14" or "3rd Aug 1925".
+
+- A day is a number from 1 to 31, perhaps with "st", "nd", "rd" or "th".
+- A month is a number or a Roman numeral from 1 to 12, or an English name, its first three letters
+  or "Sept". Case and accents don't matter.
+- Spaces, full stops, commas, slashes and hyphens may stand between them, and one has to set off the
+  year, so "Aug1925" is unclear. A full stop or a comma may end the date.
+- Any other word or mark makes the date unclear, as in "before 1925", "c. 1923" or "1925?". So does
+  a year after today, or a span, even an open one such as "1925-".
+- If just one plain number follows the year, and it's greater than the year's last two digits, it's
+  taken to end a span. So "1923-25" is unclear, and so are "1905-07" and "1925 July 30".
+
+An unclear date follows every meaning of the name, as a missing one does. The page says so, and that
+you can type the year alone if you're sure of it.
+
+**The rule's limit** is that it goes by a date's form. It doesn't work out what "before" or "about"
+covers, so "after 1925" may show candidates that only an older label could have. And a short span
+that passes for a year and a month or day, such as "1923-5" or "1998-02", is read as that.
+
 ## The rules that it keeps
 
 These are proved, of the functions that the page calls.
@@ -30,6 +52,7 @@ These are proved, of the functions that the page calls.
 - **An old name leads to all its candidates.** They're exactly those of today's species that some
   chain of revisions reaches, and there's always at least one. If the specimen belonged to one of
   the meanings that the label's name and date allow, its true species is among them.
+- **A label traced with no year loses nothing.** It has every candidate that any year would give it.
 - **An ambiguous label stays ambiguous.** It's settled exactly when one candidate fits the locality
   and traits that were given, and no other does. No candidate that fits is dropped.
 - **Counts match the year.** The catalog lists each species that was accepted in the year and fits
@@ -44,7 +67,8 @@ only handed on by revisions. That's checked for the whole catalog each time the 
 
 These are only tested:
 
-- Reading a typed name and date, and reading and writing the address.
+- Reading a typed name and date, which includes that an unclear date is traced with no year, and
+  reading and writing the address.
 - That the invented species get the right names, ranges and traits, and which facet each trait is in.
 - All that's drawn or worded, which includes the lit ribbons, the called-out differences, the maps
   and the index, and that the controls call the proved functions with the right values.

@@ -28,7 +28,8 @@ pub fn reading(traced: Tracing, date: Str) -> Text {
   fallback = "so every meaning that {name} has had is followed."
   year = traced.dated else {
     if date.is_blank() { return "The label has no date, {fallback}" }
-    return "The date doesn’t give one full year up to {present_year}, {fallback}"
+    return "The date gave no clear year, {fallback} "
+      + "You can type the year alone if you’re sure of it: one full year, up to {present_year}."
   }
 
   if not traced.is_dated_in_use(fauna.history) {
