@@ -1,6 +1,9 @@
 // Follows the name on a label through the revisions, to the species that it could be today.
 import ./history { Concept, History, ends_before_successors, follows_population }
 
+// The page counts these lists of concepts, so none may hold one twice.
+pub spec fn has_no_repeats(ids: [Int]) -> Bool { ids.all_distinct(id => id) }
+
 // A label from the year of a revision may have been written before it or after it.
 pub fn was_in_use(concept: Concept, year: Int) -> Bool {
   claim result == (concept.from <= year and not (concept.until is some(until) and until < year))
@@ -16,6 +19,7 @@ pub fn meanings(history: History, binomial: Str, dated: Int?) -> List<Int> {
     concept.name.binomial() == binomial and was_in_use(concept, year)
   }
 
+  claim has_no_repeats(result)
   claim every id in result { 0 <= id < concepts.size }
   claim every id in 0..concepts.size {
     result.has(id)
@@ -31,6 +35,7 @@ pub fn meanings(history: History, binomial: Str, dated: Int?) -> List<Int> {
 
 // Returns the starts, and every concept that they lead to.
 pub fn descendants(history: History, starts: [Int]) -> List<Int> {
+  claim has_no_repeats(result)
   claim every id in result { 0 <= id < history.concepts.size }
   claim every id in 0..history.concepts.size {
     result.has(id) == any start in starts { history.leads_to(start, id) }
@@ -54,6 +59,7 @@ pub fn descendants(history: History, starts: [Int]) -> List<Int> {
 
 // Returns all of today's species that the starts lead to.
 pub fn candidates(history: History, starts: [Int]) -> List<Int> {
+  claim has_no_repeats(result)
   claim every id in result { 0 <= id < history.concepts.size }
   claim every id in 0..history.concepts.size {
     result.has(id)

@@ -1,7 +1,9 @@
 // Gathers all that the page says about one label.
 import ./features { Feature }
 import ./history { History }
-import ./trace { candidates, descendants, meanings, on_the_way, some_candidate_exists, was_in_use }
+import ./trace {
+  candidates, descendants, has_no_repeats, meanings, on_the_way, some_candidate_exists, was_in_use,
+}
 import ./verdict { Verdict, judge }
 
 pub data Tracing {
@@ -20,6 +22,10 @@ pub data Tracing {
 pub fn Tracing.new(history: History, binomial: Str, dated: Int?, evidence: [Feature]) -> Tracing {
   claim result.today == candidates(history, meanings(history, binomial, dated))
   claim result.outcome == judge(history, result.today, evidence)
+
+  // The page says how many meanings and candidates there are, and how many still fit.
+  claim has_no_repeats(result.starts) and has_no_repeats(result.today)
+  claim if result.outcome is :ambiguous(left) { has_no_repeats(left) }
 
   // Every name that was ever used leads somewhere, whatever the date on the label.
   claim result.today.is_empty()

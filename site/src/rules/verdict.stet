@@ -1,6 +1,7 @@
 // Weighs a label's candidates against the evidence: where the specimen was caught, and its traits.
 import ./features { Feature }
 import ./history { Concept, History }
+import ./trace { has_no_repeats }
 
 pub type Verdict =
   | settled(Int)
@@ -37,6 +38,13 @@ pub fn judge(history: History, candidates: [Int], evidence: [Feature]) -> Verdic
       left.has(id) == (candidates.has(id) and fits(concepts[id], evidence))
     }
   }
+
+  // The headline counts those that are left.
+  claim if result is :ambiguous(left) {
+    left.size >= 2 and left.size == candidates.count(id => fits(concepts[id], evidence))
+  }
+
+  claim if has_no_repeats(candidates) and result is :ambiguous(left) { has_no_repeats(left) }
 
   // A curator is never given a guess: with no evidence, only a sole candidate is the answer.
   claim if evidence.is_empty() and result is :settled(only) {
