@@ -68,6 +68,17 @@ pub spec fn History.leads_to(self, start: Int, end: Int) -> Bool {
       or any parent in @concepts[end].parents { 0 <= parent < end and @leads_to(start, parent) })
 }
 
+pub proof fn chains_join(history: History, start: Int, middle: Int, end: Int) {
+  require history.leads_to(start, middle) and history.leads_to(middle, end)
+  claim history.leads_to(start, end)
+  decreases end
+
+  if history.concepts[end].parents.first_where(parent => history.leads_to(middle, parent))
+      is some(parent) {
+    chains_join(history, start, middle, parent)
+  }
+}
+
 // A concept has ended by the time that anything it leads to begins.
 pub proof fn ends_before_successors(history: History, start: Int, end: Int) {
   require history.leads_to(start, end) and start != end

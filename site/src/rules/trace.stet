@@ -1,5 +1,5 @@
 // Follows the name on a label through the revisions, to the species that it could be today.
-import ./history { Concept, History, ends_before_successors, follows_population }
+import ./history { Concept, History, chains_join, ends_before_successors, follows_population }
 
 // The page counts these lists of concepts, so none may hold one twice.
 pub spec fn has_no_repeats(ids: [Int]) -> Bool { ids.all_distinct(id => id) }
@@ -72,6 +72,7 @@ pub fn candidates(history: History, starts: [Int]) -> List<Int> {
 
 // Returns the concepts that lie on some path from a start to an end.
 pub fn on_the_way(history: History, starts: [Int], ends: [Int]) -> List<Int> {
+  claim every id in result { 0 <= id < history.concepts.size }
   claim every id in 0..history.concepts.size {
     result.has(id)
       == ((any start in starts { history.leads_to(start, id) })
@@ -125,6 +126,18 @@ pub proof fn some_candidate_exists(history: History, starts: [Int], start: Int) 
   claim not candidates(history, starts).is_empty()
 
   follow_to_today(history, starts, start, start)
+}
+
+// Nor is any ribbon that a label reaches.
+pub proof fn leads_to_a_candidate(history: History, starts: [Int], id: Int) {
+  require any start in starts { history.leads_to(start, id) }
+  claim any end in candidates(history, starts) { history.leads_to(id, end) }
+
+  some_candidate_exists(history, [id], id)
+  end = candidates(history, [id])[0]
+  if starts.first_where(start => history.leads_to(start, id)) is some(start) {
+    chains_join(history, start, id, end)
+  }
 }
 
 proof fn follow_to_today(history: History, starts: [Int], start: Int, reached: Int) {

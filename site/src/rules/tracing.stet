@@ -1,10 +1,11 @@
 // Gathers all that the page says about one label.
 import ./features { Feature }
-import ./history { History }
+import ./history { History, follows_population }
 import ./trace {
-  candidates, descendants, has_no_repeats, meanings, on_the_way, some_candidate_exists, was_in_use,
+  candidates, descendants, has_no_repeats, leads_to_a_candidate, meanings, on_the_way,
+  some_candidate_exists, was_in_use,
 }
-import ./verdict { Verdict, judge }
+import ./verdict { Verdict, fits, judge }
 
 pub data Tracing {
   binomial: Text,
@@ -20,8 +21,20 @@ pub data Tracing {
 }
 
 pub fn Tracing.new(history: History, binomial: Str, dated: Int?, evidence: [Feature]) -> Tracing {
+  claim result.binomial == binomial and result.dated == dated and result.evidence == evidence
+  claim result.starts == meanings(history, binomial, dated)
   claim result.today == candidates(history, meanings(history, binomial, dated))
   claim result.outcome == judge(history, result.today, evidence)
+  claim every id: Int {
+    result.reached.has(id) == any start in result.starts { history.leads_to(start, id) }
+  }
+
+  // A ribbon is lit exactly when it's on a path from a pin to a candidate that's still possible.
+  claim every id: Int {
+    result.followed.has(id)
+      == (result.reached.has(id)
+        and any end in result.outcome.still_possible(result.today) { history.leads_to(id, end) })
+  }
 
   // The page says how many meanings and candidates there are, and how many still fit.
   claim has_no_repeats(result.starts) and has_no_repeats(result.today)
@@ -54,4 +67,61 @@ pub fn Tracing.new(history: History, binomial: Str, dated: Int?, evidence: [Feat
 pub fn Tracing.is_dated_in_use(self, history: History) -> Bool {
   year = @dated else return false
   @starts.any(id => was_in_use(history.concepts[id], year))
+}
+
+// A specimen that was rightly labeled, and is truly described, is never sent down the wrong path.
+// Each name that it has had since is lit, and no other species is given as the answer.
+pub proof fn true_path_is_lit(
+  history: History,
+  binomial: Str,
+  dated: Int?,
+  evidence: [Feature],
+  population: Int,
+  start: Int,
+  today: Int,
+) {
+  spec concepts = history.concepts
+
+  require 0 <= start <= today < concepts.size
+  require concepts[start].name.binomial() == binomial
+    and concepts[start].populations.has(population)
+  require if dated is some(year) { was_in_use(concepts[start], year) }
+  require concepts[today].until is none and concepts[today].populations.has(population)
+  require fits(concepts[today], evidence)
+
+  spec traced = Tracing(history, binomial, dated, evidence)
+  claim traced.starts.has(start)
+  claim traced.outcome == :settled(today)
+    or (traced.outcome is :ambiguous(left) and left.has(today))
+  claim every id in start..=today {
+    if concepts[id].populations.has(population) { traced.followed.has(id) }
+  }
+
+  prove every id in start..=today {
+    if concepts[id].populations.has(population) {
+      history.leads_to(start, id) and history.leads_to(id, today)
+    }
+  } by {
+    follows_population(history, start, id, population)
+    follows_population(history, id, today, population)
+  }
+}
+
+// With no evidence, or evidence that fits no candidate, every ribbon within reach is lit.
+pub proof fn only_evidence_dims_a_ribbon(
+  history: History,
+  binomial: Str,
+  dated: Int?,
+  evidence: [Feature],
+  id: Int,
+) {
+  spec traced = Tracing(history, binomial, dated, evidence)
+
+  require evidence.is_empty() or traced.outcome is :contradicted
+  require traced.reached.has(id)
+
+  claim traced.followed.has(id)
+
+  leads_to_a_candidate(history, traced.starts, id)
+  prove every end in traced.today { traced.outcome.still_possible(traced.today).has(end) }
 }

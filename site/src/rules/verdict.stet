@@ -17,7 +17,7 @@ pub fn mismatches(concept: Concept, evidence: [Feature]) -> List<Feature> {
   evidence.filter(clue => not concept.features.has(clue))
 }
 
-spec fn fits(concept: Concept, evidence: [Feature]) -> Bool {
+pub spec fn fits(concept: Concept, evidence: [Feature]) -> Bool {
   every clue in evidence { concept.features.has(clue) }
 }
 
@@ -39,6 +39,11 @@ pub fn judge(history: History, candidates: [Int], evidence: [Feature]) -> Verdic
     }
   }
 
+  claim every id in result.still_possible(candidates) { candidates.has(id) }
+  claim every id in candidates {
+    result.still_possible(candidates).has(id) != is_ruled_out(history, candidates, evidence, id)
+  }
+
   // The headline counts those that are left.
   claim if result is :ambiguous(left) {
     left.size >= 2 and left.size == candidates.count(id => fits(concepts[id], evidence))
@@ -57,9 +62,25 @@ pub fn judge(history: History, candidates: [Int], evidence: [Feature]) -> Verdic
 }
 
 pub fn Verdict.still_possible(self, candidates: [Int]) -> List<Int> {
+  claim every id: Int {
+    result.has(id)
+      == (self == :settled(id)
+        or (self is :ambiguous(left) and left.has(id))
+        or (self is :contradicted and candidates.has(id)))
+  }
+
   match self {
     :settled(only) => [only]
     :ambiguous(left) => left
     :contradicted => candidates
   }
+}
+
+// A candidate is only ruled out by evidence that doesn't fit it, and that does fit another.
+spec fn is_ruled_out(history: History, candidates: [Int], evidence: [Feature], id: Int) -> Bool {
+  require every other in candidates { 0 <= other < history.concepts.size }
+  require candidates.has(id)
+
+  not fits(history.concepts[id], evidence)
+    and any other in candidates { fits(history.concepts[other], evidence) }
 }
