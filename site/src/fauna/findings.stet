@@ -1,6 +1,5 @@
 // Traces a label through the catalog, and puts the result into words. Asterisks mark the italics.
-import ../rules/differences { tells_apart }
-import ../rules/features { Facet, Feature }
+import ../rules/differences { can_be_narrowed }
 import ../rules/label { Label, read_name, read_year }
 import ../rules/tracing { Tracing }
 import ./fauna { binomial_of, binomials, concept_of, fauna }
@@ -65,19 +64,10 @@ pub fn progress(traced: Tracing) -> Text {
       "No candidate fits all of that, so none is ruled out. Look again, or suspect the label."
     :settled(only) if traced.today.size == 1 => "The name leads only to *{binomial_of(only)}*."
     :settled(only) => "That settles it: only *{binomial_of(only)}* fits."
-    :ambiguous(left) if not can_be_narrowed(left, traced.evidence) =>
+    :ambiguous(left) if not can_be_narrowed(fauna.history.concepts_of(left), traced.evidence) =>
       "Still ambiguous, and nothing else on the specimen can tell these {left.size} apart."
     :ambiguous(_) if traced.evidence.is_empty() =>
       "The label alone can’t say which. Where was the specimen caught, and what does it look like?"
     :ambiguous(left) => "Still ambiguous: {left.size} of the {traced.today.size} fit."
   }
-}
-
-fn can_be_narrowed(left: [Int], evidence: [Feature]) -> Bool {
-  rivals = left.map(id => copy concept_of(id))
-  Facet.all.any(
-    facet => facet.is_observable()
-      and evidence.all(clue => clue.facet() != facet)
-      and tells_apart(facet, rivals)
-  )
 }

@@ -1,5 +1,5 @@
 import ./fauna { holder_in }
-import ../rules/features { features_of }
+import ../rules/features { Feature, features_of }
 
 // Takes a beetle from each population of a concept, labels it as a collector of the day would
 // have, and describes it truthfully.

@@ -1,13 +1,25 @@
 // Finds what tells a label's candidates apart.
 import ./features { Facet, Feature }
-import ./history { Concept }
+import ./history { Concept, History }
+import ./trace { has_no_repeats }
+import ./verdict { fits, judge }
 
 pub fn states_of(concept: Concept, facet: Facet) -> List<Feature> {
+  claim every state: Feature {
+    result.has(state) == (concept.features.has(state) and state.facet() == facet)
+  }
+
   concept.features.filter(feature => feature.facet() == facet)
 }
 
 // Whether some observation of this facet would keep one candidate and rule out another.
 pub fn tells_apart(facet: Facet, rivals: [Concept]) -> Bool {
+  claim result == any one in rivals {
+    any other in rivals {
+      any clue in one.features { clue.facet() == facet and not other.features.has(clue) }
+    }
+  }
+
   rivals.any(
     one => states_of(one, facet).any(state => rivals.any(other => not other.features.has(state)))
   )
@@ -15,5 +27,56 @@ pub fn tells_apart(facet: Facet, rivals: [Concept]) -> Bool {
 
 // Whether this one observation would settle the label.
 pub fn is_decisive(clue: Feature, rivals: [Concept]) -> Bool {
+  claim result
+    == (rivals.size > 1 and any only in 0..rivals.size {
+      every at, rival in rivals { rival.features.has(clue) == (at == only) }
+    })
+
+  // The page only asks about the facets that tell the candidates apart.
+  claim if result { tells_apart(clue.facet(), rivals) }
+
   rivals.size > 1 and rivals.count(rival => rival.features.has(clue)) == 1
+}
+
+// Whether anything that's still to be observed on the specimen tells the rivals apart.
+pub fn can_be_narrowed(rivals: [Concept], evidence: [Feature]) -> Bool {
+  claim result == any facet: Facet {
+    facet is not :genus | :author
+      and (every clue in evidence { clue.facet() != facet })
+      and tells_apart(facet, rivals)
+  }
+
+  Facet.all.any(
+    facet => facet.is_observable()
+      and evidence.all(clue => clue.facet() != facet)
+      and tells_apart(facet, rivals)
+  )
+}
+
+// A candidate's trait or region is highlighted exactly when the label is ambiguous without it, and
+// it alone would settle the label as that candidate.
+pub proof fn highlight_settles_the_label(history: History, today: [Int], id: Int, clue: Feature) {
+  require has_no_repeats(today) and every other in today { 0 <= other < history.concepts.size }
+  require today.has(id) and history.concepts[id].features.has(clue)
+  claim is_decisive(clue, history.concepts_of(today))
+    == (judge(history, today, []) is :ambiguous(_)
+      and judge(history, today, [clue]) == :settled(id))
+
+  rivals = history.concepts_of(today)
+  only = today.find(id) else return
+  prove every at, other in today { (other == id) == (at == only) }
+  prove every at, other in today {
+    rivals[at].features.has(clue) == fits(history.concepts[other], [clue])
+  }
+
+  prove if judge(history, today, [clue]) == :settled(id) {
+    every at, rival in rivals { rival.features.has(clue) == (at == only) }
+  }
+}
+
+// If the candidates are called alike in a facet, no observation of it rules any of them out.
+pub proof fn likeness_rules_nothing_out(history: History, today: [Int], clue: Feature) {
+  require every id in today { 0 <= id < history.concepts.size }
+  require not tells_apart(clue.facet(), history.concepts_of(today))
+  claim every id in today { judge(history, today, [clue]).still_possible(today).has(id) }
 }

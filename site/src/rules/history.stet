@@ -59,6 +59,12 @@ fn inherits_from(concepts: [Concept], id: Int, earlier: Int) -> Bool {
 
 pub fn History.ids(self) -> List<Int> { List.filled_by(@concepts.size, id => id) }
 
+pub fn History.concepts_of(self, ids: [Int]) -> List<Concept> {
+  require every id in ids { 0 <= id < @concepts.size }
+
+  ids.map(id => @concepts[id])
+}
+
 // Whether some chain of revisions, which may be empty, leads from one concept to another.
 pub spec fn History.leads_to(self, start: Int, end: Int) -> Bool {
   decreases end

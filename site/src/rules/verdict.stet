@@ -14,6 +14,8 @@ pub fn mismatches(concept: Concept, evidence: [Feature]) -> List<Feature> {
     result.has(clue) == (evidence.has(clue) and not concept.features.has(clue))
   }
 
+  claim result.is_empty() == fits(concept, evidence)
+
   evidence.filter(clue => not concept.features.has(clue))
 }
 
@@ -57,6 +59,7 @@ pub fn judge(history: History, candidates: [Int], evidence: [Feature]) -> Verdic
   }
 
   left = candidates.filter(id => mismatches(history.concepts[id], evidence).is_empty())
+  prove left == candidates.filter(id => fits(concepts[id], evidence))
   first = left.first() else return :contradicted
   if left.all(id => id == first) { :settled(first) } else { :ambiguous(left) }
 }

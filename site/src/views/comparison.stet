@@ -1,5 +1,5 @@
 // A label's candidates side by side, under the questions that could settle it.
-import ../fauna/fauna { concept_of, closest_form }
+import ../fauna/fauna { concept_of, closest_form, fauna }
 import ../fauna/findings { progress }
 import ../fauna/stories { in_words }
 import ../place
@@ -15,7 +15,7 @@ import ./range_map { RangeMap }
 const observable: List<Facet> = Facet.all.filter(facet => facet.is_observable())
 
 pub view Comparison(traced: Tracing) {
-  live rivals = traced.today.map(id => copy concept_of(id))
+  live rivals = fauna.history.concepts_of(traced.today)
 
   // A sole candidate has no differences, so all of its traits are shown, to check the specimen by.
   live compared = observable.filter(facet => @rivals.size == 1 or tells_apart(facet, @rivals))
@@ -116,7 +116,7 @@ view Candidate(id: Int, traced: Tracing, compared: [Facet]) {
 }
 
 view States(id: Int, facet: Facet, today: [Int]) {
-  rivals = today.map(other => copy concept_of(other))
+  rivals = fauna.history.concepts_of(today)
 
   <dt>{facet.label}</dt>
   <dd>
