@@ -3,7 +3,7 @@
 import url
 import ./fauna/fauna { fauna, population_named }
 import ./fauna/literature { first_year, present_year }
-import ./rules/features { Feature }
+import ./rules/features { Feature, read_slugs, write_slugs }
 import ./rules/label { Label }
 
 pub type Year = Int where first_year <= it <= present_year
@@ -55,13 +55,7 @@ fn parse_label(query: Str) -> Label? {
 }
 
 fn parse_features(query: Str, name: Str) -> List<Feature> {
-  slugs = url.find_param(query, name) else return []
-  var features = List<Feature>()
-  for slug in slugs.split('.') {
-    if Feature.from_slug(slug) is some(feature) { features.push_unique(feature) }
-  }
-
-  features
+  read_slugs(url.find_param(query, name) else return [])
 }
 
 pub fn Address.query(self) -> Text {
@@ -86,7 +80,7 @@ pub fn Address.query(self) -> Text {
 
 fn add_features(edit query: Text, name: Str, features: [Feature]) {
   if features.is_empty() { return }
-  url.add_param(edit query, name, features.map(feature => feature.slug()).join("."))
+  url.add_param(edit query, name, write_slugs(features))
 }
 
 pub fn Address.href(self) -> Href {

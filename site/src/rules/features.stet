@@ -41,6 +41,8 @@ pub type Feature =
   | author(Author)
 
 pub fn Facet.features(self) -> List<Feature> {
+  claim every feature: Feature { result.has(feature) == (feature.facet() == self) }
+
   match self {
     :genus => Genus.all.map(genus => Feature.genus(genus))
     :region => Region.all.map(region => Feature.region(region))
@@ -84,11 +86,70 @@ pub fn Feature.label(self) -> Text {
   }
 }
 
-// The word that stands for a feature in the page's address.
-pub fn Feature.slug(self) -> Text { @label().lower_ascii().replace(" ", "-") }
+const slugs: List<Text> =
+  all_features.map(feature => feature.label().lower_ascii().replace(" ", "-"))
 
-pub fn Feature.from_slug(slug: Str) -> Feature? {
-  all_features.first_where(feature => feature.slug() == slug)
+// The word that stands for a feature in the page's address, where full stops go between them.
+pub fn Feature.slug(self) -> Text {
+  claim Feature.from_slug(result) == self
+  claim not result.has('.')
+
+  prove every at, slug in slugs { slugs.find(slug) == at and not slug.has('.') }
+  slugs[all_features.find(self) else panic("a feature isn't in any facet")]
+}
+
+pub fn Feature.from_slug(slug: Str) -> Feature? { all_features[try slugs.find(slug)] }
+
+pub fn write_slugs(features: [Feature]) -> Text {
+  claim if not features.is_empty() { are_slugs_of(result.parts('.'), features) }
+
+  words = features.map(feature => feature.slug())
+  proof joined_words_split(words)
+  words.join(".")
+}
+
+// This leaves out any repeat, and any word that isn't a slug.
+pub fn read_slugs(text: Str) -> List<Feature> {
+  claim result.all_distinct(feature => feature)
+  claim every written: List<Feature> {
+    if written.all_distinct(feature => feature) and are_slugs_of(text.parts('.'), written) {
+      result == written
+    }
+  }
+
+  var features = List<Feature>()
+  for at, slug in text.split('.').list() {
+    invariant features.all_distinct(feature => feature)
+    invariant every written: List<Feature> {
+      if written.all_distinct(feature => feature) and are_slugs_of(text.parts('.'), written) {
+        features == written[..at]
+      }
+    }
+
+    if Feature.from_slug(slug) is some(feature) { features.push_unique(feature) }
+  }
+
+  features
+}
+
+pub spec fn are_slugs_of(words: [[u8]], features: [Feature]) -> Bool {
+  words.size == features.size and every at, word in words { word == features[at].slug() }
+}
+
+proof fn joined_words_split(words: [Text]) {
+  require every word in words { not word.has('.') }
+  claim if words.size > 0 { words.join(".").parts('.') == words }
+
+  if words.size > 1 {
+    most = words[..words.size - 1]
+    joined_words_split(most)
+    parts_join(most.join("."), '.', words[words.size - 1])
+  }
+}
+
+pub proof fn slugs_read_back(features: [Feature]) {
+  require features.all_distinct(feature => feature) and not features.is_empty()
+  claim read_slugs(write_slugs(features)) == features
 }
 
 pub fn features_of(traits: Traits) -> List<Feature> {
