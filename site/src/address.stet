@@ -4,7 +4,7 @@ import url
 import ./fauna/fauna { fauna, population_named }
 import ./fauna/literature { first_year, present_year }
 import ./rules/features { Feature, read_slugs, write_slugs }
-import ./rules/label { Label }
+import ./rules/label { Label, describes_one_specimen }
 
 pub type Year = Int where first_year <= it <= present_year
 
@@ -17,6 +17,20 @@ pub data Address {
   written: Label? = none,
 }
 
+// These are the addresses that the page can be at, and each reads back as it was written.
+spec fn Address.is_tidy(self) -> Bool {
+  @filters.all_distinct(feature => feature)
+    and (if @written is some(written) { describes_one_specimen(written.evidence) } else { true })
+    and @screen.exists()
+}
+
+spec fn Screen.exists(self) -> Bool {
+  :species(population) = self else return true
+  0 <= population < fauna.populations.size
+    and population_named(fauna.populations[population].epithet) == population
+    and fauna.populations[population].epithet is not "trace" | "index"
+}
+
 // A year outside the catalog's span becomes the nearest one inside it.
 pub fn Address.in_year(self, year: Int) -> Address {
   claim if first_year <= year <= present_year { result.year == year }
@@ -25,18 +39,31 @@ pub fn Address.in_year(self, year: Int) -> Address {
   Address { ..self, year: year.clamp(first_year, present_year) }
 }
 
+pub fn Address.of_link(link: Str) -> Address {
+  claim result.is_tidy()
+
+  Address.parse(link.cut('#').0.cut('?').1 else "")
+}
+
 // Whatever can't be read is left at its default.
 pub fn Address.parse(query: Str) -> Address {
-  year = url.find_param(query, "year")?.to_int() else present_year
+  claim result.is_tidy()
+
   Address {
     screen: parse_screen(query),
     filters: parse_features(query, "only"),
     written: parse_label(query),
-  }.in_year(year)
+  }.in_year(parse_year(query))
 }
 
-fn parse_screen(query: Str) -> Screen {
-  match url.find_param(query, "page") else "" {
+fn parse_year(query: Str) -> Int { url.find_param(query, "year")?.to_int() else present_year }
+
+fn parse_screen(query: Str) -> Screen { Screen.from_word(url.find_param(query, "page") else "") }
+
+fn Screen.from_word(word: Str) -> Screen {
+  claim result.exists()
+
+  match word {
     "trace" => :tracer
     "index" => :index
     epithet => :species(population_named(epithet) else return :catalog)
@@ -44,14 +71,8 @@ fn parse_screen(query: Str) -> Screen {
 }
 
 fn parse_label(query: Str) -> Label? {
-  var written = Label {
-    name: try url.find_param(query, "name"),
-    date: url.find_param(query, "date") else "",
-  }
-
-  for clue in parse_features(query, "seen") { written = written.observing(clue.facet(), clue) }
-
-  written
+  name = try url.find_param(query, "name")
+  Label(name, url.find_param(query, "date") else "", parse_features(query, "seen"))
 }
 
 fn parse_features(query: Str, name: Str) -> List<Feature> {
@@ -59,14 +80,11 @@ fn parse_features(query: Str, name: Str) -> List<Feature> {
 }
 
 pub fn Address.query(self) -> Text {
-  var query = ""
-  match @screen {
-    :catalog => {}
-    :tracer => url.add_param(edit query, "page", "trace")
-    :index => url.add_param(edit query, "page", "index")
-    :species(population) => url.add_param(edit query, "page", fauna.populations[population].epithet)
-  }
+  claim url.is_safe_query(result)
+  claim if @is_tidy() { Address.parse(result) == self }
 
+  var query = ""
+  if @screen.word() is some(word) { url.add_param(edit query, "page", word) }
   if @written is some(written) {
     url.add_param(edit query, "name", written.name)
     if written.date != "" { url.add_param(edit query, "date", written.date) }
@@ -75,7 +93,37 @@ pub fn Address.query(self) -> Text {
 
   if @year != present_year { url.add_param(edit query, "year", "{@year}") }
   add_features(edit query, "only", @filters)
+
+  // Each part reads back, since no other part uses its parameters.
+  prove if @is_tidy() { parse_features(query, "only") == @filters }
+  prove if @is_tidy() and @written is some(written) {
+    parse_features(query, "seen") == written.evidence
+  }
+
+  prove url.find_param(query, "name") == @written?.name
+  prove if @written is some(written) { (url.find_param(query, "date") else "") == written.date }
+  prove if @is_tidy() { parse_label(query) == @written }
+  prove url.find_param(query, "page") == @screen.word()
+  prove if @is_tidy() { parse_screen(query) == @screen }
+  prove if @year == present_year {
+    url.find_param(query, "year") is none
+  } else {
+    url.find_param(query, "year") == "{@year}"
+  }
+
+  prove parse_year(query) == @year
   query
+}
+
+fn Screen.word(self) -> Text? {
+  claim if @exists() { Screen.from_word(result else "") == self }
+
+  match self {
+    :catalog => none
+    :tracer => "trace"
+    :index => "index"
+    :species(population) => fauna.populations[population].epithet
+  }
 }
 
 fn add_features(edit query: Text, name: Str, features: [Feature]) {
@@ -84,7 +132,23 @@ fn add_features(edit query: Text, name: Str, features: [Feature]) {
 }
 
 pub fn Address.href(self) -> Href {
+  claim if @is_tidy() { Address.of_link(result) == self }
+
   query = @query()
   if query.is_empty() { return "/" }
-  Href.on_this_site("/?{query}") else panic("an encoded query is always a valid address")
+  link = Href.on_this_site("/?{query}")
+
+  // No text on a label can reach the panic.
+  prove link is not none
+  link else panic("an encoded query is always a valid address")
+}
+
+// Wherever the page is, the slider's link brings it back to the same screen, filters and label.
+pub fn Address.link_to_year(self, year: Int) -> Href {
+  claim if @is_tidy() { Address { ..Address.of_link(result), year: @year } == self }
+  claim if @is_tidy() and first_year <= year <= present_year {
+    Address.of_link(result).year == year
+  }
+
+  @in_year(year).href()
 }

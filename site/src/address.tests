@@ -12,3 +12,19 @@ test "any text on a label survives the address" (name: Text, date: Text) {
   expect Address.parse(address.query()) == address
   expect "{address.href()}" == "/?{address.query()}"
 }
+
+// The proofs don't look at the catalog's epithets, and a beetle called "index" would have no page.
+test "every species has an address that leads to its own page" {
+  for population in fauna.name_bearers {
+    address = Address { screen: :species(population) }
+    expect Address.of_link("{address.href()}") == address
+  }
+}
+
+expect Address.of_link("/?year=1950#notes?only=red") == Address { year: 1950 }
+expect Address.of_link(each("/", "/#?year=1950")) == Address {}
+
+test "an address that was typed by hand can't settle a label by genus or author" {
+  expect Address.parse("name=x&seen=chrysalba.red.voss.blue").written?.evidence
+    == [Feature.color(:blue)]
+}

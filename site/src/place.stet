@@ -8,16 +8,14 @@ import ./fauna/literature { present_year }
 import ./rules/features { Facet, Feature }
 import ./rules/label { Label }
 
-pub live here = Address.parse(query_of(router.url))
+pub live here = Address.of_link(router.url)
 pub live year = @here.year
 pub live filters = @here.filters
 pub live written = @here.written
 pub live traced = if @written is some(written) { trace_label(written) } else { none }
 
-fn query_of(url: Str) -> Text { url.cut('#').0.cut('?').1 else "" }
-
 // A whole drag of the slider is one step for the Back button.
-pub fn show_year(new_year: Int) { router.step(@here.in_year(new_year).href(), name: "year") }
+pub fn show_year(new_year: Int) { router.step(@here.link_to_year(new_year), name: "year") }
 
 pub fn set_filters(chosen: [Feature]) { router.step(Address { ..@here, filters: chosen }.href()) }
 

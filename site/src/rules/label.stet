@@ -9,9 +9,39 @@ pub data Label { name: Text, date: Text = "", evidence: List<Feature> = [] }
 
 // A specimen has one state of each facet, so a new observation replaces the last.
 pub fn Label.observing(self, facet: Facet, clue: Feature?) -> Label {
+  claim result.name == @name and result.date == @date
+  claim every other: Feature {
+    result.evidence.has(other)
+      == ((clue == other and facet is not :genus | :author)
+        or (@evidence.has(other) and other.facet() != facet))
+  }
+
   var evidence = @evidence.filter(other => other.facet() != facet)
   if clue is some(seen) and facet.is_observable() { evidence.push(seen) }
   Label { ..self, evidence }
+}
+
+pub spec fn describes_one_specimen(evidence: [Feature]) -> Bool {
+  evidence.all_distinct(clue => clue.facet())
+    and every clue in evidence { clue.facet() is not :genus | :author }
+}
+
+// Observes each clue in turn.
+pub fn Label.new(name: Str, date: Str, clues: [Feature]) -> Label {
+  claim result.name == name and result.date == date
+  claim describes_one_specimen(result.evidence)
+  claim if describes_one_specimen(clues) { result.evidence == clues }
+
+  var written = Label { name, date }
+  for at, clue in clues {
+    invariant written.name == name and written.date == date
+    invariant describes_one_specimen(written.evidence)
+    invariant if describes_one_specimen(clues) { written.evidence == clues[..at] }
+
+    written = written.observing(clue.facet(), clue)
+  }
+
+  written
 }
 
 const max_typos = 3
