@@ -1,6 +1,7 @@
 // Traces a label through the catalog, and puts the result into words. Asterisks mark the italics.
 import ../rules/differences { can_be_narrowed }
-import ../rules/label { Label, read_name, read_year }
+import ../rules/label { Label }
+import ../rules/reading { read_and_trace }
 import ../rules/tracing { Tracing }
 import ./fauna { binomial_of, binomials, concept_of, fauna }
 import ./literature { latest_work, present_year }
@@ -8,8 +9,7 @@ import ./stories { in_words }
 
 // Returns none if nobody ever published the name.
 pub fn trace_label(written: Label) -> Tracing? {
-  binomial = try read_name(written.name, binomials)
-  Tracing(fauna.history, binomial, read_year(written.date, present_year), written.evidence)
+  read_and_trace(fauna.history, binomials, present_year, written)
 }
 
 pub fn headline(traced: Tracing) -> Text {

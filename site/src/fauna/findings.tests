@@ -1,5 +1,6 @@
 import ./fauna { holder_in }
 import ../rules/features { Feature, features_of }
+import ../rules/label { read_name }
 
 // Takes a beetle from each population of a concept, labels it as a collector of the day would
 // have, and describes it truthfully.
@@ -65,4 +66,13 @@ test "a date with a clear year follows that year's meaning alone" {
     "3rd Aug 1925",
   )
   expect could_be("Aurelissa picta", date) == ["Chrysalba picta"]
+}
+
+test "every published name is read as itself, with or without its author" {
+  set_time_limit(2m)
+  for concept in fauna.history.concepts {
+    name = concept.name.binomial()
+    expect read_name(name, binomials) == name
+    expect read_name("{name.upper_ascii()} {concept.name.citation()}", binomials) == name
+  }
 }

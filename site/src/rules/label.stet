@@ -68,6 +68,8 @@ fn name_words(text: Str) -> List<Text> {
 
 // This never guesses. A name that's abbreviated, misspelled or qualified only gets suggestions.
 pub fn read_name(text: Str, binomials: [Text]) -> Text? {
+  claim if result is some(name) { binomials.has(name) }
+
   wanted = name_words(text).join(" ")
   binomials.first_where(binomial => binomial.equals_no_case_ascii(wanted))
 }
@@ -110,6 +112,10 @@ fn typos(typed: Str, binomial: Str) -> Int {
 // Finds the clear year in a date such as "14.vii.1923". All the rest has to be a day and a month,
 // since any other word or mark may qualify the year. A year after `present` has to be a slip.
 pub fn read_year(date: Str, present: Int) -> Int? {
+  claim if result is some(year) { 1000 <= year <= present }
+  claim if date == "" { result is none }
+
+  if date.is_empty() { return none }
   parts = try date_parts(date)
   at = try parts.find_where(part => part.size == 4 and part.parse_digits(10) is not none)
   year = try parts[at].parse_digits(10)

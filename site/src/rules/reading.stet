@@ -1,0 +1,52 @@
+// Goes from a label, as it was typed, to its tracing.
+import ./history { History }
+import ./label { Label, read_name, read_year }
+import ./trace { undated_covers_every_year }
+import ./tracing { Tracing }
+
+pub fn read_and_trace(
+  history: History,
+  binomials: [Text],
+  present: Int,
+  written: Label,
+) -> Tracing? {
+  claim (result is none) == (read_name(written.name, binomials) is none)
+  claim if read_name(written.name, binomials) is some(name) {
+    result == Tracing(history, name, read_year(written.date, present), written.evidence)
+  }
+
+  binomial = try read_name(written.name, binomials)
+  Tracing(history, binomial, read_year(written.date, present), written.evidence)
+}
+
+// An unclear date gives the same pins, ribbons, candidates and verdict as no date at all.
+pub proof fn unclear_date_is_no_date(
+  history: History,
+  binomials: [Text],
+  present: Int,
+  written: Label,
+) {
+  require read_year(written.date, present) is none
+  claim read_and_trace(history, binomials, present, written)
+    == read_and_trace(history, binomials, present, Label { ..written, date: "" })
+}
+
+// Whatever date the collector meant by an unclear one, none of its candidates is lost.
+pub proof fn unclear_date_loses_nothing(
+  history: History,
+  binomials: [Text],
+  present: Int,
+  written: Label,
+  meant: Text,
+) {
+  require read_year(written.date, present) is none
+  claim if read_and_trace(history, binomials, present, Label { ..written, date: meant })
+      is some(exact) {
+    read_and_trace(history, binomials, present, written) is some(traced)
+      and every id in exact.today { traced.today.has(id) }
+  }
+
+  if read_name(written.name, binomials) is some(name) and read_year(meant, present) is some(year) {
+    undated_covers_every_year(history, name, year)
+  }
+}
