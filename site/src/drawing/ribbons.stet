@@ -1,6 +1,6 @@
 // Lays out the ribbon chart. Each year with a revision begins a column, and the columns are equally
 // wide, so that even a short-lived name has room for its label.
-import ../rules/history { History }
+import ../rules/history { History, relatives_overlap }
 import ./paths { Point, curve_to }
 
 // A ribbon has one strand for each of its populations, and each population has one lane of room.
@@ -29,6 +29,11 @@ pub data Band { top: F64, bottom: F64 }
 fn Band.middle(self) -> F64 { (@top + @bottom) / 2.0 }
 
 fn populations_of(history: History, concepts: [Int]) -> List<Int> {
+  require every id in concepts { 0 <= id < history.concepts.size }
+  claim every id in concepts {
+    every held in history.concepts[id].populations { result.has(held) }
+  }
+
   var populations = concepts.flat_map(id => history.concepts[id].populations).sorted()
   populations.dedup()
   populations
@@ -36,10 +41,38 @@ fn populations_of(history: History, concepts: [Int]) -> List<Int> {
 
 // Returns all the concepts that revisions connect to these, in either direction.
 pub fn family_of(history: History, members: [Int]) -> List<Int> {
+  require every id in members { 0 <= id < history.concepts.size }
+  claim every id in members { result.has(id) }
+  claim every id, concept in history.concepts {
+    every parent in concept.parents { result.has(parent) == result.has(id) }
+  }
+
   populations = populations_of(history, members)
   family =
     history.ids().filter(id => history.concepts[id].populations.any(held => populations.has(held)))
+
+  // A member shares beetles with itself, with its parents and with its children.
+  prove every member in members {
+    every id in 0..history.concepts.size {
+      if history.overlap(member, id) { family.has(id) }
+    }
+  }
+
+  proof relatives_overlap(history)
   if family == members { family } else { family_of(history, family) }
+}
+
+// A chart that has a label's pin has every ribbon that it leads to, so no lit one is left off.
+pub proof fn chart_has_the_whole_path(history: History, members: [Int], start: Int, end: Int) {
+  require every id in members { 0 <= id < history.concepts.size }
+  require history.leads_to(start, end)
+  claim if family_of(history, members) returns family { family.has(start) == family.has(end) }
+  decreases end
+
+  if history.concepts[end].parents.first_where(parent => history.leads_to(start, parent))
+      is some(parent) {
+    chart_has_the_whole_path(history, members, start, parent)
+  }
 }
 
 pub fn Chart.new(history: History, family: [Int]) -> Chart {

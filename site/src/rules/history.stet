@@ -31,6 +31,7 @@ fn is_sound(concepts: [Concept]) -> Bool {
   every id in 0..concepts.size {
     follows_its_parents(concepts, id)
       and is_never_lost(concepts, id)
+      and takes_from_each_parent(concepts, id)
       and every earlier in 0..id { inherits_from(concepts, id, earlier) }
   }
 }
@@ -45,6 +46,16 @@ fn follows_its_parents(concepts: [Concept], id: Int) -> Bool {
 // A concept that has ended has a successor.
 fn is_never_lost(concepts: [Concept], id: Int) -> Bool {
   concepts[id].until is none or concepts.any(other => other.parents.has(id))
+}
+
+// A concept holds some beetles, and has had some from each of its parents.
+fn takes_from_each_parent(concepts: [Concept], id: Int) -> Bool {
+  held = concepts[id].populations
+  not held.is_empty()
+    and concepts[id].parents.all(
+      parent => 0 <= parent < id
+        and concepts[parent].populations.any(population => held.has(population))
+    )
 }
 
 // Each population that an earlier concept held too has been handed down through a parent.
@@ -72,6 +83,24 @@ pub spec fn History.leads_to(self, start: Int, end: Int) -> Bool {
   0 <= end < @concepts.size
     and (start == end
       or any parent in @concepts[end].parents { 0 <= parent < end and @leads_to(start, parent) })
+}
+
+pub spec fn History.overlap(self, one: Int, other: Int) -> Bool {
+  opaque
+
+  0 <= one < @concepts.size
+    and 0 <= other < @concepts.size
+    and any held in @concepts[one].populations { @concepts[other].populations.has(held) }
+}
+
+pub proof fn relatives_overlap(history: History) {
+  claim every id in 0..history.concepts.size { history.overlap(id, id) } by {
+    prove history.concepts[id].populations.has(history.concepts[id].populations[0])
+  }
+
+  claim every id, concept in history.concepts {
+    every parent in concept.parents { history.overlap(parent, id) and history.overlap(id, parent) }
+  }
 }
 
 pub proof fn chains_join(history: History, start: Int, middle: Int, end: Int) {

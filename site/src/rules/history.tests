@@ -30,3 +30,14 @@ test "a parent has to come earlier" {
   concepts[2].parents.push(each(-1, 2, 99))
   expect not is_sound(concepts) and not follows_its_parents(concepts, 2)
 }
+
+test "a concept can't have a parent that handed it no beetles" {
+  var concepts = sample_concepts()
+  concepts[4].parents.push(1)
+  expect not is_sound(concepts) and not takes_from_each_parent(concepts, 4)
+}
+
+test "a concept has to hold some beetles" {
+  lone = Concept { name: sample_concepts()[0].name, from: 1901 }
+  expect not is_sound([lone]) and is_sound([Concept { ..lone, populations: [0] }])
+}
