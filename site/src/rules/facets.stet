@@ -45,6 +45,26 @@ pub fn count(history: History, year: Int, filters: [Feature], feature: Feature) 
   })
 }
 
+// A count is no empty promise. A facet's first choice lists just as many species as it said.
+pub proof fn count_foretells_the_listing(
+  history: History,
+  year: Int,
+  filters: [Feature],
+  feature: Feature,
+) {
+  require every filter in filters { filter.facet() != feature.facet() }
+  claim if toggled(filters, feature) returns chosen {
+    listing(history, year, chosen).size == count(history, year, filters, feature)
+  }
+
+  prove filters.filter(filter => filter.facet() != feature.facet()) == filters
+  prove if toggled(filters, feature) returns chosen {
+    every concept in history.concepts {
+      matches(concept, chosen) == (matches(concept, filters) and concept.features.has(feature))
+    }
+  }
+}
+
 // No listed species is an older name for another, and no two of them hold the same beetles.
 pub proof fn synonyms_are_listed_once(
   history: History,
@@ -69,6 +89,12 @@ pub proof fn synonyms_are_listed_once(
 }
 
 pub fn toggled(features: [Feature], feature: Feature) -> List<Feature> {
+  claim every other: Feature {
+    result.has(other) == (features.has(other) != (other == feature))
+  }
+
+  claim if features.all_distinct(other => other) { result.all_distinct(other => other) }
+
   if features.has(feature) {
     features.filter(other => other != feature)
   } else {

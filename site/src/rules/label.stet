@@ -16,6 +16,10 @@ pub fn Label.observing(self, facet: Facet, clue: Feature?) -> Label {
         or (@evidence.has(other) and other.facet() != facet))
   }
 
+  claim if describes_one_specimen(@evidence) and (clue is none or clue?.facet() == facet) {
+    describes_one_specimen(result.evidence)
+  }
+
   var evidence = @evidence.filter(other => other.facet() != facet)
   if clue is some(seen) and facet.is_observable() { evidence.push(seen) }
   Label { ..self, evidence }
