@@ -1,4 +1,5 @@
 import ../rules/facets { listing }
+import ../rules/features { Feature }
 import ../rules/trace { candidates, meanings }
 import ./literature { Work, present_year }
 
@@ -56,5 +57,27 @@ test "once a population is known, it's in some species ever after" {
   for concept in fauna.history.concepts {
     until = concept.until else continue
     expect concept.populations.all(population => holder_in(population, until) is not none)
+  }
+}
+
+// A label's candidates are the concepts that never ended, and the catalog goes by the year.
+test "no revision is later than today" {
+  expect listing(fauna.history, present_year, [])
+    == fauna.history.ids().filter(id => concept_of(id).until is none)
+}
+
+// A feature too few would rule out a true specimen, and one too many would be counted.
+test "each species has just the regions and traits of its populations, and its own genus and author" {
+  for concept in fauna.history.concepts {
+    var wanted: List<Feature> = [:genus(concept.name.genus), :author(concept.name.author)]
+    for index in concept.populations {
+      population = fauna.populations[index]
+      traits = population.traits
+      wanted += population.regions.map(region => Feature.region(region))
+      wanted += [:shape(traits.shape), :color(traits.color), :markings(traits.markings)]
+      wanted += [:antennae(traits.antennae), :head(traits.head), :length(traits.length)]
+    }
+
+    expect Set.of(concept.features) == Set.of(wanted)
   }
 }

@@ -1,0 +1,92 @@
+// Traces every name in the catalog by a slow, plain model. The proofs hold for any history, and
+// this checks what feeds them: the catalog, its list of names and the present year.
+import ../rules/features { Feature }
+import ../rules/label { Label }
+import ./fauna { binomial_of, concept_of, fauna }
+import ./findings { trace_label }
+import ./synonymy { entries_in }
+
+const ids: List<Int> = List.filled_by(fauna.history.concepts.size, id => id)
+const names: List<Text> = ids.map(binomial_of)
+
+// Lists every way from a concept to one of today's species.
+fn paths_from(id: Int) -> List<List<Int>> {
+  children = ids.filter(child => concept_of(child).parents.has(id))
+  if children.is_empty() { return [[id]] }
+  children.flat_map(child => paths_from(child).map(path => [id] + path))
+}
+
+fn end_of(path: [Int]) -> Int { path[path.size - 1] }
+
+fn in_order(some_ids: [Int]) -> List<Int> { Set.of(some_ids).keys().sorted() }
+
+pub data Trail {
+  pinned: List<Int>,
+  lit: List<Int>,
+  pale: List<Int>,
+  candidates: List<Int>,
+  possible: List<Int>,
+}
+
+pub fn plain_trail(name: Str, dated: Int?, clues: [Feature]) -> Trail {
+  uses = ids.filter(id => names[id] == name)
+  current = uses.filter(
+    id => dated is some(year) and concept_of(id).from <= year <= (concept_of(id).until else 2027)
+  )
+
+  pinned = if current.is_empty() { uses } else { current }
+  paths = pinned.flat_map(id => paths_from(id))
+  fitting = paths.filter(path => clues.all(clue => concept_of(end_of(path)).features.has(clue)))
+  open = if fitting.is_empty() { paths } else { fitting }
+  lit = in_order(open.flat_map(path => path))
+  Trail {
+    pinned,
+    lit,
+    pale: in_order(paths.flat_map(path => path.filter(id => not lit.has(id)))),
+    candidates: in_order(paths.map(path => end_of(path))),
+    possible: in_order(open.map(path => end_of(path))),
+  }
+}
+
+fn expect_plain_trail(name: Str, dated: Int?, clues: [Feature]) {
+  date = if dated is some(year) { "{year}" } else { "" }
+  traced = trace_label(Label { name, date, evidence: clues }) else panic("{name} wasn't read")
+  trail = Trail {
+    pinned: traced.starts,
+    lit: traced.followed,
+    pale: traced.reached.filter(id => not traced.followed.has(id)),
+    candidates: traced.today,
+    possible: traced.outcome.still_possible(traced.today),
+  }
+
+  expect (name, date, trail) == (name, date, plain_trail(name, dated, clues))
+}
+
+test "every name is traced as the model does it, in the years around each of its revisions" {
+  set_time_limit(2m)
+  for id in ids {
+    concept = concept_of(id)
+    end = concept.until else 2026
+    for year in [concept.from - 1, concept.from, concept.from + 1, end, end + 1] {
+      expect_plain_trail(names[id], year, [])
+    }
+  }
+}
+
+test "every name is traced as the model does it, given any one feature of a candidate" {
+  set_time_limit(2m)
+  for name in Set.of(names) {
+    rivals = plain_trail(name, none, []).candidates
+    for clue in Set.of(rivals.flat_map(id => concept_of(id).features)) {
+      expect_plain_trail(name, none, [clue])
+    }
+  }
+}
+
+test "the index has every name once, with all of its candidates" {
+  entries = entries_in(2027)
+  expect entries.map(entry => entry.name) == Set.of(names).keys().sorted()
+  for entry in entries {
+    expect entry.today == plain_trail(entry.name, none, []).candidates.map(binomial_of).join(", ")
+  }
+}
