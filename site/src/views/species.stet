@@ -66,7 +66,8 @@ view Biography(holders: [Int]) {
 }
 
 view NameHistory(holders: [Int]) {
-  live family = family_of(fauna.history, holders)
+  // A label that came in the address may have a meaning outside this beetle's own family.
+  live family = family_of(fauna.history, holders + (place.traced?.starts else []))
   live lighting = if place.traced is some(traced) {
     lighting_for(traced)
   } else {

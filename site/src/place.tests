@@ -1,0 +1,43 @@
+// Each control builds a link of its own, and any of them could drop the filters.
+import test_tabs { css, open_tab, wait }
+
+with test_tabs
+
+const filtered = "only=voss.green.blue"
+
+test "every way of moving the year keeps the screen, the label, its clues and the filters" {
+  set_time_limit(2m)
+  label = "name=Aurelissa+picta&date=1925%3F&seen=great-wood.green&"
+  rest = each("", "page=index&", "page=trace&{label}", "page=fumosa&{label}")
+  tab = open_tab("/?{rest}{filtered}")
+  tab.type("Year", "1947")
+  expect tab.address() == "/?{rest}year=1947&{filtered}"
+  tab.click("Next monograph")
+  expect tab.address() == "/?{rest}year=1948&{filtered}"
+  tab.click("Previous monograph")
+  expect tab.address() == "/?{rest}year=1939&{filtered}"
+  tab.type("Year", "2020")
+  tab.click("Play the century")
+  wait(5s)
+  expect tab.address() == "/?{rest}{filtered}"
+  tab.click("Play the century")
+  tab.click("Pause")
+  expect tab.address() == "/?{rest}year=1901&{filtered}"
+}
+
+test "entering a label, describing its specimen and putting it away keep the year and the filters" {
+  set_time_limit(2m)
+  tab = open_tab("/?page=fumosa&year=1950&{filtered}")
+  tab.type("Name on the label", "Aurelissa picta")
+  tab.click("Trace it")
+  tab.type("Color", "Blue")
+  expect tab.address() == "/?page=fumosa&name=Aurelissa+picta&seen=blue&year=1950&{filtered}"
+  tab.click("Put the label away")
+  expect tab.address() == "/?page=fumosa&year=1950&{filtered}"
+}
+
+test "a link that has to change the year keeps the filters" {
+  tab = open_tab("/?page=trace&name=Aurelissa+picta&year=1950&{filtered}")
+  tab.click(css(".candidate a", text: "Aurelissa fumosa"))
+  expect tab.address() == "/?page=fumosa&{filtered}"
+}

@@ -1,0 +1,101 @@
+// No claim says what a view draws, so these read the page back.
+import test_tabs { BrowserTab, css, open_tab }
+import ../fauna/fauna { binomial_of, concept_of, name_bearer }
+import ../fauna/plain_trace { Trail, plain_trail }
+import ../fauna/tangles { Tangle }
+import ../rules/features { Feature, all_features }
+
+with test_tabs
+
+fn label_on(page: Str, tangle: Tangle) -> Text {
+  "/?page={page}&name={tangle.binomial.replace(" ", "+")}&date={tangle.dated}"
+}
+
+fn ribbon_of(id: Int) -> Text {
+  end: Text = if concept_of(id).until is some(until) { "{until}" } else { "today" }
+  ".ribbon[aria-label='{binomial_of(id)}, {concept_of(id).from} to {end}']"
+}
+
+fn expect_chart(tab: BrowserTab, trail: Trail) {
+  for (look, ids) in [
+    (".glow-lit", trail.lit),
+    (".glow-faded", trail.pale),
+    (" .pin", trail.pinned),
+  ] {
+    expect (look, tab.count(css(".ribbon{look}"))) == (look, ids.size)
+    for id in ids { expect tab.count(css("{ribbon_of(id)}{look}")) == 1 }
+  }
+
+  var lit_joints = 0
+  for child in trail.lit {
+    for parent in concept_of(child).parents.filter(id => trail.lit.has(id)) {
+      expect tab.count(css(".joint.glow-lit [fill='url(#joint-{parent}-{child})']")) == 1
+      lit_joints += 1
+    }
+  }
+
+  expect tab.count(css(".joint.glow-lit")) == lit_joints
+}
+
+fn question_for(clue: Feature) -> Text {
+  if clue is :region(_) { "Caught in" } else { clue.facet().label }
+}
+
+test "each highlighted difference settles the label by itself, and lights just its own path" {
+  set_time_limit(3m)
+  tangle = each(Tangle.all)
+  unsettled = plain_trail(tangle.binomial, tangle.dated, [])
+  own_page = name_bearer(unsettled.candidates[0]).epithet
+  tab = open_tab(label_on(if each(true, false) { "trace" } else { own_page }, tangle))
+  expect_chart(tab, unsettled)
+  for column, id in unsettled.candidates {
+    settling = all_features.filter(
+      clue => clue is not :genus(_) | :author(_)
+        and plain_trail(tangle.binomial, tangle.dated, [clue]).possible == [id]
+    )
+    expect tab.texts(css(".candidate:nth-child({column + 1}) mark"))
+      == settling.map(clue => clue.label())
+    for clue in settling {
+      tab.type(question_for(clue), clue.label())
+      expect tab.texts(css(".answer h3")) == [binomial_of(id)]
+      expect tab.count(css(".ruled-out")) == unsettled.candidates.size - 1
+      expect tab.is_visible("Today it is {binomial_of(id)}")
+      expect_chart(tab, plain_trail(tangle.binomial, tangle.dated, [clue]))
+      tab.type(question_for(clue), "Not known")
+    }
+  }
+
+  expect tab.count(css(".answer, .ruled-out")) == 0
+  expect_chart(tab, unsettled)
+}
+
+test "a beetle's page has every ribbon of a label from its address, even in another family" {
+  tab = open_tab(label_on("obscura", :namesakes))
+  expect tab.count(css(".pin")) == 2
+  expect tab.texts(css(".glow-lit .today .epithet")) == ["obscura", "marchettii", "lucerna"]
+  tab.click("Put the label away")
+  expect tab.texts(css(".today .epithet")) == ["obscura"]
+}
+
+test "a clue that leaves two candidates changes no highlight" {
+  tab = open_tab(label_on("trace", :jewels))
+  highlighted = tab.texts(css("mark"))
+  tab.type("Color", "Green")
+  expect tab.count(css(".ruled-out")) == 2 and tab.texts(css("mark")) == highlighted
+}
+
+test "a clue that doesn't fit a sole candidate unsettles it, and can be taken back" {
+  tab = open_tab("/?page=trace&name=Aurelissa+picta&date=1925")
+  expect tab.texts(css(".answer h3")) == ["Chrysalba picta"] and tab.count(css("mark")) == 0
+  tab.type("Color", "Red")
+  expect tab.texts(css("h1")) == ["The specimen doesn’t fit its label"]
+  tab.type("Color", "Not known")
+  expect tab.texts(css("h1")) == ["Today it is Chrysalba picta"]
+}
+
+test "a clue from a shared link can be taken back, even if the candidates are alike in it" {
+  tab = open_tab("{label_on("trace", :jewels)}&seen=horned")
+  expect tab.texts(css("h1")) == ["The specimen doesn’t fit its label"]
+  tab.type("Head", "Not known")
+  expect tab.texts(css("h1")) == ["Today it could be any of 4 species"]
+}
