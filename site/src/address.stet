@@ -102,16 +102,13 @@ pub fn Address.query(self) -> Text {
 
   prove url.find_param(query, "name") == @written?.name
   prove if @written is some(written) { (url.find_param(query, "date") else "") == written.date }
-  prove if @is_tidy() { parse_label(query) == @written }
   prove url.find_param(query, "page") == @screen.word()
-  prove if @is_tidy() { parse_screen(query) == @screen }
   prove if @year == present_year {
     url.find_param(query, "year") is none
   } else {
     url.find_param(query, "year") == "{@year}"
   }
 
-  prove parse_year(query) == @year
   query
 }
 

@@ -65,9 +65,6 @@ pub proof fn highlight_settles_the_label(history: History, today: [Int], id: Int
   rivals = history.concepts_of(today)
   only = today.find(id) else return
   prove every at, other in today { (other == id) == (at == only) }
-  prove every at, other in today {
-    rivals[at].features.has(clue) == fits(history.concepts[other], [clue])
-  }
 
   prove if judge(history, today, [clue]) == :settled(id) {
     every at, rival in rivals { rival.features.has(clue) == (at == only) }

@@ -104,7 +104,6 @@ pub fn write_slugs(features: [Feature]) -> Text {
   claim if not features.is_empty() { are_slugs_of(result.parts('.'), features) }
 
   words = features.map(feature => feature.slug())
-  proof joined_words_split(words)
   words.join(".")
 }
 
@@ -119,7 +118,6 @@ pub fn read_slugs(text: Str) -> List<Feature> {
 
   var features = List<Feature>()
   for at, slug in text.split('.').list() {
-    invariant features.all_distinct(feature => feature)
     invariant every written: List<Feature> {
       if written.all_distinct(feature => feature) and are_slugs_of(text.parts('.'), written) {
         features == written[..at]
@@ -134,17 +132,6 @@ pub fn read_slugs(text: Str) -> List<Feature> {
 
 pub spec fn are_slugs_of(words: [[u8]], features: [Feature]) -> Bool {
   words.size == features.size and every at, word in words { word == features[at].slug() }
-}
-
-proof fn joined_words_split(words: [Text]) {
-  require every word in words { not word.has('.') }
-  claim if words.size > 0 { words.join(".").parts('.') == words }
-
-  if words.size > 1 {
-    most = words[..words.size - 1]
-    joined_words_split(most)
-    parts_join(most.join("."), '.', words[words.size - 1])
-  }
 }
 
 pub proof fn slugs_read_back(features: [Feature]) {

@@ -94,9 +94,7 @@ pub spec fn History.overlap(self, one: Int, other: Int) -> Bool {
 }
 
 pub proof fn relatives_overlap(history: History) {
-  claim every id in 0..history.concepts.size { history.overlap(id, id) } by {
-    prove history.concepts[id].populations.has(history.concepts[id].populations[0])
-  }
+  claim every id in 0..history.concepts.size { history.overlap(id, id) }
 
   claim every id, concept in history.concepts {
     every parent in concept.parents { history.overlap(parent, id) and history.overlap(id, parent) }

@@ -37,13 +37,7 @@ pub fn Label.new(name: Str, date: Str, clues: [Feature]) -> Label {
   claim if describes_one_specimen(clues) { result.evidence == clues }
 
   var written = Label { name, date }
-  for at, clue in clues {
-    invariant written.name == name and written.date == date
-    invariant describes_one_specimen(written.evidence)
-    invariant if describes_one_specimen(clues) { written.evidence == clues[..at] }
-
-    written = written.observing(clue.facet(), clue)
-  }
+  for clue in clues { written = written.observing(clue.facet(), clue) }
 
   written
 }

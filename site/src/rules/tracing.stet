@@ -97,6 +97,7 @@ pub proof fn true_path_is_lit(
     if concepts[id].populations.has(population) { traced.followed.has(id) }
   }
 
+  // The specimen's own population joins each of those names to the pin, and to today's species.
   prove every id in start..=today {
     if concepts[id].populations.has(population) {
       history.leads_to(start, id) and history.leads_to(id, today)

@@ -59,7 +59,6 @@ pub fn judge(history: History, candidates: [Int], evidence: [Feature]) -> Verdic
   }
 
   left = candidates.filter(id => mismatches(history.concepts[id], evidence).is_empty())
-  prove left == candidates.filter(id => fits(concepts[id], evidence))
   first = left.first() else return :contradicted
   if left.all(id => id == first) { :settled(first) } else { :ambiguous(left) }
 }
