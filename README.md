@@ -50,28 +50,47 @@ that passes for a year and a month or day, such as "1923-5" or "1998-02", is rea
 These are proved, of the functions that the page calls.
 
 - **An old name leads to all its candidates.** They're exactly those of today's species that some
-  chain of revisions reaches, and there's always at least one. If the specimen belonged to one of
-  the meanings that the label's name and date allow, its true species is among them.
-- **A label traced with no year loses nothing.** It has every candidate that any year would give it.
+  chain of revisions reaches. Each is listed once, and there's always at least one. If the specimen
+  belonged to one of the meanings that the label's name and date allow, its true species is among
+  them.
+- **The lit ribbons are the paths that it could have followed.** The pins are just those meanings. A
+  ribbon is lit exactly when it's on a path from a pin to a candidate that isn't ruled out. With no
+  evidence, that's every ribbon within reach. A family of names that has a pin has all that it leads
+  to.
+- **An unclear date is traced exactly as no date is.** So it has every candidate that any other date
+  would give. Telling which dates are unclear is only tested.
 - **An ambiguous label stays ambiguous.** It's settled exactly when one candidate fits the locality
-  and traits that were given, and no other does. No candidate that fits is dropped.
+  and traits that were given, and no other does. No candidate that fits is dropped. While it's
+  ambiguous, at least two are left, and none is counted twice.
+- **A true specimen is never misled.** If it was rightly named, and its species has the locality and
+  traits that were given, no other species is the answer, and each name that it has had since is lit.
+- **A highlighted difference settles the label by itself.** A candidate's trait or region counts as
+  decisive exactly when, with no other evidence, it would settle an ambiguous label as that
+  candidate. Where the candidates are alike in a trait, observing just that rules none out.
 - **Counts match the year.** The catalog lists each species that was accepted in the year and fits
   the filters, once. A choice's count is the number of species that have it, among those that the
-  other facets' filters leave.
+  other facets' filters leave. Ticking a facet's first choice lists just that many.
 - **Synonyms are never counted twice.** No listed species is an older name for another, and no two
   hold the same population of beetles.
-- **Changing the year changes nothing else** in the page's state, so the filters stay.
+- **Changing the year changes nothing else.** From any address, the slider's link reads back with
+  the new year and the same filters, screen, label and evidence.
 
-The proofs rely on the history being sound: every name that ends has a successor, and beetles are
-only handed on by revisions. That's checked for the whole catalog each time the page is built.
+The proofs rely on the history being sound: every name that ends has a successor, each revision
+hands some beetles on, and nothing else does. That isn't proved, but it's checked for the whole
+catalog each time the page is built. A proof covers the calls that return. Where an id or an index
+isn't proved to be in range, it's checked as the page runs.
 
-These are only tested:
+The proofs stop at these, which are only tested:
 
-- Reading a typed name and date, which includes that an unclear date is traced with no year, and
-  reading and writing the address.
-- That the invented species get the right names, ranges and traits, and which facet each trait is in.
-- All that's drawn or worded, which includes the lit ribbons, the called-out differences, the maps
-  and the index, and that the controls call the proved functions with the right values.
+| Only tested | How |
+|-|-|
+| Reading a typed name and date | Every published name, and generated dates with and without a doubt |
+| That the invented species get the right names, ranges and traits | Each species' features beside its populations', and examples of naming |
+| That the proved functions are given the real catalog, and the index of names | Every name beside a plain model, in the years around each revision |
+| That each species has a page, and what a link that's typed by hand means | Every species' address, and examples |
+| That the chart draws those pins and ribbons, and the highlights are the decisive traits | Each tangle's page is read back as each highlight is entered |
+| That the controls pass on the right values, and the browser keeps the link | The list and its counts beside a plain model, and the address after each way of moving the year |
+| All else that's drawn or worded, and which facet each trait is in | Examples, and random use |
 
 ## Where the brief is silent
 
@@ -82,6 +101,8 @@ These are only tested:
   never guessed.
 - Evidence that fits no candidate rules none out, and the page says so. Entering a label clears the
   last one's evidence. Some twins can't be settled at all.
+- A label entered on a beetle's page goes to the tracer if it could mean a beetle that isn't on that
+  chart. If it's already in the page's address, the chart takes in the other beetles too.
 - A variable species counts once under each of its traits, and fits any mix of them. Choices within
   one facet widen the list, and those in different facets narrow it.
 - The author filter goes by who first described the species. "Today" is 2027.
