@@ -76,3 +76,8 @@ test "every published name is read as itself, with or without its author" {
     expect read_name("{name.upper_ascii()} {concept.name.citation()}", binomials) == name
   }
 }
+
+test "a label that cites Marchetti's obscura isn't settled as Thorne's, whatever its date" {
+  expect could_be("Noctivella obscura Marchetti, 1930", each("1929", "1960"))
+    == ["Noctivella obscura", "Filivora marchettii", "Filivora lucerna"]
+}
