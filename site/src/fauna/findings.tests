@@ -81,3 +81,14 @@ test "a label that cites Marchetti's obscura isn't settled as Thorne's, whatever
   expect could_be("Noctivella obscura Marchetti, 1930", each("1929", "1960"))
     == ["Noctivella obscura", "Filivora marchettii", "Filivora lucerna"]
 }
+
+// The proof takes `cites` on trust, so this begins with the text.
+test "every name that's cited in full is pinned in its own author's sense, in any era" {
+  set_time_limit(2m)
+  date = each("1900", "1925", "1941", "1960", "2027")
+  for name in Set.of(fauna.history.concepts.map(concept => concept.name)) {
+    written = Label { name: "{name.binomial()} {name.citation()}", date }
+    traced = trace_label(written) else panic("a published name wasn't read")
+    expect traced.starts.map(id => concept_of(id).name).has(name)
+  }
+}

@@ -64,6 +64,8 @@ fn name_words(text: Str) -> List<Text> {
   words_of(text).filter(word => word.to_int() is none and Author.from_name(word) is none)
 }
 
+pub fn cites(text: Str, author: Author) -> Bool { words_of(text).has(author.name) }
+
 // This never guesses. A name that's abbreviated, misspelled or qualified only gets suggestions.
 pub fn read_name(text: Str, binomials: [Text]) -> Text? {
   claim if result is some(name) { binomials.has(name) }

@@ -1,6 +1,7 @@
 // Goes from a label, as it was typed, to its tracing.
 import ./history { History }
-import ./label { Label, read_name, read_year }
+import ./label { Label, cites, read_name, read_year }
+import ./names { Name }
 import ./trace { undated_covers_every_year }
 import ./tracing { Tracing }
 
@@ -49,4 +50,19 @@ pub proof fn unclear_date_loses_nothing(
   if read_name(written.name, binomials) is some(name) and read_year(meant, present) is some(year) {
     undated_covers_every_year(history, name, year)
   }
+}
+
+// If a label cites an author who used its name, then one of its pins is on that author's name.
+pub proof fn cited_author_is_followed(
+  history: History,
+  binomials: [Text],
+  present: Int,
+  written: Label,
+  cited: Name,
+) {
+  require any concept in history.concepts { concept.name == cited }
+  require read_name(written.name, binomials) == cited.binomial()
+  require cites(written.name, cited.author)
+  claim read_and_trace(history, binomials, present, written) is some(traced)
+    and any id in traced.starts { history.concepts[id].name.author == cited.author }
 }
