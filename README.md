@@ -59,6 +59,9 @@ These are proved, of the functions that the page calls.
   to.
 - **An unclear date is traced exactly as no date is.** So it has every candidate that any other date
   would give. Telling which dates are unclear is only tested.
+- **A cited author is followed, and rules nothing out.** If a label cites an author who coined its
+  name, a pin is on that author's name, whatever the date. No candidate of the name and year is
+  lost. Finding the author in the text is only tested.
 - **An ambiguous label stays ambiguous.** It's settled exactly when one candidate fits the locality
   and traits that were given, and no other does. No candidate that fits is dropped. While it's
   ambiguous, at least two are left, and none is counted twice.
@@ -97,8 +100,9 @@ The proofs stop at these, which are only tested:
 - A label means what its name meant in its year. In the year of a revision, that's both meanings.
   With no clear year, or one when the name wasn't in use, it's every meaning that the name has had.
 - A name that was merged and later split leads to every part of the split, even if it was revived.
-- An author on a label rules nothing out. A misspelled or abbreviated name gets suggestions, and is
-  never guessed.
+- An author on a label rules nothing out. If two authors coined the name, and the cited one's wasn't
+  in use in the label's year, every meaning is followed.
+- A misspelled or abbreviated name gets suggestions, and is never guessed.
 - Evidence that fits no candidate rules none out, and the page says so. Entering a label clears the
   last one's evidence. Some twins can't be settled at all.
 - A label entered on a beetle's page goes to the tracer if it could mean a beetle that isn't on that

@@ -1,6 +1,6 @@
 // Traces a label through the catalog, and puts the result into words. Asterisks mark the italics.
 import ../rules/differences { can_be_narrowed }
-import ../rules/label { Label }
+import ../rules/label { Label, read_year }
 import ../rules/reading { read_and_trace }
 import ../rules/tracing { Tracing }
 import ./fauna { binomial_of, binomials, concept_of, fauna }
@@ -27,6 +27,10 @@ pub fn reading(traced: Tracing, date: Str) -> Text {
   fallback = "so every meaning that {name} has had is followed."
   year = traced.dated else {
     if date.is_blank() { return "The label has no date, {fallback}" }
+    if read_year(date, present_year) is some(set_aside) {
+      return "The name wasn’t in use in that author’s sense in {set_aside}, {fallback}"
+    }
+
     return "The date gave no clear year, {fallback} "
       + "You can type the year alone if you’re sure of it: one full year, up to {present_year}."
   }

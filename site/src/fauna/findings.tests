@@ -92,3 +92,13 @@ test "every name that's cited in full is pinned in its own author's sense, in an
     expect traced.starts.map(id => concept_of(id).name).has(name)
   }
 }
+
+expect could_be("Noctivella obscura Thorne, 1906", "1960") == ["Noctivella obscura"]
+expect could_be("Aurelissa picta {each("Thorne", "Marchetti")}", "1925") == ["Chrysalba picta"]
+
+test "the page says why an author made it set a clear year aside" {
+  written = Label { name: "Noctivella obscura Marchetti", date: "1960" }
+  expect reading(trace_label(written) else panic("no such name"), written.date)
+    == "The name wasn’t in use in that author’s sense in 1960, "
+      + "so every meaning that *Noctivella obscura* has had is followed."
+}

@@ -1,8 +1,8 @@
 // Goes from a label, as it was typed, to its tracing.
 import ./history { History }
 import ./label { Label, cites, read_name, read_year }
-import ./names { Name }
-import ./trace { undated_covers_every_year }
+import ./names { Author, Name }
+import ./trace { meanings, undated_covers_every_year }
 import ./tracing { Tracing }
 
 pub fn read_and_trace(
@@ -13,11 +13,26 @@ pub fn read_and_trace(
 ) -> Tracing? {
   claim (result is none) == (read_name(written.name, binomials) is none)
   claim if read_name(written.name, binomials) is some(name) {
-    result == Tracing(history, name, read_year(written.date, present), written.evidence)
+    result
+      == Tracing(history, name, year_to_trace(history, name, present, written), written.evidence)
   }
 
   binomial = try read_name(written.name, binomials)
-  Tracing(history, binomial, read_year(written.date, present), written.evidence)
+  Tracing(history, binomial, year_to_trace(history, binomial, present, written), written.evidence)
+}
+
+// Two authors may have coined the same name. If the label cites one whose name wasn't in use in its
+// year, the year rules nothing out, as for any other name that was out of use.
+fn year_to_trace(history: History, binomial: Str, present: Int, written: Label) -> Int? {
+  year = try read_year(written.date, present)
+  current = meanings(history, binomial, year)
+  cites_another = history.concepts.any(
+    concept => concept.name.binomial() == binomial
+      and cites(written.name, concept.name.author)
+      and current.all(id => history.concepts[id].name.author != concept.name.author)
+  )
+
+  if cites_another { none } else { year }
 }
 
 // An unclear date gives the same pins, ribbons, candidates and verdict as no date at all.
@@ -65,4 +80,28 @@ pub proof fn cited_author_is_followed(
   require cites(written.name, cited.author)
   claim read_and_trace(history, binomials, present, written) is some(traced)
     and any id in traced.starts { history.concepts[id].name.author == cited.author }
+}
+
+// Whoever a label cites, it keeps every candidate of its name and year. If it cites nobody, those
+// alone decide.
+pub proof fn author_rules_nothing_out(
+  history: History,
+  binomials: [Text],
+  present: Int,
+  written: Label,
+  binomial: Text,
+) {
+  spec by_date = Tracing(history, binomial, read_year(written.date, present), written.evidence)
+
+  require read_name(written.name, binomials) == binomial
+
+  claim read_and_trace(history, binomials, present, written) is some(traced)
+    and every id in by_date.today { traced.today.has(id) }
+  claim if every author: Author { not cites(written.name, author) } {
+    read_and_trace(history, binomials, present, written) == by_date
+  }
+
+  if read_year(written.date, present) is some(year) {
+    undated_covers_every_year(history, binomial, year)
+  }
 }
