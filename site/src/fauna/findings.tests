@@ -102,3 +102,8 @@ test "the page says why an author made it set a clear year aside" {
     == "The name wasn’t in use in that author’s sense in 1960, "
       + "so every meaning that *Noctivella obscura* has had is followed."
 }
+
+test "a span leaves every candidate, however briefly it's written" {
+  expect could_be("Aurelissa picta", each("1923-5", "1923/4", "vii.1934-5")) == four_jewels
+  expect could_be("Guttella argus", "1998-02") == could_be("Guttella argus", "1998-2002")
+}
