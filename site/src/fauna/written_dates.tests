@@ -1,6 +1,6 @@
 // Draws dates as collectors write them, with and without a doubt, and traces labels that bear them.
 import unicode
-import ../rules/label { Label }
+import ../rules/label { Label, read_year }
 import ../rules/tracing { Tracing }
 import ./fauna { fauna }
 import ./findings { trace_label }
@@ -150,4 +150,22 @@ test "a date with more than a day and a month is traced as undated" (
   other: Day,
 ) {
   if date.parts().size == 3 { expect_unclear_with(tangle, date, "{other}", date.gap.mark) }
+}
+
+// A long span into the next century, as "1923-07" would be, can't be told from a year and a month.
+test "a span has no clear year, however its end is shortened" {
+  set_time_limit(2m)
+  (month, joint) = each(("", "-"), ("", "/"), ("vii.", " - "), ("7/", "\u{2011}"))
+  for first in 1890..2027 {
+    for last in first + 1..=2027 {
+      var ends: List<Text> = ["{last}"]
+      if first / 10 == last / 10 { ends.push("{last % 10}") }
+      passes_for_a_month = first / 100 < last / 100 and last - first > 10 and 1 <= last % 100 <= 12
+      if last - first < 100 and not passes_for_a_month { ends.push((last % 100).zero_pad(2)) }
+      for end in ends {
+        span = "{month}{first}{joint}{end}"
+        expect (span, read_year(span, 2027)) == (span, none)
+      }
+    }
+  }
 }
