@@ -37,13 +37,15 @@ month, as in "14.vii.1925", "1925-07-14" or "3rd Aug 1925".
   a year after today, or a span, even an open one such as "1925-".
 - If just one plain number follows the year, and it's greater than the year's last two digits, it's
   taken to end a span. So "1923-25" is unclear, and so are "1905-07" and "1925 July 30".
+- A lone number after the year and a hyphen or a slash also ends a span if it's a later year of the
+  same decade ("1923-5"), is up to ten years on ("1998-02"), or can't be a month ("1998-15").
 
 An unclear date follows every meaning of the name, as a missing one does. The page says so, and that
 you can type the year alone if you're sure of it.
 
 **The rule's limit** is that it goes by a date's form. It doesn't work out what "before" or "about"
-covers, so "after 1925" may show candidates that only an older label could have. And a short span
-that passes for a year and a month or day, such as "1923-5" or "1998-02", is read as that.
+covers, so "after 1925" may show candidates that only an older label could have. And "1985-05" is
+read as May 1985, though it could be twenty years.
 
 ## The rules that it keeps
 

@@ -83,7 +83,23 @@ fn WrittenDate.parts(self) -> List<Text> {
 // A lone number after the year, as in "1905-07", may be a later year.
 fn WrittenDate.could_be_a_span(self) -> Bool {
   [_, number] = @parts().filter_map(part => part.to_int()) else return false
-  @order == :year_first and @year / 100 * 100 + number > @year
+  @order == :year_first and (@year / 100 * 100 + number > @year or @spells_a_span())
+}
+
+fn WrittenDate.spells_a_span(self) -> Bool {
+  [_, end] = @parts() else return false
+  @gap is :slash | :hyphen
+    and any last in @year + 1..=@year + 100 { span_ends(@year, last).has(end) }
+}
+
+// Lists the ways to write a span's last year. A long span into the next century, as "1923-07" would
+// be, can't be told from a year and a month.
+fn span_ends(first: Int, last: Int) -> List<Text> {
+  var ends: List<Text> = ["{last}"]
+  if first / 10 == last / 10 { ends.push("{last % 10}") }
+  passes_for_a_month = first / 100 < last / 100 and last - first > 10 and 1 <= last % 100 <= 12
+  if not passes_for_a_month { ends.push((last % 100).zero_pad(2)) }
+  ends
 }
 
 fn expect_traced_as(tangle: Tangle, date: Str, year: Int?) {
@@ -152,17 +168,12 @@ test "a date with more than a day and a month is traced as undated" (
   if date.parts().size == 3 { expect_unclear_with(tangle, date, "{other}", date.gap.mark) }
 }
 
-// A long span into the next century, as "1923-07" would be, can't be told from a year and a month.
 test "a span has no clear year, however its end is shortened" {
   set_time_limit(2m)
   (month, joint) = each(("", "-"), ("", "/"), ("vii.", " - "), ("7/", "\u{2011}"))
   for first in 1890..2027 {
     for last in first + 1..=2027 {
-      var ends: List<Text> = ["{last}"]
-      if first / 10 == last / 10 { ends.push("{last % 10}") }
-      passes_for_a_month = first / 100 < last / 100 and last - first > 10 and 1 <= last % 100 <= 12
-      if last - first < 100 and not passes_for_a_month { ends.push((last % 100).zero_pad(2)) }
-      for end in ends {
+      for end in span_ends(first, last) {
         span = "{month}{first}{joint}{end}"
         expect (span, read_year(span, 2027)) == (span, none)
       }

@@ -120,7 +120,9 @@ pub fn read_year(date: Str, present: Int) -> Int? {
   at = try parts.find_where(part => part.size == 4 and part.parse_digits(10) is not none)
   year = try parts[at].parse_digits(10)
   (before, after) = (parts[..at], parts[at + 1..])
-  is_clear = is_at_most_day_and_month(before + after) and not could_end_a_span(year, after)
+  is_span = could_end_a_span(year, after)
+    or (after is [end] and has_tie_after(date, parts[at]) and could_end_a_short_span(year, end))
+  is_clear = is_at_most_day_and_month(before + after) and not is_span
   if is_clear and 1000 <= year <= present { year } else { none }
 }
 
@@ -133,15 +135,28 @@ fn date_parts(date: Str) -> List<Text>? {
   parts.filter(part => part != "").map(part => text_search.fold(part))
 }
 
-// The last two are Unicode's hyphens. Its dashes are left out, since they mark a span.
-fn is_separator(mark: Char) -> Bool {
-  mark.is_space() or mark is '.' | ',' | '/' | '-' | '\u{2010}' | '\u{2011}'
+fn is_separator(mark: Char) -> Bool { mark.is_space() or mark is '.' | ',' or is_tie(mark) }
+
+// These join the ends of a span, as well as the parts of a date. The last two are Unicode's
+// hyphens. Its dashes are left out, since they only mark a span.
+fn is_tie(mark: Char) -> Bool { mark is '/' | '-' | '\u{2010}' | '\u{2011}' }
+
+fn has_tie_after(date: Str, year: Str) -> Bool {
+  text_search.fold(date).cut_text(year).1 is some(rest) and rest.chars.any(is_tie)
 }
 
 // "1923-25" is a span of years, and "1905-07" may be one.
 fn could_end_a_span(year: Int, after: [Text]) -> Bool {
   [end] = after.filter_map(part => part.parse_digits(10)) else return false
   end > year % 100
+}
+
+// "1923-5" and "1998-02" may be spans too. "1923-07" is taken for a month, since 2007 is so far
+// off.
+fn could_end_a_short_span(year: Int, end: Str) -> Bool {
+  number = end.parse_digits(10) else return false
+  if end.size == 1 { return number > year % 10 }
+  not is_month(end) or 1 <= (number - year).floor_mod(100) <= 10
 }
 
 fn is_at_most_day_and_month(parts: [Text]) -> Bool {

@@ -52,6 +52,11 @@ test "a span has no clear year, even if it's open or has a month" {
   ) is none
 }
 
+test "a month after the year leaves it clear, if it can't end a short span" {
+  expect read_year(each("1923-2", "1923-05", "1923.5", "1923-5-14", "1923-v", "5-1923"), 2027)
+    == 1923
+}
+
 test "a number or a numeral that can't be a day or a month makes a date unclear" {
   expect read_year(
     each(
