@@ -107,3 +107,8 @@ test "a span leaves every candidate, however briefly it's written" {
   expect could_be("Aurelissa picta", each("1923-5", "1923/4", "vii.1934-5")) == four_jewels
   expect could_be("Guttella argus", "1998-02") == could_be("Guttella argus", "1998-2002")
 }
+
+test "a name with a question mark isn't traced as if it were sure" {
+  name = each("Aurelissa picta?", "?Aurelissa picta", "Aurelissa (?) picta")
+  expect trace_label(Label { name, date: "1925" })?.binomial is none
+}
