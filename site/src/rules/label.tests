@@ -14,6 +14,25 @@ test "a doubtful name isn't guessed" {
   ) is none
 }
 
+test "a name with any mark that a citation doesn't use is offered, and isn't taken as read" (
+  drawn: Text,
+) {
+  doubts = "?~×≠“'[/=βн{drawn}".chars.list().filter(
+    mark => mark is 'β' | 'н'
+      or (unicode.is_punctuation_or_symbol(mark) and not ".,;:()&-♀♂".contains("{mark}"))
+  )
+
+  for mark in doubts {
+    for name in ["{mark}Aurelissa picta", "Aurelissa {mark} picta", "Aurelissa picta{mark} Voss"] {
+      expect (name, read_name(name, known)) == (name, none)
+      expect suggestions(name, known).has("Aurelissa picta")
+    }
+  }
+}
+
+expect read_name(each("Aurelissa picta ♀", "Aurelissa\u{a0}picta: Thorne & Voss; 1901."), known)
+  == "Aurelissa picta"
+
 expect suggestions("C. picta", known) == ["Chrysalba picta"]
 expect suggestions("pic", known) == ["Aurelissa picta", "Chrysalba picta"]
 expect suggestions("Aurelisa pictus", known) == ["Aurelissa picta"]
