@@ -70,8 +70,15 @@ pub fn cites(text: Str, author: Author) -> Bool { words_of(text).has(author.name
 pub fn read_name(text: Str, binomials: [Text]) -> Text? {
   claim if result is some(name) { binomials.has(name) }
 
+  if not text_search.fold(text).chars.all(belongs_in_a_name) { return none }
   wanted = name_words(text).join(" ")
   binomials.first_where(binomial => binomial.equals_no_case_ascii(wanted))
+}
+
+// These spell a name, its citation and the specimen's sex. Any other mark may be a doubt, as "?"
+// is.
+fn belongs_in_a_name(mark: Char) -> Bool {
+  mark is 'a'..='z' | '0'..='9' or mark.is_space() or ".,;:()&-♀♂".contains("{mark}")
 }
 
 // Returns the names that the text begins or abbreviates, or else those that are spelled like it.

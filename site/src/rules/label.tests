@@ -14,12 +14,14 @@ test "a doubtful name isn't guessed" {
   ) is none
 }
 
+const harmless_marks = ".,;:()&-♀♂‐‑‒–—−．，；：（）＆－"
+
 test "a name with any mark that a citation doesn't use is offered, and isn't taken as read" (
   drawn: Text,
 ) {
   doubts = "?~×≠“'[/=βн{drawn}".chars.list().filter(
     mark => mark is 'β' | 'н'
-      or (unicode.is_punctuation_or_symbol(mark) and not ".,;:()&-♀♂".contains("{mark}"))
+      or (unicode.is_punctuation_or_symbol(mark) and not harmless_marks.contains("{mark}"))
   )
 
   for mark in doubts {
