@@ -99,3 +99,13 @@ test "a clue from a shared link can be taken back, even if the candidates are al
   tab.type("Head", "Not known")
   expect tab.texts(css("h1")) == ["Today it could be any of 4 species"]
 }
+
+test "the name that a label abbreviates is among those that are offered" {
+  (typed, meant) = each(
+    ("Serravia+s.", "Serravia speciosa"),
+    ("Noctivella+marchetti", "Noctivella marchettii"),
+    ("Aurelissa", "Aurelissa picta"),
+  )
+  tab = open_tab("/?page=trace&name={typed}")
+  expect tab.texts(css(".guesses a")).has(meant)
+}
