@@ -1,6 +1,6 @@
 import ./fauna { holder_in }
 import ../rules/features { Feature, features_of }
-import ../rules/label { read_name }
+import ../rules/label { read_name, suggestions }
 
 // Takes a beetle from each population of a concept, labels it as a collector of the day would
 // have, and describes it truthfully.
@@ -111,4 +111,29 @@ test "a span leaves every candidate, however briefly it's written" {
 test "a name with a question mark isn't traced as if it were sure" {
   name = each("Aurelissa picta?", "?Aurelissa picta", "Aurelissa (?) picta")
   expect trace_label(Label { name, date: "1925" })?.binomial is none
+}
+
+test "every abbreviation is offered the names that it could stand for, and no others" {
+  set_time_limit(2m)
+  var abbreviations = Set<(Text, Text)>()
+  for concept in fauna.history.concepts {
+    (genus, epithet) = (concept.name.genus.name, concept.name.epithet)
+    abbreviations.add((genus, epithet.first_bytes(1)))
+    abbreviations.add((genus.first_bytes(1), epithet.first_bytes(1)))
+    abbreviations.add((genus.first_bytes(1), epithet.first_bytes(epithet.size - 1)))
+  }
+
+  for (first, second) in abbreviations {
+    // Some catalogs put the epithet first.
+    meant = fauna.history.concepts
+      .map(concept => concept.name)
+      .filter(
+        name => (name.genus.name.starts_with(first) and name.epithet.starts_with(second))
+          or (name.genus.name.starts_with(second) and name.epithet.starts_with(first))
+      )
+
+    typed = "{first}. {second}."
+    expect (typed, Set.of(suggestions(typed, binomials)))
+      == (typed, Set.of(meant.map(name => name.binomial())))
+  }
 }
