@@ -85,12 +85,12 @@ fn belongs_in_a_name(mark: Char) -> Bool {
 pub fn suggestions(text: Str, binomials: [Text]) -> List<Text> {
   typed = name_words(text)
   if typed.is_empty() { return [] }
-  begun = binomials.filter(binomial => {
-    words = words_of(binomial)
-    typed.all(start => words.any(word => word.starts_with(start)))
-  })
 
-  if not begun.is_empty() { return begun }
+  // A word that looks like an author may be most of an epithet, as "marchetti" is.
+  for words in [words_of(text), typed] {
+    begun = binomials.filter(binomial => is_begun_by(binomial, words))
+    if not begun.is_empty() { return begun }
+  }
 
   wanted = typed.join(" ").first_bytes(max_compared_bytes)
   binomials
@@ -98,6 +98,17 @@ pub fn suggestions(text: Str, binomials: [Text]) -> List<Text> {
       binomial => typed.has(binomial.cut(' ').1 else "") or typos(wanted, binomial) <= max_typos
     )
     .sorted_by(binomial => typos(wanted, binomial))
+}
+
+// Each typed word has to begin a word of its own, in either order.
+fn is_begun_by(binomial: Str, typed: [Text]) -> Bool {
+  [genus, epithet] = words_of(binomial) else panic("a binomial has two words")
+  match typed {
+    [only] => genus.starts_with(only) or epithet.starts_with(only)
+    [first, second] => (genus.starts_with(first) and epithet.starts_with(second))
+      or (genus.starts_with(second) and epithet.starts_with(first))
+    else => false
+  }
 }
 
 // This is the Levenshtein distance from the name in lower case.

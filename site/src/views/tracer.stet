@@ -76,7 +76,7 @@ view UnknownName(written: Label) {
   } else {
     <p class="standfirst">"Could the label mean one of these?"</p>
     <ul class="guesses">
-      for binomial in @offered.first_items(12) {
+      for binomial in @offered {
         <li><a href={place.link_to_label(binomial, written.date)}><i>{binomial}</i></a></li>
       }
     </ul>
