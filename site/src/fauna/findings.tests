@@ -137,3 +137,12 @@ test "every abbreviation is offered the names that it could stand for, and no ot
       == (typed, Set.of(meant.map(name => name.binomial())))
   }
 }
+
+test "a specimen isn't said to have been filed by a meaning that its label may not have had" {
+  written = Label { name: "Aurelissa insularis", evidence: [:markings(:stripes)] }
+  traced = trace_label(written) else panic("no such name")
+  expect headline(traced) == "Today it is *Aurelissa montana*"
+  expect filing(traced, 1930)
+    == "In 1930, it would have been filed under *Aurelissa insularis*, "
+      + "unless the label has a later meaning, whose trail hadn’t begun."
+}
