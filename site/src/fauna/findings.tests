@@ -1,6 +1,7 @@
 import ./fauna { holder_in }
 import ../rules/features { Feature, features_of }
 import ../rules/label { read_name, suggestions }
+import ./literature { Work }
 
 // Takes a beetle from each population of a concept, labels it as a collector of the day would
 // have, and describes it truthfully.
@@ -145,4 +146,27 @@ test "a specimen isn't said to have been filed by a meaning that its label may n
   expect filing(traced, 1930)
     == "In 1930, it would have been filed under *Aurelissa insularis*, "
       + "unless the label has a later meaning, whose trail hadn’t begun."
+}
+
+test "a real specimen's filing has its true name of the year, or says that its trail starts later" {
+  set_time_limit(2m)
+  is_dated = each(false, true)
+  for concept in fauna.history.concepts {
+    for index in concept.populations {
+      written = Label {
+        name: concept.name.binomial(),
+        date: if is_dated { "{concept.from}" } else { "" },
+        evidence: features_of(fauna.populations[index].traits),
+      }
+
+      traced = trace_label(written) else panic("a published name wasn't read")
+      for work in Work.all {
+        said = filing(traced, work.year)
+        is_right = holder_in(index, work.year) is some(id) and said.contains("*{binomial_of(id)}*")
+        is_hedged = said.contains("trail hadn’t begun")
+        expect is_right or (is_hedged and work.year < concept.from)
+        expect not is_hedged or traced.starts.any(id => work.year < concept_of(id).from)
+      }
+    }
+  }
 }
