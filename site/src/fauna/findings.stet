@@ -58,7 +58,13 @@ pub fn filing(traced: Tracing, year: Int) -> Text {
     .filter(id => concept_of(id).is_accepted_in(year))
     .map(id => "*{binomial_of(id)}*")
   if names.is_empty() { return "In {year}, its trail hadn’t begun." }
-  "In {year}, it would have been filed under {in_words(Set.of(names).keys(), conjunction: "or")}."
+  filed =
+    "In {year}, it would have been filed under {in_words(Set.of(names).keys(), conjunction: "or")}"
+  if traced.starts.any(id => traced.followed.has(id) and year < concept_of(id).from) {
+    "{filed}, unless the label has a later meaning, whose trail hadn’t begun."
+  } else {
+    "{filed}."
+  }
 }
 
 // Says how far the evidence has got.
