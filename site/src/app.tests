@@ -417,3 +417,9 @@ test "ribbons that the specimen rules out are pale, and those out of reach are g
   expect tab.attribute(css(".ribbon.glow-unlit"), "aria-label")
     == "Aurelissa insularis, 1911 to 1948"
 }
+
+test "no screen has a tooltip on something that a keyboard can't reach" {
+  set_time_limit(2m)
+  tab = open_tab(each("/?only=nyberg", "/?page=rex&year=1990", "/?page=index", jewel_label))
+  expect tab.count(css("[title]:not(a[href], button, input, select), svg title")) == 0
+}
