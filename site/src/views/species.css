@@ -12,7 +12,8 @@ figcaption { margin: 0 0 0.75rem; color: var(--ink); font-size: 0.9rem; font-wei
 /* The room is kept when it's empty, so that the page holds still while the slider moves. */
 .forms { display: flex; align-items: center; min-height: 5.5rem; }
 .forms p { flex: 1 0 5rem; margin: 0; color: var(--faint-ink); font-size: 0.8rem; line-height: 1.25; }
-.forms div { flex: 0 1 4.75rem; }
+.forms a { flex: 0 1 4.75rem; }
+.forms a:hover { background: var(--bright-paper); box-shadow: 0 0 0 1px var(--rule); }
 
 @media (max-width: 64rem) {
   .profile { grid-template-columns: 1.3fr 1fr; }

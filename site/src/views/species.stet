@@ -105,9 +105,13 @@ view OtherForms(populations: [Int]) {
     if not populations.is_empty() { <p>"The species also takes in beetles like this:"</p> }
     for other in populations {
       traits = fauna.populations[other].traits
-      <div role="img" aria-label={describe(traits)} title={describe(traits)}>
+      <a
+        href={place.link_to(:species(other))}
+        aria-label={describe(traits)}
+        title={describe(traits)}
+      >
         <Beetle traits={traits}/>
-      </div>
+      </a>
     }
   </div>
 }
