@@ -41,3 +41,12 @@ test "a link that has to change the year keeps the filters" {
   tab.click(css(".candidate a", text: "Aurelissa fumosa"))
   expect tab.address() == "/?page=fumosa&{filtered}"
 }
+
+test "the index keeps its search while one of its names is traced" {
+  set_time_limit(2m)
+  tab = open_tab("/?page=index")
+  tab.type(css("input[type=search]"), "picta")
+  tab.click("Aurelissa picta")
+  tab.back()
+  expect tab.value(css("input[type=search]")) == "picta"
+}
