@@ -50,3 +50,33 @@ test "the index keeps its search while one of its names is traced" {
   tab.back()
   expect tab.value(css("input[type=search]")) == "picta"
 }
+
+test "Back returns to each screen just as it was left" {
+  set_time_limit(2m)
+  page = each("catalog", "trace", "fumosa", "index")
+  tab = open_tab("/?page={page}&{filtered}")
+  match page {
+    "catalog" => tab.click("Great Wood")
+    "index" => {
+      tab.type(css("input[type=search]"), "Thorne")
+      tab.click("First used")
+      tab.click("Page 3")
+      tab.click("Columns")
+      tab.click(css("label, [role=menuitemcheckbox], [role=option]", text: "Author"))
+      tab.press("escape")
+      expect tab.count(css("th")) == 4
+    }
+    else => {
+      tab.type("Name on the label", "Aurelissa picta")
+      tab.click("Trace it")
+      tab.type("Color", "Blue")
+    }
+  }
+
+  tab.type("Year", "1950")
+  left = tab.texts(css("main"))
+  tab.click(if page == "index" { "Catalog" } else { "Index of names" })
+  expect tab.texts(css("main")) != left
+  tab.back()
+  expect tab.texts(css("main")) == left
+}
