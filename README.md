@@ -21,7 +21,8 @@ only been tried in Chromium.
   caught, or what it looks like, to settle it. Try *Aurelissa picta* in 1908, and then in 1925.
 - **Look up any name** in the index.
 
-The year, the filters and the label are in the address, so they can be bookmarked or shared.
+The year, the filters and the label are in the address, so they can be bookmarked or shared. The
+index's search, order and columns last until the page is reloaded.
 
 ## Dates on labels
 

@@ -1,5 +1,5 @@
-// All that the page shows is decided by its address, so a view can be bookmarked or shared. Only
-// the query is used, so that any host of plain files can serve it.
+// The screen, the year, the filters and the label are in the address, so they can be bookmarked or
+// shared. Only the query is used, so that any host of plain files can serve it.
 import url
 import ./fauna/fauna { fauna, population_named }
 import ./fauna/literature { first_year, present_year }

@@ -1,4 +1,4 @@
-// The page's state, which is all in its address.
+// The state that the screens share, which is all in the page's address.
 import router
 import ./address { Address, Screen }
 import ./drawing/ribbons { family_of }

@@ -1,7 +1,11 @@
-import extra/data_table { DataTable }
+import extra/data_table { DataTable, Query }
 import ../fauna/synonymy { entries_in }
 import ../place
 import ./prose { Prose }
+
+// These outlive the view, so that the curator keeps her place while she traces a name.
+var query = Query {}
+live column_choices = data_table.column_choices()
 
 pub view NameIndex() {
   live entries = entries_in(place.year)
@@ -12,7 +16,7 @@ pub view NameIndex() {
     data_table.column("standing", "In {place.year}"),
     data_table.column("today", "Today, an undated label could be"),
   ]
-  live table = data_table.table(@entries, entry => entry.name, @columns, default_sort: "name")
+  live table = data_table.table(@entries, entry => entry.name, @columns, @query, default_sort: "name", choices: @column_choices, on.query: @query = value)
 
   <title>"Index of names · Beetle Names Through Time"</title>
   <header>
