@@ -80,3 +80,15 @@ test "Back returns to each screen just as it was left" {
   tab.back()
   expect tab.texts(css("main")) == left
 }
+
+test "going back while the century plays doesn't lose the label ahead" {
+  set_time_limit(2m)
+  tab = open_tab("/?page=trace&year=1950")
+  tab.click("Play the century")
+  tab.type("Name on the label", "Aurelissa picta")
+  tab.click("Trace it")
+  tab.back()
+  wait(3s)
+  tab.forward()
+  expect tab.value("Name on the label") == "Aurelissa picta"
+}
