@@ -92,3 +92,17 @@ test "going back while the century plays doesn't lose the label ahead" {
   tab.forward()
   expect tab.value("Name on the label") == "Aurelissa picta"
 }
+
+test "on every screen, the page stays where Back puts it, until it's played again" {
+  set_time_limit(2m)
+  start = "/?{each("", "page=index&", "page=trace&", "page=fumosa&")}year=1950&{filtered}"
+  tab = open_tab(start)
+  for _ in 0..2 {
+    tab.click("Play the century")
+    wait(3s)
+    expect tab.value("Year") == "1957"
+    tab.back()
+    wait(3s)
+    expect tab.address() == start
+  }
+}
