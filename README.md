@@ -14,7 +14,7 @@ only been tried in Chromium.
 ## Using it
 
 - **Browse** by genus, region, traits and author. Drag the year, or press play, to see the catalog
-  as it stood then.
+  as it stood then. Back or Forward pauses the playing.
 - **Open a beetle** for its portrait, its range and the ribbon chart of its name.
 - **Trace a label** by its name and date, from the front page or a beetle's. The ribbons that it
   could have followed light up, and its candidates appear side by side. Say where the specimen was

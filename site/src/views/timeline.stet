@@ -1,5 +1,6 @@
 // The year slider, over a chart of how many species were accepted.
 import icons { Icon }
+import router
 import ../fauna/fauna { fauna }
 import ../fauna/literature { Work, first_year, latest_work, present_year }
 import ../place
@@ -26,6 +27,13 @@ task play {
   }
 
   @is_playing = false
+}
+
+// Playing on would undo a press of Back, and wipe out the way forward.
+task pause_on_back {
+  restart on router.url
+
+  if router.arrival == :back_forward { @is_playing = false }
 }
 
 fn toggle_playing() {
