@@ -16,7 +16,15 @@ pub view NameIndex() {
     data_table.column("standing", "In {place.year}"),
     data_table.column("today", "Today, an undated label could be"),
   ]
-  live table = data_table.table(@entries, entry => entry.name, @columns, @query, default_sort: "name", choices: @column_choices, on.query: @query = value)
+  live table = data_table.table(
+    @entries,
+    entry => entry.name,
+    @columns,
+    @query,
+    default_sort: "name",
+    choices: @column_choices,
+    on.query: @query = value,
+  )
 
   <title>"Index of names · Beetle Names Through Time"</title>
   <header>
