@@ -32,6 +32,11 @@ test "in every chart of the catalog, no ribbons overlap and every parent is link
       expect bands.all(band => 0.0 < band.top < band.bottom < chart.height)
     }
 
+    for ribbon in family.map(member => chart.ribbon(member)) {
+      expect ribbon.left.x == chart.x_of(history.concepts[ribbon.concept].from, 2027)
+      expect (ribbon.right.x == chart.today_x()) == (history.concepts[ribbon.concept].until is none)
+    }
+
     wanted =
       family.flat_map(child => history.concepts[child].parents.map(parent => (parent, child)))
     expect chart.links(history).map(link => (link.parent, link.child)).sorted() == wanted.sorted()
