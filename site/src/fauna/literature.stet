@@ -35,7 +35,7 @@ pub table Work   | year: Int | author: Author | aim: Aim   | title: Str {
 
 // Returns the last monograph that had come out by a year.
 pub fn latest_work(year: Int) -> Work {
-  Work.all.last_where(work => work.year <= year) else :thorne_1901
+  Work.all.last_where(work => work.year <= year) else panic("no monograph is that old")
 }
 
 expect every i in 1..Work.all.size { Work.all[i - 1].year < Work.all[i].year }

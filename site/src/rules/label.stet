@@ -94,9 +94,7 @@ pub fn suggestions(text: Str, binomials: [Text]) -> List<Text> {
 
   wanted = typed.join(" ").first_bytes(max_compared_bytes)
   binomials
-    .filter(
-      binomial => typed.has(binomial.cut(' ').1 else "") or typos(wanted, binomial) <= max_typos
-    )
+    .filter(binomial => typed.has(words_of(binomial)[1]) or typos(wanted, binomial) <= max_typos)
     .sorted_by(binomial => typos(wanted, binomial))
 }
 

@@ -7,7 +7,7 @@ import ../place
 import ../rules/facets { listing }
 
 const totals: List<Int> = Work.all.map(work => listing(fauna.history, work.year, []).size)
-const highest_total: Int = totals.max() else 0
+const highest_total: Int = totals.max() else panic("there are no monographs")
 
 var is_playing = false
 
