@@ -109,3 +109,10 @@ test "the name that a label abbreviates is among those that are offered" {
   tab = open_tab("/?page=trace&name={typed}")
   expect tab.texts(css(".guesses a")).has(meant)
 }
+
+test "a suggested name keeps the label's author" {
+  set_time_limit(2m)
+  tab = open_tab("/?page=trace&name=N.+obscura+Marchetti&date=1960")
+  tab.click(css(".guesses a", text: "Noctivella obscura"))
+  expect tab.texts(css("h1")) == ["Today it could be any of 3 species"]
+}
