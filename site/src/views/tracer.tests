@@ -116,3 +116,25 @@ test "a suggested name keeps the label's author" {
   tab.click(css(".guesses a", text: "Noctivella obscura"))
   expect tab.texts(css("h1")) == ["Today it could be any of 3 species"]
 }
+
+test "however an unsure name is put right, it's traced as if it had been typed in full" {
+  set_time_limit(3m)
+  tab = open_tab("/?page=trace&name=Noctivella+obscura+Marchetti&date=1960")
+  in_full = tab.texts(css("h1, .standfirst, .candidate h3"))
+  for unsure in ["N. obscura", "Noctivela obscura", "Noctivella obscura?"] {
+    for is_picked_in_the_field in [true, false] {
+      tab.click("Trace a label")
+      tab.type("Date on the label", "1960")
+      tab.type("Name on the label", "{unsure} Marchetti, 1930")
+      if is_picked_in_the_field { tab.press("down") }
+      tab.press("enter")
+      if is_picked_in_the_field {
+        tab.click("Trace it")
+      } else {
+        tab.click(css(".guesses li:first-child a"))
+      }
+
+      expect tab.texts(css("h1, .standfirst, .candidate h3")) == in_full
+    }
+  }
+}
