@@ -106,7 +106,8 @@ The proofs stop at these, which are only tested:
 - An author on a label rules nothing out. If two authors coined the name, and the cited one's wasn't
   in use in the label's year, every meaning is followed.
 - A misspelled, abbreviated or doubtful name, as with "cf." or "?", gets suggestions, and is never
-  guessed. Only a citation and a sign for the sex are passed over.
+  guessed. Only a citation and a sign for the sex are passed over. A suggestion keeps the date and
+  the author.
 - Evidence that fits no candidate rules none out, and the page says so. Entering a label clears the
   last one's evidence. Some twins can't be settled at all.
 - A label entered on a beetle's page goes to the tracer if it could mean a beetle that isn't on that

@@ -98,6 +98,12 @@ pub fn suggestions(text: Str, binomials: [Text]) -> List<Text> {
     .sorted_by(binomial => typos(wanted, binomial))
 }
 
+// Puts a suggestion in place of the typed name, and keeps any author, who may tell namesakes apart.
+pub fn corrected(text: Str, binomial: Str) -> Text {
+  cited = Author.all.filter(author => cites(text, author) and not binomial.contains(author.name))
+  binomial + cited.map(author => " {author.label}").join("")
+}
+
 // Each typed word has to begin a word of its own, in either order.
 fn is_begun_by(binomial: Str, typed: [Text]) -> Bool {
   [genus, epithet] = words_of(binomial) else panic("a binomial has two words")

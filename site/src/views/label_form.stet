@@ -2,7 +2,7 @@
 import widgets/combobox { Combobox }
 import ../fauna/fauna { binomials }
 import ../place
-import ../rules/label { read_name, suggestions }
+import ../rules/label { corrected, read_name, suggestions }
 
 const max_suggestions = 8
 
@@ -37,7 +37,7 @@ pub view LabelForm() {
         no_options=""
         on.input={@name = value}
         on.pick={
-          @name = value
+          @name = corrected(@name, value)
           Window.focus("label-date")
         }
       >

@@ -4,7 +4,7 @@ import ../fauna/fauna { binomials, fauna }
 import ../fauna/findings { filing, headline, reading }
 import ../fauna/literature { present_year }
 import ../place
-import ../rules/label { Label, suggestions }
+import ../rules/label { Label, corrected, suggestions }
 import ../rules/tracing { Tracing }
 import ./comparison { Comparison }
 import ./label_form { LabelForm }
@@ -77,7 +77,11 @@ view UnknownName(written: Label) {
     <p class="standfirst">"Could the label mean one of these?"</p>
     <ul class="guesses">
       for binomial in @offered {
-        <li><a href={place.link_to_label(binomial, written.date)}><i>{binomial}</i></a></li>
+        <li>
+          <a href={place.link_to_label(corrected(written.name, binomial), written.date)}>
+            <i>{binomial}</i>
+          </a>
+        </li>
       }
     </ul>
   }
