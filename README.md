@@ -11,6 +11,20 @@ only been tried in Chromium.
     stet prove
     stet release        # writes the site to site/dist
 
+## Open questions
+
+- **Should a dated label allow for an out-of-date book?** It's taken to follow the latest monograph
+  of its year. So a striped beetle that was called *Aurelissa picta* in 1925, from Thorne's book, is
+  given as *Chrysalba picta*. Once its stripes are entered it "doesn't fit", and *A. montana* only
+  shows if the date is removed. The page could offer the other meanings at that point.
+- **Should evidence have to fit one form of a variable species?** It may now mix them, so an oval,
+  horned *Aurelissa vidua* is settled as *Taurella rex*, whose oval form has no horn. The page could
+  say that the specimen doesn't fit.
+- **Should tracing the same name again keep its evidence?** It's cleared, as for a new specimen,
+  even if only the date was corrected. Back restores it.
+- **Should "1925 July 30" have a clear year?** It's taken for a span, which loses no candidate, but
+  "1925 July 14" is clear.
+
 ## Using it
 
 - **Browse** by genus, region, traits and author. Drag the year, or press play, to see the catalog
@@ -68,8 +82,9 @@ These are proved, of the functions that the page calls.
 - **An ambiguous label stays ambiguous.** It's settled exactly when one candidate fits the locality
   and traits that were given, and no other does. No candidate that fits is dropped. While it's
   ambiguous, at least two are left, and none is counted twice.
-- **A true specimen is never misled.** If it was rightly named, and its species has the locality and
-  traits that were given, no other species is the answer, and each name that it has had since is lit.
+- **A true specimen is never misled.** If it was rightly named by the books of the label's year, and
+  its species has the locality and traits that were given, no other species is the answer, and each
+  name that it has had since is lit.
 - **A highlighted difference settles the label by itself.** A candidate's trait or region counts as
   decisive exactly when, with no other evidence, it would settle an ambiguous label as that
   candidate. Where the candidates are alike in a trait, observing just that rules none out.
@@ -90,7 +105,10 @@ The proofs stop at these, which are only tested:
 
 | Only tested | How |
 |-|-|
-| Reading a typed name and date | Every published name, and generated dates with and without a doubt |
+| Reading a typed name, author and date | Every published name and citation, every span of years, and generated doubts |
+| Suggesting a name | Three abbreviations of every name, and examples |
+| Where a specimen would have been filed | Every real specimen, in each monograph's year |
+| That a revision loses no population | Every revision in the catalog |
 | That the invented species get the right names, ranges and traits | Each species' features beside its populations', and examples of naming |
 | That the proved functions are given the real catalog, and the index of names | Every name beside a plain model, in the years around each revision |
 | That each species has a page, and what a link that's typed by hand means | Every species' address, and examples |
@@ -114,7 +132,8 @@ The proofs stop at these, which are only tested:
   chart. If it's already in the page's address, the chart takes in the other beetles too.
 - A variable species counts once under each of its traits, and fits any mix of them. Choices within
   one facet widen the list, and those in different facets narrow it.
-- The author filter goes by who first described the species. "Today" is 2027.
+- The author filter goes by who coined the species' name, so a replacement name is its coiner's.
+- "Today" is 2027.
 
 ## The code
 
