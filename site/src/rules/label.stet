@@ -75,8 +75,7 @@ pub fn read_name(text: Str, binomials: [Text]) -> Text? {
   binomials.first_where(binomial => binomial.equals_no_case_ascii(wanted))
 }
 
-// These spell a name, its citation and the specimen's sex. Any other mark may be a doubt, as "?"
-// is.
+// These spell a name, its citation and the specimen's sex. Any other, such as "?", may be a doubt.
 fn belongs_in_a_name(mark: Char) -> Bool {
   mark is 'a'..='z' | '0'..='9' or mark.is_space() or ".,;:()&-♀♂".contains("{mark}")
 }
@@ -173,8 +172,7 @@ fn could_end_a_span(year: Int, after: [Text]) -> Bool {
   end > year % 100
 }
 
-// "1923-5" and "1998-02" may be spans too. "1923-07" is taken for a month, since 2007 is so far
-// off.
+// "1923-5" and "1998-02" may be spans too. "1923-07" is taken for a month, since 2007 is far off.
 fn could_end_a_short_span(year: Int, end: Str) -> Bool {
   number = end.parse_digits(10) else return false
   if end.size == 1 { return number > year % 10 }
