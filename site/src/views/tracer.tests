@@ -138,3 +138,8 @@ test "however an unsure name is put right, it's traced as if it had been typed i
     }
   }
 }
+
+test "a striped picta that was named from Thorne's book in 1925 is offered its true species" {
+  tab = open_tab("/?page=trace&name=Aurelissa+picta&date=1925&seen=great-wood.striped")
+  expect tab.has_text(css(".beside-form header"), "Aurelissa montana")
+}
