@@ -20,6 +20,22 @@ test "no real specimen is ever settled wrongly, or has its own species ruled out
   }
 }
 
+// A label is traced differently only in a monograph's year, and in the year after it.
+test "no real specimen's species is hidden, however old the book that it was named from" {
+  set_time_limit(2m)
+  year = each(Work.all).year + each(0, 1)
+  for concept in fauna.history.concepts.filter(concept => concept.from <= year) {
+    for index in concept.populations {
+      specimen = fauna.populations[index]
+      evidence = features_of(specimen.traits) + [Feature.region(specimen.regions[0])]
+      written = Label { name: concept.name.binomial(), date: "{year}", evidence }
+      traced = trace_label(written) else panic("a published name wasn't read")
+      truth = holder_in(index, present_year) else panic("a population was lost")
+      expect traced.outcome.still_possible(traced.today).has(truth)
+    }
+  }
+}
+
 test "a specimen isn't filed anywhere before its name was published" {
   traced = trace_label(Label { name: "Aurelissa vidua" }) else panic("no such name")
   expect filing(traced, 1916) == "In 1916, its trail hadn’t begun."

@@ -3,7 +3,7 @@ import ./features { Feature }
 import ./history { History, follows_population }
 import ./trace {
   candidates, descendants, has_no_repeats, leads_to_a_candidate, meanings, on_the_way,
-  some_candidate_exists, was_in_use,
+  some_candidate_exists, true_species_is_a_candidate, was_in_use,
 }
 import ./verdict { Verdict, fits, judge }
 
@@ -106,6 +106,32 @@ pub proof fn true_path_is_lit(
     follows_population(history, start, id, population)
     follows_population(history, id, today, population)
   }
+}
+
+// People go on using the books that they own. Whichever one a specimen was rightly named from, the
+// curator is shown its true species, so long as she describes it truly.
+pub proof fn true_species_is_never_hidden(
+  history: History,
+  binomial: Str,
+  dated: Int?,
+  evidence: [Feature],
+  population: Int,
+  meant: Int,
+  today: Int,
+) {
+  spec concepts = history.concepts
+
+  require 0 <= meant < concepts.size and 0 <= today < concepts.size
+  require concepts[meant].name.binomial() == binomial
+    and concepts[meant].populations.has(population)
+  require if dated is some(year) { concepts[meant].from <= year }
+  require concepts[today].until is none and concepts[today].populations.has(population)
+  require fits(concepts[today], evidence)
+
+  spec traced = Tracing(history, binomial, dated, evidence)
+  claim traced.outcome.still_possible(traced.today).has(today)
+
+  true_species_is_a_candidate(history, [meant], meant, today, population)
 }
 
 // With no evidence, or evidence that fits no candidate, every ribbon within reach is lit.
