@@ -13,10 +13,6 @@ only been tried in Chromium.
 
 ## Open questions
 
-- **Should a dated label allow for an out-of-date book?** It's taken to follow the latest monograph
-  of its year. So a striped beetle that was called *Aurelissa picta* in 1925, from Thorne's book, is
-  given as *Chrysalba picta*. Once its stripes are entered it "doesn't fit", and *A. montana* only
-  shows if the date is removed. The page could offer the other meanings at that point.
 - **Should evidence have to fit one form of a variable species?** It may now mix them, so an oval,
   horned *Aurelissa vidua* is settled as *Taurella rex*, whose oval form has no horn. The page could
   say that the specimen doesn't fit.
@@ -62,6 +58,21 @@ you can type the year alone if you're sure of it.
 covers, so "after 1925" may show candidates that only an older label could have. And "1985-05" is
 read as May 1985, though it could be twenty years.
 
+## Older books
+
+A label is traced by what its name meant in its year, but people go on using the books they own.
+
+- A label's **older meanings** are the meanings of its name that had ended before its year, however
+  long before. Its **older-book species** are those of today's species that they lead to, apart from
+  its own candidates. A label that already follows every meaning has none.
+- Whenever an older-book species fits all the evidence, a **caution** stands under the verdict,
+  whatever that is. It names each one that fits, with the author and year of the latest older meaning
+  that leads to it. If no candidate fits, it says that an older book would explain the specimen.
+
+**The rule's limit** is that a date can't say which book was used. A book that was a century out of
+date counts as much as last year's, so the caution says what's possible, and not what's likely. Nor
+does it cover a specimen that was misidentified, or named later than the date on its label.
+
 ## The rules that it keeps
 
 These are proved, of the functions that the page calls.
@@ -85,6 +96,11 @@ These are proved, of the functions that the page calls.
 - **A true specimen is never misled.** If it was rightly named by the books of the label's year, and
   its species has the locality and traits that were given, no other species is the answer, and each
   name that it has had since is lit.
+- **An older book hides no species.** If a specimen was rightly named from any book that was out by
+  its label's year, and its species has the locality and traits that were given, that species is a
+  candidate that isn't ruled out, or is in the caution. The caution has exactly the older-book
+  species that fit, once each, with the latest older meaning that leads to each. Putting those into
+  words, with the book's author, is only tested.
 - **A highlighted difference settles the label by itself.** A candidate's trait or region counts as
   decisive exactly when, with no other evidence, it would settle an ambiguous label as that
   candidate. Where the candidates are alike in a trait, observing just that rules none out.

@@ -4,7 +4,7 @@ import ../rules/label { Label, read_year }
 import ../rules/reading { read_and_trace }
 import ../rules/tracing { Tracing }
 import ./fauna { binomial_of, binomials, concept_of, fauna }
-import ./literature { latest_work, present_year }
+import ./literature { Work, latest_work, present_year }
 import ./stories { in_words }
 
 // Returns none if nobody ever published the name.
@@ -19,6 +19,30 @@ pub fn headline(traced: Tracing) -> Text {
     :ambiguous(left) => "Today it could be any of {left.size} species"
     :contradicted => "The specimen doesn’t fit its label"
   }
+}
+
+// Names the species that an older book would lead to, each with the latest such book.
+pub fn caution(traced: Tracing) -> Text? {
+  if traced.cautions.is_empty() { return none }
+  var names_by_work = Map<Work, List<Text>>()
+  for lead in traced.cautions {
+    work = latest_work(concept_of(lead.meaning).from)
+    names_by_work.get_or_insert(work, []).push("*{binomial_of(lead.species)}*")
+  }
+
+  offers = names_by_work.map(
+    (
+      work,
+      names,
+    ) => "{in_words(names, conjunction: "or")}, going by {work.author.label}, {work.year}"
+  )
+  opening = if traced.outcome == :contradicted {
+    "An older book would explain the specimen as"
+  } else {
+    "If it was named from an older book, it could also be"
+  }
+
+  "{opening} {offers.join("; or ")}."
 }
 
 // Explains which meanings of the name were followed, and why.

@@ -32,8 +32,16 @@ test "no real specimen's species is hidden, however old the book that it was nam
       traced = trace_label(written) else panic("a published name wasn't read")
       truth = holder_in(index, present_year) else panic("a population was lost")
       expect traced.outcome.still_possible(traced.today).has(truth)
+        or (caution(traced) is some(warning) and warning.contains("*{binomial_of(truth)}*"))
     }
   }
+}
+
+test "the caution gives each species its own book" {
+  traced = trace_label(Label { name: "Chrysalba egregia", date: "2025" }) else panic("no such name")
+  expect caution(traced)
+    == "If it was named from an older book, it could also be *Chrysalba otiosa*, going by Voss, 1934; "
+      + "or *Chrysalba autumnalis*, going by Desai, 1995."
 }
 
 test "a specimen isn't filed anywhere before its name was published" {

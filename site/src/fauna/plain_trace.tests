@@ -20,12 +20,23 @@ fn end_of(path: [Int]) -> Int { path[path.size - 1] }
 
 fn in_order(some_ids: [Int]) -> List<Int> { Set.of(some_ids).keys().sorted() }
 
+fn ends_with_all(path: [Int], clues: [Feature]) -> Bool {
+  clues.all(clue => concept_of(end_of(path)).features.has(clue))
+}
+
+fn latest_start(paths: [List<Int>], end: Int) -> Int {
+  years = paths.filter(path => end_of(path) == end).map(path => concept_of(path[0]).from)
+  years.max() else panic("no path ends there")
+}
+
 pub data Trail {
   pinned: List<Int>,
   lit: List<Int>,
   pale: List<Int>,
   candidates: List<Int>,
   possible: List<Int>,
+  // Each species that the caution names, with the year of its book.
+  cautioned: List<(Int, Int)>,
 }
 
 pub fn plain_trail(name: Str, dated: Int?, clues: [Feature]) -> Trail {
@@ -36,15 +47,23 @@ pub fn plain_trail(name: Str, dated: Int?, clues: [Feature]) -> Trail {
 
   pinned = if current.is_empty() { uses } else { current }
   paths = pinned.flat_map(id => paths_from(id))
-  fitting = paths.filter(path => clues.all(clue => concept_of(end_of(path)).features.has(clue)))
+  fitting = paths.filter(path => ends_with_all(path, clues))
   open = if fitting.is_empty() { paths } else { fitting }
   lit = in_order(open.flat_map(path => path))
+  candidates = in_order(paths.map(path => end_of(path)))
+  older =
+    uses.filter(id => dated is some(year) and concept_of(id).until is some(end) and end < year)
+  hidden = older
+    .flat_map(id => paths_from(id))
+    .filter(path => not candidates.has(end_of(path)) and ends_with_all(path, clues))
   Trail {
     pinned,
     lit,
     pale: in_order(paths.flat_map(path => path.filter(id => not lit.has(id)))),
-    candidates: in_order(paths.map(path => end_of(path))),
+    candidates,
     possible: in_order(open.map(path => end_of(path))),
+    cautioned: in_order(hidden.map(path => end_of(path)))
+      .map(end => (end, latest_start(hidden, end))),
   }
 }
 
@@ -57,6 +76,7 @@ fn expect_plain_trail(name: Str, dated: Int?, clues: [Feature]) {
     pale: traced.reached.filter(id => not traced.followed.has(id)),
     candidates: traced.today,
     possible: traced.outcome.still_possible(traced.today),
+    cautioned: traced.cautions.map(lead => (lead.species, concept_of(lead.meaning).from)),
   }
 
   expect (name, date, trail) == (name, date, plain_trail(name, dated, clues))
@@ -81,6 +101,22 @@ test "every name is traced as the model does it, given any one feature of a cand
       expect_plain_trail(name, none, [clue])
     }
   }
+}
+
+test "every caution is narrowed as the model does it, given any one feature of its species" {
+  set_time_limit(2m)
+  var hiding = Set<Text>()
+  for id in ids {
+    for year in [concept_of(id).from + 1, 2027] {
+      hidden = plain_trail(names[id], year, []).cautioned
+      if not hidden.is_empty() { hiding.add(names[id]) }
+      for clue in Set.of(hidden.flat_map(((species, _)) => concept_of(species).features)) {
+        expect_plain_trail(names[id], year, [clue])
+      }
+    }
+  }
+
+  expect hiding.size == 149
 }
 
 test "the index has every name once, with all of its candidates" {

@@ -82,7 +82,7 @@ pub fn on_the_way(history: History, starts: [Int], ends: [Int]) -> List<Int> {
   descendants(history, starts).filter(id => leads_to_any(history, id, ends))
 }
 
-fn leads_to_any(history: History, start: Int, ends: [Int]) -> Bool {
+pub fn leads_to_any(history: History, start: Int, ends: [Int]) -> Bool {
   claim result == any end in ends { history.leads_to(start, end) }
 
   reached = descendants(history, [start])

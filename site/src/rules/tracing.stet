@@ -1,6 +1,7 @@
 // Gathers all that the page says about one label.
 import ./features { Feature }
 import ./history { History, follows_population }
+import ./older_books { OlderLead, older_leads, older_meanings }
 import ./trace {
   candidates, descendants, has_no_repeats, leads_to_a_candidate, meanings, on_the_way,
   some_candidate_exists, true_species_is_a_candidate, was_in_use,
@@ -18,6 +19,8 @@ pub data Tracing {
   outcome: Verdict,
   // These are the reached concepts that lead to a candidate that hasn't been ruled out.
   followed: List<Int>,
+  // The caution names these. They fit the evidence, but only an older book leads to them.
+  cautions: List<OlderLead>,
 }
 
 pub fn Tracing.new(history: History, binomial: Str, dated: Int?, evidence: [Feature]) -> Tracing {
@@ -25,6 +28,8 @@ pub fn Tracing.new(history: History, binomial: Str, dated: Int?, evidence: [Feat
   claim result.starts == meanings(history, binomial, dated)
   claim result.today == candidates(history, meanings(history, binomial, dated))
   claim result.outcome == judge(history, result.today, evidence)
+  claim result.cautions
+    == older_leads(history, older_meanings(history, binomial, dated), result.today, evidence)
   claim every id: Int {
     result.reached.has(id) == any start in result.starts { history.leads_to(start, id) }
   }
@@ -52,6 +57,7 @@ pub fn Tracing.new(history: History, binomial: Str, dated: Int?, evidence: [Feat
   today = candidates(history, starts)
   outcome = judge(history, today, evidence)
   followed = on_the_way(history, starts, outcome.still_possible(today))
+  cautions = older_leads(history, older_meanings(history, binomial, dated), today, evidence)
   Tracing {
     binomial,
     dated,
@@ -61,6 +67,7 @@ pub fn Tracing.new(history: History, binomial: Str, dated: Int?, evidence: [Feat
     today,
     outcome,
     followed,
+    cautions,
   }
 }
 
@@ -130,6 +137,7 @@ pub proof fn true_species_is_never_hidden(
 
   spec traced = Tracing(history, binomial, dated, evidence)
   claim traced.outcome.still_possible(traced.today).has(today)
+    or any lead in traced.cautions { lead.species == today }
 
   true_species_is_a_candidate(history, [meant], meant, today, population)
 }

@@ -8,6 +8,7 @@ import ../rules/features { Facet }
 import ./beetle { Beetle, describe }
 import ./comparison { Comparison }
 import ./label_form { LabelForm }
+import ./older_books { OlderBooks }
 import ./portrait { Portrait }
 import ./prose { Prose }
 import ./range_map { RangeMap }
@@ -80,6 +81,7 @@ view NameHistory(holders: [Int]) {
         if place.traced is some(traced) and place.written is some(written) {
           <p class="kicker">"Your label"</p>
           <h2><Prose text={headline(traced)}/></h2>
+          <OlderBooks traced={traced}/>
           <p>
             <Prose text="{reading(traced, written.date)} "/>
             <button class="link" on.click={place.remove_label()}>"Put the label away"</button>

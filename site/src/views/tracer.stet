@@ -8,6 +8,7 @@ import ../rules/label { Label, corrected, suggestions }
 import ../rules/tracing { Tracing }
 import ./comparison { Comparison }
 import ./label_form { LabelForm }
+import ./older_books { OlderBooks }
 import ./prose { Prose }
 import ./ribbon_chart { Lighting, RibbonChart }
 import ./sample_labels { SampleLabels }
@@ -20,6 +21,7 @@ pub view Tracer() {
       match (place.written, place.traced) {
         (some(written), some(traced)) => {
           <h1><Prose text={headline(traced)}/></h1>
+          <OlderBooks traced={traced}/>
           <p class="standfirst"><Prose text={reading(traced, written.date)}/></p>
         }
         (some(written), none) => <UnknownName written={written}/>

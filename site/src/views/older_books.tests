@@ -1,0 +1,79 @@
+import test_tabs { BrowserTab, css, open_tab }
+
+with test_tabs
+
+fn label_on(page: Str, name: Str, date: Str) -> Text {
+  "/?page={page}&name={name}&date={date}".replace(" ", "+")
+}
+
+// Returns the verdict, and anything about older books that stands directly under it.
+fn verdict(tab: BrowserTab) -> List<Text> {
+  tab.texts(
+    css(".beside-form h1, .beside-form h2, h1 + .older-books > span, h2 + .older-books > span")
+  )
+}
+
+const could_also_be = "If it was named from an older book, it could also be"
+const misfit = "The specimen doesn’t fit its label"
+
+test "the caution names just the older-book species that fit, in the tracer and on a beetle's page" {
+  set_time_limit(2m)
+  tab = open_tab(label_on(each("trace", "fumosa"), "Aurelissa picta", each("1923", "1925")))
+  settled = "Today it is Chrysalba picta"
+  expect verdict(tab) == [
+    settled,
+    "{could_also_be} Aurelissa montana, Aurelissa insularis or Aurelissa fumosa, going by Thorne, 1901.",
+  ]
+  tab.type("Caught in", "Great Wood")
+  expect verdict(tab) == [settled, "{could_also_be} Aurelissa montana, going by Thorne, 1901."]
+  tab.type("Markings", "Spotted")
+  expect verdict(tab) == [settled]
+}
+
+test "an older book explains a specimen that doesn't fit, but only if one of its species does" {
+  set_time_limit(2m)
+  tab = open_tab(label_on("trace", "Aurelissa picta", "1925"))
+  tab.type("Markings", "Striped")
+  expect verdict(tab) == [
+    misfit,
+    "An older book would explain the specimen as Aurelissa montana, going by Thorne, 1901.",
+  ]
+  tab.type("Markings", "Not known")
+  tab.type("Color", "Red")
+  expect verdict(tab) == [misfit]
+}
+
+test "a label that already has every candidate gets no caution" {
+  set_time_limit(2m)
+  tab = open_tab(label_on("trace", "Aurelissa picta", each("1908", "1922", "1950", "c. 1925", "")))
+  expect verdict(tab) == ["Today it could be any of 4 species"]
+}
+
+test "an ambiguous label gets a caution too" {
+  expect verdict(open_tab(label_on("trace", "Chrysalba egregia", "2000"))) == [
+    "Today it could be either of two species",
+    "{could_also_be} Chrysalba otiosa, going by Voss, 1934.",
+  ]
+}
+
+const insularis_of_2000: List<Text> = [
+  "Today it is Aurelissa insularis",
+  "{could_also_be} Aurelissa montana or Aurelissa fumosa, going by Grimsdale, 1948.",
+]
+
+test "a species that two older books lead to is named once, by the later of them" {
+  expect verdict(open_tab(label_on("trace", "Aurelissa insularis", "2000"))) == insularis_of_2000
+}
+
+test "a namesake is an older meaning once it has been replaced, and not before it's coined" {
+  set_time_limit(2m)
+  name = each("Noctivella obscura", "Noctivella obscura Thorne")
+  settled = "Today it is Noctivella obscura"
+  tab = open_tab(label_on("trace", name, "1958"))
+  expect verdict(tab) == [
+    settled,
+    "{could_also_be} Filivora marchettii or Filivora lucerna, going by Marchetti, 1930.",
+  ]
+  tab.visit(label_on("trace", name, "1920"))
+  expect verdict(tab) == [settled]
+}
