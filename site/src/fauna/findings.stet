@@ -59,15 +59,13 @@ pub fn reading(traced: Tracing, date: Str) -> Text {
       + "You can type the year alone if you’re sure of it: one full year, up to {present_year}."
   }
 
-  if not traced.is_dated_in_use(fauna.history) {
-    return "The name wasn’t in use in {year}, {fallback}"
+  in_use = traced.meanings_in_use(fauna.history)
+  if in_use.is_empty() { return "The name wasn’t in use in {year}, {fallback}" }
+  if in_use.size > 1 {
+    return "In {year}, {name} had {in_use.size} meanings, and the label doesn’t say which it took."
   }
 
-  if traced.starts.size > 1 {
-    return "In {year}, {name} had {traced.starts.size} meanings, and the label doesn’t say which it took."
-  }
-
-  meant = concept_of(traced.starts[0])
+  meant = concept_of(in_use[0])
   if meant.until is some(until) {
     "In {year}, {name} meant what {latest_work(meant.from).author.label} had meant by it in "
       + "{meant.from}. That held until {latest_work(until).author.label}’s revision of {until}."

@@ -44,6 +44,17 @@ test "the caution gives each species its own book" {
       + "or *Chrysalba autumnalis*, going by Desai, 1995."
 }
 
+test "an older meaning isn't counted among those that the name had in the label's year" {
+  set_time_limit(2m)
+  date = each("1922", "1925", "1958", "2027", "")
+  for name in binomials {
+    by_default = trace_label(Label { name, date }) else panic("no such name")
+    allowing =
+      trace_label(Label { name, date, allows_older_books: true }) else panic("no such name")
+    expect reading(allowing, date) == reading(by_default, date)
+  }
+}
+
 test "a specimen isn't filed anywhere before its name was published" {
   traced = trace_label(Label { name: "Aurelissa vidua" }) else panic("no such name")
   expect filing(traced, 1916) == "In 1916, its trail hadn’t begun."

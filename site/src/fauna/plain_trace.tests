@@ -39,20 +39,26 @@ pub data Trail {
   cautioned: List<(Int, Int)>,
 }
 
-pub fn plain_trail(name: Str, dated: Int?, clues: [Feature]) -> Trail {
+pub fn plain_trail(
+  name: Str,
+  dated: Int?,
+  clues: [Feature],
+  allows_older_books: Bool = false,
+) -> Trail {
   uses = ids.filter(id => names[id] == name)
   current = uses.filter(
     id => dated is some(year) and concept_of(id).from <= year <= (concept_of(id).until else 2027)
   )
 
-  pinned = if current.is_empty() { uses } else { current }
+  older =
+    uses.filter(id => dated is some(year) and concept_of(id).until is some(end) and end < year)
+  own = if current.is_empty() { uses } else { current }
+  pinned = if allows_older_books { in_order(own + older) } else { own }
   paths = pinned.flat_map(id => paths_from(id))
   fitting = paths.filter(path => ends_with_all(path, clues))
   open = if fitting.is_empty() { paths } else { fitting }
   lit = in_order(open.flat_map(path => path))
   candidates = in_order(paths.map(path => end_of(path)))
-  older =
-    uses.filter(id => dated is some(year) and concept_of(id).until is some(end) and end < year)
   hidden = older
     .flat_map(id => paths_from(id))
     .filter(path => not candidates.has(end_of(path)) and ends_with_all(path, clues))
@@ -69,17 +75,20 @@ pub fn plain_trail(name: Str, dated: Int?, clues: [Feature]) -> Trail {
 
 fn expect_plain_trail(name: Str, dated: Int?, clues: [Feature]) {
   date = if dated is some(year) { "{year}" } else { "" }
-  traced = trace_label(Label { name, date, evidence: clues }) else panic("{name} wasn't read")
-  trail = Trail {
-    pinned: traced.starts,
-    lit: traced.followed,
-    pale: traced.reached.filter(id => not traced.followed.has(id)),
-    candidates: traced.today,
-    possible: traced.outcome.still_possible(traced.today),
-    cautioned: traced.cautions.map(lead => (lead.species, concept_of(lead.meaning).from)),
-  }
+  for allows_older_books in [false, true] {
+    written = Label { name, date, evidence: clues, allows_older_books }
+    traced = trace_label(written) else panic("{name} wasn't read")
+    trail = Trail {
+      pinned: traced.starts,
+      lit: traced.followed,
+      pale: traced.reached.filter(id => not traced.followed.has(id)),
+      candidates: traced.today,
+      possible: traced.outcome.still_possible(traced.today),
+      cautioned: traced.cautions.map(lead => (lead.species, concept_of(lead.meaning).from)),
+    }
 
-  expect (name, date, trail) == (name, date, plain_trail(name, dated, clues))
+    expect (written, trail) == (written, plain_trail(name, dated, clues, allows_older_books))
+  }
 }
 
 test "every name is traced as the model does it, in the years around each of its revisions" {

@@ -5,11 +5,16 @@ import unicode
 import ./features { Facet, Feature }
 import ./names { Author }
 
-pub data Label { name: Text, date: Text = "", evidence: List<Feature> = [] }
+pub data Label {
+  name: Text,
+  date: Text = "",
+  evidence: List<Feature> = [],
+  allows_older_books: Bool = false,
+}
 
 // A specimen has one state of each facet, so a new observation replaces the last.
 pub fn Label.observing(self, facet: Facet, clue: Feature?) -> Label {
-  claim result.name == @name and result.date == @date
+  claim identical(Label { ..result, evidence: @evidence }, self)
   claim every other: Feature {
     result.evidence.has(other)
       == ((clue == other and facet is not :genus | :author)

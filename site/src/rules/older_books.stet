@@ -1,7 +1,7 @@
 // People go on using the books that they own, so a label may have a meaning that had already ended.
 import ./features { Feature }
 import ./history { History }
-import ./trace { candidates, leads_to_any }
+import ./trace { candidates, has_no_repeats, leads_to_any, meanings }
 import ./verdict { fits, mismatches }
 
 // Returns the meanings of a name that had ended before a label's year, however long before.
@@ -20,6 +20,21 @@ pub fn older_meanings(history: History, binomial: Str, dated: Int?) -> List<Int>
     id => (history.concepts[id].until else year) < year
       and history.concepts[id].name.binomial() == binomial
   )
+}
+
+// Returns the meanings that a label is followed from.
+pub fn pinned_meanings(history: History, binomial: Str, dated: Int?, allows_older_books: Bool) -> List<Int> {
+  claim has_no_repeats(result)
+  claim every id: Int {
+    result.has(id)
+      == (meanings(history, binomial, dated).has(id)
+        or (allows_older_books and older_meanings(history, binomial, dated).has(id)))
+  }
+
+  own = meanings(history, binomial, dated)
+  if not allows_older_books { return own }
+  older = older_meanings(history, binomial, dated)
+  history.ids().filter(id => own.has(id) or older.has(id))
 }
 
 // One of today's species, and the latest older meaning that leads to it.

@@ -14,11 +14,12 @@ pub fn read_and_trace(
   claim (result is none) == (read_name(written.name, binomials) is none)
   claim if read_name(written.name, binomials) is some(name) {
     result
-      == Tracing(history, name, year_to_trace(history, name, present, written), written.evidence)
+      == Tracing(history, name, year_to_trace(history, name, present, written), written.evidence, written.allows_older_books)
   }
 
   binomial = try read_name(written.name, binomials)
-  Tracing(history, binomial, year_to_trace(history, binomial, present, written), written.evidence)
+  dated = year_to_trace(history, binomial, present, written)
+  Tracing(history, binomial, dated, written.evidence, written.allows_older_books)
 }
 
 // Two authors may have coined the same name. If the label cites one whose name wasn't in use in its
@@ -91,7 +92,7 @@ pub proof fn author_rules_nothing_out(
   written: Label,
   binomial: Text,
 ) {
-  spec by_date = Tracing(history, binomial, read_year(written.date, present), written.evidence)
+  spec by_date = Tracing(history, binomial, read_year(written.date, present), written.evidence, written.allows_older_books)
 
   require read_name(written.name, binomials) == binomial
 

@@ -1,10 +1,10 @@
 // Gathers all that the page says about one label.
 import ./features { Feature }
 import ./history { History, follows_population }
-import ./older_books { OlderLead, older_leads, older_meanings }
+import ./older_books { OlderLead, older_leads, older_meanings, pinned_meanings }
 import ./trace {
-  candidates, descendants, has_no_repeats, leads_to_a_candidate, meanings, on_the_way,
-  some_candidate_exists, true_species_is_a_candidate, was_in_use,
+  candidates, descendants, has_no_repeats, leads_to_a_candidate, on_the_way, some_candidate_exists,
+  true_species_is_a_candidate, was_in_use,
 }
 import ./verdict { Verdict, fits, judge }
 
@@ -12,6 +12,7 @@ pub data Tracing {
   binomial: Text,
   dated: Int?,
   evidence: List<Feature>,
+  allows_older_books: Bool,
   // These are the concepts that the label's writer could have meant.
   starts: List<Int>,
   reached: List<Int>,
@@ -23,10 +24,17 @@ pub data Tracing {
   cautions: List<OlderLead>,
 }
 
-pub fn Tracing.new(history: History, binomial: Str, dated: Int?, evidence: [Feature]) -> Tracing {
+pub fn Tracing.new(
+  history: History,
+  binomial: Str,
+  dated: Int?,
+  evidence: [Feature],
+  allows_older_books: Bool = false,
+) -> Tracing {
   claim result.binomial == binomial and result.dated == dated and result.evidence == evidence
-  claim result.starts == meanings(history, binomial, dated)
-  claim result.today == candidates(history, meanings(history, binomial, dated))
+  claim result.allows_older_books == allows_older_books
+  claim result.starts == pinned_meanings(history, binomial, dated, allows_older_books)
+  claim result.today == candidates(history, result.starts)
   claim result.outcome == judge(history, result.today, evidence)
   claim result.cautions
     == older_leads(history, older_meanings(history, binomial, dated), result.today, evidence)
@@ -49,7 +57,7 @@ pub fn Tracing.new(history: History, binomial: Str, dated: Int?, evidence: [Feat
   claim result.today.is_empty()
     == every concept in history.concepts { concept.name.binomial() != binomial }
 
-  starts = meanings(history, binomial, dated)
+  starts = pinned_meanings(history, binomial, dated, allows_older_books)
   prove if starts.size > 0 { not candidates(history, starts).is_empty() } by {
     some_candidate_exists(history, starts, starts[0])
   }
@@ -62,6 +70,7 @@ pub fn Tracing.new(history: History, binomial: Str, dated: Int?, evidence: [Feat
     binomial,
     dated,
     evidence,
+    allows_older_books,
     reached: descendants(history, starts),
     starts,
     today,
@@ -71,9 +80,10 @@ pub fn Tracing.new(history: History, binomial: Str, dated: Int?, evidence: [Feat
   }
 }
 
-pub fn Tracing.is_dated_in_use(self, history: History) -> Bool {
-  year = @dated else return false
-  @starts.any(id => was_in_use(history.concepts[id], year))
+// Returns the meanings that were in use in the label's year.
+pub fn Tracing.meanings_in_use(self, history: History) -> List<Int> {
+  year = @dated else return []
+  @starts.filter(id => was_in_use(history.concepts[id], year))
 }
 
 // A specimen that was rightly labeled, and is truly described, is never sent down the wrong path.
@@ -83,6 +93,7 @@ pub proof fn true_path_is_lit(
   binomial: Str,
   dated: Int?,
   evidence: [Feature],
+  allows_older_books: Bool,
   population: Int,
   start: Int,
   today: Int,
@@ -96,7 +107,7 @@ pub proof fn true_path_is_lit(
   require concepts[today].until is none and concepts[today].populations.has(population)
   require fits(concepts[today], evidence)
 
-  spec traced = Tracing(history, binomial, dated, evidence)
+  spec traced = Tracing(history, binomial, dated, evidence, allows_older_books)
   claim traced.starts.has(start)
   claim traced.outcome == :settled(today)
     or (traced.outcome is :ambiguous(left) and left.has(today))
@@ -122,6 +133,7 @@ pub proof fn true_species_is_never_hidden(
   binomial: Str,
   dated: Int?,
   evidence: [Feature],
+  allows_older_books: Bool,
   population: Int,
   meant: Int,
   today: Int,
@@ -135,11 +147,34 @@ pub proof fn true_species_is_never_hidden(
   require concepts[today].until is none and concepts[today].populations.has(population)
   require fits(concepts[today], evidence)
 
-  spec traced = Tracing(history, binomial, dated, evidence)
+  spec traced = Tracing(history, binomial, dated, evidence, allows_older_books)
   claim traced.outcome.still_possible(traced.today).has(today)
     or any lead in traced.cautions { lead.species == today }
 
   true_species_is_a_candidate(history, [meant], meant, today, population)
+}
+
+// Allowing for older books loses no candidate, and adds exactly the older-book species, so it
+// leaves nothing to caution about. No meaning that it adds began after the label's year.
+pub proof fn older_books_add_just_their_species(
+  history: History,
+  binomial: Str,
+  dated: Int?,
+  evidence: [Feature],
+) {
+  spec by_default = Tracing(history, binomial, dated, evidence)
+  spec allowing = Tracing(history, binomial, dated, evidence, allows_older_books: true)
+
+  claim every id: Int {
+    allowing.today.has(id)
+      == (by_default.today.has(id)
+        or candidates(history, older_meanings(history, binomial, dated)).has(id))
+  }
+
+  claim allowing.cautions.is_empty()
+  claim every id in allowing.starts {
+    by_default.starts.has(id) or (dated is some(year) and history.concepts[id].from < year)
+  }
 }
 
 // With no evidence, or evidence that fits no candidate, every ribbon within reach is lit.
@@ -148,9 +183,10 @@ pub proof fn only_evidence_dims_a_ribbon(
   binomial: Str,
   dated: Int?,
   evidence: [Feature],
+  allows_older_books: Bool,
   id: Int,
 ) {
-  spec traced = Tracing(history, binomial, dated, evidence)
+  spec traced = Tracing(history, binomial, dated, evidence, allows_older_books)
 
   require evidence.is_empty() or traced.outcome is :contradicted
   require traced.reached.has(id)
