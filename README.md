@@ -68,6 +68,11 @@ A label is traced by what its name meant in its year, but people go on using the
 - Whenever an older-book species fits all the evidence, a **caution** stands under the verdict,
   whatever that is. It names each one that fits, with the author and year of the latest older meaning
   that leads to it. If no candidate fits, it says that an older book would explain the specimen.
+- The caution offers **Allow for older books**. The older meanings are then pinned and followed too,
+  and their species are candidates like any other. No meaning that began after the label's year is
+  added. In place of the caution, the page says that they're allowed for, and offers to stop.
+- Turning that on or off changes nothing else. It's in the address, as `books=older`, so Back undoes
+  it, and an address without it reads as off. Entering a label turns it off.
 
 **The rule's limit** is that a date can't say which book was used. A book that was a century out of
 date counts as much as last year's, so the caution says what's possible, and not what's likely. Nor

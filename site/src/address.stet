@@ -72,7 +72,8 @@ fn Screen.from_word(word: Str) -> Screen {
 
 fn parse_label(query: Str) -> Label? {
   name = try url.find_param(query, "name")
-  Label(name, url.find_param(query, "date") else "", parse_features(query, "seen"))
+  written = Label(name, url.find_param(query, "date") else "", parse_features(query, "seen"))
+  Label { ..written, allows_older_books: url.find_param(query, "books") == "older" }
 }
 
 fn parse_features(query: Str, name: Str) -> List<Feature> {
@@ -89,6 +90,7 @@ pub fn Address.query(self) -> Text {
     url.add_param(edit query, "name", written.name)
     if written.date != "" { url.add_param(edit query, "date", written.date) }
     add_features(edit query, "seen", written.evidence)
+    if written.allows_older_books { url.add_param(edit query, "books", "older") }
   }
 
   if @year != present_year { url.add_param(edit query, "year", "{@year}") }

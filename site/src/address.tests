@@ -7,8 +7,8 @@ test "an address reads back as it was written" {
 expect Address.parse("year=soon&only=plaid") == Address {}
 expect Address.parse("year=1066&only=red..red") == Address { year: 1901, filters: [:color(:red)] }
 
-test "any text on a label survives the address" (name: Text, date: Text) {
-  address = Address { screen: :tracer, written: Label { name, date } }
+test "any text on a label survives the address" (name: Text, date: Text, allows_older_books: Bool) {
+  address = Address { screen: :tracer, written: Label { name, date, allows_older_books } }
   expect Address.parse(address.query()) == address
   expect "{address.href()}" == "/?{address.query()}"
 }
@@ -27,4 +27,10 @@ expect Address.of_link(each("/", "/#?year=1950")) == Address {}
 test "an address that was typed by hand can't settle a label by genus or author" {
   expect Address.parse("name=x&seen=chrysalba.red.voss.blue").written?.evidence
     == [Feature.color(:blue)]
+}
+
+test "an address allows for older books only if it says so" {
+  expect Address.parse("name=x&books=older").written?.allows_older_books == true
+  expect Address.parse(each("name=x&date=1925", "name=x&books=no")).written?.allows_older_books
+    == false
 }

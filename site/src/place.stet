@@ -33,6 +33,13 @@ pub fn observe(facet: Facet, clue: Feature?) {
   router.step(Address { ..@here, written: @written?.observing(facet, clue) }.href())
 }
 
+pub fn allow_older_books(is_allowed: Bool) {
+  entered = @written else return
+  router.step(
+    Address { ..@here, written: Label { ..entered, allows_older_books: is_allowed } }.href()
+  )
+}
+
 pub fn remove_label() { router.step(Address { ..@here, written: none }.href()) }
 
 fn is_on_this_chart(entered: Label) -> Bool {

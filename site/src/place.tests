@@ -8,7 +8,13 @@ const filtered = "only=voss.green.blue"
 test "every way of moving the year keeps the screen, the label, its clues and the filters" {
   set_time_limit(2m)
   label = "name=Aurelissa+picta&date=1925%3F&seen=great-wood.green&"
-  rest = each("", "page=index&", "page=trace&{label}", "page=fumosa&{label}")
+  rest = each(
+    "",
+    "page=index&",
+    "page=trace&{label}",
+    "page=fumosa&{label}",
+    "page=trace&{label}books=older&",
+  )
   tab = open_tab("/?{rest}{filtered}")
   tab.type("Year", "1947")
   expect tab.address() == "/?{rest}year=1947&{filtered}"

@@ -1,10 +1,23 @@
-// What stands under a label's verdict when an older book would lead to other species.
+// The notice under a label's verdict: a caution about older books, or that they're allowed for.
 import ../fauna/findings { caution }
+import ../place
 import ../rules/tracing { Tracing }
 import ./prose { Prose }
 
 pub view OlderBooks(traced: Tracing) {
-  warning = caution(traced) else return
+  is_allowed = traced.allows_older_books
+  notice: Text = if is_allowed {
+    "Older books are allowed for, so any earlier meaning of the name is followed too."
+  } else {
+    caution(traced) else return
+  }
 
-  <p class="older-books caution"><span><Prose text={warning}/></span></p>
+  // One button serves both ways, so that it keeps the keyboard's focus.
+  <p class="notice older-books" class.caution={not is_allowed}>
+    <span><Prose text={notice}/></span>
+    " "
+    <button class="link" on.click={place.allow_older_books(not is_allowed)}>
+      if is_allowed { "Stop allowing for older books" } else { "Allow for older books" }
+    </button>
+  </p>
 }

@@ -77,3 +77,76 @@ test "a namesake is an older meaning once it has been replaced, and not before i
   tab.visit(label_on("trace", name, "1920"))
   expect verdict(tab) == [settled]
 }
+
+const allow = "Allow for older books"
+const stop_allowing = "Stop allowing for older books"
+const allowed = "Older books are allowed for, so any earlier meaning of the name is followed too."
+
+test "turning older books on or off changes nothing else in the address, and Back undoes it" {
+  set_time_limit(2m)
+  label = label_on(each("trace", "fumosa"), "Aurelissa picta Thorne", "1925") + "&seen=striped"
+  (off, on) = ("{label}&year=1950&only=green", "{label}&books=older&year=1950&only=green")
+  tab = open_tab(off)
+  at_first = tab.texts(css("main"))
+  tab.click(allow)
+  expect tab.address() == on and verdict(tab) == ["Today it is Aurelissa montana", allowed]
+  expect tab.value("Date on the label") == "1925" and tab.value("Markings") == "striped"
+  expect tab.count(css(".candidate")) == 4
+  tab.click(stop_allowing)
+  expect tab.address() == off and tab.texts(css("main")) == at_first
+  tab.back()
+  expect tab.address() == on
+  tab.back()
+  expect tab.address() == off and verdict(tab)[0] == misfit
+}
+
+test "an older-book species is a candidate like any other, once it's allowed for" {
+  set_time_limit(2m)
+  tab = open_tab(label_on("trace", "Aurelissa picta", "1908"))
+  comparison = css("h1, .questions, .candidate, mark")
+  in_thornes_day = tab.texts(comparison)
+  tab.visit(label_on("trace", "Aurelissa picta", "1925"))
+  tab.click(allow)
+  expect tab.texts(comparison) == in_thornes_day
+}
+
+test "allowing for older books pins no meaning that began after the label's year" {
+  tab = open_tab(label_on("trace", "Chrysalba egregia", "2000"))
+  tab.click(allow)
+  expect verdict(tab) == ["Today it could be any of 3 species", allowed]
+  expect tab.count(css(".caution")) == 0
+  expect [1934, 1995, 2021].map(
+    year => tab.count(css("[aria-label^='Chrysalba egregia, {year}'] .pin"))
+  ) == [1, 1, 0]
+}
+
+test "older books stay allowed for through the slider, a reload and evidence, until a label is entered" {
+  set_time_limit(2m)
+  tab = open_tab(label_on(each("trace", "fumosa"), "Aurelissa picta", "1925") + "&only=green")
+  tab.click(allow)
+  tab.type("Year", "1950")
+  tab.reload()
+  expect verdict(tab) == ["Today it could be any of 4 species", allowed]
+  tab.type("Caught in", "Great Wood")
+  expect verdict(tab) == ["Today it could be either of two species", allowed]
+  tab.type("Name on the label", "Aurelissa insularis")
+  tab.type("Date on the label", "2000")
+  tab.click("Trace it")
+  expect verdict(tab) == insularis_of_2000 and tab.address().ends_with("&year=1950&only=green")
+}
+
+test "entering the same label again clears its evidence, and turns older books off" {
+  set_time_limit(2m)
+  label = label_on(each("trace", "fumosa"), "Aurelissa picta", "1925")
+  tab = open_tab("{label}&seen=striped&books=older")
+  tab.click("Trace it")
+  expect tab.address() == label
+}
+
+test "the keyboard can turn older books on and off without losing its place" {
+  tab = open_tab(label_on("trace", "Aurelissa picta", "1925"))
+  tab.press_in(allow, "enter")
+  expect tab.is_focused(stop_allowing)
+  tab.press("enter")
+  expect tab.is_focused(allow)
+}

@@ -69,6 +69,20 @@ test "each highlighted difference settles the label by itself, and lights just i
   expect_chart(tab, unsettled)
 }
 
+test "older meanings are pinned and followed just while they're allowed for, even in another family" {
+  set_time_limit(2m)
+  (page, name, year) = each(
+    ("trace", "Aurelissa picta", 1925),
+    ("trace", "Chrysalba egregia", 2000),
+    ("obscura", "Noctivella obscura", 1958),
+  )
+  tab = open_tab("/?page={page}&name={name.replace(" ", "+")}&date={year}")
+  tab.click("Allow for older books")
+  expect_chart(tab, plain_trail(name, year, [], allows_older_books: true))
+  tab.click("Stop allowing for older books")
+  expect_chart(tab, plain_trail(name, year, []))
+}
+
 test "a beetle's page has every ribbon of a label from its address, even in another family" {
   tab = open_tab(label_on("obscura", :namesakes))
   expect tab.count(css(".pin")) == 2
