@@ -23,12 +23,24 @@ pub fn older_meanings(history: History, binomial: Str, dated: Int?) -> List<Int>
 }
 
 // Returns the meanings that a label is followed from.
-pub fn pinned_meanings(history: History, binomial: Str, dated: Int?, allows_older_books: Bool) -> List<Int> {
+pub fn pinned_meanings(
+  history: History,
+  binomial: Str,
+  dated: Int?,
+  allows_older_books: Bool,
+) -> List<Int> {
   claim has_no_repeats(result)
+  claim every id in result { 0 <= id < history.concepts.size }
   claim every id: Int {
     result.has(id)
       == (meanings(history, binomial, dated).has(id)
         or (allows_older_books and older_meanings(history, binomial, dated).has(id)))
+  }
+
+  // No collector had a book that wasn't out yet.
+  claim every id in result {
+    meanings(history, binomial, dated).has(id)
+      or (dated is some(year) and history.concepts[id].from < year)
   }
 
   own = meanings(history, binomial, dated)
@@ -50,7 +62,9 @@ pub fn older_leads(
   require every id in older { 0 <= id < history.concepts.size }
   spec concepts = history.concepts
 
+  claim never panics
   claim result.all_distinct(lead => lead.species)
+  claim if every id in candidates(history, older) { today.has(id) } { result.is_empty() }
   claim every id: Int {
     (any lead in result { lead.species == id })
       == (candidates(history, older).has(id) and not today.has(id) and fits(concepts[id], evidence))

@@ -2,7 +2,8 @@
 import ./history { History }
 import ./label { Label, cites, read_name, read_year }
 import ./names { Author, Name }
-import ./trace { meanings, undated_covers_every_year }
+import ./older_books { pinned_meanings }
+import ./trace { candidates, meanings }
 import ./tracing { Tracing }
 
 pub fn read_and_trace(
@@ -13,8 +14,13 @@ pub fn read_and_trace(
 ) -> Tracing? {
   claim (result is none) == (read_name(written.name, binomials) is none)
   claim if read_name(written.name, binomials) is some(name) {
-    result
-      == Tracing(history, name, year_to_trace(history, name, present, written), written.evidence, written.allows_older_books)
+    result == Tracing(
+      history,
+      name,
+      year_to_trace(history, name, present, written),
+      written.evidence,
+      written.allows_older_books,
+    )
   }
 
   binomial = try read_name(written.name, binomials)
@@ -34,6 +40,22 @@ fn year_to_trace(history: History, binomial: Str, present: Int, written: Label) 
   )
 
   if cites_another { none } else { year }
+}
+
+// Whichever year an unclear date stands for, tracing it as undated loses none of that year's
+// candidates.
+pub proof fn undated_covers_every_year(
+  history: History,
+  binomial: Str,
+  year: Int,
+  allows_older_books: Bool,
+) {
+  claim every id in candidates(
+    history,
+    pinned_meanings(history, binomial, year, allows_older_books),
+  ) {
+    candidates(history, pinned_meanings(history, binomial, none, allows_older_books)).has(id)
+  }
 }
 
 // An unclear date gives the same pins, ribbons, candidates and verdict as no date at all.
@@ -64,7 +86,7 @@ pub proof fn unclear_date_loses_nothing(
   }
 
   if read_name(written.name, binomials) is some(name) and read_year(meant, present) is some(year) {
-    undated_covers_every_year(history, name, year)
+    undated_covers_every_year(history, name, year, written.allows_older_books)
   }
 }
 
@@ -81,6 +103,14 @@ pub proof fn cited_author_is_followed(
   require cites(written.name, cited.author)
   claim read_and_trace(history, binomials, present, written) is some(traced)
     and any id in traced.starts { history.concepts[id].name.author == cited.author }
+
+  // The author's name is among the label's own meanings, which older books only add to.
+  dated = year_to_trace(history, cited.binomial(), present, written)
+  own = meanings(history, cited.binomial(), dated)
+  prove any id in own { history.concepts[id].name.author == cited.author }
+  prove every id in own {
+    pinned_meanings(history, cited.binomial(), dated, written.allows_older_books).has(id)
+  }
 }
 
 // Whoever a label cites, it keeps every candidate of its name and year. If it cites nobody, those
@@ -92,7 +122,13 @@ pub proof fn author_rules_nothing_out(
   written: Label,
   binomial: Text,
 ) {
-  spec by_date = Tracing(history, binomial, read_year(written.date, present), written.evidence, written.allows_older_books)
+  spec by_date = Tracing(
+    history,
+    binomial,
+    read_year(written.date, present),
+    written.evidence,
+    written.allows_older_books,
+  )
 
   require read_name(written.name, binomials) == binomial
 
@@ -103,6 +139,6 @@ pub proof fn author_rules_nothing_out(
   }
 
   if read_year(written.date, present) is some(year) {
-    undated_covers_every_year(history, binomial, year)
+    undated_covers_every_year(history, binomial, year, written.allows_older_books)
   }
 }

@@ -112,11 +112,12 @@ pub proof fn true_species_is_a_candidate(
   }
 }
 
-// Whichever year an unclear date stands for, tracing it as undated loses none of that year's
-// candidates.
-pub proof fn undated_covers_every_year(history: History, binomial: Str, year: Int) {
-  claim every id in candidates(history, meanings(history, binomial, year)) {
-    candidates(history, meanings(history, binomial, none)).has(id)
+// Following two lists of meanings together gives the candidates of each, and no others.
+pub proof fn candidates_of_both(history: History, first: [Int], second: [Int], both: [Int]) {
+  require every id: Int { both.has(id) == (first.has(id) or second.has(id)) }
+  claim every id: Int {
+    candidates(history, both).has(id)
+      == (candidates(history, first).has(id) or candidates(history, second).has(id))
   }
 }
 

@@ -3,8 +3,8 @@ import ./features { Feature }
 import ./history { History, follows_population }
 import ./older_books { OlderLead, older_leads, older_meanings, pinned_meanings }
 import ./trace {
-  candidates, descendants, has_no_repeats, leads_to_a_candidate, on_the_way, some_candidate_exists,
-  true_species_is_a_candidate, was_in_use,
+  candidates, candidates_of_both, descendants, has_no_repeats, leads_to_a_candidate, on_the_way,
+  some_candidate_exists, true_species_is_a_candidate, was_in_use,
 }
 import ./verdict { Verdict, fits, judge }
 
@@ -42,6 +42,8 @@ pub fn Tracing.new(
     result.reached.has(id) == any start in result.starts { history.leads_to(start, id) }
   }
 
+  claim if allows_older_books { result.cautions.is_empty() }
+
   // A ribbon is lit exactly when it's on a path from a pin to a candidate that's still possible.
   claim every id: Int {
     result.followed.has(id)
@@ -65,7 +67,14 @@ pub fn Tracing.new(
   today = candidates(history, starts)
   outcome = judge(history, today, evidence)
   followed = on_the_way(history, starts, outcome.still_possible(today))
-  cautions = older_leads(history, older_meanings(history, binomial, dated), today, evidence)
+  older = older_meanings(history, binomial, dated)
+  prove if allows_older_books {
+    every id in candidates(history, older) { today.has(id) }
+  } by {
+    candidates_of_both(history, starts, older, starts)
+  }
+
+  cautions = older_leads(history, older, today, evidence)
   Tracing {
     binomial,
     dated,
@@ -154,8 +163,7 @@ pub proof fn true_species_is_never_hidden(
   true_species_is_a_candidate(history, [meant], meant, today, population)
 }
 
-// Allowing for older books loses no candidate, and adds exactly the older-book species, so it
-// leaves nothing to caution about. No meaning that it adds began after the label's year.
+// Allowing for older books loses no candidate, and adds exactly the older-book species.
 pub proof fn older_books_add_just_their_species(
   history: History,
   binomial: Str,
@@ -171,10 +179,12 @@ pub proof fn older_books_add_just_their_species(
         or candidates(history, older_meanings(history, binomial, dated)).has(id))
   }
 
-  claim allowing.cautions.is_empty()
-  claim every id in allowing.starts {
-    by_default.starts.has(id) or (dated is some(year) and history.concepts[id].from < year)
+  older = older_meanings(history, binomial, dated)
+  prove every id: Int {
+    allowing.starts.has(id) == (by_default.starts.has(id) or older.has(id))
   }
+
+  candidates_of_both(history, by_default.starts, older, allowing.starts)
 }
 
 // With no evidence, or evidence that fits no candidate, every ribbon within reach is lit.
