@@ -11,16 +11,6 @@ only been tried in Chromium.
     stet prove
     stet release        # writes the site to site/dist
 
-## Open questions
-
-- **Should evidence have to fit one form of a variable species?** It may now mix them, so an oval,
-  horned *Aurelissa vidua* is settled as *Taurella rex*, whose oval form has no horn. The page could
-  say that the specimen doesn't fit.
-- **Should tracing the same name again keep its evidence?** It's cleared, as for a new specimen,
-  even if only the date was corrected. Back restores it.
-- **Should "1925 July 30" have a clear year?** It's taken for a span, which loses no candidate, but
-  "1925 July 14" is clear.
-
 ## Using it
 
 - **Browse** by genus, region, traits and author. Drag the year, or press play, to see the catalog
@@ -28,7 +18,8 @@ only been tried in Chromium.
 - **Open a beetle** for its portrait, its range and the ribbon chart of its name.
 - **Trace a label** by its name and date, from the front page or a beetle's. The ribbons that it
   could have followed light up, and its candidates appear side by side. Say where the specimen was
-  caught, or what it looks like, to settle it. Try *Aurelissa picta* in 1908, and then in 1925.
+  caught, or what it looks like, to settle it. Try *Aurelissa picta* in 1908, and then in 1925,
+  when a caution says where an older book would lead.
 - **Look up any name** in the index.
 
 The year, the filters and the label are in the address, so they can be bookmarked or shared. The
@@ -80,16 +71,16 @@ does it cover a specimen that was misidentified, or named later than the date on
 
 ## The rules that it keeps
 
-These are proved, of the functions that the page calls.
+These are proved, of the functions that the page calls, with older books allowed for or not.
 
 - **An old name leads to all its candidates.** They're exactly those of today's species that some
   chain of revisions reaches. Each is listed once, and there's always at least one. If the specimen
   belonged to one of the meanings that the label's name and date allow, its true species is among
   them.
-- **The lit ribbons are the paths that it could have followed.** The pins are just those meanings. A
-  ribbon is lit exactly when it's on a path from a pin to a candidate that isn't ruled out. With no
-  evidence, that's every ribbon within reach. A family of names that has a pin has all that it leads
-  to.
+- **The lit ribbons are the paths that it could have followed.** The pins are just those meanings,
+  and the older ones if they're allowed for. A ribbon is lit exactly when it's on a path from a pin
+  to a candidate that isn't ruled out. With no evidence, that's every ribbon within reach. A family
+  of names that has a pin has all that it leads to.
 - **An unclear date is traced exactly as no date is.** So it has every candidate that any other date
   would give. Telling which dates are unclear is only tested.
 - **A cited author is followed, and rules nothing out.** If a label cites an author who coined its
@@ -106,6 +97,8 @@ These are proved, of the functions that the page calls.
   candidate that isn't ruled out, or is in the caution. The caution has exactly the older-book
   species that fit, once each, with the latest older meaning that leads to each. Putting those into
   words, with the book's author, is only tested.
+- **Allowing for older books loses no candidate.** It adds exactly the older-book species, and no
+  meaning that began after the label's year. It leaves no species for a caution to name.
 - **A highlighted difference settles the label by itself.** A candidate's trait or region counts as
   decisive exactly when, with no other evidence, it would settle an ambiguous label as that
   candidate. Where the candidates are alike in a trait, observing just that rules none out.
@@ -129,6 +122,7 @@ The proofs stop at these, which are only tested:
 | Reading a typed name, author and date | Every published name and citation, every span of years, and generated doubts |
 | Suggesting a name | Three abbreviations of every name, and examples |
 | Where a specimen would have been filed | Every real specimen, in each monograph's year |
+| The caution's words, and turning older books on and off | Every real specimen, named from each book in every later era, and examples on the page |
 | That a revision loses no population | Every revision in the catalog |
 | That the invented species get the right names, ranges and traits | Each species' features beside its populations', and examples of naming |
 | That the proved functions are given the real catalog, and the index of names | Every name beside a plain model, in the years around each revision |
@@ -147,12 +141,17 @@ The proofs stop at these, which are only tested:
 - A misspelled, abbreviated or doubtful name, as with "cf." or "?", gets suggestions, and is never
   guessed. Only a citation and a sign for the sex are passed over. A suggestion keeps the date and
   the author.
-- Evidence that fits no candidate rules none out, and the page says so. Entering a label clears the
-  last one's evidence. Some twins can't be settled at all.
+- Evidence that fits no candidate rules none out, and the page says so. Some twins can't be settled
+  at all.
+- Entering a label clears the evidence, even for the same name, since the next specimen in a drawer
+  often shares it. Back restores it.
+- Evidence may mix the forms of a variable species, since intermediates occur. So an oval, horned
+  *Aurelissa vidua* is settled as *Taurella rex*, though its oval form has no horn.
 - A label entered on a beetle's page goes to the tracer if it could mean a beetle that isn't on that
-  chart. If it's already in the page's address, the chart takes in the other beetles too.
-- A variable species counts once under each of its traits, and fits any mix of them. Choices within
-  one facet widen the list, and those in different facets narrow it.
+  chart. If it's already in the page's address, or older books are then allowed for, the chart takes
+  in the other beetles too.
+- A variable species counts once under each of its traits. Choices within one facet widen the list,
+  and those in different facets narrow it.
 - The author filter goes by who coined the species' name, so a replacement name is its coiner's.
 - "Today" is 2027.
 

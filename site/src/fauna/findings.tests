@@ -205,3 +205,12 @@ test "a real specimen's filing has its true name of the year, or says that its t
     }
   }
 }
+
+test "evidence may mix the forms of a variable species" {
+  written = Label { name: "Aurelissa vidua", evidence: [:shape(:oval), :head(:horn)] }
+  expect headline(trace_label(written) else panic("no such name")) == "Today it is *Taurella rex*"
+}
+
+test "a date that could be a span, or whose year isn't set off, leaves every candidate" {
+  expect could_be("Aurelissa picta", each("1925 July 30", "Aug1925", "1925-")) == four_jewels
+}
