@@ -104,6 +104,11 @@ pub fn Address.query(self) -> Text {
 
   prove url.find_param(query, "name") == @written?.name
   prove if @written is some(written) { (url.find_param(query, "date") else "") == written.date }
+  prove if @written is some(written) {
+    (url.find_param(query, "books") == "older") == written.allows_older_books
+  }
+
+  prove if @is_tidy() { parse_label(query) == @written }
   prove url.find_param(query, "page") == @screen.word()
   prove if @year == present_year {
     url.find_param(query, "year") is none

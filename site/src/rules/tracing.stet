@@ -180,10 +180,6 @@ pub proof fn older_books_add_just_their_species(
   }
 
   older = older_meanings(history, binomial, dated)
-  prove every id: Int {
-    allowing.starts.has(id) == (by_default.starts.has(id) or older.has(id))
-  }
-
   candidates_of_both(history, by_default.starts, older, allowing.starts)
 }
 
