@@ -20,10 +20,13 @@ only been tried in Chromium.
   could have followed light up, and its candidates appear side by side. Say where the specimen was
   caught, or what it looks like, to settle it. Try *Aurelissa picta* in 1908, and then in 1925,
   when a caution says where an older book would lead.
+- **Work through a drawer.** Paste its labels, settle each in the tracer, and take away a CSV file
+  and printed slips.
 - **Look up any name** in the index.
 
 The year, the filters and the label are in the address, so they can be bookmarked or shared. The
-index's search, order and columns last until the page is reloaded.
+drawer is kept in this browser. How the index and the drawer are searched and listed lasts until the
+page is reloaded.
 
 ## Dates on labels
 
@@ -59,6 +62,8 @@ A label is traced by what its name meant in its year, but people go on using the
 - Whenever an older-book species fits all the evidence, a **caution** stands under the verdict,
   whatever that is. It names each one that fits, with the author and year of the latest older meaning
   that leads to it. If no candidate fits, it says that an older book would explain the specimen.
+- While a caution stands, the line beside the questions mentions it, and the questions include any
+  that tell a cautioned species from a remaining candidate.
 - The caution offers **Allow for older books**. The older meanings are then pinned and followed too,
   and their species are candidates like any other. No meaning that began after the label's year is
   added. In place of the caution, the page says that they're allowed for, and offers to stop.
@@ -68,6 +73,51 @@ A label is traced by what its name meant in its year, but people go on using the
 **The rule's limit** is that a date can't say which book was used. A book that was a century out of
 date counts as much as last year's, so the caution says what's possible, and not what's likely. Nor
 does it cover a specimen that was misidentified, or named later than the date on its label.
+
+## The drawer
+
+**Adding.** Each pasted line is a specimen's number, name, date and locality, separated by tabs, or
+by "|" in a line with no tab. The last two may be blank or missing. Spaces around fields, and blank
+lines, are ignored. Rows go at the end, in order.
+
+- A line is refused if it lacks a number or a name, has over four fields, or repeats a number in the
+  drawer, ignoring case. It stays in the box, with its reason shown, and the others are added. A
+  blank fifth field counts, as does a number that was added earlier in the same paste.
+- A locality that's exactly a region's name, ignoring case, sets "Caught in". Any other is kept,
+  marked as unread, and is no evidence.
+- A row is removed at once. Emptying the drawer asks first.
+
+**The list.** Each row is traced just as the tracer would, and is in one state. The slider and the
+catalog's filters change nothing here.
+
+| State | The tracer's answer |
+|-|-|
+| Ready | Settled, with no caution. |
+| Caution | Settled, but a caution stands. |
+| Ambiguous | Several candidates fit. The row lists the unanswered questions that tell those apart, or says that there are none. |
+| Doesn't fit | No candidate fits. None is ruled out, so all are still listed as possible. |
+| Unknown name | No monograph has the name. |
+
+The tally has each species that a Ready row is settled as, alphabetically, with those rows' numbers.
+
+**Settling.** Opening a row shows it in the tracer. The address has only its number, so the tracer
+always shows the row as it's saved, and Back goes to the last screen without undoing anything.
+
+- Its evidence and "Allow for older books" are saved as they change.
+- Correcting its name or date, or picking a suggestion from the page or the field, keeps its evidence
+  and turns older books off. Entering the same name and date again changes nothing. What was first
+  pasted is kept too.
+- "Next to settle" opens the next row that isn't Ready, in the drawer's own order and wrapping
+  around, or says that there's no other.
+- Tracing a label without opening a row changes no row.
+
+**Taking it away.** Both of these cover the whole drawer, in its own order, whatever is listed.
+
+- "Download CSV" has a header and every row. The name and date "as traced" are the label's, with any
+  corrections. The name today and its citation are blank unless the row is Ready. A cell that a
+  spreadsheet would run as a formula, such as "=1+1", gets a ' before it.
+- "Print slips" previews a slip for each Ready row, and says how many rows got none. Only the slips
+  are printed, and none breaks across pages.
 
 ## The rules that it keeps
 
@@ -144,7 +194,7 @@ The proofs stop at these, which are only tested:
 - Evidence that fits no candidate rules none out, and the page says so. Some twins can't be settled
   at all.
 - Entering a label clears the evidence, even for the same name, since the next specimen in a drawer
-  often shares it. Back restores it.
+  often shares it. Back restores it. A drawer's open row is the same specimen, so it keeps its own.
 - Evidence may mix the forms of a variable species, since intermediates occur. So an oval, horned
   *Aurelissa vidua* is settled as *Taurella rex*, though its oval form has no horn.
 - A label entered on a beetle's page goes to the tracer if it could mean a beetle that isn't on that
