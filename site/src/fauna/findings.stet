@@ -89,8 +89,14 @@ pub fn filing(traced: Tracing, year: Int) -> Text {
   }
 }
 
-// Says how far the evidence has got.
+// Says how far the evidence has got. It mentions any caution, which may have scrolled out of sight.
 pub fn progress(traced: Tracing) -> Text {
+  if traced.cautions.is_empty() { return progress_among_candidates(traced) }
+  names = in_words(traced.cautions.map(lead => "*{binomial_of(lead.species)}*"), conjunction: "or")
+  "{progress_among_candidates(traced)} A caution stands: by an older book, it could be {names}."
+}
+
+fn progress_among_candidates(traced: Tracing) -> Text {
   match traced.outcome {
     :contradicted =>
       "No candidate fits all of that, so none is ruled out. Look again, or suspect the label."

@@ -2,6 +2,7 @@
 import ./features { Facet, Feature }
 import ./history { Concept, History }
 import ./trace { has_no_repeats }
+import ./tracing { Tracing }
 import ./verdict { fits, judge }
 
 pub fn states_of(concept: Concept, facet: Facet) -> List<Feature> {
@@ -51,6 +52,25 @@ pub fn can_be_narrowed(rivals: [Concept], evidence: [Feature]) -> Bool {
       and evidence.all(clue => clue.facet() != facet)
       and tells_apart(facet, rivals)
   )
+}
+
+// Whether some observation of this facet would tell a cautioned species from a remaining candidate.
+pub fn bears_on_caution(history: History, traced: Tracing, facet: Facet) -> Bool {
+  spec concepts = history.concepts
+  claim result == any lead in traced.cautions {
+    any id in traced.outcome.still_possible(traced.today) {
+      any clue: Feature {
+        clue.facet() == facet
+          and concepts[lead.species].features.has(clue) != concepts[id].features.has(clue)
+      }
+    }
+  }
+
+  remaining = traced.outcome.still_possible(traced.today)
+  traced.cautions.any(lead => remaining.any(id => tells_apart(facet, [
+    history.concepts[lead.species],
+    history.concepts[id],
+  ])))
 }
 
 // A candidate's trait or region is highlighted exactly when the label is ambiguous without it, and

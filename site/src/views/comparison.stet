@@ -3,7 +3,7 @@ import ../fauna/fauna { concept_of, closest_form, fauna }
 import ../fauna/findings { progress }
 import ../fauna/stories { in_words }
 import ../place
-import ../rules/differences { is_decisive, states_of, tells_apart }
+import ../rules/differences { bears_on_caution, is_decisive, states_of, tells_apart }
 import ../rules/features { Facet, Feature }
 import ../rules/history { Concept }
 import ../rules/tracing { Tracing }
@@ -61,7 +61,8 @@ view Questions(traced: Tracing, compared: [Facet]) {
   <div class="questions">
     for facet in observable {
       answer = traced.evidence.first_where(clue => clue.facet() == facet)
-      if answer is none and not compared.has(facet) { continue }
+      is_asked = compared.has(facet) or bears_on_caution(fauna.history, traced, facet)
+      if answer is none and not is_asked { continue }
       <label>
         if facet == :region { "Caught in" } else { {facet.label} }
         <select

@@ -1,4 +1,4 @@
-import test_tabs { BrowserTab, css, open_tab }
+import test_tabs { BrowserTab, css, open_tab, role }
 
 with test_tabs
 
@@ -149,4 +149,30 @@ test "the keyboard can turn older books on and off without losing its place" {
   expect tab.is_focused(stop_allowing)
   tab.press("enter")
   expect tab.is_focused(allow)
+}
+
+test "a question that only sets a cautioned species apart is asked, and can lift the caution" {
+  set_time_limit(2m)
+  tab = open_tab(label_on(each("trace", "egregia"), "Chrysalba egregia", "2000"))
+  expect tab.has_text(css(".alike"), "antennae") and tab.is_visible(role(:field, "Antennae"))
+  expect tab.has_text(css(".progress"), "A caution stands")
+  tab.type("Antennae", "Combed")
+  expect verdict(tab) == ["Today it could be either of two species"]
+  expect tab.texts(css(".candidate:not(.ruled-out) h3"))
+    == ["Chrysalba egregia", "Chrysalba autumnalis"]
+  expect tab.texts(css(".progress")) == ["Still ambiguous: 2 of the 2 fit."]
+  expect tab.value("Antennae") == "combed"
+}
+
+test "the line beside the questions mentions a caution, whatever the verdict" {
+  set_time_limit(2m)
+  mention = "A caution stands: by an older book, it could be Aurelissa montana."
+  tab = open_tab(label_on("trace", "Aurelissa picta", "1925") + "&seen=great-wood")
+  expect tab.texts(css(".progress")) == ["The name leads only to Chrysalba picta. {mention}"]
+  tab.type("Markings", "Striped")
+  expect tab.texts(css(".progress")) == [
+    "No candidate fits all of that, so none is ruled out. Look again, or suspect the label. {mention}",
+  ]
+  tab.click(allow)
+  expect tab.texts(css(".progress")) == ["That settles it: only Aurelissa montana fits."]
 }
