@@ -1,0 +1,53 @@
+// A drawer has a row for each specimen, in the order that they were pasted.
+import json { Json }
+import unicode
+import ./label { Label }
+import ./pasting { Flaw, Pasted, fields_of, nonblank_lines }
+
+// The label is what's traced. It starts as what was pasted, and takes any corrections and evidence.
+pub data Row { pasted: Pasted, label: Label }
+
+pub fn Row.new(pasted: Pasted) -> Row { Row { pasted, label: pasted.label() } }
+
+// Two numbers are the same if they differ only in case.
+pub fn key_of(number: Str) -> Text { unicode.fold_simple(number) }
+
+pub fn Row.key(self) -> Text { key_of(@pasted.number) }
+
+pub type Drawer { pub readonly rows: List<Row> = [] }
+  claim @rows.all_distinct(row => row.key())
+
+pub Drawer is Json
+
+pub fn Drawer.new() -> Drawer { Drawer {} }
+
+pub fn Drawer.find(self, number: Str) -> Int? {
+  claim (result is none) == every row in @rows { row.key() != key_of(number) }
+  claim if result is some(at) { 0 <= at < @rows.size and @rows[at].key() == key_of(number) }
+
+  key = key_of(number)
+  @rows.find_where(row => row.key() == key)
+}
+
+pub data Refusal { line: Text, flaw: Flaw }
+
+// Returns the lines that weren't added.
+pub fn Drawer.add_lines(edit self, text: Str) -> List<Refusal> {
+  var refused = List<Refusal>()
+  for line in nonblank_lines(text) {
+    if @add_line(line) is some(flaw) { refused.push(Refusal { line, flaw }) }
+  }
+
+  refused
+}
+
+fn Drawer.add_line(edit self, line: Str) -> Flaw? {
+  fields = fields_of(line)
+  pasted = Pasted.of(fields)
+  if pasted.number == "" { return :no_number }
+  if pasted.name == "" { return :no_name }
+  if fields.size > 4 { return :too_many_fields }
+  if @find(pasted.number) is not none { return :repeated_number }
+  @rows.push(Row(pasted))
+  none
+}
