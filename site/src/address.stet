@@ -8,7 +8,7 @@ import ./rules/label { Label, describes_one_specimen }
 
 pub type Year = Int where first_year <= it <= present_year
 
-pub type Screen = catalog | tracer | index | species(population: Int)
+pub type Screen = catalog | tracer | index | drawer | species(population: Int)
 
 pub data Address {
   screen: Screen = :catalog,
@@ -28,7 +28,7 @@ spec fn Screen.exists(self) -> Bool {
   :species(population) = self else return true
   0 <= population < fauna.populations.size
     and population_named(fauna.populations[population].epithet) == population
-    and fauna.populations[population].epithet is not "trace" | "index"
+    and fauna.populations[population].epithet is not "trace" | "index" | "drawer"
 }
 
 // A year outside the catalog's span becomes the nearest one inside it.
@@ -66,6 +66,7 @@ fn Screen.from_word(word: Str) -> Screen {
   match word {
     "trace" => :tracer
     "index" => :index
+    "drawer" => :drawer
     epithet => :species(population_named(epithet) else return :catalog)
   }
 }
@@ -126,6 +127,7 @@ fn Screen.word(self) -> Text? {
     :catalog => none
     :tracer => "trace"
     :index => "index"
+    :drawer => "drawer"
     :species(population) => fauna.populations[population].epithet
   }
 }

@@ -1,6 +1,7 @@
 import ./place
 import ./views/beetle { BeetleDefinitions }
 import ./views/catalog { Catalog }
+import ./views/drawer { DrawerPage }
 import ./views/masthead { Masthead }
 import ./views/name_index { NameIndex }
 import ./views/species { SpeciesPage }
@@ -17,6 +18,7 @@ view Page() {
         :catalog => <Catalog/>
         :tracer => <Tracer/>
         :index => <NameIndex/>
+        :drawer => <DrawerPage/>
         :species(population) => <SpeciesPage population={population}/>
       }
     </main>

@@ -1,5 +1,6 @@
 // Traces a label through the catalog, and puts the result into words. Asterisks mark the italics.
 import ../rules/differences { can_be_narrowed }
+import ../rules/features { Feature }
 import ../rules/label { Label, read_year }
 import ../rules/reading { read_and_trace }
 import ../rules/tracing { Tracing }
@@ -87,6 +88,11 @@ pub fn filing(traced: Tracing, year: Int) -> Text {
   } else {
     "{filed}."
   }
+}
+
+// Lists the evidence in the order that the questions are asked.
+pub fn evidence_in_words(evidence: [Feature]) -> Text {
+  evidence.sorted_by(clue => Int(clue.facet())).map(clue => clue.label()).join(", ")
 }
 
 // Says how far the evidence has got. It mentions any caution, which may have scrolled out of sight.

@@ -47,7 +47,19 @@ pub fn can_be_narrowed(rivals: [Concept], evidence: [Feature]) -> Bool {
       and tells_apart(facet, rivals)
   }
 
-  Facet.all.any(
+  not open_questions(rivals, evidence).is_empty()
+}
+
+// Returns the facets that are still to be observed on the specimen, and that tell the rivals apart.
+pub fn open_questions(rivals: [Concept], evidence: [Feature]) -> List<Facet> {
+  claim every facet: Facet {
+    result.has(facet)
+      == (facet is not :genus | :author
+        and (every clue in evidence { clue.facet() != facet })
+        and tells_apart(facet, rivals))
+  }
+
+  Facet.all.filter(
     facet => facet.is_observable()
       and evidence.all(clue => clue.facet() != facet)
       and tells_apart(facet, rivals)

@@ -7,6 +7,7 @@ pub view Masthead() {
     <nav>
       <Tab screen={:catalog}>"Catalog"</Tab>
       <Tab screen={:tracer}>"Trace a label"</Tab>
+      <Tab screen={:drawer}>"Drawer"</Tab>
       <Tab screen={:index}>"Index of names"</Tab>
     </nav>
   </header>

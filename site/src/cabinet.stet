@@ -1,0 +1,14 @@
+// The curator's drawer, which is kept in this browser.
+import storage
+import ./fauna/fauna { binomials, fauna }
+import ./fauna/literature { present_year }
+import ./rules/drawer { Drawer, Refusal }
+import ./rules/survey { trace_rows }
+
+// This area outlasts a crash of the browser, and the drawer has no other copy.
+live saved = storage.slot("drawer", Drawer(), area: :unsent)
+
+pub live drawer = @saved.value
+pub live traced_rows = trace_rows(fauna.history, binomials, present_year, @drawer.rows)
+
+pub fn add_lines(text: Str) -> List<Refusal> { @saved.change(it => it.add_lines(text)) }

@@ -1,0 +1,51 @@
+// Sorts a drawer's rows by what the tracer makes of their labels.
+import ./differences { open_questions }
+import ./drawer { Row }
+import ./features { Facet }
+import ./history { History }
+import ./reading { read_and_trace }
+import ./tracing { Tracing }
+
+pub table State | label: Str {
+  ready         | "Ready"
+  caution       | "Caution"
+  ambiguous     | "Ambiguous"
+  misfit        | "Doesn’t fit"
+  unknown       | "Unknown name"
+}
+
+// `traced` is none if nobody ever published the name.
+pub data TracedRow { row: Row, traced: Tracing? }
+
+pub fn trace_rows(
+  history: History,
+  binomials: [Text],
+  present: Int,
+  rows: [Row],
+) -> List<TracedRow> {
+  rows.map(row => TracedRow { row, traced: read_and_trace(history, binomials, present, row.label) })
+}
+
+pub fn TracedRow.state(self) -> State {
+  tracing = @traced else return :unknown
+  match tracing.outcome {
+    :settled(_) => if tracing.cautions.is_empty() { :ready } else { :caution }
+    :ambiguous(_) => :ambiguous
+    :contradicted => :misfit
+  }
+}
+
+pub fn TracedRow.possible(self) -> List<Int> {
+  tracing = @traced else return []
+  tracing.outcome.still_possible(tracing.today)
+}
+
+pub fn TracedRow.cautioned(self) -> List<Int> {
+  tracing = @traced else return []
+  tracing.cautions.map(lead => lead.species)
+}
+
+// Returns the unanswered questions that tell the possible species apart.
+pub fn TracedRow.questions(self, history: History) -> List<Facet> {
+  open_questions(history.concepts_of(@possible()), @row.label.evidence)
+}

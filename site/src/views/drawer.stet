@@ -1,0 +1,27 @@
+// The screen for working through a drawer.
+import ../cabinet
+import ./drawer_list { DrawerList }
+import ./paste_box { PasteBox }
+
+pub view DrawerPage() {
+  live total = cabinet.drawer.rows.size
+
+  <title>"Drawer · Beetle Names Through Time"</title>
+  <div class="introduction">
+    <header>
+      <p class="kicker">"Drawer"</p>
+      <h1>
+        if @total == 0 {
+          "The drawer is empty"
+        } else {
+          {@total.with_noun("specimen", "specimens")}
+        }
+      </h1>
+      <p class="standfirst">
+        "Paste a drawer’s labels to trace them all at once. Your work is kept in this browser."
+      </p>
+    </header>
+    <PasteBox/>
+  </div>
+  if @total > 0 { <DrawerList/> }
+}

@@ -1,0 +1,84 @@
+import test_tabs { BrowserTab, css, open_tab }
+
+with test_tabs
+
+pub const seven = """
+  D1 | Aurelissa picta | 1908
+  D2 | Aurelissa picta | 1908 | ash mountains
+  D3 | Aurelissa picta Thorne, 1901 | 14.vii.1925 | Great Wood
+  D4 | Chrysalba picta | 1950
+  D5 | Aurelisa picta | 1908 | Gull Islands
+  D6 | Aurelissa picta | 1925 | Ash Mountains
+  D7 | Aurelissa picta | c. 1925 | near Great Wood
+  """
+
+pub fn add(tab: BrowserTab, lines: Str) {
+  tab.paste("Specimens to add", lines)
+  tab.click("Add to the drawer")
+}
+
+pub fn open_drawer(lines: Str) -> BrowserTab {
+  tab = open_tab("/?page=drawer")
+  add(tab, lines)
+  tab
+}
+
+// Returns each listed row's number, writing, evidence, possible and cautioned species, and state.
+pub fn rows(tab: BrowserTab) -> List<Text> {
+  tab.texts(css("tbody td:nth-child(-n + 6)")).chunks(6).map(cells => cells.join(" | "))
+}
+
+const jewels = "Chrysalba picta, Aurelissa montana, Aurelissa insularis, Aurelissa fumosa"
+const check_all = "Ambiguous Check region, color, markings and antennae."
+
+pub const seven_rows: List<Text> = [
+  "D1 | Aurelissa picta 1908 |  | {jewels} |  | {check_all}",
+  "D2 | Aurelissa picta 1908 · ash mountains | Ash Mountains | Aurelissa montana |  | Ready",
+  "D3 | Aurelissa picta Thorne, 1901 14.vii.1925 · Great Wood | Great Wood | Chrysalba picta | Aurelissa montana | Caution",
+  "D4 | Chrysalba picta 1950 |  | Chrysalba picta |  | Ready",
+  "D5 | Aurelisa picta 1908 · Gull Islands | Gull Islands |  |  | Unknown name",
+  "D6 | Aurelissa picta 1925 · Ash Mountains | Ash Mountains | Chrysalba picta | Aurelissa montana | Doesn’t fit",
+  "D7 | Aurelissa picta c. 1925 · near Great Wood Locality unread |  | {jewels} |  | {check_all}",
+]
+
+test "each pasted line is traced, whether it has bars or tabs, and is kept through a reload" {
+  set_time_limit(2m)
+  tab = open_drawer(seven.replace("|", each("|", "\t")))
+  expect rows(tab) == seven_rows and tab.value("Specimens to add") == ""
+  tab.reload()
+  expect rows(tab) == seven_rows and tab.texts(css("h1")) == ["7 specimens"]
+}
+
+test "the slider and the filters change nothing in the drawer, and survive the visit" {
+  set_time_limit(2m)
+  tab = open_tab("/?year=1910&only=red")
+  tab.click("Drawer")
+  expect tab.texts(css("h1")) == ["The drawer is empty"]
+  add(tab, seven)
+  expect rows(tab) == seven_rows
+  tab.click("Catalog")
+  expect tab.address() == "/?year=1910&only=red"
+}
+
+test "refused lines stay in the box with their reasons, and the others are added" {
+  set_time_limit(2m)
+  tab = open_drawer(seven)
+  too_long = "D10 | Taurella rex | 1990 | Amber Coast | male"
+  add(tab, "d1 | Taurella rex\nD8\nD9 | Chrysalba picta\nD9 | Taurella rex\n{too_long}")
+  expect tab.texts(css("form [role=status]")) == ["Added 1 row. Refused 4 lines."]
+  tab.click("Trace a label")
+  tab.back()
+  expect rows(tab) == seven_rows + ["D9 | Chrysalba picta |  | Chrysalba picta |  | Ready"]
+  expect tab.value("Specimens to add") == "d1 | Taurella rex\nD8\nD9 | Taurella rex\n{too_long}"
+  expect tab.texts(css(".refusals li")) == [
+    "d1 | Taurella rex That number is already in the drawer.",
+    "D8 It has no name.",
+    "D9 | Taurella rex That number is already in the drawer.",
+    "{too_long} It has more than four fields.",
+  ]
+}
+
+test "twins from the region that they share have no question left" {
+  tab = open_drawer("T1 | Nasuvia gemina | 1964 | Ash Mountains")
+  expect rows(tab)[0].ends_with("| Ambiguous No question tells them apart.")
+}

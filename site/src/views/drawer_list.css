@@ -1,0 +1,9 @@
+i { font: italic 1rem var(--font-heading); }
+small { display: block; color: var(--faint-ink); }
+.specimen-number, .written, small { overflow-wrap: anywhere; }
+.written { font-family: var(--font-typewriter); }
+
+.state { white-space: nowrap; }
+.state-ready { color: #23704a; }
+.state-caution { padding: 0 0.25rem; background: var(--highlight); }
+.state-misfit, .state-unknown { color: var(--red-ink); }

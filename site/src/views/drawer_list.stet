@@ -1,0 +1,106 @@
+// The drawer's rows, each with what the tracer makes of it.
+import fields
+import extra/data_table { DataTable, Query }
+import ../cabinet
+import ../fauna/fauna { binomial_of, fauna }
+import ../fauna/findings { evidence_in_words }
+import ../fauna/stories { in_words }
+import ../rules/survey { State, TracedRow }
+
+// A row as the table sorts and searches it.
+data Line {
+  number: Text,
+  name: Text,
+  date: Text,
+  locality: Text,
+  is_unread: Bool,
+  evidence: Text,
+  possible: Text,
+  cautioned: Text,
+  state: State,
+  questions: Text,
+}
+
+Line is fields.Fields
+
+fn line_for(entry: TracedRow) -> Line {
+  pasted = entry.row.pasted
+  Line {
+    number: pasted.number,
+    name: pasted.name,
+    date: pasted.date,
+    locality: pasted.locality,
+    is_unread: pasted.has_unread_locality(),
+    evidence: evidence_in_words(entry.row.label.evidence),
+    possible: entry.possible().map(binomial_of).join(", "),
+    cautioned: entry.cautioned().map(binomial_of).join(", "),
+    state: entry.state(),
+    questions: in_words(entry.questions(fauna.history).map(facet => facet.label.lower_ascii())),
+  }
+}
+
+// These outlive the view, so that the curator keeps her place while she settles a row.
+var query = Query {}
+live column_choices = data_table.column_choices()
+
+pub view DrawerList() {
+  live lines = cabinet.traced_rows.map(line_for)
+  live columns = [
+    data_table.column("number", "Number", cell_class: "wrap"),
+    data_table.column("name", "Written", cell_class: "wrap", also_shows: ["date", "locality"]),
+    data_table.column("evidence", "Evidence", cell_class: "wrap"),
+    data_table.column("possible", "Possible species", cell_class: "wrap"),
+    data_table.column("cautioned", "Cautioned", cell_class: "wrap"),
+    data_table.column("state", "State", cell_class: "wrap", searchable: false),
+  ]
+  live table = data_table.table(
+    @lines,
+    line => line.number,
+    @columns,
+    @query,
+    choices: @column_choices,
+    on.query: @query = value,
+  )
+
+  <section class="graphic">
+    <DataTable table={@table} label="Specimens">
+      view cell(line, field) {
+        match field {
+          "number" => <b class="specimen-number">{line.number}</b>
+          "name" => <Written line={line}/>
+          "possible" => <i>{line.possible}</i>
+          "cautioned" => <i>{line.cautioned}</i>
+          "state" => <Standing line={line}/>
+          else => "{@table.cell_text(line, field)}"
+        }
+      }
+    </DataTable>
+  </section>
+}
+
+view Written(line: Line) {
+  <div>
+    <span class="written">{line.name}</span>
+    " "
+    <small>
+      {[line.date, line.locality].filter(part => part != "").join(" · ")}
+      if line.is_unread { " " <span class="badge">"Locality unread"</span> }
+    </small>
+  </div>
+}
+
+view Standing(line: Line) {
+  <div>
+    <b class="state state-{line.state.name}">{line.state.label}</b>
+    if line.state == :ambiguous {
+      " "
+      <small>
+        if line.questions == "" {
+          "No question tells them apart."
+        } else {
+          "Check {line.questions}."
+        }
+      </small>
+    }
+  </div>
+}
