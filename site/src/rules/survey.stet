@@ -49,3 +49,27 @@ pub fn TracedRow.cautioned(self) -> List<Int> {
 pub fn TracedRow.questions(self, history: History) -> List<Facet> {
   open_questions(history.concepts_of(@possible()), @row.label.evidence)
 }
+
+pub fn in_state(entries: [TracedRow], state: State) -> List<TracedRow> {
+  entries.filter(entry => entry.state() == state)
+}
+
+// Only a Ready row is given a name today. The tally, the slips and the CSV file all go by this.
+pub fn TracedRow.species(self) -> Int? {
+  if @state() != :ready { return none }
+  @possible().first()
+}
+
+// The numbers of the Ready specimens that are filed under one species.
+pub data Pile { species: Int, numbers: List<Text> }
+
+pub fn tally(history: History, entries: [TracedRow]) -> List<Pile> {
+  Set.of(entries.filter_map(entry => entry.species()))
+    .keys()
+    .map(species => Pile { species, numbers: numbers_of(entries, species) })
+    .sorted_by(pile => history.concepts[pile.species].name.binomial())
+}
+
+fn numbers_of(entries: [TracedRow], species: Int) -> List<Text> {
+  entries.filter(entry => entry.species() == species).map(entry => entry.row.pasted.number)
+}

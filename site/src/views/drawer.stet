@@ -2,6 +2,7 @@
 import ../cabinet
 import ./drawer_list { DrawerList }
 import ./paste_box { PasteBox }
+import ./refiling { Refiling }
 
 pub view DrawerPage() {
   live total = cabinet.drawer.rows.size
@@ -23,5 +24,8 @@ pub view DrawerPage() {
     </header>
     <PasteBox/>
   </div>
-  if @total > 0 { <DrawerList/> }
+  if @total > 0 {
+    <DrawerList/>
+    <Refiling/>
+  }
 }

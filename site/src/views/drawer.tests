@@ -82,3 +82,35 @@ test "twins from the region that they share have no question left" {
   tab = open_drawer("T1 | Nasuvia gemina | 1964 | Ash Mountains")
   expect rows(tab)[0].ends_with("| Ambiguous No question tells them apart.")
 }
+
+pub fn numbers(tab: BrowserTab) -> List<Text> { tab.texts(css(".specimen-number")) }
+
+pub fn counts(tab: BrowserTab) -> Text { tab.texts(css(".states button")).join(", ") }
+
+pub fn piles(tab: BrowserTab) -> List<Text> { tab.texts(css(".piles li")) }
+
+test "each state has a count, and can be listed alone without changing the counts or the tally" {
+  set_time_limit(2m)
+  tab = open_drawer(seven)
+  for (button, listed) in [
+    ("Ready 2", "D2 D4"),
+    ("Caution 1", "D3"),
+    ("Ambiguous 2", "D1 D7"),
+    ("Doesn’t fit 1", "D6"),
+    ("Unknown name 1", "D5"),
+    ("All 7", "D1 D2 D3 D4 D5 D6 D7"),
+  ] {
+    tab.click(button)
+    expect numbers(tab).join(" ") == listed and tab.texts(css("[aria-pressed=true]")) == [button]
+    expect counts(tab) == "All 7, Ready 2, Caution 1, Ambiguous 2, Doesn’t fit 1, Unknown name 1"
+    expect piles(tab) == ["Aurelissa montana D2", "Chrysalba picta D4"]
+  }
+}
+
+test "the tally has a species once, whichever names led to it" {
+  tab = open_drawer(
+    "9 | Chrysalba picta\n5 | Aurelissa picta | | Ash Mountains\n1 | Aurelissa picta | 1925 | Amber Coast\n"
+      + "2 | Aurelissa montana | | Ash Mountains\n3 | Chrysalba picta | 1990"
+  )
+  expect piles(tab) == ["Aurelissa montana 5, 2", "Chrysalba picta 9, 3"]
+}

@@ -5,7 +5,7 @@ import ../cabinet
 import ../fauna/fauna { binomial_of, fauna }
 import ../fauna/findings { evidence_in_words }
 import ../fauna/stories { in_words }
-import ../rules/survey { State, TracedRow }
+import ../rules/survey { State, TracedRow, in_state }
 
 // A row as the table sorts and searches it.
 data Line {
@@ -40,11 +40,21 @@ fn line_for(entry: TracedRow) -> Line {
 }
 
 // These outlive the view, so that the curator keeps her place while she settles a row.
+var listed_state: State? = none
 var query = Query {}
 live column_choices = data_table.column_choices()
 
+fn rows_in(state: State?) -> List<TracedRow> {
+  in_state(cabinet.traced_rows, state else return cabinet.traced_rows)
+}
+
+fn list_only(state: State?) {
+  @listed_state = state
+  @query = @query.with_page(1)
+}
+
 pub view DrawerList() {
-  live lines = cabinet.traced_rows.map(line_for)
+  live lines = rows_in(@listed_state).map(line_for)
   live columns = [
     data_table.column("number", "Number", cell_class: "wrap"),
     data_table.column("name", "Written", cell_class: "wrap", also_shows: ["date", "locality"]),
@@ -63,7 +73,11 @@ pub view DrawerList() {
   )
 
   <section class="graphic">
-    <DataTable table={@table} label="Specimens">
+    <div class="states" role="group" aria-label="State to list">
+      <StateButton state={none}/>
+      for state in State.all { <StateButton state={state}/> }
+    </div>
+    <DataTable table={@table} label="Specimens" empty="No row is in that state.">
       view cell(line, field) {
         match field {
           "number" => <b class="specimen-number">{line.number}</b>
@@ -76,6 +90,12 @@ pub view DrawerList() {
       }
     </DataTable>
   </section>
+}
+
+view StateButton(state: State?) {
+  <button aria-pressed={@listed_state == state} on.click={list_only(state)}>
+    "{state?.label else "All"} " <b>{rows_in(state).size.with_commas()}</b>
+  </button>
 }
 
 view Written(line: Line) {
