@@ -1,3 +1,5 @@
+import widgets/dialog
+import ./cabinet
 import ./place
 import ./views/beetle { BeetleDefinitions }
 import ./views/catalog { Catalog }
@@ -7,6 +9,8 @@ import ./views/name_index { NameIndex }
 import ./views/species { SpeciesPage }
 import ./views/timeline { Timeline }
 import ./views/tracer { Tracer }
+
+claim before cabinet.empty() { dialog.confirm returned true }
 
 view Page() {
   <div class="sheet light">
@@ -22,5 +26,6 @@ view Page() {
         :species(population) => <SpeciesPage population={population}/>
       }
     </main>
+    <dialog.ConfirmDialog/>
   </div>
 }

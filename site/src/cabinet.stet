@@ -12,3 +12,7 @@ pub live drawer = @saved.value
 pub live traced_rows = trace_rows(fauna.history, binomials, present_year, @drawer.rows)
 
 pub fn add_lines(text: Str) -> List<Refusal> { @saved.change(it => it.add_lines(text)) }
+
+pub fn remove(number: Str) { @saved.change(it => it.remove(number)) }
+
+pub fn empty() { @saved.set(Drawer()) }

@@ -51,3 +51,8 @@ fn Drawer.add_line(edit self, line: Str) -> Flaw? {
   @rows.push(Row(pasted))
   none
 }
+
+pub fn Drawer.remove(edit self, number: Str) {
+  key = key_of(number)
+  @rows.retain(row => row.key() != key)
+}

@@ -114,3 +114,30 @@ test "the tally has a species once, whichever names led to it" {
   )
   expect piles(tab) == ["Aurelissa montana 5, 2", "Chrysalba picta 9, 3"]
 }
+
+test "a removed row's number can be used again, by a new row at the end" {
+  set_time_limit(2m)
+  tab = open_drawer(seven)
+  tab.click("Remove D2")
+  expect piles(tab) == ["Chrysalba picta D4"]
+  add(tab, "D2 | Aurelissa picta | 1908")
+  tab.reload()
+  expect rows(tab) == [seven_rows[0]] + seven_rows[2..] + [seven_rows[0].replace("D1", "D2")]
+}
+
+test "the drawer is emptied only once that's confirmed, and the next one is listed in full" {
+  set_time_limit(2m)
+  tab = open_drawer(seven)
+  tab.click("Empty the drawer")
+  tab.click("Cancel")
+  expect rows(tab) == seven_rows
+  tab.click("Caution 1")
+  tab.type(css("input[type=search]"), "Thorne")
+  tab.click("Empty the drawer")
+  tab.click("Empty it")
+  expect rows(tab).is_empty()
+  if each(true, false) { tab.reload() }
+  expect tab.texts(css("h1")) == ["The drawer is empty"]
+  add(tab, seven)
+  expect rows(tab) == seven_rows
+}

@@ -1,3 +1,4 @@
+section { outline: none; }
 i { font: italic 1rem var(--font-heading); }
 small { display: block; color: var(--faint-ink); }
 .specimen-number, .written, small { overflow-wrap: anywhere; }

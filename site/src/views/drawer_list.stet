@@ -1,6 +1,8 @@
 // The drawer's rows, each with what the tracer makes of it.
 import fields
+import icons { Icon }
 import extra/data_table { DataTable, Query }
+import widgets/dialog
 import ../cabinet
 import ../fauna/fauna { binomial_of, fauna }
 import ../fauna/findings { evidence_in_words }
@@ -53,6 +55,20 @@ fn list_only(state: State?) {
   @query = @query.with_page(1)
 }
 
+action ask_to_empty() {
+  skip if running
+
+  is_sure = await dialog.confirm(
+    "Empty the drawer?",
+    detail: "Every row goes, with its evidence and corrections. This can’t be undone.",
+    accept: "Empty it",
+    is_destructive: true,
+  )
+  if not is_sure { return }
+  cabinet.empty()
+  (@listed_state, @query) = (none, Query {})
+}
+
 pub view DrawerList() {
   live lines = rows_in(@listed_state).map(line_for)
   live columns = [
@@ -62,6 +78,7 @@ pub view DrawerList() {
     data_table.column("possible", "Possible species", cell_class: "wrap"),
     data_table.column("cautioned", "Cautioned", cell_class: "wrap"),
     data_table.column("state", "State", cell_class: "wrap", searchable: false),
+    data_table.actions_column("Remove"),
   ]
   live table = data_table.table(
     @lines,
@@ -72,12 +89,15 @@ pub view DrawerList() {
     on.query: @query = value,
   )
 
-  <section class="graphic">
+  <section class="graphic" aria-label="The list" tabindex="-1">
     <div class="states" role="group" aria-label="State to list">
       <StateButton state={none}/>
       for state in State.all { <StateButton state={state}/> }
     </div>
     <DataTable table={@table} label="Specimens" empty="No row is in that state.">
+      view buttons() {
+        <button class="ghost" on.click={ask_to_empty()}>"Empty the drawer"</button>
+      }
       view cell(line, field) {
         match field {
           "number" => <b class="specimen-number">{line.number}</b>
@@ -85,6 +105,13 @@ pub view DrawerList() {
           "possible" => <i>{line.possible}</i>
           "cautioned" => <i>{line.cautioned}</i>
           "state" => <Standing line={line}/>
+          "actions" => <button
+            class="icon ghost"
+            aria-label="Remove {line.number}"
+            on.click={cabinet.remove(line.number)}
+          >
+            <Icon name={icons.trash}/>
+          </button>
           else => "{@table.cell_text(line, field)}"
         }
       }
