@@ -26,8 +26,9 @@ h1, h2, h3 { margin: 0; font-family: var(--font-heading); }
   color: var(--ink);
 }
 
-/* The timeline sticks to the top, and mustn't cover what has the focus. */
+/* The timeline and an open row's bar stay in view, and mustn't cover what has the focus. */
 html { scroll-padding-top: 6.5rem; }
+html:has(.row-bar) { scroll-padding-bottom: 6rem; }
 
 main { outline: none; }
 h1 { font-size: clamp(2rem, 4.4vw, 3.1rem); line-height: 1.05; letter-spacing: -0.015em; }

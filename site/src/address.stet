@@ -15,6 +15,8 @@ pub data Address {
   year: Year = present_year,
   filters: List<Feature> = [],
   written: Label? = none,
+  // The number of the drawer's row that's open. Its label is kept in the drawer, and never here.
+  row: Text? = none,
 }
 
 // These are the addresses that the page can be at, and each reads back as it was written.
@@ -53,6 +55,7 @@ pub fn Address.parse(query: Str) -> Address {
     screen: parse_screen(query),
     filters: parse_features(query, "only"),
     written: parse_label(query),
+    row: url.find_param(query, "row"),
   }.in_year(parse_year(query))
 }
 
@@ -87,6 +90,7 @@ pub fn Address.query(self) -> Text {
 
   var query = ""
   if @screen.word() is some(word) { url.add_param(edit query, "page", word) }
+  if @row is some(number) { url.add_param(edit query, "row", number) }
   if @written is some(written) {
     url.add_param(edit query, "name", written.name)
     if written.date != "" { url.add_param(edit query, "date", written.date) }
@@ -110,6 +114,7 @@ pub fn Address.query(self) -> Text {
   }
 
   prove if @is_tidy() { parse_label(query) == @written }
+  prove url.find_param(query, "row") == @row
   prove url.find_param(query, "page") == @screen.word()
   prove if @year == present_year {
     url.find_param(query, "year") is none

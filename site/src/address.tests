@@ -7,8 +7,13 @@ test "an address reads back as it was written" {
 expect Address.parse("year=soon&only=plaid") == Address {}
 expect Address.parse("year=1066&only=red..red") == Address { year: 1901, filters: [:color(:red)] }
 
-test "any text on a label survives the address" (name: Text, date: Text, allows_older_books: Bool) {
-  address = Address { screen: :tracer, written: Label { name, date, allows_older_books } }
+test "any text on a label survives the address" (
+  name: Text,
+  date: Text,
+  allows_older_books: Bool,
+  row: Text?,
+) {
+  address = Address { screen: :tracer, written: Label { name, date, allows_older_books }, row }
   expect Address.parse(address.query()) == address
   expect "{address.href()}" == "/?{address.query()}"
 }

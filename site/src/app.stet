@@ -3,7 +3,7 @@ import ./cabinet
 import ./place
 import ./views/beetle { BeetleDefinitions }
 import ./views/catalog { Catalog }
-import ./views/drawer { DrawerPage }
+import ./views/drawer_page { DrawerPage }
 import ./views/masthead { Masthead }
 import ./views/name_index { NameIndex }
 import ./views/species { SpeciesPage }

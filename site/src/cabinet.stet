@@ -2,7 +2,7 @@
 import storage
 import ./fauna/fauna { binomials, fauna }
 import ./fauna/literature { present_year }
-import ./rules/drawer { Drawer, Refusal }
+import ./rules/drawer { Change, Drawer, Refusal }
 import ./rules/survey { trace_rows }
 
 // This area outlasts a crash of the browser, and the drawer has no other copy.
@@ -16,3 +16,5 @@ pub fn add_lines(text: Str) -> List<Refusal> { @saved.change(it => it.add_lines(
 pub fn remove(number: Str) { @saved.change(it => it.remove(number)) }
 
 pub fn empty() { @saved.set(Drawer()) }
+
+pub fn change_row(number: Str, change: Change) { @saved.change(it => it.change(number, change)) }

@@ -1,6 +1,9 @@
-// The state that the screens share, which is all in the page's address.
+// The state that the screens share, which is in the page's address. The exception is the label of
+// an open row, which is read from the drawer and saved there, so that Back can't bring up an old
+// one.
 import router
 import ./address { Address, Screen }
+import ./cabinet
 import ./drawing/ribbons { family_of }
 import ./fauna/fauna { concept_of, fauna, holders_of }
 import ./fauna/findings { trace_label }
@@ -11,7 +14,9 @@ import ./rules/label { Label }
 pub live here = Address.of_link(router.url)
 pub live year = @here.year
 pub live filters = @here.filters
-pub live written = @here.written
+pub live open_number: Text? = if @here.screen == :tracer { @here.row } else { none }
+pub live open_row = if @open_number is some(number) { cabinet.drawer.row(number) } else { none }
+pub live written = if @open_number is none { @here.written } else { @open_row?.label }
 pub live traced = if @written is some(written) { trace_label(written) } else { none }
 
 // A whole drag of the slider is one step for the Back button.
@@ -21,6 +26,10 @@ pub fn set_filters(chosen: [Feature]) { router.step(Address { ..@here, filters: 
 
 // A label is traced where it was entered, if the chart on that page has its ribbons.
 pub fn enter_label(name: Str, date: Str) {
+  if @open_row is some(row) {
+    return cabinet.change_row(row.pasted.number, :correct(name, date))
+  }
+
   entered = Label { name, date }
   if is_on_this_chart(entered) {
     router.step(Address { ..@here, written: entered }.href())
@@ -30,10 +39,15 @@ pub fn enter_label(name: Str, date: Str) {
 }
 
 pub fn observe(facet: Facet, clue: Feature?) {
+  if @open_number is some(number) { return cabinet.change_row(number, :observe(facet, clue)) }
   router.step(Address { ..@here, written: @written?.observing(facet, clue) }.href())
 }
 
 pub fn allow_older_books(is_allowed: Bool) {
+  if @open_number is some(number) {
+    return cabinet.change_row(number, :allow_older_books(is_allowed))
+  }
+
   entered = @written else return
   router.step(
     Address { ..@here, written: Label { ..entered, allows_older_books: is_allowed } }.href()
@@ -51,6 +65,10 @@ fn is_on_this_chart(entered: Label) -> Bool {
 
 pub fn link_to_label(name: Str, date: Str) -> Href {
   Address { screen: :tracer, year: @year, filters: @filters, written: Label { name, date } }.href()
+}
+
+pub fn link_to_row(number: Str) -> Href {
+  Address { screen: :tracer, year: @year, filters: @filters, row: number }.href()
 }
 
 // A link keeps the year and the filters.

@@ -90,6 +90,9 @@ pub fn filing(traced: Tracing, year: Int) -> Text {
   }
 }
 
+// Joins a label's parts, and leaves out any that are blank.
+pub fn as_written(parts: [Text]) -> Text { parts.filter(part => part != "").join(" · ") }
+
 // Lists the evidence in the order that the questions are asked.
 pub fn evidence_in_words(evidence: [Feature]) -> Text {
   evidence.sorted_by(clue => Int(clue.facet())).map(clue => clue.label()).join(", ")

@@ -1,6 +1,7 @@
 // A drawer has a row for each specimen, in the order that they were pasted.
 import json { Json }
 import unicode
+import ./features { Facet, Feature }
 import ./label { Label }
 import ./pasting { Flaw, Pasted, fields_of, nonblank_lines }
 
@@ -29,6 +30,8 @@ pub fn Drawer.find(self, number: Str) -> Int? {
   @rows.find_where(row => row.key() == key)
 }
 
+pub fn Drawer.row(self, number: Str) -> Row? { @rows[try @find(number)] }
+
 pub data Refusal { line: Text, flaw: Flaw }
 
 // Returns the lines that weren't added.
@@ -55,4 +58,26 @@ fn Drawer.add_line(edit self, line: Str) -> Flaw? {
 pub fn Drawer.remove(edit self, number: Str) {
   key = key_of(number)
   @rows.retain(row => row.key() != key)
+}
+
+// What the curator can do to a row while it's open in the tracer.
+pub type Change =
+  | observe(facet: Facet, clue: Feature?)
+  | allow_older_books(Bool)
+  | correct(name: Text, date: Text)
+
+// This does nothing if the row has gone, as it may have in another tab.
+pub fn Drawer.change(edit self, number: Str, change: Change) {
+  at = @find(number) else return
+  @rows[at].label = changed(@rows[at].label, change)
+}
+
+fn changed(label: Label, change: Change) -> Label {
+  match change {
+    :observe(facet, clue) => label.observing(facet, clue)
+    :allow_older_books(is_allowed) => Label { ..label, allows_older_books: is_allowed }
+    :correct(name, date) if name == label.name and date == label.date => label
+    // It's still the same specimen, so it keeps its evidence.
+    :correct(name, date) => Label { name, date, evidence: label.evidence }
+  }
 }

@@ -2,6 +2,7 @@ section { outline: none; }
 i { font: italic 1rem var(--font-heading); }
 small { display: block; color: var(--faint-ink); }
 .specimen-number, .written, small { overflow-wrap: anywhere; }
+.specimen-number { font-weight: 700; }
 .written { font-family: var(--font-typewriter); }
 
 .state { white-space: nowrap; }

@@ -5,8 +5,9 @@ import extra/data_table { DataTable, Query }
 import widgets/dialog
 import ../cabinet
 import ../fauna/fauna { binomial_of, fauna }
-import ../fauna/findings { evidence_in_words }
+import ../fauna/findings { as_written, evidence_in_words }
 import ../fauna/stories { in_words }
+import ../place
 import ../rules/survey { State, TracedRow, in_state }
 
 // A row as the table sorts and searches it.
@@ -16,7 +17,9 @@ data Line {
   date: Text,
   locality: Text,
   is_unread: Bool,
+  correction: Text,
   evidence: Text,
+  allows_older_books: Bool,
   possible: Text,
   cautioned: Text,
   state: State,
@@ -26,14 +29,17 @@ data Line {
 Line is fields.Fields
 
 fn line_for(entry: TracedRow) -> Line {
-  pasted = entry.row.pasted
+  (pasted, label) = (entry.row.pasted, entry.row.label)
+  is_corrected = label.name != pasted.name or label.date != pasted.date
   Line {
     number: pasted.number,
     name: pasted.name,
     date: pasted.date,
     locality: pasted.locality,
     is_unread: pasted.has_unread_locality(),
-    evidence: evidence_in_words(entry.row.label.evidence),
+    correction: if is_corrected { as_written([label.name, label.date]) } else { "" },
+    evidence: evidence_in_words(label.evidence),
+    allows_older_books: label.allows_older_books,
     possible: entry.possible().map(binomial_of).join(", "),
     cautioned: entry.cautioned().map(binomial_of).join(", "),
     state: entry.state(),
@@ -73,7 +79,9 @@ pub view DrawerList() {
   live lines = rows_in(@listed_state).map(line_for)
   live columns = [
     data_table.column("number", "Number", cell_class: "wrap"),
-    data_table.column("name", "Written", cell_class: "wrap", also_shows: ["date", "locality"]),
+    data_table.column("name", "Written", cell_class: "wrap", also_shows: [
+      "date", "locality", "correction",
+    ]),
     data_table.column("evidence", "Evidence", cell_class: "wrap"),
     data_table.column("possible", "Possible species", cell_class: "wrap"),
     data_table.column("cautioned", "Cautioned", cell_class: "wrap"),
@@ -100,8 +108,18 @@ pub view DrawerList() {
       }
       view cell(line, field) {
         match field {
-          "number" => <b class="specimen-number">{line.number}</b>
+          "number" => <a
+            class="specimen-number"
+            href={place.link_to_row(line.number)}
+            aria-label="Open {line.number}"
+          >
+            {line.number}
+          </a>
           "name" => <Written line={line}/>
+          "evidence" => <div>
+            {line.evidence}
+            if line.allows_older_books { " " <small>"Older books allowed for"</small> }
+          </div>
           "possible" => <i>{line.possible}</i>
           "cautioned" => <i>{line.cautioned}</i>
           "state" => <Standing line={line}/>
@@ -130,9 +148,10 @@ view Written(line: Line) {
     <span class="written">{line.name}</span>
     " "
     <small>
-      {[line.date, line.locality].filter(part => part != "").join(" · ")}
+      {as_written([line.date, line.locality])}
       if line.is_unread { " " <span class="badge">"Locality unread"</span> }
     </small>
+    if line.correction != "" { " " <small>"Traced as {line.correction}"</small> }
   </div>
 }
 

@@ -20,12 +20,14 @@ pub view LabelForm() {
   }
 
   task follow_address {
-    restart on @entered_name, @entered_date
+    restart on @entered_name, @entered_date, place.open_number
 
     (@name, @date) = (@entered_name, @entered_date)
   }
 
-  <form class="specimen-label" on.submit={place.enter_label(@name.trim(), @date.trim())}>
+  fn enter() { place.enter_label(@name.trim(), @date.trim()) }
+
+  <form class="specimen-label" on.submit={enter()}>
     <label class="name">
       "Name on the label"
       <Combobox
@@ -38,6 +40,7 @@ pub view LabelForm() {
         on.input={@name = value}
         on.pick={
           @name = corrected(@name, value)
+          if place.open_row is not none { enter() }
           Window.focus("label-date")
         }
       >
@@ -48,6 +51,8 @@ pub view LabelForm() {
       "Date on the label"
       <input id="label-date" placeholder="Year, if any" autocomplete="off" value={edit @date}/>
     </label>
-    <button class="primary" disabled={@name.is_blank()}>"Trace it"</button>
+    <button class="primary" disabled={@name.is_blank()}>
+      if place.open_row is none { "Trace it" } else { "Correct it" }
+    </button>
   </form>
 }

@@ -1,3 +1,4 @@
+.kicker { overflow-wrap: anywhere; }
 .filing { display: block; margin-top: 0.25rem; color: var(--ink); }
 
 .guesses {

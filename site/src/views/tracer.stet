@@ -9,6 +9,7 @@ import ../rules/tracing { Tracing }
 import ./comparison { Comparison }
 import ./label_form { LabelForm }
 import ./older_books { OlderBooks }
+import ./open_row { AsPasted, MissingRow, RowBar }
 import ./prose { Prose }
 import ./ribbon_chart { Lighting, RibbonChart }
 import ./sample_labels { SampleLabels }
@@ -17,7 +18,9 @@ pub view Tracer() {
   <title>"Trace a label · Beetle Names Through Time"</title>
   <div class="beside-form">
     <header aria-live="polite">
-      <p class="kicker">"Trace a label"</p>
+      <p class="kicker">
+        if place.open_row is some(row) { "Specimen {row.pasted.number}" } else { "Trace a label" }
+      </p>
       match (place.written, place.traced) {
         (some(written), some(traced)) => {
           <h1><Prose text={headline(traced)}/></h1>
@@ -25,6 +28,7 @@ pub view Tracer() {
           <p class="standfirst"><Prose text={reading(traced, written.date)}/></p>
         }
         (some(written), none) => <UnknownName written={written}/>
+        _ if place.open_number is some(number) => <MissingRow number={number}/>
         else => {
           <h1>"What does the label say?"</h1>
           <p class="standfirst">
@@ -32,6 +36,7 @@ pub view Tracer() {
           </p>
         }
       }
+      if place.open_row is some(row) { <AsPasted pasted={row.pasted}/> }
     </header>
     <LabelForm/>
   </div>
@@ -46,7 +51,7 @@ pub view Tracer() {
     </section>
     <Comparison traced={traced}/>
   }
-  <SampleLabels/>
+  if place.open_row is some(row) { <RowBar row={row}/> } else { <SampleLabels/> }
 }
 
 pub fn lighting_for(traced: Tracing) -> Lighting {
@@ -79,10 +84,15 @@ view UnknownName(written: Label) {
     <p class="standfirst">"Could the label mean one of these?"</p>
     <ul class="guesses">
       for binomial in @offered {
+        name = corrected(written.name, binomial)
         <li>
-          <a href={place.link_to_label(corrected(written.name, binomial), written.date)}>
-            <i>{binomial}</i>
-          </a>
+          if place.open_row is none {
+            <a href={place.link_to_label(name, written.date)}><i>{binomial}</i></a>
+          } else {
+            <button class="link" on.click={place.enter_label(name, written.date)}>
+              <i>{binomial}</i>
+            </button>
+          }
         </li>
       }
     </ul>

@@ -1,0 +1,134 @@
+import test_tabs { BrowserTab, css, open_tab }
+import ./drawer_page { add, counts, open_drawer, piles, rows, seven, seven_rows }
+
+with test_tabs
+
+fn heading(tab: BrowserTab) -> List<Text> { tab.texts(css(".beside-form .kicker, h1")) }
+
+fn back_to_rows(tab: BrowserTab) -> List<Text> {
+  tab.click("Back to the drawer")
+  rows(tab)
+}
+
+test "evidence is saved to the open row, and to no other with the same label" {
+  set_time_limit(2m)
+  tab = open_drawer(seven)
+  tab.click("Open D1")
+  expect heading(tab) == ["Specimen D1", "Today it could be any of 4 species"]
+  tab.type("Caught in", "Great Wood")
+  expect back_to_rows(tab)
+    == [
+      "D1 | Aurelissa picta 1908 | Great Wood | Chrysalba picta, Aurelissa montana |  | Ambiguous Check markings.",
+    ] + seven_rows[1..]
+  tab.click("Open D1")
+  tab.type("Markings", "Spotted")
+  expect tab.texts(css(".row-bar b")) == ["D1: Ready"]
+  expect back_to_rows(tab)
+    == ["D1 | Aurelissa picta 1908 | Great Wood, Spotted | Chrysalba picta |  | Ready"]
+      + seven_rows[1..]
+}
+
+test "Back shows a row as it is now, or says that it has gone" {
+  set_time_limit(2m)
+  tab = open_drawer(seven)
+  tab.click("Open D1")
+  tab.click("Back to the drawer")
+  tab.click("Open D1")
+  tab.type("Caught in", "Gull Islands")
+  tab.back()
+  expect piles(tab)[0] == "Aurelissa insularis D1"
+  tab.back()
+  expect heading(tab) == ["Specimen D1", "Today it is Aurelissa insularis"]
+  expect tab.value("Caught in") == "gull-islands"
+  tab.click("Drawer")
+  tab.click("Remove D1")
+  tab.back()
+  expect heading(tab) == ["Trace a label", "That specimen isn’t in the drawer"]
+  expect back_to_rows(tab) == seven_rows[1..]
+}
+
+test "a suggestion corrects the open row, which keeps its evidence and what was pasted" {
+  set_time_limit(2m)
+  tab = open_drawer(seven)
+  tab.click("Open D5")
+  if each(true, false) {
+    tab.click(css(".guesses button", text: "Aurelissa picta"))
+  } else {
+    tab.type("Name on the label", "Aurelissa pict")
+    tab.press("down")
+    tab.press("enter")
+  }
+
+  expect heading(tab) == ["Specimen D5", "Today it is Aurelissa insularis"]
+  expect tab.texts(css(".as-pasted")) == ["Pasted as Aurelisa picta · 1908 · Gull Islands"]
+  corrected = "D5 | Aurelisa picta 1908 · Gull Islands Traced as Aurelissa picta · 1908 | Gull Islands | Aurelissa insularis |  | Ready"
+  expect back_to_rows(tab) == seven_rows[..4] + [corrected] + seven_rows[5..]
+}
+
+test "tracing a label without opening a row changes none, even just after one was open" {
+  set_time_limit(2m)
+  tab = open_drawer(seven)
+  tab.click("Open D3")
+  tab.click("Trace a label")
+  expect tab.value("Name on the label") == ""
+  for (name, date) in [("Taurella rex", "1990"), ("Aurelissa picta", "1925")] {
+    tab.type("Name on the label", name)
+    tab.type("Date on the label", date)
+    tab.click("Trace it")
+  }
+
+  tab.click("Allow for older books")
+  tab.type("Markings", "Striped")
+  expect heading(tab) == ["Trace a label", "Today it is Aurelissa montana"]
+  tab.click("Drawer")
+  expect rows(tab) == seven_rows
+}
+
+test "older books are allowed for in one row, until its name or date is corrected" {
+  set_time_limit(2m)
+  tab = open_drawer(seven)
+  tab.click("Open D6")
+  tab.click("Allow for older books")
+  tab.click("Correct it")
+  tab.reload()
+  expect heading(tab) == ["Specimen D6", "Today it is Aurelissa montana"]
+  written = "D6 | Aurelissa picta 1925 · Ash Mountains"
+  expect back_to_rows(tab)
+    == seven_rows[..5] + [
+      "{written} | Ash Mountains Older books allowed for | Aurelissa montana |  | Ready",
+      seven_rows[6],
+    ]
+  tab.click("Open D6")
+  tab.type("Date on the label", "1926")
+  tab.click("Correct it")
+  expect heading(tab) == ["Specimen D6", "The specimen doesn’t fit its label"]
+  expect back_to_rows(tab)[5]
+    == "{written} Traced as Aurelissa picta · 1926 | Ash Mountains | Chrysalba picta | Aurelissa montana | Doesn’t fit"
+}
+
+test "a row stays open through the slider, whatever its number, and keeps the filters" {
+  set_time_limit(2m)
+  tab = open_tab("/?page=drawer&only=red")
+  add(tab, "É 1/2 & #3? | Chrysalba picta")
+  tab.click("Open É 1/2 & #3?")
+  tab.type("Year", "1910")
+  expect heading(tab) == ["Specimen É 1/2 & #3?", "Today it is Chrysalba picta"]
+  tab.click("Back to the drawer")
+  expect tab.address() == "/?page=drawer&year=1910&only=red"
+}
+
+test "several tabs work on one drawer, and none loses another's work" {
+  set_time_limit(2m)
+  list = open_drawer(seven)
+  (first, second) = (open_tab("/?page=trace&row=D1"), open_tab("/?page=trace&row=d1"))
+  first.type("Caught in", "Great Wood")
+  list.click("Remove D2")
+  second.type("Markings", "Striped")
+  add(list, "D8 | Chrysalba picta")
+  for tab in [first, second] {
+    expect heading(tab) == ["Specimen D1", "Today it is Aurelissa montana"]
+  }
+
+  expect piles(list) == ["Aurelissa montana D1", "Chrysalba picta D4, D8"]
+  expect counts(list) == "All 7, Ready 3, Caution 1, Ambiguous 1, Doesn’t fit 1, Unknown name 1"
+}
