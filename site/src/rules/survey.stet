@@ -73,3 +73,14 @@ pub fn tally(history: History, entries: [TracedRow]) -> List<Pile> {
 fn numbers_of(entries: [TracedRow], species: Int) -> List<Text> {
   entries.filter(entry => entry.species() == species).map(entry => entry.row.pasted.number)
 }
+
+// Returns the position of the next row after `open` that isn't Ready, wrapping around.
+pub fn next_to_settle(entries: [TracedRow], open: Int) -> Int? {
+  require 0 <= open < entries.size
+
+  for at in open + 1..entries.size {
+    if entries[at].state() != :ready { return at }
+  }
+
+  entries[..open].find_where(entry => entry.state() != :ready)
+}

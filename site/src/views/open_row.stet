@@ -1,4 +1,6 @@
 // What the tracer adds while one of the drawer's rows is open in it.
+import router
+import ../cabinet
 import ../fauna/findings { as_written }
 import ../place
 import ../rules/drawer { Row }
@@ -23,6 +25,14 @@ pub view MissingRow(number: Str) {
 
 // This stays in view, since the questions are far down the page.
 pub view RowBar(row: Row) {
+  var has_asked = false
+  live next = cabinet.next_after(row.pasted.number)
+
+  fn open_next() {
+    @has_asked = true
+    if @next is some(number) { router.push(place.link_to_row(number)) }
+  }
+
   state = TracedRow { row, traced: place.traced }.state()
 
   <footer class="row-bar">
@@ -30,6 +40,10 @@ pub view RowBar(row: Row) {
       <b>"{row.pasted.number}: {state.label}"</b> " "
       <small>"Changes are saved to this row."</small>
     </p>
+    <span role="status">
+      if @has_asked and @next is none { "There’s no other row to settle." }
+    </span>
     <a href={place.link_to(:drawer)}>"Back to the drawer"</a>
+    <button on.click={open_next()}>"Next to settle"</button>
   </footer>
 }

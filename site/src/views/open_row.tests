@@ -132,3 +132,46 @@ test "several tabs work on one drawer, and none loses another's work" {
   expect piles(list) == ["Aurelissa montana D1", "Chrysalba picta D4, D8"]
   expect counts(list) == "All 7, Ready 3, Caution 1, Ambiguous 1, Doesn’t fit 1, Unknown name 1"
 }
+
+test "the next row to settle is the next that isn't Ready, and the tally takes in those that are settled" {
+  set_time_limit(2m)
+  tab = open_drawer(seven)
+  tab.click("Ambiguous 2")
+  tab.click("Open D1")
+  tab.type("Caught in", "Great Wood")
+  tab.type("Markings", "Spotted")
+  tab.click("Next to settle")
+  expect tab.texts(css(".row-bar b")) == ["D3: Caution"] and tab.value("Markings") == ""
+  tab.type("Markings", "Spotted")
+  expect tab.texts(css(".row-bar b")) == ["D3: Ready"]
+  expect back_to_rows(tab) == [seven_rows[6]]
+  expect piles(tab) == ["Aurelissa montana D2", "Chrysalba picta D1, D3, D4"]
+}
+
+test "the next row to settle wraps around" {
+  set_time_limit(2m)
+  tab = open_drawer(seven)
+  tab.click("Open D7")
+  for number in ["D1", "D3", "D5", "D6", "D7"] {
+    tab.click("Next to settle")
+    expect heading(tab)[0] == "Specimen {number}"
+  }
+}
+
+test "the tracer says when there's no other row to settle" {
+  set_time_limit(2m)
+  tab = open_drawer("D1 | Aurelissa picta | 1908\nD4 | Chrysalba picta")
+  tab.click("Open D4")
+  expect not tab.is_visible("There’s no other row to settle.")
+  for _ in 0..2 { tab.click("Next to settle") }
+  expect heading(tab)[0] == "Specimen D1" and tab.is_visible("There’s no other row to settle.")
+}
+
+test "a correction that wasn't entered doesn't follow to the next row, even one with the same label" {
+  set_time_limit(2m)
+  tab = open_drawer("A | Aurelissa picta | 1908\nB | Aurelissa picta | 1908")
+  tab.click("Open A")
+  tab.type("Date on the label", "1925")
+  tab.click("Next to settle")
+  expect heading(tab)[0] == "Specimen B" and tab.value("Date on the label") == "1908"
+}
