@@ -5,6 +5,8 @@
   margin: 1.75rem 0;
 }
 
+.row { margin-top: 1.25rem; }
+
 @media (max-width: 48rem) {
   .introduction { grid-template-columns: minmax(0, 1fr); }
 }

@@ -1,5 +1,7 @@
 // The screen for working through a drawer.
+import browser
 import ../cabinet
+import ../fauna/spreadsheet { write_csv }
 import ./drawer_list { DrawerList }
 import ./paste_box { PasteBox }
 import ./refiling { Refiling }
@@ -21,6 +23,13 @@ pub view DrawerPage() {
       <p class="standfirst">
         "Paste a drawer’s labels to trace them all at once. Your work is kept in this browser."
       </p>
+      if @total > 0 {
+        <div class="row">
+          <button on.click={Files.download(File([write_csv(cabinet.traced_rows)], "drawer.csv"))}>
+            "Download CSV"
+          </button>
+        </div>
+      }
     </header>
     <PasteBox/>
   </div>

@@ -1,3 +1,4 @@
+import csv
 import test_tabs { BrowserTab, css, open_tab }
 
 with test_tabs
@@ -140,4 +141,23 @@ test "the drawer is emptied only once that's confirmed, and the next one is list
   expect tab.texts(css("h1")) == ["The drawer is empty"]
   add(tab, seven)
   expect rows(tab) == seven_rows
+}
+
+test "the CSV file has every row, whichever state is listed, and names only the Ready ones" {
+  set_time_limit(2m)
+  tab = open_drawer(seven)
+  tab.click("Ambiguous 2")
+  tab.click("Download CSV")
+  [file] = tab.downloads() else panic("one file should have been downloaded")
+  expect file.name == "drawer.csv" and file.text().starts_with("\u{feff}")
+  expect csv.rows(file.text(), ',').map(cells => cells.join("|")) == [
+    "Number|Name as pasted|Date as pasted|Locality as pasted|Name as traced|Date as traced|Evidence|Older books|State|Name today|Citation|Possible species|Cautioned species",
+    "D1|Aurelissa picta|1908||Aurelissa picta|1908||No|Ambiguous|||{jewels}|",
+    "D2|Aurelissa picta|1908|ash mountains|Aurelissa picta|1908|Ash Mountains|No|Ready|Aurelissa montana|Voss, 1922|Aurelissa montana|",
+    "D3|Aurelissa picta Thorne, 1901|14.vii.1925|Great Wood|Aurelissa picta Thorne, 1901|14.vii.1925|Great Wood|No|Caution|||Chrysalba picta|Aurelissa montana",
+    "D4|Chrysalba picta|1950||Chrysalba picta|1950||No|Ready|Chrysalba picta|(Thorne, 1901)|Chrysalba picta|",
+    "D5|Aurelisa picta|1908|Gull Islands|Aurelisa picta|1908|Gull Islands|No|Unknown name||||",
+    "D6|Aurelissa picta|1925|Ash Mountains|Aurelissa picta|1925|Ash Mountains|No|Doesn’t fit|||Chrysalba picta|Aurelissa montana",
+    "D7|Aurelissa picta|c. 1925|near Great Wood|Aurelissa picta|c. 1925||No|Ambiguous|||{jewels}|",
+  ]
 }
