@@ -60,6 +60,12 @@ h1 { font-size: clamp(2rem, 4.4vw, 3.1rem); line-height: 1.05; letter-spacing: -
 .legend { max-width: 44rem; margin: 0.2rem 0 1.25rem; color: var(--faint-ink); font-size: 0.9rem; }
 .notice { margin: 0 0 1rem; padding: 0.75rem 1rem; background: #f3ead3; font: 1.05rem/1.4 var(--font-heading); }
 
+@media print {
+  :root:has(.slips) { --paper: white; }
+  .sheet:has(.slips) { padding: 0; }
+  .sheet:has(.slips) > :not(main) { display: none; }
+}
+
 /* Two genera that exchange species have colors that are easy to tell apart. */
 .genus-aurelissa { --genus: #7fc4a6; }
 .genus-chrysalba { --genus: #f0c655; }

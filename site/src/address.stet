@@ -8,7 +8,7 @@ import ./rules/label { Label, describes_one_specimen }
 
 pub type Year = Int where first_year <= it <= present_year
 
-pub type Screen = catalog | tracer | index | drawer | species(population: Int)
+pub type Screen = catalog | tracer | index | drawer | slips | species(population: Int)
 
 pub data Address {
   screen: Screen = :catalog,
@@ -30,7 +30,7 @@ spec fn Screen.exists(self) -> Bool {
   :species(population) = self else return true
   0 <= population < fauna.populations.size
     and population_named(fauna.populations[population].epithet) == population
-    and fauna.populations[population].epithet is not "trace" | "index" | "drawer"
+    and fauna.populations[population].epithet is not "trace" | "index" | "drawer" | "slips"
 }
 
 // A year outside the catalog's span becomes the nearest one inside it.
@@ -70,6 +70,7 @@ fn Screen.from_word(word: Str) -> Screen {
     "trace" => :tracer
     "index" => :index
     "drawer" => :drawer
+    "slips" => :slips
     epithet => :species(population_named(epithet) else return :catalog)
   }
 }
@@ -133,6 +134,7 @@ fn Screen.word(self) -> Text? {
     :tracer => "trace"
     :index => "index"
     :drawer => "drawer"
+    :slips => "slips"
     :species(population) => fauna.populations[population].epithet
   }
 }

@@ -6,6 +6,7 @@ import ./views/catalog { Catalog }
 import ./views/drawer_page { DrawerPage }
 import ./views/masthead { Masthead }
 import ./views/name_index { NameIndex }
+import ./views/slip_sheet { SlipSheet }
 import ./views/species { SpeciesPage }
 import ./views/timeline { Timeline }
 import ./views/tracer { Tracer }
@@ -23,6 +24,7 @@ view Page() {
         :tracer => <Tracer/>
         :index => <NameIndex/>
         :drawer => <DrawerPage/>
+        :slips => <SlipSheet/>
         :species(population) => <SpeciesPage population={population}/>
       }
     </main>

@@ -84,3 +84,11 @@ pub fn next_to_settle(entries: [TracedRow], open: Int) -> Int? {
 
   entries[..open].find_where(entry => entry.state() != :ready)
 }
+
+pub data Slip { number: Text, species: Int, pasted_name: Text }
+
+pub fn slips(entries: [TracedRow]) -> List<Slip> { entries.filter_map(entry => entry.slip()) }
+
+fn TracedRow.slip(self) -> Slip? {
+  Slip { number: @row.pasted.number, species: try @species(), pasted_name: @row.pasted.name }
+}

@@ -2,6 +2,7 @@
 import browser
 import ../cabinet
 import ../fauna/spreadsheet { write_csv }
+import ../place
 import ./drawer_list { DrawerList }
 import ./paste_box { PasteBox }
 import ./refiling { Refiling }
@@ -28,6 +29,7 @@ pub view DrawerPage() {
           <button on.click={Files.download(File([write_csv(cabinet.traced_rows)], "drawer.csv"))}>
             "Download CSV"
           </button>
+          <a class="button" href={place.link_to(:slips)}>"Print slips"</a>
         </div>
       }
     </header>
