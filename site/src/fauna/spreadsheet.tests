@@ -1,11 +1,9 @@
 import ../rules/drawer { Drawer }
 import ../rules/pasting { Pasted }
-import ../rules/survey { trace_rows }
-import ./fauna { binomials, fauna }
-import ./literature { present_year }
+import ./traced_drawer { trace_rows }
 
 fn cells_in(drawer: Drawer) -> List<List<Text>> {
-  csv.rows(write_csv(trace_rows(fauna.history, binomials, present_year, drawer.rows)), ',')
+  csv.rows(write_csv(trace_rows(drawer.rows).entries), ',')
 }
 
 test "a corrected row has both what was pasted and what was traced" {

@@ -3,7 +3,6 @@ import ./differences { open_questions }
 import ./drawer { Row }
 import ./features { Facet }
 import ./history { History }
-import ./reading { read_and_trace }
 import ./tracing { Tracing }
 
 pub table State | label: Str {
@@ -16,15 +15,6 @@ pub table State | label: Str {
 
 // `traced` is none if nobody ever published the name.
 pub data TracedRow { row: Row, traced: Tracing? }
-
-pub fn trace_rows(
-  history: History,
-  binomials: [Text],
-  present: Int,
-  rows: [Row],
-) -> List<TracedRow> {
-  rows.map(row => TracedRow { row, traced: read_and_trace(history, binomials, present, row.label) })
-}
 
 pub fn TracedRow.state(self) -> State {
   tracing = @traced else return :unknown
