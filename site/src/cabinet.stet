@@ -12,6 +12,7 @@ var earlier = TracedDrawer()
 live current = trace_rows(@drawer.rows, earlier: @earlier)
 
 pub live drawer = @saved.value
+pub live is_unreadable = @saved.is_unreadable
 pub live traced_rows = @current.entries
 
 pub fn add_lines(text: Str) -> List<Refusal> {

@@ -109,7 +109,7 @@ pub view DrawerList() {
       view cell(line, field) {
         match field {
           "number" => <a
-            class="specimen-number"
+            class="specimen-number row-link"
             href={place.link_to_row(line.number)}
             aria-label="Open {line.number}"
           >

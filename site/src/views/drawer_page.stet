@@ -35,6 +35,11 @@ pub view DrawerPage() {
     </header>
     <PasteBox/>
   </div>
+  if cabinet.is_unreadable {
+    <p class="notice">
+      "The drawer that was kept here couldn’t be read. Adding specimens starts a new one."
+    </p>
+  }
   if @total > 0 {
     <DrawerList/>
     <Refiling/>

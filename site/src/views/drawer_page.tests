@@ -161,3 +161,47 @@ test "the CSV file has every row, whichever state is listed, and names only the 
     "D7|Aurelissa picta|c. 1925|near Great Wood|Aurelissa picta|c. 1925||No|Ambiguous|||{jewels}|",
   ]
 }
+
+test "a double click removes one row, though the next moves under the pointer" {
+  set_time_limit(2m)
+  tab = open_drawer("A | Chrysalba picta\nB | Chrysalba picta\nC | Chrysalba picta")
+  expect tab.bounding_box(css("tbody")).height > 0.0
+  tab.double_click("Remove A")
+  expect numbers(tab) == ["B", "C"]
+}
+
+test "the screen says so if the saved drawer can't be read, and doesn't destroy it" {
+  tab = open_tab("/?page=drawer")
+  tab.store(:unsent, "drawer", `{"rows": [{"pas`)
+  tab.reload()
+  expect tab.has_text(css("main"), "couldn’t be read")
+  add(tab, seven)
+  expect rows(tab) == seven_rows and not tab.has_text(css("main"), "couldn’t be read")
+  expect tab.stored(:unsent, "drawer.unread") == `{"rows": [{"pas`
+}
+
+test "if the browser has no room, the page says so, and the rows can still be taken away" {
+  tab = open_tab("/?page=drawer")
+  tab.set_storage_full(true)
+  add(tab, seven)
+  expect rows(tab) == seven_rows and tab.has_text(css("body"), "couldn't be saved")
+}
+
+test "the drawer's screens fit a phone, even with a long number and a long name" {
+  set_time_limit(2m)
+  number = "9".repeat(60)
+  tab = open_drawer("{seven}\n{number} | Chrysalba picta\nD9 | {"x".repeat(80)}\n{number}")
+  tab.resize(360, 740)
+  expect not tab.overflows_horizontally(css("html"))
+  for page in ["slips", "trace&row={number}", "trace&row=D9", "trace&row={number}0"] {
+    tab.visit("/?page={page}")
+    expect (page, tab.overflows_horizontally(css("html"))) == (page, false)
+  }
+}
+
+test "random use doesn't break the drawer" {
+  set_time_limit(3m)
+  tab = open_drawer(seven)
+  if each(true, false) { tab.click("Open D3") }
+  tab.run_random_steps(25)
+}
