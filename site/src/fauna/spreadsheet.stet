@@ -20,6 +20,13 @@ pub fn write_csv(entries: [TracedRow]) -> Text {
 }
 
 fn cells_of(entry: TracedRow) -> List<Text> {
+  // The tenth and eleventh cells are the name today and its citation.
+  claim if entry.species() is some(id) {
+    result[9] == binomial_of(id) and result[10] == concept_of(id).name.citation()
+  } else {
+    result[9] == "" and result[10] == ""
+  }
+
   (pasted, label) = (entry.row.pasted, entry.row.label)
   today = entry.species().map(id => concept_of(id).name)
   [

@@ -69,6 +69,11 @@ pub fn open_questions(rivals: [Concept], evidence: [Feature]) -> List<Facet> {
 // Whether some observation of this facet would tell a cautioned species from a remaining candidate.
 pub fn bears_on_caution(history: History, traced: Tracing, facet: Facet) -> Bool {
   spec concepts = history.concepts
+  require every lead in traced.cautions { 0 <= lead.species < history.concepts.size }
+  require every id in traced.outcome.still_possible(traced.today) {
+    0 <= id < history.concepts.size
+  }
+
   claim result == any lead in traced.cautions {
     any id in traced.outcome.still_possible(traced.today) {
       any clue: Feature {
@@ -79,10 +84,10 @@ pub fn bears_on_caution(history: History, traced: Tracing, facet: Facet) -> Bool
   }
 
   remaining = traced.outcome.still_possible(traced.today)
-  traced.cautions.any(lead => remaining.any(id => tells_apart(facet, [
-    history.concepts[lead.species],
-    history.concepts[id],
-  ])))
+  traced.cautions.any(lead => remaining.any(id => tells_apart(facet, history.concepts_of([
+    lead.species,
+    id,
+  ]))))
 }
 
 // A candidate's trait or region is highlighted exactly when the label is ambiguous without it, and

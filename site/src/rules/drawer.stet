@@ -18,9 +18,37 @@ pub fn Row.key(self) -> Text { key_of(@pasted.number) }
 pub type Drawer { pub readonly rows: List<Row> = [] }
   claim @rows.all_distinct(row => row.key())
 
-pub Drawer is Json
-
 pub fn Drawer.new() -> Drawer { Drawer {} }
+
+pub data SavedDrawer { rows: List<Row> }
+
+SavedDrawer is Json
+
+pub Drawer is StandIn {
+  fn stand_in(self) -> SavedDrawer { SavedDrawer { rows: @rows } }
+
+  fn from_stand_in(take saved: SavedDrawer) -> Drawer? {
+    if repeats_no_number(saved.rows) { Drawer { rows: saved.rows } } else { none }
+  }
+}
+
+// This runs each time that a saved drawer is read, so it doesn't compare every pair.
+fn repeats_no_number(rows: [Row]) -> Bool {
+  claim result == rows.all_distinct(row => row.key())
+
+  var seen = Set<Text>()
+  for at, row in rows {
+    invariant rows[..at].all_distinct(other => other.key())
+    invariant every key: Text {
+      seen.has(key) == any done in 0..at { rows[done].key() == key }
+    }
+
+    if seen.has(row.key()) { return false }
+    seen.add(row.key())
+  }
+
+  true
+}
 
 pub fn Drawer.find(self, number: Str) -> Int? {
   claim (result is none) == every row in @rows { row.key() != key_of(number) }
@@ -30,12 +58,33 @@ pub fn Drawer.find(self, number: Str) -> Int? {
   @rows.find_where(row => row.key() == key)
 }
 
-pub fn Drawer.row(self, number: Str) -> Row? { @rows[try @find(number)] }
+pub fn Drawer.row(self, number: Str) -> Row? {
+  claim every row: Row {
+    (result == row) == (@rows.has(row) and row.key() == key_of(number))
+  }
+
+  @rows[try @find(number)]
+}
 
 pub data Refusal { line: Text, flaw: Flaw }
 
 // Returns the lines that weren't added.
 pub fn Drawer.add_lines(edit self, text: Str) -> List<Refusal> {
+  spec lines = nonblank_lines(text)
+  spec kept = old @rows.size
+
+  // Every nonblank line becomes one row at the end, or is refused.
+  claim @rows.size >= kept and @rows[..kept] == old @rows
+  claim @rows.size - kept + result.size == lines.size
+  claim every line in lines {
+    @rows[kept..].has(row_for(line)) or any refusal in result { refusal.line == line }
+  }
+
+  // No line is refused without cause.
+  claim every refusal in result {
+    lines.has(refusal.line) and has_flaw(refusal.line, refusal.flaw, @rows)
+  }
+
   var refused = List<Refusal>()
   for line in nonblank_lines(text) {
     if @add_line(line) is some(flaw) { refused.push(Refusal { line, flaw }) }
@@ -45,6 +94,13 @@ pub fn Drawer.add_lines(edit self, text: Str) -> List<Refusal> {
 }
 
 fn Drawer.add_line(edit self, line: Str) -> Flaw? {
+  claim if result is some(flaw) {
+    has_flaw(line, flaw, @rows) and identical(self, old self)
+  } else {
+    @rows == old @rows + [row_for(line)]
+      and every flaw: Flaw { not has_flaw(line, flaw, old @rows) }
+  }
+
   fields = fields_of(line)
   pasted = Pasted.of(fields)
   if pasted.number == "" { return :no_number }
@@ -55,7 +111,21 @@ fn Drawer.add_line(edit self, line: Str) -> Flaw? {
   none
 }
 
+spec fn row_for(line: Text) -> Row { Row(Pasted.of(fields_of(line))) }
+
+spec fn has_flaw(line: Text, flaw: Flaw, rows: [Row]) -> Bool {
+  fields = fields_of(line)
+  match flaw {
+    :no_number => fields.size < 1 or fields[0] == ""
+    :no_name => fields.size < 2 or fields[1] == ""
+    :too_many_fields => fields.size > 4
+    :repeated_number => fields.size > 0 and any row in rows { row.key() == key_of(fields[0]) }
+  }
+}
+
 pub fn Drawer.remove(edit self, number: Str) {
+  claim @rows == (old @rows).filter(row => row.key() != key_of(number))
+
   key = key_of(number)
   @rows.retain(row => row.key() != key)
 }
@@ -68,11 +138,30 @@ pub type Change =
 
 // This does nothing if the row has gone, as it may have in another tab.
 pub fn Drawer.change(edit self, number: Str, change: Change) {
+  // Working on one row never changes another, or what was first pasted.
+  claim @rows.size == old @rows.size
+  claim every at, row in old @rows {
+    if row.key() == key_of(number) {
+      @rows[at] == Row { ..row, label: changed(row.label, change) }
+    } else {
+      @rows[at] == row
+    }
+  }
+
   at = @find(number) else return
   @rows[at].label = changed(@rows[at].label, change)
 }
 
 fn changed(label: Label, change: Change) -> Label {
+  claim if change is not :observe(_, _) { result.evidence == label.evidence }
+  claim if change is :correct(name, date) {
+    result.name == name and result.date == date
+  } else {
+    result.name == label.name and result.date == label.date
+  }
+
+  claim if result.name != label.name or result.date != label.date { not result.allows_older_books }
+
   match change {
     :observe(facet, clue) => label.observing(facet, clue)
     :allow_older_books(is_allowed) => Label { ..label, allows_older_books: is_allowed }

@@ -64,3 +64,8 @@ test "whatever is pasted, the drawer reads back as it was saved" (lines: List<Li
   _ = drawer.add_lines(lines.map(fields => fields.join("|")).join("\n"))
   expect json.try_decode<Drawer>(json.encode(drawer)) == drawer
 }
+
+test "a saved drawer that repeats a number isn't read" {
+  saved = json.encode(drawer_of("D1 | x\nD2 | x"))
+  expect json.try_decode<Drawer>(saved.replace("D2", "d1")) is none
+}

@@ -3,7 +3,10 @@ import ./differences { open_questions }
 import ./drawer { Row }
 import ./features { Facet }
 import ./history { History }
-import ./tracing { Tracing }
+import ./label { read_name, read_year }
+import ./reading { read_and_trace }
+import ./tracing { Tracing, true_species_is_never_hidden }
+import ./verdict { fits }
 
 pub table State | label: Str {
   ready         | "Ready"
@@ -17,6 +20,14 @@ pub table State | label: Str {
 pub data TracedRow { row: Row, traced: Tracing? }
 
 pub fn TracedRow.state(self) -> State {
+  claim (result == :unknown) == (@traced is none)
+  claim if @traced is some(tracing) {
+    (result == :ready) == (tracing.outcome is :settled(_) and tracing.cautions.is_empty())
+      and (result == :caution)
+        == (tracing.outcome is :settled(_) and not tracing.cautions.is_empty())
+      and (result == :ambiguous) == (tracing.outcome is :ambiguous(_))
+  }
+
   tracing = @traced else return :unknown
   match tracing.outcome {
     :settled(_) => if tracing.cautions.is_empty() { :ready } else { :caution }
@@ -41,19 +52,73 @@ pub fn TracedRow.questions(self, history: History) -> List<Facet> {
 }
 
 pub fn in_state(entries: [TracedRow], state: State) -> List<TracedRow> {
+  claim every entry: TracedRow {
+    result.has(entry) == (entries.has(entry) and entry.state() == state)
+  }
+
   entries.filter(entry => entry.state() == state)
+}
+
+pub proof fn each_row_counts_once(entries: [TracedRow]) {
+  claim in_state(entries, :ready).size
+      + in_state(entries, :caution).size
+      + in_state(entries, :ambiguous).size
+      + in_state(entries, :misfit).size
+      + in_state(entries, :unknown).size
+    == entries.size
 }
 
 // Only a Ready row is given a name today. The tally, the slips and the CSV file all go by this.
 pub fn TracedRow.species(self) -> Int? {
+  claim (result is none) == (@state() != :ready)
+  claim if result is some(id) { @traced is some(tracing) and tracing.outcome == :settled(id) }
+
   if @state() != :ready { return none }
   @possible().first()
+}
+
+// No row is named as one species while it could be another. Whichever book its specimen was rightly
+// named from, so long as it's truly described, any name that it's given today is its true one.
+pub proof fn named_species_is_the_true_one(
+  history: History,
+  binomials: [Text],
+  present: Int,
+  row: Row,
+  population: Int,
+  meant: Int,
+  today: Int,
+) {
+  spec concepts = history.concepts
+  spec traced = read_and_trace(history, binomials, present, row.label)
+
+  require 0 <= meant < concepts.size and 0 <= today < concepts.size
+  require read_name(row.label.name, binomials) == concepts[meant].name.binomial()
+  require if read_year(row.label.date, present) is some(year) { concepts[meant].from <= year }
+  require concepts[meant].populations.has(population)
+  require concepts[today].until is none and concepts[today].populations.has(population)
+  require fits(concepts[today], row.label.evidence)
+
+  claim if TracedRow { row, traced }.species() is some(named) { named == today }
+
+  if traced is some(tracing) {
+    true_species_is_never_hidden(
+      history, tracing.binomial, tracing.dated, row.label.evidence, row.label.allows_older_books,
+      population, meant, today,
+    )
+  }
 }
 
 // The numbers of the Ready specimens that are filed under one species.
 pub data Pile { species: Int, numbers: List<Text> }
 
 pub fn tally(history: History, entries: [TracedRow]) -> List<Pile> {
+  claim result.all_distinct(pile => pile.species)
+  claim every id: Int {
+    (any pile in result { pile.species == id }) == any entry in entries { entry.species() == id }
+  }
+
+  claim every pile in result { pile.numbers == numbers_of(entries, pile.species) }
+
   Set.of(entries.filter_map(entry => entry.species()))
     .keys()
     .map(species => Pile { species, numbers: numbers_of(entries, species) })
@@ -61,12 +126,29 @@ pub fn tally(history: History, entries: [TracedRow]) -> List<Pile> {
 }
 
 fn numbers_of(entries: [TracedRow], species: Int) -> List<Text> {
+  claim every number: Text {
+    result.has(number) == any entry in entries {
+      entry.species() == species and entry.row.pasted.number == number
+    }
+  }
+
   entries.filter(entry => entry.species() == species).map(entry => entry.row.pasted.number)
 }
 
 // Returns the position of the next row after `open` that isn't Ready, wrapping around.
 pub fn next_to_settle(entries: [TracedRow], open: Int) -> Int? {
   require 0 <= open < entries.size
+  claim (result is none) == every at, entry in entries { at == open or entry.state() == :ready }
+  claim if result is some(next) {
+    0 <= next < entries.size
+      and next != open
+      and entries[next].state() != :ready
+      and every at, entry in entries {
+        if open < at < next or (next < open and (at > open or at < next)) {
+          entry.state() == :ready
+        }
+      }
+  }
 
   for at in open + 1..entries.size {
     if entries[at].state() != :ready { return at }
@@ -77,7 +159,18 @@ pub fn next_to_settle(entries: [TracedRow], open: Int) -> Int? {
 
 pub data Slip { number: Text, species: Int, pasted_name: Text }
 
-pub fn slips(entries: [TracedRow]) -> List<Slip> { entries.filter_map(entry => entry.slip()) }
+pub fn slips(entries: [TracedRow]) -> List<Slip> {
+  claim result.size == in_state(entries, :ready).size
+  claim every slip: Slip {
+    result.has(slip) == any entry in entries {
+      entry.species() == slip.species
+        and entry.row.pasted.number == slip.number
+        and entry.row.pasted.name == slip.pasted_name
+    }
+  }
+
+  entries.filter_map(entry => entry.slip())
+}
 
 fn TracedRow.slip(self) -> Slip? {
   Slip { number: @row.pasted.number, species: try @species(), pasted_name: @row.pasted.name }
