@@ -86,9 +86,12 @@ lines, are ignored. Rows go at the end, in order.
 - A locality that's exactly a region's name, ignoring case, sets "Caught in". Any other is kept,
   marked as unread, and is no evidence.
 - A row is removed at once. Emptying the drawer asks first.
+- Every tab shares the drawer. If it can't be saved, or can't be read, the page says so. Lines that
+  are still in the box don't outlast a reload.
 
-**The list.** Each row is traced just as the tracer would, and is in one state. The slider and the
-catalog's filters change nothing here.
+**The list.** Each row is traced just as the tracer would, and is in one state. Each state has a
+count, and can be listed alone. The slider and the catalog's filters change nothing here. The list is
+in pages, so a thousand rows take under a second to load, and about a tenth of one to change.
 
 | State | The tracer's answer |
 |-|-|
@@ -158,7 +161,21 @@ These are proved, of the functions that the page calls, with older books allowed
 - **Synonyms are never counted twice.** No listed species is an older name for another, and no two
   hold the same population of beetles.
 - **Changing the year changes nothing else.** From any address, the slider's link reads back with
-  the new year and the same filters, screen, label and evidence.
+  the new year and the same filters, screen, label, evidence and open row.
+- **A pasted line is never lost.** Each nonblank line becomes one row at the end, or is refused for a
+  flaw that it really has. No flawed line is added, and no number is in the drawer twice. Splitting
+  the text into lines and fields, and recognizing a region, are only tested.
+- **A row's verdict and caution are the tracer's,** for the same label, evidence and setting, even
+  when they're remembered from before a change. Its state follows from those, and it counts in
+  exactly one.
+- **A row is never named as one species while it could be another.** If its specimen was rightly
+  named from any book that was out by its label's year, and its species has the locality and traits
+  that were given, any name that it gets today is its true one. The tally, the slips and the CSV
+  file's name today have just the Ready rows, under that name, and the tally has a species once.
+- **Working on one row never changes another,** or what was first pasted, and removing one leaves
+  the rest in order. A changed name or date keeps the evidence, and turns older books off. "Empty
+  the drawer" does nothing without a yes.
+- **"Next to settle" skips only Ready rows,** and finds none exactly when all the others are Ready.
 
 The proofs rely on the history being sound: every name that ends has a successor, each revision
 hands some beetles on, and nothing else does. That isn't proved, but it's checked for the whole
@@ -179,6 +196,10 @@ The proofs stop at these, which are only tested:
 | That each species has a page, and what a link that's typed by hand means | Every species' address, and examples |
 | That the chart draws those pins and ribbons, and the highlights are the decisive traits | Each tangle's page is read back as each highlight is entered |
 | That the controls pass on the right values, and the browser keeps the link | The list and its counts beside a plain model, and the address after each way of moving the year |
+| Reading pasted lines and localities, and the tally's alphabetical order | Examples, and a drawer of every name beside the plain model |
+| That the tracer shows and saves the open row, through Back, reloads and other tabs | Examples on the page, one with three tabs, and one with a thousand rows |
+| Which questions a row lists or a caution adds, and the caution's mention | The rules that pick the questions are proved, and examples read the page back |
+| The CSV file's other cells and its quoting, and that only slips are printed | Generated text that's read back, and examples. Page breaks were only checked by hand |
 | All else that's drawn or worded, and which facet each trait is in | Examples, and random use |
 
 ## Where the brief is silent
@@ -209,13 +230,15 @@ The proofs stop at these, which are only tested:
 
 | In site/src | |
 |-|-|
-| rules/ | The history, tracing, verdicts and counts, with their claims. Begin at history.stet. |
-| fauna/ | The invented world: 24 monographs, six tangles written by hand, and a seeded generator for the rest. |
+| rules/ | The history, tracing, verdicts, counts and the drawer, with their claims. Begin at history.stet. |
+| fauna/ | The invented world: 24 monographs, six tangles written by hand, and a seeded generator for the rest. It also applies the rules to that world, and puts their answers into words. |
 | drawing/ | The geometry of the beetles, the map and the ribbons. |
 | views/ | The screens, each with its style sheet. |
-| address.stet, place.stet | The page's state. |
+| address.stet, place.stet, cabinet.stet | The page's state: the address, and the drawer that's kept in the browser. Its saved layout is recorded in saved/, at the project's top. |
 
-It uses Stet's look, icons, combobox and data table. Three parts that might have fitted were left.
+It uses Stet's look, icons, combobox, dialog and data table. Some parts that might have fitted were left.
 The candidates aren't a data table, since each is a column of pictures with nothing to sort. The
 chart scrolls, and isn't a zoomable, so that its notes can be read on a phone without zooming. The
-screens are links, and not tabs, since each has its own address.
+screens are links, and not tabs, since each has its own address. The drawer's states are buttons, and
+not tabs, since they filter one table. Its tally is a plain list, since it has one fixed order and is
+read whole. A refused line isn't a toast, since its reason has to stay.
