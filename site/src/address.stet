@@ -114,6 +114,7 @@ pub fn Address.query(self) -> Text {
     (url.find_param(query, "books") == "older") == written.allows_older_books
   }
 
+  // So the whole label reads back.
   prove if @is_tidy() { parse_label(query) == @written }
   prove url.find_param(query, "row") == @row
   prove url.find_param(query, "page") == @screen.word()

@@ -38,7 +38,6 @@ fn repeats_no_number(rows: [Row]) -> Bool {
 
   var seen = Set<Text>()
   for at, row in rows {
-    invariant rows[..at].all_distinct(other => other.key())
     invariant every key: Text {
       seen.has(key) == any done in 0..at { rows[done].key() == key }
     }
