@@ -205,3 +205,11 @@ test "random use doesn't break the drawer" {
   if each(true, false) { tab.click("Open D3") }
   tab.run_random_steps(25)
 }
+
+test "a refused line can be put right in the box, and the others keep their reasons" {
+  tab = open_drawer("D8\n D9 ")
+  tab.type("Specimens to add", "D8 | Chrysalba picta\n D9 ")
+  expect tab.texts(css(".refusals li")) == ["D9 It has no name."]
+  tab.click("Add to the drawer")
+  expect numbers(tab) == ["D8"] and tab.value("Specimens to add") == " D9 "
+}

@@ -1,6 +1,7 @@
 // The box that a drawer's lines are pasted into.
 import ../cabinet
 import ../rules/drawer { Refusal }
+import ../rules/pasting { nonblank_lines }
 
 // These outlive the view, so that a refused line is still there after a visit to another screen.
 var lines = ""
@@ -8,6 +9,10 @@ var refused: List<Refusal> = []
 
 pub view PasteBox() {
   var added: Int? = none
+
+  // A reason goes once its line has been changed or deleted.
+  live in_box = Set.of(nonblank_lines(@lines))
+  live standing = @refused.filter(refusal => @in_box.has(refusal.line))
 
   fn add() {
     before = cabinet.drawer.rows.size
@@ -37,9 +42,9 @@ pub view PasteBox() {
         if not @refused.is_empty() { "Refused {@refused.size.with_noun("line", "lines")}." }
       </span>
     </div>
-    if not @refused.is_empty() {
+    if not @standing.is_empty() {
       <ul class="refusals" aria-label="Refused lines" tabindex="0">
-        for i, refusal in @refused key i {
+        for i, refusal in @standing key i {
           <li><code>{refusal.line}</code> " " <span>{refusal.flaw.reason}</span></li>
         }
       </ul>
