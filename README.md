@@ -90,8 +90,9 @@ lines, are ignored. Rows go at the end, in order.
   are still in the box don't outlast a reload.
 
 **The list.** Each row is traced just as the tracer would, and is in one state. Each state has a
-count, and can be listed alone. The slider and the catalog's filters change nothing here. The list is
-in pages, so a thousand rows take under a second to load, and about a tenth of one to change.
+count, and can be listed alone. The slider changes only the tally, and the catalog's filters change
+nothing here. The list is in pages, so a thousand rows take under a second to load, and about a tenth
+of one to change.
 
 | State | The tracer's answer |
 |-|-|
@@ -101,7 +102,21 @@ in pages, so a thousand rows take under a second to load, and about a tenth of o
 | Doesn't fit | No candidate fits. None is ruled out, so all are still listed as possible. |
 | Unknown name | No monograph has the name. |
 
-The tally has each species that a Ready row is settled as, alphabetically, with those rows' numbers.
+**The tally** follows the year slider. It has each Ready row once, and no other, under the name that
+the catalog of that year gives its beetle, whether that's before or after the label's date.
+
+- Specimens that were one species then share an entry. Entries are alphabetical, and their numbers
+  are in the drawer's order. Beetles that were still unknown come last, under "Not yet described".
+- Before 2027, it says which year's names it uses, and that the list, the slips and the CSV file use
+  today's.
+- Some of today's species join forms that an older book kept apart, as *Taurella rex* does. A form is
+  ruled out if the label's name hadn't covered it in any book by the label's year, or if a species
+  that it has belonged to lacks the locality or a trait. If that would leave none, none is ruled out.
+- If the forms that are left had different names in the year, the tally doesn't guess. The row is in
+  one entry that has them all, such as "*Aurelissa vidua* or *Cornavia rex*" in 1948, or "*Cornavia
+  rex* or not yet described" in 1910. Giving the row more evidence may narrow that.
+- Two species that had the same name in the year keep an entry each, with their authors, as the two
+  called *Noctivella obscura* do from 1930 to 1956.
 
 **Settling.** Opening a row shows it in the tracer. The address has only its number, so the tracer
 always shows the row as it's saved, and Back goes to the last screen without undoing anything.
