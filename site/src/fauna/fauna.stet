@@ -36,12 +36,7 @@ pub fn binomial_of(id: Int) -> Text { concept_of(id).name.binomial() }
 // Returns the population that a concept's name was coined for.
 pub fn name_bearer(id: Int) -> read Population { fauna.populations[fauna.name_bearers[id]] }
 
-// Returns the species that a population belonged to in a year, unless it was still unknown.
-pub fn holder_in(population: Int, year: Int) -> Int? {
-  fauna.history.concepts.find_where(
-    concept => concept.is_accepted_in(year) and concept.populations.has(population)
-  )
-}
+pub fn holder_in(population: Int, year: Int) -> Int? { fauna.history.holder_in(population, year) }
 
 // A population that no survey happened to find has no page.
 pub fn population_named(epithet: Str) -> Int? {

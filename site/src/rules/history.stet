@@ -76,6 +76,13 @@ pub fn History.concepts_of(self, ids: [Int]) -> List<Concept> {
   ids.map(id => @concepts[id])
 }
 
+// Returns the species that a population belonged to in a year, unless it was still unknown.
+pub fn History.holder_in(self, population: Int, year: Int) -> Int? {
+  @concepts.find_where(
+    concept => concept.is_accepted_in(year) and concept.populations.has(population)
+  )
+}
+
 // Whether some chain of revisions, which may be empty, leads from one concept to another.
 pub spec fn History.leads_to(self, start: Int, end: Int) -> Bool {
   decreases end

@@ -1,0 +1,60 @@
+import ./features { Feature }
+import ./history { Concept }
+import ./samples { named, sample_concepts, sample_history }
+
+// In 2000, the sample's montana (population 1) takes in its insularis (population 2).
+fn lumped_history() -> History {
+  var concepts = sample_concepts()
+  (concepts[6].until, concepts[7].until) = (2000, 2000)
+  concepts.push(Concept {
+    ..concepts[5],
+    name: named(:aurelissa, "montana"),
+    from: 2000,
+    until: none,
+    parents: [6, 7],
+  })
+
+  History(concepts)
+}
+
+fn populations_for(epithet: Str, dated: Int?, evidence: [Feature] = []) -> List<Int> {
+  history = lumped_history()
+  possible_populations(history, Tracing(history, "Aurelissa {epithet}", dated, evidence), 8)
+}
+
+test "a label leaves the populations that its name had covered" {
+  expect populations_for("montana", each(1925, 1995)) == [1]
+  expect populations_for("insularis", 1925) == [2]
+  expect populations_for("montana", 2005) == [1, 2]
+}
+
+test "a name that was out of use, or has no date, covers all that it ever did" {
+  expect populations_for("montana", each(some(1905), some(1970), none)) == [1, 2]
+}
+
+test "an older book's meaning counts, though it isn't allowed for" {
+  expect populations_for("insularis", 1995) == [1, 2]
+}
+
+test "evidence narrows the populations" {
+  expect populations_for("montana", 2005, [:region(:mountains)]) == [1]
+  expect populations_for("montana", 2005, [:color(:blue)]) == [2]
+}
+
+test "if no population agrees with both the label and the evidence, none is ruled out" {
+  expect populations_for("montana", 2005, [:region(:mountains), :color(:blue)]) == [1, 2]
+  expect populations_for("montana", 1925, [:color(:blue)]) == [1, 2]
+}
+
+test "a beetle is filed by a revision from that revision's own year" {
+  expect [1919, 1920, 1949, 1950, 2027].map(year => filing_in(sample_history(), [1], year).species)
+    == [[0], [3], [3], [5], [6]]
+}
+
+test "a filing has each species that the populations were in, once and alphabetically" {
+  history = sample_history()
+  expect filing_in(history, [1, 2], 1900) == Filing { species: [], may_be_undescribed: true }
+  expect filing_in(history, [1, 2], 1909) == Filing { species: [0], may_be_undescribed: true }
+  expect filing_in(history, [1, 2], 1910) == Filing { species: [1, 0] }
+  expect filing_in(history, [1, 2], 1950) == Filing { species: [5] }
+}
