@@ -1,6 +1,7 @@
 // Traces a label through the catalog, and puts the result into words. Asterisks mark the italics.
 import ../rules/differences { can_be_narrowed }
 import ../rules/features { Feature }
+import ../rules/filing { Filing }
 import ../rules/label { Label, read_year }
 import ../rules/reading { read_and_trace }
 import ../rules/tracing { Tracing }
@@ -88,6 +89,14 @@ pub fn filing(traced: Tracing, year: Int) -> Text {
   } else {
     "{filed}."
   }
+}
+
+// Heads an entry in the drawer's tally.
+pub fn filed_under(filed: Filing) -> Text {
+  if filed.species.is_empty() { return "Not yet described" }
+  var names = filed.species.map(id => "*{binomial_of(id)}*")
+  if filed.may_be_undescribed { names.push("not yet described") }
+  in_words(names, conjunction: "or")
 }
 
 // Joins a label's parts, and leaves out any that are blank.

@@ -1,7 +1,7 @@
 // The proofs begin at a row's label. This begins at the pasted line, and goes by the plain model.
 import ../rules/drawer { Drawer }
 import ../rules/features { Feature, Region }
-import ../rules/survey { State, tally }
+import ../rules/survey { State, ready_specimens, tally }
 import ./fauna { binomial_of, binomials, concept_of, fauna }
 import ./plain_trace { Trail, plain_trail }
 
@@ -36,6 +36,7 @@ test "a drawer of every name has the plain model's states and species, and its t
   }
 
   expect Set.of(entries.map(entry => entry.state())).size == 4
-  expect tally(fauna.history, entries).map(pile => binomial_of(pile.species))
+  piles = tally(fauna.history, ready_specimens(fauna.history, entries), 2027)
+  expect piles.map(pile => pile.filing.species.map(binomial_of).join(" or "))
     == ready.keys().sorted()
 }

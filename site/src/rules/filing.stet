@@ -36,7 +36,17 @@ pub fn filing_in(history: History, populations: [Int], year: Int) -> Filing {
   Filing {
     species: Set.of(holders.filter_map(holder => holder))
       .keys()
-      .sorted_by(id => (history.concepts[id].name.binomial(), id)),
+      .sorted_by(id => alphabetical(history, id)),
     may_be_undescribed: holders.has(none),
   }
+}
+
+// Filings go alphabetically, and the one with no name goes last.
+pub fn Filing.order(self, history: History) -> (Bool, List<(Text, Int)>, Bool) {
+  (@species.is_empty(), @species.map(id => alphabetical(history, id)), @may_be_undescribed)
+}
+
+// Two species may have the same name, so the id breaks a tie.
+fn alphabetical(history: History, id: Int) -> (Text, Int) {
+  (history.concepts[id].name.binomial(), id)
 }

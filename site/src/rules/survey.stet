@@ -2,6 +2,7 @@
 import ./differences { open_questions }
 import ./drawer { Row }
 import ./features { Facet }
+import ./filing { Filing, filing_in, possible_populations }
 import ./history { History }
 import ./label { read_name, read_year }
 import ./reading { read_and_trace }
@@ -108,31 +109,45 @@ pub proof fn named_species_is_the_true_one(
   }
 }
 
-// The numbers of the Ready specimens that are filed under one species.
-pub data Pile { species: Int, numbers: List<Text> }
+// A Ready row, with the populations that its beetle could be from. No year changes those.
+pub data Specimen { number: Text, populations: List<Int> }
 
-pub fn tally(history: History, entries: [TracedRow]) -> List<Pile> {
-  claim result.all_distinct(pile => pile.species)
-  claim every id: Int {
-    (any pile in result { pile.species == id }) == any entry in entries { entry.species() == id }
-  }
-
-  claim every pile in result { pile.numbers == numbers_of(entries, pile.species) }
-
-  Set.of(entries.filter_map(entry => entry.species()))
-    .keys()
-    .map(species => Pile { species, numbers: numbers_of(entries, species) })
-    .sorted_by(pile => history.concepts[pile.species].name.binomial())
+pub fn ready_specimens(history: History, entries: [TracedRow]) -> List<Specimen> {
+  entries.filter_map(entry => entry.specimen(history))
 }
 
-fn numbers_of(entries: [TracedRow], species: Int) -> List<Text> {
-  claim every number: Text {
-    result.has(number) == any entry in entries {
-      entry.species() == species and entry.row.pasted.number == number
-    }
+fn TracedRow.specimen(self, history: History) -> Specimen? {
+  Specimen {
+    number: @row.pasted.number,
+    populations: possible_populations(history, try @traced, try @species()),
+  }
+}
+
+// The numbers of the Ready specimens that are filed alike.
+pub data Pile { filing: Filing, numbers: List<Text> }
+
+pub fn tally(history: History, specimens: [Specimen], year: Int) -> List<Pile> {
+  claim result.all_distinct(pile => pile.filing)
+  claim every filing: Filing {
+    (any pile in result { pile.filing == filing })
+      == any specimen in specimens { filing_in(history, specimen.populations, year) == filing }
   }
 
-  entries.filter(entry => entry.species() == species).map(entry => entry.row.pasted.number)
+  claim every pile in result {
+    pile.numbers == specimens
+      .filter(specimen => filing_in(history, specimen.populations, year) == pile.filing)
+      .map(specimen => specimen.number)
+  }
+
+  var numbers_by_filing = Map<Filing, List<Text>>()
+  for specimen in specimens {
+    filing = filing_in(history, specimen.populations, year)
+    numbers_by_filing.get_or_insert(filing, []).push(specimen.number)
+  }
+
+  numbers_by_filing
+    .map((filing, numbers) => Pile { filing, numbers })
+    .sorted_by(pile => pile.filing.order(history))
 }
 
 // Returns the position of the next row after `open` that isn't Ready, wrapping around.

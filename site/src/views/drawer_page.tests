@@ -50,7 +50,7 @@ test "each pasted line is traced, whether it has bars or tabs, and is kept throu
   expect rows(tab) == seven_rows and tab.texts(css("h1")) == ["7 specimens"]
 }
 
-test "the slider and the filters change nothing in the drawer, and survive the visit" {
+test "the slider and the filters change none of the drawer's rows, and survive the visit" {
   set_time_limit(2m)
   tab = open_tab("/?year=1910&only=red")
   tab.click("Drawer")

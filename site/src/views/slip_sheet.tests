@@ -3,7 +3,7 @@ import ./drawer_page { open_drawer, seven }
 
 with test_tabs
 
-fn slips_on(tab: BrowserTab) -> List<Text> {
+pub fn slips_on(tab: BrowserTab) -> List<Text> {
   tab.texts(css(".slips li > *")).chunks(4).map(lines => lines.join(" | "))
 }
 
