@@ -92,11 +92,22 @@ pub fn filing(traced: Tracing, year: Int) -> Text {
 }
 
 // Heads an entry in the drawer's tally.
-pub fn filed_under(filed: Filing) -> Text {
+pub fn filed_under(filed: Filing, year: Int) -> Text {
   if filed.species.is_empty() { return "Not yet described" }
-  var names = filed.species.map(id => "*{binomial_of(id)}*")
+  var names = filed.species.map(id => distinct_name(id, year))
   if filed.may_be_undescribed { names.push("not yet described") }
   in_words(names, conjunction: "or")
+}
+
+// If two species had one name in the year, a cabinet has a tray for each, so the author is given.
+fn distinct_name(id: Int, year: Int) -> Text {
+  name = concept_of(id).name
+  bearers = fauna.history.concepts.count(
+    other => other.name.genus == name.genus
+      and other.name.epithet == name.epithet
+      and other.is_accepted_in(year)
+  )
+  if bearers > 1 { "*{name.binomial()}* {name.citation()}" } else { "*{name.binomial()}*" }
 }
 
 // Joins a label's parts, and leaves out any that are blank.

@@ -25,7 +25,9 @@ pub view Refiling() {
     </p>
     <ul class="piles">
       for pile in @piles key pile.filing {
-        <li><b><Prose text={filed_under(pile.filing)}/></b> " {pile.numbers.join(", ")}"</li>
+        <li>
+          <b><Prose text={filed_under(pile.filing, place.year)}/></b> " {pile.numbers.join(", ")}"
+        </li>
       }
     </ul>
   </section>

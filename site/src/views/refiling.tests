@@ -156,3 +156,19 @@ test "a specimen that could have had either of two names is listed once, with bo
   expect piles_in(tab, 1910)
     == ["Cornavia rex K3", "Cornavia rex or not yet described K1", "Not yet described K2"]
 }
+
+test "two species that shared a name keep an entry each, with their authors" {
+  set_time_limit(2m)
+  tab = open_drawer(
+    "N1 | Filivora lucerna | 2000\nN2 | Noctivella obscura | 1920\nN3 | Filivora marchettii | 2000"
+  )
+  senior = "Noctivella obscura Thorne, 1906 N2"
+  junior = "Noctivella obscura Marchetti, 1930 N1, N3"
+  expect piles_in(tab, 1929) == ["Noctivella obscura N2", "Not yet described N1, N3"]
+  expect piles_in(tab, 1930) == [senior, junior] and piles_in(tab, 1956) == [senior, junior]
+  expect piles_in(tab, 1957) == ["Noctivella marchettii N1, N3", "Noctivella obscura N2"]
+
+  // The cabinet has both trays, even if this drawer has specimens for only one.
+  tab.click("Remove N2")
+  expect piles_in(tab, 1948) == [junior]
+}
