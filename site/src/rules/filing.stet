@@ -41,6 +41,10 @@ pub fn filing_in(history: History, populations: [Int], year: Int) -> Filing {
   }
 }
 
+pub fn Filing.is_in_doubt(self) -> Bool {
+  @species.size > 1 or (@species.size == 1 and @may_be_undescribed)
+}
+
 // Filings go alphabetically, and the one with no name goes last.
 pub fn Filing.order(self, history: History) -> (Bool, List<(Text, Int)>, Bool) {
   (@species.is_empty(), @species.map(id => alphabetical(history, id)), @may_be_undescribed)

@@ -23,6 +23,12 @@ pub view Refiling() {
         "The Ready specimens, under today’s names."
       }
     </p>
+    if @piles.any(pile => pile.filing.is_in_doubt()) {
+      <p class="legend">
+        "An entry with “or” is for a species whose forms were kept apart in {place.year}. Opening a "
+        "specimen’s row, and giving its locality or traits, may tell which form it is."
+      </p>
+    }
     <ul class="piles">
       for pile in @piles key pile.filing {
         <li>

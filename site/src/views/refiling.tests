@@ -157,6 +157,23 @@ test "a specimen that could have had either of two names is listed once, with bo
     == ["Cornavia rex K3", "Cornavia rex or not yet described K1", "Not yet described K2"]
 }
 
+test "the tally says how to narrow an entry that's in doubt, and evidence does" {
+  set_time_limit(2m)
+  tab = open_drawer(kings)
+  for year in [1910, 1948] {
+    tab.type("Year", "{year}")
+    expect legend(tab).contains("forms were kept apart in {year}")
+  }
+
+  tab.click("Open K1")
+  tab.type("Head", "Horned")
+  tab.click("Back to the drawer")
+  expect piles(tab) == ["Aurelissa vidua K2", "Cornavia rex K1, K3"]
+  expect legend(tab) == names_of(1948)
+  expect piles_in(tab, 1910) == ["Cornavia rex K1, K3", "Not yet described K2"]
+  expect legend(tab) == names_of(1910)
+}
+
 test "two species that shared a name keep an entry each, with their authors" {
   set_time_limit(2m)
   tab = open_drawer(
