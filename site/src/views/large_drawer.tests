@@ -1,7 +1,7 @@
 import csv
 import test_tabs { css, open_tab }
 import ../fauna/fauna { binomials }
-import ./drawer_page { add, numbers }
+import ./drawer_page { add, numbers, piles }
 
 with test_tabs
 
@@ -40,4 +40,20 @@ test "a thousand rows are listed a page at a time, and can be settled and taken 
   tab.click("Print slips")
   expect tab.texts(css(".slips b"))
     == lines.filter(cells => cells[8] == "Ready").map(cells => cells[0])
+}
+
+test "a thousand rows' tally has each Ready one once, wherever the slider is" {
+  set_time_limit(3m)
+  tab = open_tab("/?page=drawer")
+  add(tab, thousand)
+  tab.click("Download CSV")
+  lines = csv.rows(tab.downloads()[0].text(), ',')
+  ready = lines.filter(cells => cells[8] == "Ready").map(cells => cells[0])
+  expect ready.size > 300
+  for year in ["1901", "1930", "1948", "1983", "2027"] {
+    tab.type("Year", year)
+    words = piles(tab).join(" ").replace(",", "")
+    expect words.words().list().filter(word => word.starts_with("MZ-")).sorted().join(" ")
+      == ready.sorted().join(" ")
+  }
 }

@@ -1,0 +1,112 @@
+// Tallies large drawers by the real catalog, from the pasted line to the words of each heading.
+import ../rules/drawer { Drawer }
+import ../rules/facets { listing }
+import ../rules/features { Feature, Region }
+import ../rules/survey { ready_specimens, tally }
+import ./fauna { binomial_of, binomials, concept_of, fauna }
+import ./findings { filed_under }
+import ./literature { Work }
+import ./plain_trace { plain_trail }
+import ./traced_drawer { trace_rows }
+
+// The catalog changes only in a monograph's year.
+const years: List<Int> = Work.all.map(work => work.year) + [1947, 2027]
+
+// For each of those years, this returns each entry's heading and numbers.
+fn tallies(lines: [Text]) -> List<List<(Text, List<Text>)>> {
+  var drawer = Drawer()
+  expect drawer.add_lines(lines.join("\n")).is_empty()
+  specimens = ready_specimens(fauna.history, trace_rows(drawer.rows).entries)
+  years.map(
+    year => tally(fauna.history, specimens, year)
+      .map(pile => (filed_under(pile.filing, year).replace("*", ""), pile.numbers))
+  )
+}
+
+// Has the name that the catalog of a year gives each population that it knows of.
+fn catalog_names(year: Int) -> Map<Int, Text> {
+  var names = Map<Int, Text>()
+  for id in listing(fauna.history, year, []) {
+    is_shared = binomial_of(id) == "Noctivella obscura" and 1930 <= year <= 1956
+    author = if is_shared { " {concept_of(id).name.citation()}" } else { "" }
+    for population in concept_of(id).populations { names[population] = binomial_of(id) + author }
+  }
+
+  names
+}
+
+// Returns the forms that a specimen could be, or none if it isn't Ready.
+fn plain_forms(name: Str, dated: Int?, clues: [Feature]) -> List<Int>? {
+  trail = plain_trail(name, dated, clues)
+  [today] = trail.possible else return none
+  if not trail.cautioned.is_empty() { return none }
+  if clues.any(clue => not concept_of(today).features.has(clue)) { return none }
+  meant = plain_trail(name, dated, clues, allows_older_books: true).pinned
+  lacking =
+    fauna.history.concepts.filter(concept => clues.any(clue => not concept.features.has(clue)))
+  left = concept_of(today).populations.filter(
+    form => meant.any(id => concept_of(id).populations.has(form))
+      and not lacking.any(concept => concept.populations.has(form))
+  )
+  if left.is_empty() { concept_of(today).populations } else { left }
+}
+
+fn plain_heading(forms: [Int], names: Map<Int, Text>) -> Text {
+  var parts = Set.of(forms.filter_map(form => names.get(form))).keys().sorted()
+  if parts.is_empty() { return "Not yet described" }
+  if forms.any(form => not names.has(form)) { parts.push("not yet described") }
+  last = parts.pop() else panic("there's at least one part")
+  if parts.is_empty() { last } else { "{parts.join(", ")} or {last}" }
+}
+
+fn first_name(heading: Str) -> Text { heading.cut(',').0.words().list()[..2].join(" ") }
+
+test "a drawer of every name is tallied as the plain model does it, by every book" {
+  set_time_limit(2m)
+  dated = each(1925, 1960, 2027)
+  var lines = List<Text>(), ready = List<(Text, List<Int>)>()
+  for at, name in binomials {
+    region = Region.all.get(at % (2 * Region.all.size))
+    lines.push("{at}|{name}|{dated}|{region?.label else ""}")
+    clues: List<Feature> = if region is some(place) { [:region(place)] } else { [] }
+    if plain_forms(name, dated, clues) is some(forms) { ready.push(("{at}", forms)) }
+  }
+
+  for at, entries in tallies(lines) {
+    names = catalog_names(years[at])
+    var wanted = Map<Text, List<Text>>()
+    for (number, forms) in ready {
+      wanted.get_or_insert(plain_heading(forms, names), []).push(number)
+    }
+
+    expect entries.sorted() == wanted.map((heading, numbers) => (heading, numbers)).sorted()
+    expect entries.flat_map(entry => entry.1).sorted() == ready.map(row => row.0).sorted()
+    order = entries.map(((heading, _)) => (heading == "Not yet described", first_name(heading)))
+    expect order == order.sorted()
+  }
+}
+
+test "no real specimen is sent only to trays that aren't its own, whichever book named it" {
+  set_time_limit(2m)
+  (is_recent, has_locality) = (each(false, true), each(false, true))
+  var lines = List<Text>(), truth = Map<Text, Int>()
+  for id, concept in fauna.history.concepts {
+    for population in concept.populations {
+      date = if is_recent { 2027 } else { concept.from }
+      locality = if has_locality { fauna.populations[population].regions[0].label } else { "" }
+      lines.push("{id}-{population}|{binomial_of(id)}|{date}|{locality}")
+      truth["{id}-{population}"] = population
+    }
+  }
+
+  for at, entries in tallies(lines) {
+    names = catalog_names(years[at])
+    expect entries.sum(entry => entry.1.size) > 300
+    for (heading, numbers) in entries {
+      for number in numbers {
+        tray = names.get(truth[number]) else "Not yet described"
+        expect heading.lower_ascii().contains(tray.lower_ascii())
+      }
+    }
+  }
+}
