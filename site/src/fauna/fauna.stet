@@ -1,7 +1,7 @@
 // The catalog's contents. They're worked out when the page is built, and an unsound history stops
 // the build.
 import ../rules/features { Feature, features_of }
-import ../rules/history { Concept, History }
+import ../rules/history { Concept, History, holder_among }
 import ../rules/traits { Traits }
 import ./chronicle { Chronicle, Population, Revision }
 import ./invention { invent_species }
@@ -36,7 +36,9 @@ pub fn binomial_of(id: Int) -> Text { concept_of(id).name.binomial() }
 // Returns the population that a concept's name was coined for.
 pub fn name_bearer(id: Int) -> read Population { fauna.populations[fauna.name_bearers[id]] }
 
-pub fn holder_in(population: Int, year: Int) -> Int? { fauna.history.holder_in(population, year) }
+pub fn holder_in(population: Int, year: Int) -> Int? {
+  holder_among(fauna.history.concepts, population, year)
+}
 
 // A population that no survey happened to find has no page.
 pub fn population_named(epithet: Str) -> Int? {

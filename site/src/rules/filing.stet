@@ -1,11 +1,23 @@
 // Works out what a settled specimen's beetle was called in some year. Today's species isn't enough
 // to go by, since it may join populations that an older book kept apart.
-import ./history { History }
+import ./features { Feature }
+import ./history { History, holder_among, holder_is_the_accepted_one }
+import ./trace { has_no_repeats }
 import ./tracing { Tracing }
-import ./verdict { mismatches }
+import ./verdict { fits, mismatches }
 
 // Returns those of a species' populations that a specimen could be from.
 pub fn possible_populations(history: History, traced: Tracing, species: Int) -> List<Int> {
+  spec held = history.concepts[species].populations
+  require 0 <= species < history.concepts.size
+  claim not result.is_empty()
+  claim every population: Int {
+    result.has(population)
+      == (held.has(population)
+        and (agrees_with(history, traced, population)
+          or every other in held { not agrees_with(history, traced, other) }))
+  }
+
   all = history.concepts[species].populations
   if all.size == 1 { return all }
   agreeing = all.filter(population => agrees_with(history, traced, population))
@@ -15,6 +27,10 @@ pub fn possible_populations(history: History, traced: Tracing, species: Int) -> 
 // An older book counts even if it isn't allowed for. It raises no caution when it leads to the same
 // species today, but it may have meant another of that species' populations.
 fn agrees_with(history: History, traced: Tracing, population: Int) -> Bool {
+  claim result
+    == (could_be_meant(history, traced, population)
+      and is_true_of(history, traced.evidence, population))
+
   var is_named = false
   for id, concept in history.concepts {
     if not concept.populations.has(population) { continue }
@@ -28,11 +44,38 @@ fn agrees_with(history: History, traced: Tracing, population: Int) -> Bool {
   is_named
 }
 
+// The label pins a species that held the population, or a book that was out gave one that name.
+spec fn could_be_meant(history: History, traced: Tracing, population: Int) -> Bool {
+  any id, concept in history.concepts {
+    concept.populations.has(population)
+      and (traced.starts.has(id)
+        or (concept.name.binomial() == traced.binomial
+          and traced.dated is some(year)
+          and concept.from <= year))
+  }
+}
+
+// What's true of a population is true of each species that it has belonged to.
+pub spec fn is_true_of(history: History, evidence: [Feature], population: Int) -> Bool {
+  every concept in history.concepts {
+    if concept.populations.has(population) { fits(concept, evidence) }
+  }
+}
+
 // The species that a beetle could have been in some year, alphabetically. There's usually just one.
 pub data Filing { species: List<Int>, may_be_undescribed: Bool = false }
 
 pub fn filing_in(history: History, populations: [Int], year: Int) -> Filing {
-  holders = populations.map(population => history.holder_in(population, year))
+  claim has_no_repeats(result.species)
+  claim every id: Int {
+    result.species.has(id)
+      == any population in populations { holder_among(history.concepts, population, year) == id }
+  }
+
+  claim result.may_be_undescribed
+    == any population in populations { holder_among(history.concepts, population, year) is none }
+
+  holders = populations.map(population => holder_among(history.concepts, population, year))
   Filing {
     species: Set.of(holders.filter_map(holder => holder))
       .keys()
@@ -53,4 +96,24 @@ pub fn Filing.order(self, history: History) -> (Bool, List<(Text, Int)>, Bool) {
 // Two species may have the same name, so the id breaks a tie.
 fn alphabetical(history: History, id: Int) -> (Text, Int) {
   (history.concepts[id].name.binomial(), id)
+}
+
+// Populations that were one species are filed under that alone. So their specimens share an entry,
+// and in today's year a specimen is filed under the species that it's settled as.
+pub proof fn one_species_is_one_filing(
+  history: History,
+  populations: [Int],
+  year: Int,
+  species: Int,
+) {
+  require 0 <= species < history.concepts.size and history.concepts[species].is_accepted_in(year)
+  require not populations.is_empty()
+  require every population in populations { history.concepts[species].populations.has(population) }
+  claim filing_in(history, populations, year) == Filing { species: [species] }
+
+  prove every population in populations {
+    holder_among(history.concepts, population, year) == species
+  } by {
+    holder_is_the_accepted_one(history, population, year, species)
+  }
 }

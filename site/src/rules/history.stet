@@ -77,8 +77,8 @@ pub fn History.concepts_of(self, ids: [Int]) -> List<Concept> {
 }
 
 // Returns the species that a population belonged to in a year, unless it was still unknown.
-pub fn History.holder_in(self, population: Int, year: Int) -> Int? {
-  @concepts.find_where(
+pub fn holder_among(concepts: [Concept], population: Int, year: Int) -> Int? {
+  concepts.find_where(
     concept => concept.is_accepted_in(year) and concept.populations.has(population)
   )
 }
@@ -145,5 +145,21 @@ pub proof fn follows_population(history: History, start: Int, end: Int, populati
       parent => start <= parent < end and history.concepts[parent].populations.has(population)
     )
     if holder is some(parent) { follows_population(history, start, parent, population) }
+  }
+}
+
+// A population's holder is whichever species was accepted in the year and held it, since no two
+// did.
+pub proof fn holder_is_the_accepted_one(history: History, population: Int, year: Int, id: Int) {
+  require 0 <= id < history.concepts.size
+  claim (holder_among(history.concepts, population, year) == id)
+    == (history.concepts[id].is_accepted_in(year)
+      and history.concepts[id].populations.has(population))
+
+  if holder_among(history.concepts, population, year) is some(first)
+      and first < id
+      and history.concepts[id].populations.has(population) {
+    follows_population(history, first, id, population)
+    ends_before_successors(history, first, id)
   }
 }

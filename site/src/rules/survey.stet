@@ -2,8 +2,8 @@
 import ./differences { open_questions }
 import ./drawer { Row }
 import ./features { Facet }
-import ./filing { Filing, filing_in, possible_populations }
-import ./history { History }
+import ./filing { Filing, filing_in, is_true_of, one_species_is_one_filing, possible_populations }
+import ./history { History, holder_among }
 import ./label { read_name, read_year }
 import ./reading { read_and_trace }
 import ./tracing { Tracing, true_species_is_never_hidden }
@@ -113,10 +113,18 @@ pub proof fn named_species_is_the_true_one(
 pub data Specimen { number: Text, populations: List<Int> }
 
 pub fn ready_specimens(history: History, entries: [TracedRow]) -> List<Specimen> {
+  claim result.map(specimen => specimen.number)
+    == in_state(entries, :ready).map(entry => entry.row.pasted.number)
+  claim every specimen: Specimen {
+    result.has(specimen) == any entry in entries { entry.specimen(history) == specimen }
+  }
+
   entries.filter_map(entry => entry.specimen(history))
 }
 
 fn TracedRow.specimen(self, history: History) -> Specimen? {
+  claim (result is none) == (@state() != :ready)
+
   Specimen {
     number: @row.pasted.number,
     populations: possible_populations(history, try @traced, try @species()),
@@ -134,20 +142,104 @@ pub fn tally(history: History, specimens: [Specimen], year: Int) -> List<Pile> {
   }
 
   claim every pile in result {
-    pile.numbers == specimens
-      .filter(specimen => filing_in(history, specimen.populations, year) == pile.filing)
-      .map(specimen => specimen.number)
+    pile.numbers
+      == specimens
+        .filter(specimen => filing_in(history, specimen.populations, year) == pile.filing)
+        .map(specimen => specimen.number)
   }
 
-  var numbers_by_filing = Map<Filing, List<Text>>()
-  for specimen in specimens {
+  claim every number: Text {
+    result.sum(pile => pile.numbers.count(other => other == number))
+      == specimens.count(specimen => specimen.number == number)
+  }
+
+  var piles = Map<Filing, Pile>()
+  for at, specimen in specimens {
+    invariant every filing, pile in piles {
+      pile.filing == filing
+        and pile.numbers
+          == specimens[..at]
+            .filter(done => filing_in(history, done.populations, year) == filing)
+            .map(done => done.number)
+    }
+
+    invariant every filing: Filing {
+      piles.has(filing)
+        == any done in specimens[..at] { filing_in(history, done.populations, year) == filing }
+    }
+
+    invariant every number: Text {
+      piles.values().sum(pile => pile.numbers.count(other => other == number))
+        == specimens[..at].count(done => done.number == number)
+    }
+
     filing = filing_in(history, specimen.populations, year)
-    numbers_by_filing.get_or_insert(filing, []).push(specimen.number)
+    piles.get_or_insert(filing, Pile { filing, numbers: [] }).numbers.push(specimen.number)
   }
 
-  numbers_by_filing
-    .map((filing, numbers) => Pile { filing, numbers })
-    .sorted_by(pile => pile.filing.order(history))
+  piles.values().sorted_by(pile => pile.filing.order(history))
+}
+
+// In every year, the tally has each Ready row exactly once, and no other row.
+pub proof fn each_ready_row_is_tallied_once(
+  history: History,
+  entries: [TracedRow],
+  year: Int,
+  number: Text,
+) {
+  claim if ready_specimens(history, entries) returns specimens
+      and tally(history, specimens, year) returns piles {
+    piles.sum(pile => pile.numbers.count(other => other == number))
+      == in_state(entries, :ready).count(entry => entry.row.pasted.number == number)
+  }
+}
+
+// No tally sends a specimen to the wrong tray. Whichever book it was rightly named from, so long as
+// it's truly described, its entry has what its beetle was in the year, even if that's undescribed.
+pub proof fn tally_has_the_true_name(
+  history: History,
+  binomials: [Text],
+  present: Int,
+  row: Row,
+  population: Int,
+  meant: Int,
+  today: Int,
+  year: Int,
+) {
+  spec concepts = history.concepts
+  spec traced = read_and_trace(history, binomials, present, row.label)
+
+  require 0 <= meant < concepts.size and 0 <= today < concepts.size
+  require read_name(row.label.name, binomials) == concepts[meant].name.binomial()
+  require if read_year(row.label.date, present) is some(dated) { concepts[meant].from <= dated }
+  require concepts[meant].populations.has(population)
+  require concepts[today].until is none and concepts[today].populations.has(population)
+  require is_true_of(history, row.label.evidence, population)
+
+  claim if TracedRow { row, traced }.specimen(history) is some(specimen) {
+    filed = filing_in(history, specimen.populations, year)
+    if holder_among(history.concepts, population, year) is some(holder) {
+      filed.species.has(holder)
+    } else {
+      filed.may_be_undescribed
+    }
+  }
+
+  named_species_is_the_true_one(history, binomials, present, row, population, meant, today)
+}
+
+// From the year that a Ready row's species began, the tally gives it just its name today.
+pub proof fn recent_tally_has_todays_name(history: History, entry: TracedRow, year: Int) {
+  require entry.species() is some(id)
+    and 0 <= id < history.concepts.size
+    and history.concepts[id].is_accepted_in(year)
+  claim if entry.specimen(history) is some(specimen) and entry.species() is some(id) {
+    filing_in(history, specimen.populations, year) == Filing { species: [id] }
+  }
+
+  if entry.specimen(history) is some(specimen) and entry.species() is some(id) {
+    one_species_is_one_filing(history, specimen.populations, year, id)
+  }
 }
 
 // Returns the position of the next row after `open` that isn't Ready, wrapping around.
