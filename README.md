@@ -21,7 +21,7 @@ only been tried in Chromium.
   caught, or what it looks like, to settle it. Try *Aurelissa picta* in 1908, and then in 1925,
   when a caution says where an older book would lead.
 - **Work through a drawer.** Paste its labels, settle each in the tracer, and take away a CSV file
-  and printed slips.
+  and printed slips. Drag the year to tally it for a cabinet that follows an older book.
 - **Look up any name** in the index.
 
 The year, the filters and the label are in the address, so they can be bookmarked or shared. The
@@ -108,7 +108,7 @@ the catalog of that year gives its beetle, whether that's before or after the la
 - Specimens that were one species then share an entry. Entries are alphabetical, and their numbers
   are in the drawer's order. Beetles that were still unknown come last, under "Not yet described".
 - Before 2027, it says which year's names it uses, and that the list, the slips and the CSV file use
-  today's.
+  today's. With a thousand rows, a step of the slider takes about 10 to 30 ms.
 - Some of today's species join forms that an older book kept apart, as *Taurella rex* does. A form is
   ruled out if the label's name hadn't covered it in any book by the label's year, or if a species
   that it has belonged to lacks the locality or a trait. If that would leave none, none is ruled out.
@@ -185,8 +185,15 @@ These are proved, of the functions that the page calls, with older books allowed
   exactly one.
 - **A row is never named as one species while it could be another.** If its specimen was rightly
   named from any book that was out by its label's year, and its species has the locality and traits
-  that were given, any name that it gets today is its true one. The tally, the slips and the CSV
-  file's name today have just the Ready rows, under that name, and the tally has a species once.
+  that were given, any name that it gets today is its true one. The slips and the CSV file's name
+  today have just the Ready rows, under that name, and so does the tally in today's year.
+- **In every year, the tally has each Ready row exactly once,** and no other row. Specimens that were
+  surely one species then share an entry, which has that species alone, and has its numbers in the
+  drawer's order.
+- **The tally hides no specimen's true name.** If it was rightly named from any book that was out by
+  its label's year, and its own form has the locality and traits that were given, its entry has the
+  species that it was in the slider's year, or allows that it wasn't yet described. Any other name
+  in the entry is that of a form that isn't ruled out. Wording the entry is only tested.
 - **Working on one row never changes another,** or what was first pasted, and removing one leaves
   the rest in order. A changed name or date keeps the evidence, and turns older books off. "Empty
   the drawer" does nothing without a yes.
@@ -211,7 +218,9 @@ The proofs stop at these, which are only tested:
 | That each species has a page, and what a link that's typed by hand means | Every species' address, and examples |
 | That the chart draws those pins and ribbons, and the highlights are the decisive traits | Each tangle's page is read back as each highlight is entered |
 | That the controls pass on the right values, and the browser keeps the link | The list and its counts beside a plain model, and the address after each way of moving the year |
-| Reading pasted lines and localities, and the tally's alphabetical order | Examples, and a drawer of every name beside the plain model |
+| Reading pasted lines and localities | Examples, and a drawer of every name beside the plain model |
+| The tally's order and headings, and that rows with the same doubt share an entry | A drawer of every name beside a plain model, and every real specimen, in each monograph's year |
+| That the tally follows the slider, and that no row, count, slip or CSV cell does | Examples on the page, one with a thousand rows |
 | That the tracer shows and saves the open row, through Back, reloads and other tabs | Examples on the page, one with three tabs, and one with a thousand rows |
 | Which questions a row lists or a caution adds, and the caution's mention | The rules that pick the questions are proved, and examples read the page back |
 | The CSV file's other cells and its quoting, and that only slips are printed | Generated text that's read back, and examples. Page breaks were only checked by hand |
