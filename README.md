@@ -139,7 +139,11 @@ always shows the row as it's saved, and Back goes to the last screen without und
 
 ## The rules that it keeps
 
-These are proved, of the functions that the page calls, with older books allowed for or not.
+These are proved, with older books allowed for or not. The proofs are about the answers that the page
+works out. Showing, printing and saving those answers is only tested.
+
+A specimen is **rightly named** from a book if its label has the name that the book gave its beetle.
+A **form** is one of the kinds of beetle that a species takes in, which another book may keep apart.
 
 - **An old name leads to all its candidates.** They're exactly those of today's species that some
   chain of revisions reaches. Each is listed once, and there's always at least one. If the specimen
@@ -147,8 +151,8 @@ These are proved, of the functions that the page calls, with older books allowed
   them.
 - **The lit ribbons are the paths that it could have followed.** The pins are just those meanings,
   and the older ones if they're allowed for. A ribbon is lit exactly when it's on a path from a pin
-  to a candidate that isn't ruled out. With no evidence, that's every ribbon within reach. A family
-  of names that has a pin has all that it leads to.
+  to a candidate that isn't ruled out. With no evidence, that's every ribbon within reach. A chart
+  that has a pin has every ribbon that the pin leads to.
 - **An unclear date is traced exactly as no date is.** So it has every candidate that any other date
   would give. Telling which dates are unclear is only tested.
 - **A cited author is followed, and rules nothing out.** If a label cites an author who coined its
@@ -157,9 +161,9 @@ These are proved, of the functions that the page calls, with older books allowed
 - **An ambiguous label stays ambiguous.** It's settled exactly when one candidate fits the locality
   and traits that were given, and no other does. No candidate that fits is dropped. While it's
   ambiguous, at least two are left, and none is counted twice.
-- **A true specimen is never misled.** If it was rightly named by the books of the label's year, and
-  its species has the locality and traits that were given, no other species is the answer, and each
-  name that it has had since is lit.
+- **A true specimen is never settled as another species.** That holds if it was rightly named by the
+  books of the label's year, and its species has the locality and traits that were given. Each name
+  that it has had since is then lit.
 - **An older book hides no species.** If a specimen was rightly named from any book that was out by
   its label's year, and its species has the locality and traits that were given, that species is a
   candidate that isn't ruled out, or is in the caution. The caution has exactly the older-book
@@ -174,26 +178,27 @@ These are proved, of the functions that the page calls, with older books allowed
   the filters, once. A choice's count is the number of species that have it, among those that the
   other facets' filters leave. Ticking a facet's first choice lists just that many.
 - **Synonyms are never counted twice.** No listed species is an older name for another, and no two
-  hold the same population of beetles.
+  take in the same form.
 - **Changing the year changes nothing else.** From any address, the slider's link reads back with
   the new year and the same filters, screen, label, evidence and open row.
-- **A pasted line is never lost.** Each nonblank line becomes one row at the end, or is refused for a
-  flaw that it really has. No flawed line is added, and no number is in the drawer twice. Splitting
-  the text into lines and fields, and recognizing a region, are only tested.
+- **Each pasted line is added or refused.** A nonblank line becomes one row at the end, or is refused
+  for a flaw that it really has. No flawed line is added, and no number is in the drawer twice.
+  Splitting the text into lines and fields, recognizing a region, and keeping refused lines in the
+  box are only tested.
 - **A row's verdict and caution are the tracer's,** for the same label, evidence and setting, even
   when they're remembered from before a change. Its state follows from those, and it counts in
   exactly one.
 - **A row is never named as one species while it could be another.** If its specimen was rightly
   named from any book that was out by its label's year, and its species has the locality and traits
-  that were given, any name that it gets today is its true one. The slips and the CSV file's name
-  today have just the Ready rows, under that name, and so does the tally in today's year.
-- **In every year, the tally has each Ready row exactly once,** and no other row. Specimens that were
-  surely one species then share an entry, which has that species alone, and has its numbers in the
-  drawer's order.
-- **The tally hides no specimen's true name.** If it was rightly named from any book that was out by
-  its label's year, and its own form has the locality and traits that were given, its entry has the
-  species that it was in the slider's year, or allows that it wasn't yet described. Any other name
-  in the entry is that of a form that isn't ruled out. Wording the entry is only tested.
+  that were given, any name that it gets today is its true one. The slips, the CSV file and the
+  tally of 2027 are all given that name, and only for Ready rows.
+- **In every year, the tally has each Ready row exactly once,** and no other row. Rows whose possible
+  forms were all one species that year share an entry, which has that species alone. An entry's
+  numbers are in the drawer's order.
+- **The tally hides no specimen's true name.** Its entry has the species that it was in the slider's
+  year, or allows that it wasn't yet described. That holds if it was rightly named from any book that
+  was out by its label's year, and its own form has the locality and traits that were given. That
+  the row's label and evidence narrow the entry, so that it has no needless "or", is only tested.
 - **Working on one row never changes another,** or what was first pasted, and removing one leaves
   the rest in order. A changed name or date keeps the evidence, and turns older books off. "Empty
   the drawer" does nothing without a yes.
@@ -210,20 +215,21 @@ The proofs stop at these, which are only tested:
 |-|-|
 | Reading a typed name, author and date | Every published name and citation, every span of years, and generated doubts |
 | Suggesting a name | Three abbreviations of every name, and examples |
-| Where a specimen would have been filed | Every real specimen, in each monograph's year |
+| The tracer's line on where a specimen "would have been filed" | Every real specimen, in each monograph's year, but none that was named from an older book. For those it can be wrong, as REVIEWS.md shows, so go by the tally |
 | The caution's words, and turning older books on and off | Every real specimen, named from each book in every later era, and examples on the page |
-| That a revision loses no population | Every revision in the catalog |
-| That the invented species get the right names, ranges and traits | Each species' features beside its populations', and examples of naming |
+| That a revision loses no form | Every revision in the catalog |
+| That the invented species get the right names, ranges and traits | Each species' features beside its forms', and examples of naming |
 | That the proved functions are given the real catalog, and the index of names | Every name beside a plain model, in the years around each revision |
 | That each species has a page, and what a link that's typed by hand means | Every species' address, and examples |
 | That the chart draws those pins and ribbons, and the highlights are the decisive traits | Each tangle's page is read back as each highlight is entered |
 | That the controls pass on the right values, and the browser keeps the link | The list and its counts beside a plain model, and the address after each way of moving the year |
 | Reading pasted lines and localities | Examples, and a drawer of every name beside the plain model |
-| The tally's order and headings, and that rows with the same doubt share an entry | A drawer of every name beside a plain model, and every real specimen, in each monograph's year |
+| The tally's order and headings, that evidence narrows an entry, and that rows with the same doubt share one | A drawer of every name beside a plain model, and every real specimen, in each monograph's year |
 | That the tally follows the slider, and that no row, count, slip or CSV cell does | Examples on the page, one with a thousand rows |
+| That pasted rows are saved, and that the page says so if they can't be | Examples on the page, with reloads, full storage and an unreadable drawer |
 | That the tracer shows and saves the open row, through Back, reloads and other tabs | Examples on the page, one with three tabs, and one with a thousand rows |
 | Which questions a row lists or a caution adds, and the caution's mention | The rules that pick the questions are proved, and examples read the page back |
-| The CSV file's other cells and its quoting, and that only slips are printed | Generated text that's read back, and examples. Page breaks were only checked by hand |
+| That the CSV file has every row, its other cells and its quoting, the words on a slip, and that only slips are printed | Generated text that's read back, and examples. Page breaks were only checked by hand |
 | All else that's drawn or worded, and which facet each trait is in | Examples, and random use |
 
 ## Where the brief is silent
