@@ -189,3 +189,51 @@ test "two species that shared a name keep an entry each, with their authors" {
   tab.click("Remove N2")
   expect piles_in(tab, 1948) == [junior]
 }
+
+fn line_in(tab: BrowserTab, year: Int) -> Text {
+  tab.type("Year", "{year}")
+  tab.texts(css(".filing")).join(" ")
+}
+
+fn filed(year: Int, names: Str) -> Text { "In {year}, it would have been filed under {names}." }
+
+const older_labels = """
+  O1 | Ocellina argus | 1940 | Great Wood
+  O2 | Aurelissa devia | 1923
+  O3 | Aurelissa fumosa | 2000
+  """
+
+test "the tracer gives a Ready label the tally's tray, whether or not it's in the drawer" {
+  set_time_limit(2m)
+  tab = open_drawer(older_labels)
+  argus = "Ocellina+argus&date=1940&seen=great-wood"
+  for (number, label, year, tray) in [
+    ("O1", argus, 1948, "Ocellina pavonina"),
+    ("O1", argus, 1930, "Ocellina argus"),
+    ("O2", "Aurelissa+devia&date=1923", 1930, "Aurelissa devia or Aurelissa spinifrons"),
+    ("O3", "Aurelissa+fumosa&date=2000", 1948, "Aurelissa insularis"),
+    ("O3", "Aurelissa+fumosa&date=2000", 1910, "Not yet described"),
+  ] {
+    line = if year == 1910 { "In 1910, it was not yet described." } else { filed(year, tray) }
+    tab.visit("/?page=drawer")
+    expect piles_in(tab, year).has("{tray} {number}")
+    tab.click("Open {number}")
+    expect line_in(tab, year) == line
+    tab.visit("/?page=trace&name={label}")
+    expect line_in(tab, year) == line
+  }
+}
+
+test "the tracer gives the trays of a label's possible and cautioned species together" {
+  set_time_limit(2m)
+  picta = "/?page={each("trace", "fumosa")}&name=Aurelissa+picta"
+  tab = open_tab("{picta}&date=1925&seen=great-wood")
+  expect tab.is_visible("Today it is Chrysalba picta")
+  expect tab.has_text(css(".caution"), "Aurelissa montana")
+  for label in ["date=1925&seen=great-wood", "date=1908"] {
+    tab.visit("{picta}&{label}")
+    expect line_in(tab, 1930) == filed(1930, "Aurelissa montana or Aurelissa picta")
+    expect line_in(tab, 1948) == filed(1948, "Aurelissa insularis or Chrysalba picta")
+    expect line_in(tab, 1910) == filed(1910, "Aurelissa picta")
+  }
+}
