@@ -1,10 +1,12 @@
-// Tallies large drawers by the real catalog, from the pasted line to the words of each heading.
+// Tallies large drawers by the real catalog, from the pasted line to the words of each heading. The
+// tracer's line on where a specimen would have been filed is held to the same model.
 import ../rules/drawer { Drawer }
 import ../rules/facets { listing }
-import ../rules/features { Feature, Region }
+import ../rules/features { Feature, Region, features_of }
+import ../rules/label { Label }
 import ../rules/survey { ready_specimens, tally }
 import ./fauna { binomial_of, binomials, concept_of, fauna }
-import ./findings { filed_under }
+import ./findings { filed_under, filing, trace_label }
 import ./literature { Work }
 import ./plain_trace { plain_trail }
 import ./traced_drawer { trace_rows }
@@ -35,20 +37,25 @@ fn catalog_names(year: Int) -> Map<Int, Text> {
   names
 }
 
-// Returns the forms that a specimen could be, or none if it isn't Ready.
-fn plain_forms(name: Str, dated: Int?, clues: [Feature]) -> List<Int>? {
+fn is_plainly_ready(name: Str, dated: Int?, clues: [Feature]) -> Bool {
   trail = plain_trail(name, dated, clues)
-  [today] = trail.possible else return none
-  if not trail.cautioned.is_empty() { return none }
-  if clues.any(clue => not concept_of(today).features.has(clue)) { return none }
+  [today] = trail.possible else return false
+  trail.cautioned.is_empty() and clues.all(clue => concept_of(today).features.has(clue))
+}
+
+// Returns the forms that a specimen could be, of its possible and cautioned species together.
+fn plain_forms(name: Str, dated: Int?, clues: [Feature]) -> List<Int> {
+  trail = plain_trail(name, dated, clues)
+  species = trail.possible + trail.cautioned.map(((id, _)) => id)
+  forms = species.flat_map(id => concept_of(id).populations)
   meant = plain_trail(name, dated, clues, allows_older_books: true).pinned
   lacking =
     fauna.history.concepts.filter(concept => clues.any(clue => not concept.features.has(clue)))
-  left = concept_of(today).populations.filter(
+  left = forms.filter(
     form => meant.any(id => concept_of(id).populations.has(form))
       and not lacking.any(concept => concept.populations.has(form))
   )
-  if left.is_empty() { concept_of(today).populations } else { left }
+  if left.is_empty() { forms } else { left }
 }
 
 fn plain_heading(forms: [Int], names: Map<Int, Text>) -> Text {
@@ -69,7 +76,9 @@ test "a drawer of every name is tallied as the plain model does it, by every boo
     region = Region.all.get(at % (2 * Region.all.size))
     lines.push("{at}|{name}|{dated}|{region?.label else ""}")
     clues: List<Feature> = if region is some(place) { [:region(place)] } else { [] }
-    if plain_forms(name, dated, clues) is some(forms) { ready.push(("{at}", forms)) }
+    if is_plainly_ready(name, dated, clues) {
+      ready.push(("{at}", plain_forms(name, dated, clues)))
+    }
   }
 
   for at, entries in tallies(lines) {
@@ -106,6 +115,63 @@ test "no real specimen is sent only to trays that aren't its own, whichever book
       for number in numbers {
         tray = names.get(truth[number]) else "Not yet described"
         expect heading.lower_ascii().contains(tray.lower_ascii())
+      }
+    }
+  }
+}
+
+const names_by_year: List<Map<Int, Text>> = years.map(year => catalog_names(year))
+
+// For each year, this returns the tracer's line without its italics.
+fn tracers_lines(written: Label) -> List<Text> {
+  traced = trace_label(written) else panic("a published name wasn't read")
+  years.map(year => filing(traced, year).replace("*", ""))
+}
+
+fn plain_line(forms: [Int], at: Int) -> Text {
+  match plain_heading(forms, names_by_year[at]) {
+    "Not yet described" => "In {years[at]}, it was not yet described."
+    heading => "In {years[at]}, it would have been filed under {heading}."
+  }
+}
+
+test "the tracer files every name as the plain model does, whatever its verdict, by every book" {
+  set_time_limit(2m)
+  dated = each(some(1925), some(1960), some(2027), none)
+  date = if dated is some(year) { "{year}" } else { "" }
+  for at, name in binomials {
+    region = Region.all.get(at % (2 * Region.all.size))
+    clues: List<Feature> = if region is some(place) { [:region(place)] } else { [] }
+    forms = plain_forms(name, dated, clues)
+    for allows_older_books in [false, true] {
+      written = Label { name, date, evidence: clues, allows_older_books }
+      for year, line in tracers_lines(written) {
+        expect (written, line) == (written, plain_line(forms, year))
+      }
+    }
+  }
+}
+
+test "the tracer's line has every real specimen's own tray, whichever book named it" {
+  set_time_limit(2m)
+  (era, is_described) = (each("its own", "today", "unknown"), each(false, true))
+  for id, concept in fauna.history.concepts {
+    for population in concept.populations {
+      specimen = fauna.populations[population]
+      clues = features_of(specimen.traits) + [Feature.region(specimen.regions[0])]
+      written = Label {
+        name: binomial_of(id),
+        date: match era {
+          "its own" => "{concept.from}"
+          "today" => "2027"
+          else => ""
+        },
+        evidence: if is_described { clues } else { [] },
+      }
+
+      for at, line in tracers_lines(written) {
+        tray = names_by_year[at].get(population) else "not yet described"
+        expect line.contains(tray)
       }
     }
   }
