@@ -117,6 +117,9 @@ the catalog of that year gives its beetle, whether that's before or after the la
   rex* or not yet described" in 1910. Giving the row more evidence may narrow that.
 - Two species that had the same name in the year keep an entry each, with their authors, as the two
   called *Noctivella obscura* do from 1930 to 1956.
+- Before 2027, the tracer says where a label "would have been filed" by the same rule and in the same
+  words, whether or not it's in the drawer. Unless it's settled with no caution, the rule is applied
+  to the forms of all its possible and cautioned species together.
 
 **Settling.** Opening a row shows it in the tracer. The address has only its number, so the tracer
 always shows the row as it's saved, and Back goes to the last screen without undoing anything.
@@ -215,7 +218,7 @@ The proofs stop at these, which are only tested:
 |-|-|
 | Reading a typed name, author and date | Every published name and citation, every span of years, and generated doubts |
 | Suggesting a name | Three abbreviations of every name, and examples |
-| The tracer's line on where a specimen "would have been filed" | Every real specimen, in each monograph's year, but none that was named from an older book. For those it can be wrong, as REVIEWS.md shows, so go by the tally |
+| The tracer's line on where a specimen "would have been filed" | Every name beside the tally's plain model, and every real specimen, in each monograph's year |
 | The caution's words, and turning older books on and off | Every real specimen, named from each book in every later era, and examples on the page |
 | That a revision loses no form | Every revision in the catalog |
 | That the invented species get the right names, ranges and traits | Each species' features beside its forms', and examples of naming |

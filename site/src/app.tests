@@ -180,7 +180,7 @@ test "a label's date decides which ribbons light up" {
   expect tab.count(css(".pin")) == 1 and tab.count(css(".joint.glow-unlit")) == 1
   tab.type("Year", "1950")
   expect tab.texts(css(".filing"))
-    == ["In 1950, it would have been filed under Chrysalba picta or Aurelissa insularis."]
+    == ["In 1950, it would have been filed under Aurelissa insularis or Chrysalba picta."]
   trace_on(tab, "Aurelissa picta", "1925")
   expect tab.texts(css("h1")) == ["Today it is Chrysalba picta"]
   expect lit_ribbons(tab) == ["picta", "picta"]

@@ -1,7 +1,7 @@
 // Traces a label through the catalog, and puts the result into words. Asterisks mark the italics.
 import ../rules/differences { can_be_narrowed }
 import ../rules/features { Feature }
-import ../rules/filing { Filing }
+import ../rules/filing { Filing, filing_in, possible_populations }
 import ../rules/label { Label, read_year }
 import ../rules/reading { read_and_trace }
 import ../rules/tracing { Tracing }
@@ -76,19 +76,11 @@ pub fn reading(traced: Tracing, date: Str) -> Text {
   }
 }
 
-// Says what the specimen would have been called in a year.
+// Says what the specimen would have been called in a year, in the tally's own words.
 pub fn filing(traced: Tracing, year: Int) -> Text {
-  names = traced.followed
-    .filter(id => concept_of(id).is_accepted_in(year))
-    .map(id => "*{binomial_of(id)}*")
-  if names.is_empty() { return "In {year}, its trail hadn’t begun." }
-  filed =
-    "In {year}, it would have been filed under {in_words(Set.of(names).keys(), conjunction: "or")}"
-  if traced.starts.any(id => traced.followed.has(id) and year < concept_of(id).from) {
-    "{filed}, unless the label has a later meaning, whose trail hadn’t begun."
-  } else {
-    "{filed}."
-  }
+  filed = filing_in(fauna.history, possible_populations(fauna.history, traced), year)
+  if filed.species.is_empty() { return "In {year}, it was not yet described." }
+  "In {year}, it would have been filed under {filed_under(filed, year)}."
 }
 
 // Heads an entry in the drawer's tally.

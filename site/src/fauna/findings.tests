@@ -57,7 +57,7 @@ test "an older meaning isn't counted among those that the name had in the label'
 
 test "a specimen isn't filed anywhere before its name was published" {
   traced = trace_label(Label { name: "Aurelissa vidua" }) else panic("no such name")
-  expect filing(traced, 1916) == "In 1916, its trail hadn’t begun."
+  expect filing(traced, 1916) == "In 1916, it was not yet described."
   expect filing(traced, 1917) == "In 1917, it would have been filed under *Aurelissa vidua*."
 }
 
@@ -178,32 +178,7 @@ test "a specimen isn't said to have been filed by a meaning that its label may n
   written = Label { name: "Aurelissa insularis", evidence: [:markings(:stripes)] }
   traced = trace_label(written) else panic("no such name")
   expect headline(traced) == "Today it is *Aurelissa montana*"
-  expect filing(traced, 1930)
-    == "In 1930, it would have been filed under *Aurelissa insularis*, "
-      + "unless the label has a later meaning, whose trail hadn’t begun."
-}
-
-test "a real specimen's filing has its true name of the year, or says that its trail starts later" {
-  set_time_limit(2m)
-  is_dated = each(false, true)
-  for concept in fauna.history.concepts {
-    for index in concept.populations {
-      written = Label {
-        name: concept.name.binomial(),
-        date: if is_dated { "{concept.from}" } else { "" },
-        evidence: features_of(fauna.populations[index].traits),
-      }
-
-      traced = trace_label(written) else panic("a published name wasn't read")
-      for work in Work.all {
-        said = filing(traced, work.year)
-        is_right = holder_in(index, work.year) is some(id) and said.contains("*{binomial_of(id)}*")
-        is_hedged = said.contains("trail hadn’t begun")
-        expect is_right or (is_hedged and work.year < concept.from)
-        expect not is_hedged or traced.starts.any(id => work.year < concept_of(id).from)
-      }
-    }
-  }
+  expect filing(traced, 1930) == "In 1930, it would have been filed under *Aurelissa montana*."
 }
 
 test "evidence may mix the forms of a variable species" {

@@ -1,24 +1,31 @@
-// Works out what a settled specimen's beetle was called in some year. Today's species isn't enough
-// to go by, since it may join populations that an older book kept apart.
+// Works out what a specimen's beetle was called in some year. Today's species isn't enough to go
+// by, since it may join populations that an older book kept apart.
 import ./features { Feature }
 import ./history { History, holder_among, holder_is_the_accepted_one }
 import ./trace { has_no_repeats }
 import ./tracing { Tracing }
 import ./verdict { fits, mismatches }
 
-// Returns those of a species' populations that a specimen could be from.
-pub fn possible_populations(history: History, traced: Tracing, species: Int) -> List<Int> {
-  spec held = history.concepts[species].populations
-  require 0 <= species < history.concepts.size
-  claim not result.is_empty()
+// Returns the populations that a specimen could be from, of all its possible and cautioned species.
+// The tally and the tracer both go by this.
+pub fn possible_populations(history: History, traced: Tracing) -> List<Int> {
+  populations_left(history, traced, traced.species_in_question())
+}
+
+// Returns those of some species' populations that the label and its evidence don't rule out.
+pub fn populations_left(history: History, traced: Tracing, species: [Int]) -> List<Int> {
+  spec concepts = history.concepts
+  require every id in species { 0 <= id < history.concepts.size }
+  claim result.is_empty() == species.is_empty()
   claim every population: Int {
     result.has(population)
-      == (held.has(population)
-        and (agrees_with(history, traced, population)
-          or every other in held { not agrees_with(history, traced, other) }))
+      == ((any id in species { concepts[id].populations.has(population) })
+        and (agrees_with(history, traced, population) or every id in species {
+          every other in concepts[id].populations { not agrees_with(history, traced, other) }
+        }))
   }
 
-  all = history.concepts[species].populations
+  all = species.flat_map(id => history.concepts[id].populations)
   if all.size == 1 { return all }
   agreeing = all.filter(population => agrees_with(history, traced, population))
   if agreeing.is_empty() { all } else { agreeing }

@@ -19,7 +19,7 @@ fn lumped_history() -> History {
 
 fn populations_for(epithet: Str, dated: Int?, evidence: [Feature] = []) -> List<Int> {
   history = lumped_history()
-  possible_populations(history, Tracing(history, "Aurelissa {epithet}", dated, evidence), 8)
+  populations_left(history, Tracing(history, "Aurelissa {epithet}", dated, evidence), [8])
 }
 
 test "a label leaves the populations that its name had covered" {
@@ -44,6 +44,16 @@ test "evidence narrows the populations" {
 test "if no population agrees with both the label and the evidence, none is ruled out" {
   expect populations_for("montana", 2005, [:region(:mountains), :color(:blue)]) == [1, 2]
   expect populations_for("montana", 1925, [:color(:blue)]) == [1, 2]
+}
+
+test "the species of a label and of its caution are taken together" {
+  history = sample_history()
+  picta = "Aurelissa picta"
+
+  // The name never covered insularis, which stays out though it's all that its species has.
+  expect possible_populations(history, Tracing(history, picta, each(1905, 1925), [])) == [0, 1]
+  expect possible_populations(history, Tracing(history, picta, 1925, [:region(:mountains)])) == [1]
+  expect possible_populations(history, Tracing(history, picta, 1905, [:color(:red)])) == [0, 1, 2]
 }
 
 test "a beetle is filed by a revision from that revision's own year" {

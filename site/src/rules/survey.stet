@@ -125,10 +125,8 @@ pub fn ready_specimens(history: History, entries: [TracedRow]) -> List<Specimen>
 fn TracedRow.specimen(self, history: History) -> Specimen? {
   claim (result is none) == (@state() != :ready)
 
-  Specimen {
-    number: @row.pasted.number,
-    populations: possible_populations(history, try @traced, try @species()),
-  }
+  if @state() != :ready { return none }
+  Specimen { number: @row.pasted.number, populations: possible_populations(history, try @traced) }
 }
 
 // The numbers of the Ready specimens that are filed alike.

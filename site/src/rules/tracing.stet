@@ -95,6 +95,11 @@ pub fn Tracing.meanings_in_use(self, history: History) -> List<Int> {
   @starts.filter(id => was_in_use(history.concepts[id], year))
 }
 
+// Returns the candidates that aren't ruled out, and then the species that the caution names.
+pub fn Tracing.species_in_question(self) -> List<Int> {
+  @outcome.still_possible(@today) + @cautions.map(lead => lead.species)
+}
+
 // A specimen that was rightly labeled, and is truly described, is never sent down the wrong path.
 // Each name that it has had since is lit, and no other species is given as the answer.
 pub proof fn true_path_is_lit(
