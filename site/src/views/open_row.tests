@@ -175,3 +175,32 @@ test "a correction that wasn't entered doesn't follow to the next row, even one 
   tab.click("Next to settle")
   expect heading(tab)[0] == "Specimen B" and tab.value("Date on the label") == "1908"
 }
+
+const both_authors: List<Text> = ["Noctivella obscura Thorne", "Noctivella obscura Marchetti"]
+
+test "a row whose author is abbreviated is offered the name with each author who coined it" {
+  set_time_limit(2m)
+  tab = open_drawer("N2 | Noctivella obscura March., 1930 | 1925")
+  tab.click("Open N2")
+  expect tab.texts(css(".row-bar b")) == ["N2: Unknown name"]
+  expect tab.texts(css(".guesses button")) == both_authors
+  is_thornes = each(false, true)
+  picked = both_authors[if is_thornes { 0 } else { 1 }]
+  if each(true, false) {
+    tab.click(css(".guesses button", text: picked))
+  } else {
+    tab.type("Name on the label", "Noctivella obscura March.")
+    tab.click(css("[role=option]", text: picked))
+  }
+
+  expect tab.value("Name on the label") == picked and tab.value("Date on the label") == "1925"
+  (state, species) = (tab.texts(css(".row-bar b")), tab.texts(css(".candidate h3")))
+  tab.click("Back to the drawer")
+  tab.click("Print slips")
+  if is_thornes {
+    expect state == ["N2: Ready"] and tab.texts(css(".slips i")) == ["Noctivella obscura"]
+  } else {
+    expect state == ["N2: Ambiguous"] and tab.texts(css(".slips i")).is_empty()
+    expect species == ["Noctivella obscura", "Filivora marchettii", "Filivora lucerna"]
+  }
+}

@@ -157,3 +157,25 @@ test "a striped picta that was named from Thorne's book in 1925 is offered its t
   tab = open_tab("/?page=trace&name=Aurelissa+picta&date=1925&seen=great-wood.striped")
   expect tab.has_text(css(".beside-form header"), "Aurelissa montana")
 }
+
+test "the page and the field offer a name with each of its authors, just when that's in doubt" {
+  set_time_limit(2m)
+  both: List<Text> = ["Noctivella obscura Thorne", "Noctivella obscura Marchetti"]
+  cases: List<(Text, List<Text>, Text)> = [
+    ("Noctivella obscura Marcheti", both, both[0]),
+    ("N. obscura March.", both, both[0]),
+    ("Noctivela obscura", ["Noctivella obscura"], "Noctivella obscura"),
+    ("N. obscura Marchetti", ["Noctivella obscura"], both[1]),
+    ("Chrysalba picta Th.", ["Chrysalba picta", "Aurelissa picta"], "Chrysalba picta"),
+  ]
+
+  tab = open_tab("/?page=trace")
+  for (typed, offered, first_entered) in cases {
+    tab.type("Name on the label", typed)
+    expect tab.texts(css("[role=option]")) == offered
+    tab.press("enter")
+    expect tab.texts(css(".guesses a")) == offered
+    tab.click(css(".guesses li:first-child a"))
+    expect tab.value("Name on the label") == first_entered
+  }
+}
