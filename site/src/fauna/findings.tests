@@ -1,6 +1,7 @@
 import ./fauna { holder_in }
 import ../rules/features { Feature, features_of }
-import ../rules/label { read_name, suggestions }
+import ../rules/label { corrected, read_name, suggestions }
+import ../rules/names { Author }
 import ./literature { Work }
 
 // Takes a beetle from each population of a concept, labels it as a collector of the day would
@@ -188,4 +189,69 @@ test "evidence may mix the forms of a variable species" {
 
 test "a date that could be a span, or whose year isn't set off, leaves every candidate" {
   expect could_be("Aurelissa picta", each("1925 July 30", "Aug1925", "1925-")) == four_jewels
+}
+
+// Returns what each suggestion of one name would put in place of the typed text.
+fn picks(typed: Str, binomial: Str) -> List<Text> {
+  suggestions(typed, binomials).filter(name => name == binomial).map(name => corrected(typed, name))
+}
+
+fn authors_of(binomial: Str) -> List<Author> {
+  uses = fauna.history.concepts.filter(concept => concept.name.binomial() == binomial)
+  Set.of(uses.map(concept => concept.name.author)).keys()
+}
+
+// Cuts an author's name short at each letter, and leaves out each letter.
+fn miscopied(author: Str) -> List<Text> {
+  List.filled_by(author.size - 1, at => "{author.first_bytes(at + 1)}.")
+    + List.filled_by(author.size, at => "{author.first_bytes(at)}{author[at + 1..]}")
+}
+
+const ways_to_write: List<Text> = [
+  "GENUS EPITHET", "G. EPITHET", "EPITHET", "EPITHET GENUS", "GENUS EPITHET?", "cf. GENUS EPITHET",
+  "GENUS cf. EPITHET", "GENUSs EPITHET", "Aurelissa EPITHET",
+]
+
+fn written_as(way: Str, binomial: Str) -> Text {
+  [genus, epithet] = binomial.words().list() else panic("a binomial has two words")
+  way.replace("EPITHET", epithet).replace("GENUS", genus).replace("G.", "{genus.first_bytes(1)}.")
+}
+
+test "however its author is miscopied, a label is offered its own sense, and no pick guesses one" {
+  set_time_limit(2m)
+  way = each(ways_to_write)
+  for name in Set.of(fauna.history.concepts.map(concept => concept.name)) {
+    authors = authors_of(name.binomial())
+    if authors.size == 1 { continue }
+    stranger = Author.all.first_where(author => not authors.has(author)) else panic("all coined it")
+    for author in miscopied(name.author.label) + [stranger.label, "Маркетти", "N.", "O."] {
+      for citation in [author, "({author}, {name.year})"] {
+        typed = "{written_as(way, name.binomial())} {citation}"
+        offered = picks(typed, name.binomial())
+        expect (typed, offered) == (typed, authors.map(one => "{name.binomial()} {one.label}"))
+        for date in ["1900", "1925", "1941", "1960"] {
+          pins = offered.flat_map(pick => trace_label(Label { name: pick, date })?.starts else [])
+          expect pins.any(id => concept_of(id).name == name)
+        }
+      }
+    }
+  }
+}
+
+test "a label whose author isn't in doubt is offered its name once, with any author that it cites" {
+  set_time_limit(2m)
+  for binomial in binomials {
+    authors = authors_of(binomial)
+    if authors.size == 1 {
+      expect picks("{binomial} {authors[0].label.first_bytes(2)}.", binomial) == [binomial]
+      continue
+    }
+
+    for typed in ways_to_write.map(way => written_as(way, binomial)) {
+      expect (typed, picks(typed, binomial)) == (typed, [binomial])
+      for author in authors {
+        expect picks("{typed} {author.label}, 1930", binomial) == ["{binomial} {author.label}"]
+      }
+    }
+  }
 }
