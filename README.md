@@ -52,6 +52,18 @@ you can type the year alone if you're sure of it.
 covers, so "after 1925" may show candidates that only an older label could have. And "1985-05" is
 read as May 1985, though it could be twenty years.
 
+## Suggestions
+
+A name that no monograph has gets suggestions, both on the page and in the field's list.
+
+- A suggestion **keeps** the label's date, and any of the catalog's authors who's spelled in full.
+  It **drops** all else in the name's field: an abbreviated or misspelled author, the citation's
+  year, a "cf." or a "?", and a sign for the sex.
+- An abbreviation is never guessed at. If two authors coined a suggested name, and the label has
+  words after the name that give neither in full, it's offered once with each author, and never
+  bare. So "N. obscura March." gets *Noctivella obscura* Thorne and *Noctivella obscura* Marchetti.
+  A year or a third author counts as such a word, and the author who's picked takes their place.
+
 ## Older books
 
 A label is traced by what its name meant in its year, but people go on using the books they own.
@@ -217,7 +229,7 @@ The proofs stop at these, which are only tested:
 | Only tested | How |
 |-|-|
 | Reading a typed name, author and date | Every published name and citation, every span of years, and generated doubts |
-| Suggesting a name | Three abbreviations of every name, and examples |
+| Suggesting a name | Three abbreviations of every name, each way of cutting or miscopying a shared name's author, and examples |
 | The tracer's line on where a specimen "would have been filed" | Every name beside the tally's plain model, and every real specimen, in each monograph's year |
 | The caution's words, and turning older books on and off | Every real specimen, named from each book in every later era, and examples on the page |
 | That a revision loses no form | Every revision in the catalog |
@@ -243,8 +255,7 @@ The proofs stop at these, which are only tested:
 - An author on a label rules nothing out. If two authors coined the name, and the cited one's wasn't
   in use in the label's year, every meaning is followed.
 - A misspelled, abbreviated or doubtful name, as with "cf." or "?", gets suggestions, and is never
-  guessed. Only a citation and a sign for the sex are passed over. A suggestion keeps the date and
-  the author.
+  guessed. Only a citation and a sign for the sex are passed over.
 - Evidence that fits no candidate rules none out, and the page says so. Some twins can't be settled
   at all.
 - Entering a label clears the evidence, even for the same name, since the next specimen in a drawer

@@ -2,8 +2,8 @@
 import ../rules/differences { can_be_narrowed }
 import ../rules/features { Feature }
 import ../rules/filing { Filing, filing_in, possible_populations }
-import ../rules/label { Label, read_year }
-import ../rules/reading { read_and_trace }
+import ../rules/label { Label, Offer, read_year, suggestions }
+import ../rules/reading { offers, read_and_trace }
 import ../rules/tracing { Tracing }
 import ./fauna { binomial_of, binomials, concept_of, fauna }
 import ./literature { Work, latest_work, present_year }
@@ -12,6 +12,13 @@ import ./stories { in_words }
 // Returns none if nobody ever published the name.
 pub fn trace_label(written: Label) -> Tracing? {
   read_and_trace(fauna.history, binomials, present_year, written)
+}
+
+// The limit counts names, so that it never leaves just one of a name's authors.
+pub fn offers_for(text: Str, max_names: Int = binomials.size) -> List<Offer> {
+  suggestions(text, binomials)
+    .first_items(max_names)
+    .flat_map(binomial => offers(fauna.history, text, binomial))
 }
 
 pub fn headline(traced: Tracing) -> Text {

@@ -1,6 +1,6 @@
 import ./fauna { holder_in }
 import ../rules/features { Feature, features_of }
-import ../rules/label { corrected, read_name, suggestions }
+import ../rules/label { corrected, read_name }
 import ../rules/names { Author }
 import ./literature { Work }
 
@@ -193,7 +193,9 @@ test "a date that could be a span, or whose year isn't set off, leaves every can
 
 // Returns what each suggestion of one name would put in place of the typed text.
 fn picks(typed: Str, binomial: Str) -> List<Text> {
-  suggestions(typed, binomials).filter(name => name == binomial).map(name => corrected(typed, name))
+  offers_for(typed)
+    .filter(offer => offer.binomial == binomial)
+    .map(offer => corrected(typed, offer))
 }
 
 fn authors_of(binomial: Str) -> List<Author> {
@@ -225,6 +227,8 @@ test "however its author is miscopied, a label is offered its own sense, and no 
     if authors.size == 1 { continue }
     stranger = Author.all.first_where(author => not authors.has(author)) else panic("all coined it")
     for author in miscopied(name.author.label) + [stranger.label, "Маркетти", "N.", "O."] {
+      // "obscura N." is just the name, with its epithet first.
+      if way == "EPITHET" and author == "N." { continue }
       for citation in [author, "({author}, {name.year})"] {
         typed = "{written_as(way, name.binomial())} {citation}"
         offered = picks(typed, name.binomial())
@@ -254,4 +258,16 @@ test "a label whose author isn't in doubt is offered its name once, with any aut
       }
     }
   }
+}
+
+test "a short list never has one of a name's authors without the other" {
+  offered = offers_for("Noctivella Voss", max_names: each(1..=50))
+  expect offered.count(offer => offer.binomial == "Noctivella obscura") is 0 | 2
+}
+
+test "a year after a shared name may be its author's, but a sign or a missing space isn't" {
+  obscura = "Noctivella obscura"
+  expect picks(each("N. obscura, 1930", "Noctivellaobscura M."), obscura).size == 2
+  expect picks(each("N. obscura ♀", "Noctivellaobscura", "12 N. obscura", "obscura N."), obscura)
+    == [obscura]
 }

@@ -102,10 +102,34 @@ pub fn suggestions(text: Str, binomials: [Text]) -> List<Text> {
     .sorted_by(binomial => typos(wanted, binomial))
 }
 
-// Puts a suggestion in place of the typed name, and keeps any author, who may tell namesakes apart.
-pub fn corrected(text: Str, binomial: Str) -> Text {
+// A suggestion as it's offered. It has an author if picking it also says whose name is meant.
+pub data Offer { binomial: Text, author: Author? = none }
+
+// Puts an offer in place of the typed name. If it has no author of its own, any that's cited is
+// kept, who may tell namesakes apart.
+pub fn corrected(text: Str, offer: Offer) -> Text {
+  binomial = offer.binomial
+  if offer.author is some(author) { return "{binomial} {author.label}" }
   cited = Author.all.filter(author => cites(text, author) and not binomial.contains(author.name))
   binomial + cited.map(author => " {author.label}").join("")
+}
+
+// Whether a word in any script, or a number, follows those that stand for a suggested name.
+pub fn has_words_after(text: Str, binomial: Str) -> Bool {
+  folded = text_search.fold(text)
+  typed = unicode
+    .split_where(folded, mark => not unicode.is_letter(mark) and not mark.is_digit())
+    .filter(word => word != "")
+  [genus, epithet] = words_of(binomial) else panic("a binomial has two words")
+
+  // The name ends at its epithet, or else is one word. The genus may follow a first word, though.
+  at = typed.find_where(word => stands_for(word, epithet)) else 0
+  is_reversed = at == 0 and typed.size > 1 and stands_for(typed[1], genus)
+  typed.size > if is_reversed { 2 } else { at + 1 }
+}
+
+fn stands_for(word: Str, part: Str) -> Bool {
+  part.starts_with(word) or typos(word.first_bytes(max_compared_bytes), part) <= max_typos
 }
 
 // Each typed word has to begin a word of its own, in either order.

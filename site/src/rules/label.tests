@@ -42,8 +42,11 @@ expect suggestions("Guttella montana", known) == ["Aurelissa montana"]
 expect suggestions("Aurelissa picta var. montana", known).size == 3
 expect suggestions(each("", "?!", "Homo sapiens"), known).is_empty()
 
-expect corrected("A. picta (VOSS, 1911)", "Aurelissa picta") == "Aurelissa picta Voss"
-expect corrected("N. marchetti", "Noctivella marchettii") == "Noctivella marchettii"
+expect corrected("A. picta (VOSS, 1911)", Offer { binomial: "Aurelissa picta" })
+  == "Aurelissa picta Voss"
+
+expect corrected("N. marchetti", Offer { binomial: "Noctivella marchettii" })
+  == "Noctivella marchettii"
 
 test "a year is found in the usual ways of writing a date" {
   expect read_year(each("1923", "14.vii.1923", "1923-07-14", "1923-07", "July 14, 1923"), 2027)

@@ -1,6 +1,6 @@
 // Goes from a label, as it was typed, to its tracing.
 import ./history { History }
-import ./label { Label, cites, read_name, read_year }
+import ./label { Label, Offer, cites, has_words_after, read_name, read_year }
 import ./names { Author, Name }
 import ./older_books { pinned_meanings }
 import ./trace { candidates, meanings }
@@ -40,6 +40,17 @@ fn year_to_trace(history: History, binomial: Str, present: Int, written: Label) 
   )
 
   if cites_another { none } else { year }
+}
+
+// Returns the ways to offer a suggested name. Words after it may be an author who's abbreviated or
+// misspelled, so if that could matter, the curator is asked which.
+pub fn offers(history: History, text: Str, binomial: Str) -> List<Offer> {
+  authors =
+    Set.of(meanings(history, binomial, none).map(id => history.concepts[id].name.author)).keys()
+  is_in_doubt = authors.size > 1
+    and has_words_after(text, binomial)
+    and not authors.any(author => cites(text, author))
+  if is_in_doubt { authors.map(author => Offer { binomial, author }) } else { [Offer { binomial }] }
 }
 
 // Whichever year an unclear date stands for, tracing it as undated loses none of that year's

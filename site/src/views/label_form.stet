@@ -1,8 +1,9 @@
 // A form that looks like the label on a specimen's pin.
 import widgets/combobox { Combobox }
 import ../fauna/fauna { binomials }
+import ../fauna/findings { offers_for }
 import ../place
-import ../rules/label { corrected, read_name, suggestions }
+import ../rules/label { Offer, corrected, read_name }
 
 const max_suggestions = 8
 
@@ -13,8 +14,8 @@ pub view LabelForm() {
   var date = ""
 
   // Once the name is complete, the list would only cover the date's field.
-  live offered: List<Text> = if read_name(@name, binomials) is none {
-    suggestions(@name, binomials).first_items(max_suggestions)
+  live offered: List<Offer> = if read_name(@name, binomials) is none {
+    offers_for(@name, max_names: max_suggestions)
   } else {
     []
   }
@@ -44,7 +45,7 @@ pub view LabelForm() {
           Window.focus("label-date")
         }
       >
-        view row(binomial) { <i>{binomial}</i> }
+        view row(offer) { <OfferedName offer={offer}/> }
       </Combobox>
     </label>
     <label>
@@ -55,4 +56,9 @@ pub view LabelForm() {
       if place.open_row is none { "Trace it" } else { "Correct it" }
     </button>
   </form>
+}
+
+pub view OfferedName(offer: Offer) {
+  <i>{offer.binomial}</i>
+  if offer.author is some(author) { " {author.label}" }
 }

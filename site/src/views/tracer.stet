@@ -1,13 +1,13 @@
 // The page for tracing a label.
 import ../drawing/ribbons { family_of }
-import ../fauna/fauna { binomials, fauna }
-import ../fauna/findings { filing, headline, reading }
+import ../fauna/fauna { fauna }
+import ../fauna/findings { filing, headline, offers_for, reading }
 import ../fauna/literature { present_year }
 import ../place
-import ../rules/label { Label, corrected, suggestions }
+import ../rules/label { Label, corrected }
 import ../rules/tracing { Tracing }
 import ./comparison { Comparison }
-import ./label_form { LabelForm }
+import ./label_form { LabelForm, OfferedName }
 import ./older_books { OlderBooks }
 import ./open_row { AsPasted, MissingRow, RowBar }
 import ./prose { Prose }
@@ -73,7 +73,7 @@ pub view TrailLegend(traced: Tracing) {
 }
 
 view UnknownName(written: Label) {
-  live offered = suggestions(written.name, binomials)
+  live offered = offers_for(written.name)
 
   <h1>"No monograph has quite that name"</h1>
   if @offered.is_empty() {
@@ -83,14 +83,14 @@ view UnknownName(written: Label) {
   } else {
     <p class="standfirst">"Could the label mean one of these?"</p>
     <ul class="guesses">
-      for binomial in @offered {
-        name = corrected(written.name, binomial)
+      for offer in @offered key offer {
+        name = corrected(written.name, offer)
         <li>
           if place.open_row is none {
-            <a href={place.link_to_label(name, written.date)}><i>{binomial}</i></a>
+            <a href={place.link_to_label(name, written.date)}><OfferedName offer={offer}/></a>
           } else {
             <button class="link" on.click={place.enter_label(name, written.date)}>
-              <i>{binomial}</i>
+              <OfferedName offer={offer}/>
             </button>
           }
         </li>
