@@ -1,5 +1,6 @@
 import test_tabs { BrowserTab, css, open_tab }
 import ./drawer_page { add, counts, open_drawer, piles, rows, seven, seven_rows }
+import ./slip_sheet { slips_on }
 
 with test_tabs
 
@@ -203,4 +204,44 @@ test "a row whose author is abbreviated is offered the name with each author who
     expect state == ["N2: Ambiguous"] and tab.texts(css(".slips i")).is_empty()
     expect species == ["Noctivella obscura", "Filivora marchettii", "Filivora lucerna"]
   }
+}
+
+const three = """
+  T1 | Aurelissa fumosa | 2000
+  T2 | Aurelissa picta | 1925 | Ash Mountains
+  T3 | Aurelissa picta | 1912
+  """
+
+const saved: List<Text> = ["Changes are saved to this row."]
+const unsaved: List<Text> = ["Your correction isn’t saved yet."]
+
+fn saving(tab: BrowserTab) -> List<Text> { tab.texts(css(".row-bar small")) }
+
+test "going back to the drawer enters a typed name, unless it's blank" {
+  set_time_limit(2m)
+  tab = open_drawer(three)
+  for name in ["Chrysalba picta", ""] {
+    tab.click("Open T1")
+    expect saving(tab) == saved
+    tab.type("Name on the label", name)
+    expect saving(tab) == unsaved
+    expect back_to_rows(tab)[0]
+      == "T1 | Aurelissa fumosa 2000 Traced as Chrysalba picta · 2000 |  | Chrysalba picta |  | Ready"
+  }
+
+  tab.click("Print slips")
+  expect slips_on(tab) == ["T1 | Chrysalba picta | (Thorne, 1901) | Labeled Aurelissa fumosa"]
+}
+
+test "going on to the next row enters a typed date, for the row that it was typed for" {
+  set_time_limit(2m)
+  tab = open_drawer(three)
+  tab.click("Open T2")
+  tab.type("Date on the label", "1908")
+  tab.click("Next to settle")
+  expect tab.texts(css(".row-bar b")) == ["T3: Ambiguous"]
+  expect tab.value("Date on the label") == "1912" and saving(tab) == saved
+  tab.reload()
+  expect back_to_rows(tab)[1]
+    == "T2 | Aurelissa picta 1925 · Ash Mountains Traced as Aurelissa picta · 1908 | Ash Mountains | Aurelissa montana |  | Ready"
 }
