@@ -140,6 +140,10 @@ always shows the row as it's saved, and Back goes to the last screen without und
 - Correcting its name or date, or picking a suggestion from the page or the field, keeps its evidence
   and turns older books off. Entering the same name and date again changes nothing. What was first
   pasted is kept too.
+- While a field differs from the saved row, apart from spaces around it, the bar says that the
+  correction isn't saved yet. "Back to the drawer" and "Next to settle" first enter what's typed, as
+  "Correct it" would, and a suggestion enters the typed date. With a blank name, nothing changes.
+  Leaving in any other way drops what's typed.
 - "Next to settle" opens the next row that isn't Ready, in the drawer's own order and wrapping
   around, or says that there's no other.
 - Tracing a label without opening a row changes no row.
@@ -243,6 +247,7 @@ The proofs stop at these, which are only tested:
 | That the tally follows the slider, and that no row, count, slip or CSV cell does | Examples on the page, one with a thousand rows |
 | That pasted rows are saved, and that the page says so if they can't be | Examples on the page, with reloads, full storage and an unreadable drawer |
 | That the tracer shows and saves the open row, through Back, reloads and other tabs | Examples on the page, one with three tabs, and one with a thousand rows |
+| That a typed correction is entered on leaving, for its own row, and that the bar says when it isn't saved | Random work on the page beside a plain model, and examples, one with four tabs |
 | Which questions a row lists or a caution adds, and the caution's mention | The rules that pick the questions are proved, and examples read the page back |
 | That the CSV file has every row, its other cells and its quoting, the words on a slip, and that only slips are printed | Generated text that's read back, and examples. Page breaks were only checked by hand |
 | All else that's drawn or worded, and which facet each trait is in | Examples, and random use |

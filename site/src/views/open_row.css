@@ -17,3 +17,4 @@ p { overflow-wrap: anywhere; }
 
 .row-bar p { margin: 0 auto 0 0; }
 small { color: var(--faint-ink); }
+.unsaved { color: var(--red-ink); }

@@ -245,3 +245,46 @@ test "going on to the next row enters a typed date, for the row that it was type
   expect back_to_rows(tab)[1]
     == "T2 | Aurelissa picta 1925 · Ash Mountains Traced as Aurelissa picta · 1908 | Ash Mountains | Aurelissa montana |  | Ready"
 }
+
+test "a suggestion on the page enters a typed date too, as one in the field's list does" {
+  set_time_limit(2m)
+  tab = open_drawer("D5 | Aurelisa picta | 1908")
+  tab.click("Open D5")
+  tab.type("Date on the label", "1925")
+  tab.click(css(".guesses button", text: "Aurelissa picta"))
+  expect tab.value("Date on the label") == "1925" and saving(tab) == saved
+  expect tab.texts(css(".row-bar b")) == ["D5: Caution"]
+}
+
+test "a correction is entered even if there's no other row to settle, and turns older books off" {
+  set_time_limit(2m)
+  tab = open_drawer("D6 | Aurelissa picta | 1925 | Ash Mountains")
+  tab.click("Open D6")
+  tab.click("Allow for older books")
+  tab.type("Date on the label", "1925 ")
+  tab.click("Next to settle")
+  expect tab.texts(css(".row-bar b")) == ["D6: Ready"] and saving(tab) == saved
+  tab.type("Date on the label", "1926")
+  tab.click("Next to settle")
+  expect tab.texts(css(".row-bar b")) == ["D6: Doesn’t fit"] and saving(tab) == saved
+}
+
+test "corrections that are typed in several tabs at once each go to their own row, or to none" {
+  set_time_limit(2m)
+  list = open_drawer(three)
+  [first, second, third] = ["T1", "t2", "T3"].map(
+    number => open_tab("/?page=trace&row={number}")
+  ) else {
+    panic("three were opened")
+  }
+
+  first.type("Date on the label", "2001")
+  second.type("Date on the label", "1908")
+  third.type("Date on the label", "1913")
+  list.click("Remove T1")
+  second.click("Next to settle")
+  expect third.value("Date on the label") == "1913" and saving(third) == unsaved
+  for tab in [third, second, first] { tab.click("Back to the drawer") }
+  expect rows(list).map(row => row.contains("Traced as Aurelissa picta · 1908")) == [true, false]
+  expect rows(list).map(row => row.contains("Traced as Aurelissa picta · 1913")) == [false, true]
+}

@@ -7,7 +7,7 @@ import ../place
 import ../rules/label { Label, corrected }
 import ../rules/tracing { Tracing }
 import ./comparison { Comparison }
-import ./label_form { LabelForm, OfferedName }
+import ./label_form { LabelForm, OfferedName, take_suggestion }
 import ./older_books { OlderBooks }
 import ./open_row { AsPasted, MissingRow, RowBar }
 import ./prose { Prose }
@@ -89,7 +89,7 @@ view UnknownName(written: Label) {
           if place.open_row is none {
             <a href={place.link_to_label(name, written.date)}><OfferedName offer={offer}/></a>
           } else {
-            <button class="link" on.click={place.enter_label(name, written.date)}>
+            <button class="link" on.click={take_suggestion(name)}>
               <OfferedName offer={offer}/>
             </button>
           }
