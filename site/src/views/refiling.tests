@@ -1,4 +1,4 @@
-import test_tabs { BrowserTab, css, open_tab, wait }
+import test_tabs { BrowserTab, css, open_tab, role, wait }
 import ./drawer_page { add, counts, numbers, open_drawer, piles, rows }
 import ./slip_sheet { slips_on }
 
@@ -236,4 +236,28 @@ test "the tracer gives the trays of a label's possible and cautioned species tog
     expect line_in(tab, 1948) == filed(1948, "Aurelissa insularis or Chrysalba picta")
     expect line_in(tab, 1910) == filed(1910, "Aurelissa picta")
   }
+}
+
+test "the tracer asks for the color that tells which tray a settled specimen goes in" {
+  set_time_limit(2m)
+  list = open_drawer("V1 | Vesperina aurora | | Sedge Marshes")
+  both = "Limnaria aurora or Limnaria ignea"
+  expect piles_in(list, 1948) == ["{both} V1"]
+  tab = open_tab("/?page=trace&row=V1")
+  expect tab.is_visible(role(:field, "Color"))
+  expect line_in(tab, 1948) == filed(1948, both)
+  for (color, tray) in [
+    ("Red", "Limnaria ignea"),
+    ("Gold", "Limnaria aurora"),
+    ("Not known", both),
+  ] {
+    tab.type("Color", color)
+    expect tab.texts(css("h1, .row-bar b")) == ["Today it is Vesperina aurora", "V1: Ready"]
+    expect tab.texts(css(".filing")) == [filed(1948, tray)] and piles(list) == ["{tray} V1"]
+    if color != "Not known" {
+      expect tab.count(css(".answer .shell-{color.lower_ascii()}")) == 1
+    }
+  }
+
+  expect tab.count(css(".questions select")) == 3
 }
