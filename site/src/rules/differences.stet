@@ -26,6 +26,11 @@ pub fn tells_apart(facet: Facet, rivals: [Concept]) -> Bool {
   )
 }
 
+// A sole candidate has no differences, so all of its traits are shown, to check the specimen by.
+pub fn is_compared(facet: Facet, rivals: [Concept]) -> Bool {
+  rivals.size == 1 or tells_apart(facet, rivals)
+}
+
 // Whether this one observation would settle the label.
 pub fn is_decisive(clue: Feature, rivals: [Concept]) -> Bool {
   claim result

@@ -3,9 +3,10 @@ import ../fauna/fauna { concept_of, closest_form, fauna }
 import ../fauna/findings { progress }
 import ../fauna/stories { in_words }
 import ../place
-import ../rules/differences { bears_on_caution, is_decisive, states_of, tells_apart }
+import ../rules/differences { is_compared, is_decisive, states_of }
 import ../rules/features { Facet, Feature }
 import ../rules/history { Concept }
+import ../rules/questions { is_asked }
 import ../rules/tracing { Tracing }
 import ../rules/verdict { mismatches }
 import ./portrait { Portrait }
@@ -16,9 +17,7 @@ const observable: List<Facet> = Facet.all.filter(facet => facet.is_observable())
 
 pub view Comparison(traced: Tracing) {
   live rivals = fauna.history.concepts_of(traced.today)
-
-  // A sole candidate has no differences, so all of its traits are shown, to check the specimen by.
-  live compared = observable.filter(facet => @rivals.size == 1 or tells_apart(facet, @rivals))
+  live compared = observable.filter(facet => is_compared(facet, @rivals))
   live alike = observable.filter(facet => not @compared.has(facet))
 
   <section class="graphic">
@@ -41,7 +40,7 @@ pub view Comparison(traced: Tracing) {
         </span>
       }
     </p>
-    <Questions traced={traced} compared={@compared}/>
+    <Questions traced={traced}/>
     <ul class="candidates" class.sole={@rivals.size == 1}>
       for id in traced.today {
         <Candidate id={id} traced={traced} compared={@compared}/>
@@ -57,12 +56,11 @@ fn shared_trait(facet: Facet, concept: Concept) -> Text {
   "{facet.label.lower_ascii()} (each can be {in_words(states, conjunction: "or")})"
 }
 
-view Questions(traced: Tracing, compared: [Facet]) {
+view Questions(traced: Tracing) {
   <div class="questions">
     for facet in observable {
+      if not is_asked(fauna.history, traced, facet) { continue }
       answer = traced.evidence.first_where(clue => clue.facet() == facet)
-      is_asked = compared.has(facet) or bears_on_caution(fauna.history, traced, facet)
-      if answer is none and not is_asked { continue }
       <label>
         if facet == :region { "Caught in" } else { {facet.label} }
         <select

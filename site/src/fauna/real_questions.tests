@@ -1,0 +1,65 @@
+// Tries each further clue on the real catalog's settled labels, and watches the tracer's line.
+import ../rules/features { Facet, Feature }
+import ../rules/filing { Filing, filing_in, possible_populations }
+import ../rules/label { Label }
+import ../rules/questions { is_asked }
+import ../rules/tracing { Tracing }
+import ./fauna { binomials, concept_of, fauna }
+import ./findings { trace_label }
+import ./literature { Work }
+
+fn traced(written: Label) -> Tracing { trace_label(written) else panic("no such name") }
+
+fn clues_for(species: [Int]) -> List<Feature> {
+  Set.of(species.flat_map(id => concept_of(id).features))
+    .keys()
+    .filter(clue => clue.facet().is_observable())
+}
+
+fn entries(tracing: Tracing) -> List<Filing> {
+  populations = possible_populations(fauna.history, tracing)
+  Work.all.map(work => filing_in(fauna.history, populations, work.year))
+}
+
+fn trays(filed: Filing) -> Int {
+  filed.species.size + if filed.may_be_undescribed { 1 } else { 0 }
+}
+
+// Returns the facets in which some answer would take a tray off a settled label's line.
+fn narrowing_facets(written: Label) -> List<Facet> {
+  before = traced(written)
+  trays_before = entries(before).map(filed => trays(filed))
+  clues_for(before.species_in_question())
+    .filter(clue => {
+      after = traced(written.observing(clue.facet(), clue))
+      after.outcome == before.outcome
+        and any at, filed in entries(after) { trays(filed) < trays_before[at] }
+    })
+    .map(clue => clue.facet())
+}
+
+// Returns a name's labels that are settled by at most one clue.
+fn settled_labels(name: Str, date: Str, allows_older_books: Bool) -> List<Label> {
+  bare = Label { name, date, allows_older_books }
+  labels = [bare] + clues_for(traced(bare).today).map(clue => bare.observing(clue.facet(), clue))
+  labels.filter(written => traced(written).outcome is :settled(_))
+}
+
+test "a settled label is asked every question whose answer would narrow its entry in some year" {
+  set_time_limit(3m)
+  (date, allows_older_books) = each(("", false), ("1960", false), ("2027", false), ("2027", true))
+  for name in binomials {
+    // A sole candidate is asked everything, whatever its evidence.
+    bare = traced(Label { name, date, allows_older_books })
+    if bare.today.size == 1 {
+      expect Facet.all.all(facet => is_asked(fauna.history, bare, facet))
+      continue
+    }
+
+    for written in settled_labels(name, date, allows_older_books) {
+      unasked = narrowing_facets(written)
+        .filter(facet => not is_asked(fauna.history, traced(written), facet))
+      expect (written, unasked.map(facet => facet.label)) == (written, [])
+    }
+  }
+}

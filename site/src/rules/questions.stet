@@ -1,0 +1,42 @@
+// Picks the questions that the tracer asks about a specimen.
+import ./differences { bears_on_caution, is_compared }
+import ./features { Facet, Feature }
+import ./filing { possible_populations }
+import ./history { History }
+import ./tracing { Tracing }
+
+pub fn is_asked(history: History, traced: Tracing, facet: Facet) -> Bool {
+  // An answered question stays, so that the answer can be changed.
+  claim every clue in traced.evidence {
+    if clue.facet() == facet { result }
+  }
+
+  traced.evidence.any(clue => clue.facet() == facet)
+    or is_compared(facet, history.concepts_of(traced.today))
+    or bears_on_caution(history, traced, facet)
+}
+
+// Whatever would narrow a Ready label's entry can be given. Answers to questions that aren't asked,
+// alone or together, would leave every population that the entry is made from.
+pub proof fn unasked_evidence_narrows_nothing(
+  history: History,
+  binomial: Str,
+  dated: Int?,
+  allows_older_books: Bool,
+  evidence: [Feature],
+  fuller: [Feature],
+) {
+  spec traced = Tracing(history, binomial, dated, evidence, allows_older_books)
+  spec retraced = Tracing(history, binomial, dated, fuller, allows_older_books)
+
+  require traced.outcome is :settled(_) and traced.cautions.is_empty()
+  require retraced.outcome is :settled(_)
+  require every clue in evidence { fuller.has(clue) }
+  require every clue in fuller {
+    evidence.has(clue) or not is_asked(history, traced, clue.facet())
+  }
+
+  claim every population in possible_populations(history, traced) {
+    possible_populations(history, retraced).has(population)
+  }
+}
