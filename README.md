@@ -136,6 +136,8 @@ the catalog of that year gives its beetle, whether that's before or after the la
 **Settling.** Opening a row shows it in the tracer. The address has only its number, so the tracer
 always shows the row as it's saved, and Back goes to the last screen without undoing anything.
 
+- A settled label, in a row or not, is also asked each question whose answer could narrow its entry
+  in some year, wherever the slider is. An answered question stays, so that it can be changed.
 - Its evidence and "Allow for older books" are saved as they change.
 - Correcting its name or date, or picking a suggestion from the page or the field, keeps its evidence
   and turns older books off. Entering the same name and date again changes nothing. What was first

@@ -1,4 +1,5 @@
 // Tries each further clue on the real catalog's settled labels, and watches the tracer's line.
+import ../rules/differences { bears_on_caution, tells_apart }
 import ../rules/features { Facet, Feature }
 import ../rules/filing { Filing, filing_in, possible_populations }
 import ../rules/label { Label }
@@ -45,7 +46,7 @@ fn settled_labels(name: Str, date: Str, allows_older_books: Bool) -> List<Label>
   labels.filter(written => traced(written).outcome is :settled(_))
 }
 
-test "a settled label is asked every question whose answer would narrow its entry in some year" {
+test "a settled label is also asked just those questions that could narrow its entry in some year" {
   set_time_limit(3m)
   (date, allows_older_books) = each(("", false), ("1960", false), ("2027", false), ("2027", true))
   for name in binomials {
@@ -57,9 +58,16 @@ test "a settled label is asked every question whose answer would narrow its entr
     }
 
     for written in settled_labels(name, date, allows_older_books) {
-      unasked = narrowing_facets(written)
-        .filter(facet => not is_asked(fauna.history, traced(written), facet))
-      expect (written, unasked.map(facet => facet.label)) == (written, [])
+      tracing = traced(written)
+      narrowing = narrowing_facets(written)
+      for facet in Facet.all.filter(facet => facet.is_observable()) {
+        is_needed = narrowing.has(facet)
+          or written.evidence.any(clue => clue.facet() == facet)
+          or tells_apart(facet, fauna.history.concepts_of(tracing.today))
+          or bears_on_caution(fauna.history, tracing, facet)
+        expect (written, facet, is_asked(fauna.history, tracing, facet))
+          == (written, facet, is_needed)
+      }
     }
   }
 }

@@ -1,6 +1,6 @@
 // Works out what a specimen's beetle was called in some year. Today's species isn't enough to go
 // by, since it may join populations that an older book kept apart.
-import ./features { Feature }
+import ./features { Facet, Feature }
 import ./history { History, holder_among, holder_is_the_accepted_one }
 import ./trace { has_no_repeats }
 import ./tracing { Tracing }
@@ -67,6 +67,23 @@ pub spec fn is_true_of(history: History, evidence: [Feature], population: Int) -
   every concept in history.concepts {
     if concept.populations.has(population) { fits(concept, evidence) }
   }
+}
+
+// Whether some observation of this facet would keep one of a specimen's populations, and rule out
+// another. If none agrees with the label and its evidence, more evidence can't make one agree.
+pub fn tells_populations_apart(history: History, traced: Tracing, facet: Facet) -> Bool {
+  agreeing = possible_populations(history, traced)
+    .filter(population => agrees_with(history, traced, population))
+  facet.features().any(
+    clue => agreeing.any(one => always_had(history, one, clue))
+      and agreeing.any(other => not always_had(history, other, clue))
+  )
+}
+
+fn always_had(history: History, population: Int, clue: Feature) -> Bool {
+  history.concepts.all(
+    concept => not concept.populations.has(population) or concept.features.has(clue)
+  )
 }
 
 // The species that a beetle could have been in some year, alphabetically. There's usually just one.

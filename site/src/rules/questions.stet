@@ -1,7 +1,7 @@
 // Picks the questions that the tracer asks about a specimen.
 import ./differences { bears_on_caution, is_compared }
 import ./features { Facet, Feature }
-import ./filing { possible_populations }
+import ./filing { possible_populations, tells_populations_apart }
 import ./history { History }
 import ./tracing { Tracing }
 
@@ -14,6 +14,7 @@ pub fn is_asked(history: History, traced: Tracing, facet: Facet) -> Bool {
   traced.evidence.any(clue => clue.facet() == facet)
     or is_compared(facet, history.concepts_of(traced.today))
     or bears_on_caution(history, traced, facet)
+    or (traced.outcome is :settled(_) and tells_populations_apart(history, traced, facet))
 }
 
 // Whatever would narrow a Ready label's entry can be given. Answers to questions that aren't asked,
