@@ -1,5 +1,6 @@
 // No claim says what a view draws, so these read the page back.
 import test_tabs { BrowserTab, css, open_tab }
+import ../drawing/anatomy { build_of }
 import ../fauna/fauna { binomial_of, concept_of, name_bearer }
 import ../fauna/plain_trace { Trail, plain_trail }
 import ../fauna/tangles { Tangle }
@@ -178,4 +179,33 @@ test "the page and the field offer a name with each of its authors, just when th
     tab.click(css(".guesses li:first-child a"))
     expect tab.value("Name on the label") == first_entered
   }
+}
+
+const other_looks = "This species has other looks too."
+
+fn picture(tab: BrowserTab) -> Text {
+  tab.attribute(css(".answer .portrait"), "aria-label") else panic("a picture has no description")
+}
+
+test "a settled label is pictured in a form that its name covered, and told of any other looks" {
+  set_time_limit(2m)
+  tab = open_tab("/?page=trace&name=Aurelissa+spinilabris&date=1940")
+  expect tab.texts(css(".answer h3")) == ["Aurelissa devia"]
+  expect picture(tab).starts_with("Color: Copper. Markings: Eye-spotted.")
+  expect picture(tab).contains("Antennae: Threadlike") and tab.is_visible(other_looks)
+  expect tab.count(css(".answer .shell-copper")) == 1
+
+  tab.visit("/?page=trace&name=Chrysalba+picta&date=1950")
+  expect picture(tab).starts_with("Color: Green. Markings: Spotted.")
+  expect not tab.is_visible(other_looks)
+}
+
+test "the catalog still pictures a variable species in the form that it was named for" {
+  tab = open_tab("/?only=aurelissa")
+  card = ".specimen:has(a[href^='/?page=devia&'])"
+  expect tab.count(css("{card} .shell-violet")) == 1
+  expect tab.attribute(css("{card} .beetle > :first-child .markings"), "d")
+    == build_of(:oval).markings(:spots)
+  tab.visit("/?page=devia&name=Aurelissa+spinilabris&date=1940")
+  expect tab.texts(css(".profile .state"))[..2] == ["Violet", "Spotted"]
 }
