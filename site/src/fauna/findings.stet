@@ -5,7 +5,8 @@ import ../rules/filing { Filing, filing_in, possible_populations }
 import ../rules/label { Label, Offer, read_year, suggestions }
 import ../rules/reading { offers, read_and_trace }
 import ../rules/tracing { Tracing }
-import ./fauna { binomial_of, binomials, concept_of, fauna }
+import ../rules/traits { Traits }
+import ./fauna { binomial_of, binomials, closest_form, concept_of, fauna }
 import ./literature { Work, latest_work, present_year }
 import ./stories { in_words }
 
@@ -108,6 +109,9 @@ fn distinct_name(id: Int, year: Int) -> Text {
   )
   if bearers > 1 { "*{name.binomial()}* {name.citation()}" } else { "*{name.binomial()}*" }
 }
+
+// Picks the form that a label's candidate is drawn in.
+pub fn pictured_form(traced: Tracing, id: Int) -> Traits { closest_form(id, traced.evidence) }
 
 // Joins a label's parts, and leaves out any that are blank.
 pub fn as_written(parts: [Text]) -> Text { parts.filter(part => part != "").join(" · ") }

@@ -1,12 +1,12 @@
 // Tallies large drawers by the real catalog, from the pasted line to the words of each heading. The
-// tracer's line on where a specimen would have been filed is held to the same model.
+// tracer's picture, and its line on where a specimen would have been filed, go by the same model.
 import ../rules/drawer { Drawer }
 import ../rules/facets { listing }
 import ../rules/features { Feature, Region, features_of }
 import ../rules/label { Label }
 import ../rules/survey { ready_specimens, tally }
 import ./fauna { binomial_of, binomials, concept_of, fauna }
-import ./findings { filed_under, filing, trace_label }
+import ./findings { filed_under, filing, pictured_form, trace_label }
 import ./literature { Work }
 import ./plain_trace { plain_trail }
 import ./traced_drawer { trace_rows }
@@ -160,27 +160,57 @@ test "the tracer files every name as the plain model does, whatever its verdict,
   }
 }
 
-test "the tracer's line has every real specimen's own tray, whichever book named it" {
-  set_time_limit(2m)
-  (era, clues_given) = (each("its own", "today", "unknown"), each(0, 1, 6, 7))
+// Labels a beetle of every form from every book that named it, and gives its first few clues.
+fn real_specimens(era: Str, clues_given: Int) -> List<(Int, Label)> {
+  var found = List<(Int, Label)>()
   for id, concept in fauna.history.concepts {
+    date: Text = match era {
+      "its own" => "{concept.from}"
+      "today" => "2027"
+      else => ""
+    }
+
     for population in concept.populations {
       specimen = fauna.populations[population]
       clues = features_of(specimen.traits) + [Feature.region(specimen.regions[0])]
-      written = Label {
-        name: binomial_of(id),
-        date: match era {
-          "its own" => "{concept.from}"
-          "today" => "2027"
-          else => ""
-        },
-        evidence: clues[..clues_given],
-      }
-
-      for at, line in tracers_lines(written) {
-        tray = names_by_year[at].get(population) else "not yet described"
-        expect line.contains(tray)
-      }
+      found.push(
+        (population, Label { name: binomial_of(id), date, evidence: clues[..clues_given] })
+      )
     }
+  }
+
+  found
+}
+
+test "the tracer's line has every real specimen's own tray, whichever book named it" {
+  set_time_limit(2m)
+  for (population, written) in real_specimens(
+    each("its own", "today", "unknown"),
+    each(0, 1, 6, 7),
+  ) {
+    for at, line in tracers_lines(written) {
+      tray = names_by_year[at].get(population) else "not yet described"
+      expect line.contains(tray)
+    }
+  }
+}
+
+test "a settled specimen is pictured in a form that it could be, with every trait that was given" {
+  set_time_limit(2m)
+  for (population, written) in real_specimens(
+    each("its own", "today", "unknown"),
+    each(0, 1, 2, 7),
+  ) {
+    traced = trace_label(written) else panic("a published name wasn't read")
+    :settled(id) = traced.outcome else continue
+
+    // Its true species may be one that the caution names, which has no picture.
+    if not concept_of(id).populations.has(population) { continue }
+    looks = plain_forms(written.name, written.date.to_int(), written.evidence)
+      .filter(form => concept_of(id).populations.has(form))
+      .map(form => fauna.populations[form].traits)
+    pictured = pictured_form(traced, id)
+    expect looks.has(pictured)
+    expect written.evidence.all(clue => clue is :region(_) or features_of(pictured).has(clue))
   }
 }

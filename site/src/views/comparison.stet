@@ -1,6 +1,6 @@
 // A label's candidates side by side, under the questions that could settle it.
-import ../fauna/fauna { concept_of, closest_form, fauna }
-import ../fauna/findings { progress }
+import ../fauna/fauna { concept_of, fauna }
+import ../fauna/findings { pictured_form, progress }
 import ../fauna/stories { in_words }
 import ../place
 import ../rules/differences { is_compared, is_decisive, states_of }
@@ -105,7 +105,7 @@ view Candidate(id: Int, traced: Tracing, compared: [Facet]) {
       <small>{concept.name.citation()}</small>
     </header>
     <div class="picture">
-      <Portrait traits={closest_form(id, traced.evidence)} noted={constant}/>
+      <Portrait traits={pictured_form(traced, id)} noted={constant}/>
     </div>
     <dl>
       for facet in compared { <States id={id} facet={facet} today={traced.today}/> }
