@@ -138,6 +138,8 @@ always shows the row as it's saved, and Back goes to the last screen without und
 
 - A settled label, in a row or not, is also asked each question whose answer could narrow its entry
   in some year, wherever the slider is. An answered question stays, so that it can be changed.
+- A settled label's large picture is of a form of its species that the tally's rule leaves, and the
+  one with the most of the traits that were given. If the species has other looks, a note says so.
 - Its evidence and "Allow for older books" are saved as they change.
 - Correcting its name or date, or picking a suggestion from the page or the field, keeps its evidence
   and turns older books off. Entering the same name and date again changes nothing. What was first
@@ -250,6 +252,7 @@ The proofs stop at these, which are only tested:
 | That pasted rows are saved, and that the page says so if they can't be | Examples on the page, with reloads, full storage and an unreadable drawer |
 | That the tracer shows and saves the open row, through Back, reloads and other tabs | Examples on the page, one with three tabs, and one with a thousand rows |
 | That a typed correction is entered on leaving, for its own row, and that the bar says when it isn't saved | Random work on the page beside a plain model, and examples, one with four tabs |
+| A settled label's picture, and its note | Every real specimen beside the tally's plain model, and examples on the page |
 | Which questions a row lists or a caution adds, and the caution's mention | The rules that pick the questions are proved, and examples read the page back |
 | That the CSV file has every row, its other cells and its quoting, the words on a slip, and that only slips are printed | Generated text that's read back, and examples. Page breaks were only checked by hand |
 | All else that's drawn or worded, and which facet each trait is in | Examples, and random use |

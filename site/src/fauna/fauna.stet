@@ -57,13 +57,22 @@ pub const binomials: List<Text> = Set.of(fauna.history.ids().map(binomial_of)).k
 // A variable species is drawn in the form that has the most of the wanted features, so that a
 // search for red beetles shows red ones. The name's own population wins a tie.
 pub fn closest_form(id: Int, wanted: [Feature]) -> Traits {
-  var best = name_bearer(id).traits
-  for population in concept_of(id).populations {
-    traits = fauna.populations[population].traits
-    if likeness(traits, wanted) > likeness(best, wanted) { best = traits }
-  }
+  closest_form_among(concept_of(id).populations, id, wanted)
+}
 
-  best
+pub fn closest_form_among(populations: [Int], id: Int, wanted: [Feature]) -> Traits {
+  best = populations.max_by(
+    population => (
+      likeness(fauna.populations[population].traits, wanted),
+      population == fauna.name_bearers[id],
+    )
+  ) else panic("there's no form to draw")
+  fauna.populations[best].traits
+}
+
+// Whether a species has a form that doesn't look like this one.
+pub fn has_other_looks(id: Int, traits: Traits) -> Bool {
+  concept_of(id).populations.any(population => fauna.populations[population].traits != traits)
 }
 
 fn likeness(traits: Traits, wanted: [Feature]) -> Int {

@@ -81,3 +81,20 @@ test "each species has just the regions and traits of its populations, and its o
     expect Set.of(concept.features) == Set.of(wanted)
   }
 }
+
+test "the catalog draws a species in the form that it was named for, unless another fits better" {
+  for id, concept in fauna.history.concepts {
+    expect closest_form(id, []) == name_bearer(id).traits
+    for population in concept.populations {
+      traits = fauna.populations[population].traits
+      expect closest_form(id, features_of(traits)) == traits
+    }
+  }
+}
+
+test "twins have no other looks, though they're two forms" {
+  twins =
+    holder_in(population_named("gemina") else panic("no such beetle"), 2000) else panic("unknown")
+  expect concept_of(twins).populations.size == 2
+  expect not has_other_looks(twins, name_bearer(twins).traits)
+}

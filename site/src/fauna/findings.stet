@@ -1,12 +1,12 @@
 // Traces a label through the catalog, and puts the result into words. Asterisks mark the italics.
 import ../rules/differences { can_be_narrowed }
 import ../rules/features { Feature }
-import ../rules/filing { Filing, filing_in, possible_populations }
+import ../rules/filing { Filing, filing_in, populations_left, possible_populations }
 import ../rules/label { Label, Offer, read_year, suggestions }
 import ../rules/reading { offers, read_and_trace }
 import ../rules/tracing { Tracing }
 import ../rules/traits { Traits }
-import ./fauna { binomial_of, binomials, closest_form, concept_of, fauna }
+import ./fauna { binomial_of, binomials, closest_form, closest_form_among, concept_of, fauna }
 import ./literature { Work, latest_work, present_year }
 import ./stories { in_words }
 
@@ -110,8 +110,12 @@ fn distinct_name(id: Int, year: Int) -> Text {
   if bearers > 1 { "*{name.binomial()}* {name.citation()}" } else { "*{name.binomial()}*" }
 }
 
-// Picks the form that a label's candidate is drawn in.
-pub fn pictured_form(traced: Tracing, id: Int) -> Traits { closest_form(id, traced.evidence) }
+// Picks the form that a candidate is drawn in. The specimen is checked against the one that it's
+// settled as, so that has to be a form that it could be.
+pub fn pictured_form(traced: Tracing, id: Int) -> Traits {
+  if traced.outcome != :settled(id) { return closest_form(id, traced.evidence) }
+  closest_form_among(populations_left(fauna.history, traced, [id]), id, traced.evidence)
+}
 
 // Joins a label's parts, and leaves out any that are blank.
 pub fn as_written(parts: [Text]) -> Text { parts.filter(part => part != "").join(" · ") }

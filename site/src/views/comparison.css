@@ -38,6 +38,7 @@ small, dt { color: var(--faint-ink); }
 
 .picture, .range { justify-self: center; width: 100%; transition: opacity 0.3s; }
 .picture { max-width: 24rem; margin: 0.75rem 0 0.25rem; }
+.other-looks { margin: 0.25rem 0 0; color: var(--faint-ink); font-size: 0.85rem; text-align: center; }
 .range { max-width: 17rem; margin-top: 0.75rem; }
 
 dl { display: grid; grid-template-columns: 4.75rem 1fr; align-content: start; gap: 0; margin: 0; font-size: 0.85rem; }

@@ -1,5 +1,5 @@
 // A label's candidates side by side, under the questions that could settle it.
-import ../fauna/fauna { concept_of, fauna }
+import ../fauna/fauna { concept_of, fauna, has_other_looks }
 import ../fauna/findings { pictured_form, progress }
 import ../fauna/stories { in_words }
 import ../place
@@ -84,6 +84,7 @@ view Candidate(id: Int, traced: Tracing, compared: [Facet]) {
     in_words(mismatches(concept, traced.evidence).map(clue => clue.facet().label.lower_ascii()))
   is_possible = traced.outcome.still_possible(traced.today).has(id)
   is_answer = traced.outcome == :settled(id)
+  pictured = pictured_form(traced, id)
 
   // A note on the picture would mislead about a trait that varies within the species.
   constant = compared.filter(facet => states_of(concept, facet).size == 1)
@@ -105,7 +106,10 @@ view Candidate(id: Int, traced: Tracing, compared: [Facet]) {
       <small>{concept.name.citation()}</small>
     </header>
     <div class="picture">
-      <Portrait traits={pictured_form(traced, id)} noted={constant}/>
+      <Portrait traits={pictured} noted={constant}/>
+      if is_answer and has_other_looks(id, pictured) {
+        <p class="other-looks">"This species has other looks too."</p>
+      }
     </div>
     <dl>
       for facet in compared { <States id={id} facet={facet} today={traced.today}/> }
