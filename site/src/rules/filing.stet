@@ -3,12 +3,22 @@
 import ./features { Facet, Feature }
 import ./history { History, holder_among, holder_is_the_accepted_one }
 import ./trace { has_no_repeats }
-import ./tracing { Tracing }
+import ./tracing { Tracing, true_species_is_never_hidden }
 import ./verdict { fits, mismatches }
 
 // Returns the populations that a specimen could be from, of all its possible and cautioned species.
 // The tally and the tracer both go by this.
 pub fn possible_populations(history: History, traced: Tracing) -> List<Int> {
+  claim if traced.outcome is :settled(species) and traced.cautions.is_empty() {
+    held = history.concepts[species].populations
+    every population: Int {
+      result.has(population)
+        == (held.has(population)
+          and (is_agreed(history, traced, population)
+            or every other in held { not is_agreed(history, traced, other) }))
+    }
+  }
+
   populations_left(history, traced, traced.species_in_question())
 }
 
@@ -20,8 +30,8 @@ pub fn populations_left(history: History, traced: Tracing, species: [Int]) -> Li
   claim every population: Int {
     result.has(population)
       == ((any id in species { concepts[id].populations.has(population) })
-        and (agrees_with(history, traced, population) or every id in species {
-          every other in concepts[id].populations { not agrees_with(history, traced, other) }
+        and (is_agreed(history, traced, population) or every id in species {
+          every other in concepts[id].populations { not is_agreed(history, traced, other) }
         }))
   }
 
@@ -34,9 +44,7 @@ pub fn populations_left(history: History, traced: Tracing, species: [Int]) -> Li
 // An older book counts even if it isn't allowed for. It raises no caution when it leads to the same
 // species today, but it may have meant another of that species' populations.
 fn agrees_with(history: History, traced: Tracing, population: Int) -> Bool {
-  claim result
-    == (could_be_meant(history, traced, population)
-      and is_true_of(history, traced.evidence, population))
+  claim result == is_agreed(history, traced, population)
 
   var is_named = false
   for id, concept in history.concepts {
@@ -49,6 +57,12 @@ fn agrees_with(history: History, traced: Tracing, population: Int) -> Bool {
   }
 
   is_named
+}
+
+spec fn is_agreed(history: History, traced: Tracing, population: Int) -> Bool {
+  opaque
+
+  could_be_meant(history, traced, population) and is_true_of(history, traced.evidence, population)
 }
 
 // The label pins a species that held the population, or a book that was out gave one that name.
@@ -69,15 +83,110 @@ pub spec fn is_true_of(history: History, evidence: [Feature], population: Int) -
   }
 }
 
+// Whichever book a specimen was rightly named from, so long as it's truly described, its own
+// population isn't ruled out.
+pub proof fn true_population_is_possible(
+  history: History,
+  binomial: Str,
+  dated: Int?,
+  evidence: [Feature],
+  allows_older_books: Bool,
+  population: Int,
+  meant: Int,
+  today: Int,
+) {
+  spec concepts = history.concepts
+
+  require 0 <= meant < concepts.size and 0 <= today < concepts.size
+  require concepts[meant].name.binomial() == binomial
+    and concepts[meant].populations.has(population)
+  require if dated is some(year) { concepts[meant].from <= year }
+  require concepts[today].until is none and concepts[today].populations.has(population)
+  require is_true_of(history, evidence, population)
+
+  spec traced = Tracing(history, binomial, dated, evidence, allows_older_books)
+  claim if possible_populations(history, traced) returns possible { possible.has(population) }
+
+  true_species_is_never_hidden(
+    history, binomial, dated, evidence, allows_older_books, population, meant, today,
+  )
+  prove traced.species_in_question().has(today)
+  prove could_be_meant(history, traced, population)
+  prove is_agreed(history, traced, population)
+}
+
 // Whether some observation of this facet would keep one of a specimen's populations, and rule out
 // another. If none agrees with the label and its evidence, more evidence can't make one agree.
 pub fn tells_populations_apart(history: History, traced: Tracing, facet: Facet) -> Bool {
+  claim if traced.outcome is :settled(species) and splits(history, traced, species, facet) {
+    result
+  }
+
   agreeing = possible_populations(history, traced)
     .filter(population => agrees_with(history, traced, population))
   facet.features().any(
     clue => agreeing.any(one => always_had(history, one, clue))
       and agreeing.any(other => not always_had(history, other, clue))
   )
+}
+
+// Of two of a species' populations that agree with the label, some clue is true of just one.
+pub spec fn splits(history: History, traced: Tracing, species: Int, facet: Facet) -> Bool {
+  0 <= species < history.concepts.size and any one in history.concepts[species].populations {
+    any other in history.concepts[species].populations {
+      is_agreed(history, traced, one) and is_agreed(history, traced, other) and any clue: Feature {
+        clue.facet() == facet
+          and always_had(history, one, clue)
+          and not always_had(history, other, clue)
+      }
+    }
+  }
+}
+
+// Clues that split no populations are true of all those that agreed or of none, and if none agrees,
+// none is ruled out.
+pub proof fn idle_clues_rule_out_nothing(
+  history: History,
+  traced: Tracing,
+  retraced: Tracing,
+  species: Int,
+) {
+  require 0 <= species < history.concepts.size
+  require traced.outcome == :settled(species) and traced.cautions.is_empty()
+  require retraced.outcome == :settled(species) and retraced.cautions.is_empty()
+  require retraced.starts == traced.starts
+    and retraced.binomial == traced.binomial
+    and retraced.dated == traced.dated
+  require every clue in traced.evidence { retraced.evidence.has(clue) }
+  require every clue in retraced.evidence {
+    traced.evidence.has(clue) or not splits(history, traced, species, clue.facet())
+  }
+
+  claim if possible_populations(history, traced) returns before
+      and possible_populations(history, retraced) returns after {
+    every population in before { after.has(population) }
+  }
+
+  held = history.concepts[species].populations
+  prove every one in held {
+    if is_agreed(history, retraced, one) { is_agreed(history, traced, one) }
+  }
+
+  prove every one in held {
+    every other in held {
+      if is_agreed(history, retraced, one) and is_agreed(history, traced, other) {
+        every clue in retraced.evidence { always_had(history, other, clue) }
+      }
+    }
+  }
+
+  prove every one in held {
+    every other in held {
+      if is_agreed(history, retraced, one) and is_agreed(history, traced, other) {
+        is_agreed(history, retraced, other)
+      }
+    }
+  }
 }
 
 fn always_had(history: History, population: Int, clue: Feature) -> Bool {

@@ -1,7 +1,9 @@
 // Picks the questions that the tracer asks about a specimen.
 import ./differences { bears_on_caution, is_compared }
 import ./features { Facet, Feature }
-import ./filing { possible_populations, tells_populations_apart }
+import ./filing {
+  idle_clues_rule_out_nothing, possible_populations, splits, tells_populations_apart,
+}
 import ./history { History }
 import ./tracing { Tracing }
 
@@ -9,6 +11,10 @@ pub fn is_asked(history: History, traced: Tracing, facet: Facet) -> Bool {
   // An answered question stays, so that the answer can be changed.
   claim every clue in traced.evidence {
     if clue.facet() == facet { result }
+  }
+
+  claim if traced.outcome is :settled(species) and splits(history, traced, species, facet) {
+    result
   }
 
   traced.evidence.any(clue => clue.facet() == facet)
@@ -31,13 +37,25 @@ pub proof fn unasked_evidence_narrows_nothing(
   spec retraced = Tracing(history, binomial, dated, fuller, allows_older_books)
 
   require traced.outcome is :settled(_) and traced.cautions.is_empty()
-  require retraced.outcome is :settled(_)
+  require retraced.outcome is :settled(_) and retraced.cautions.is_empty()
   require every clue in evidence { fuller.has(clue) }
   require every clue in fuller {
-    evidence.has(clue) or not is_asked(history, traced, clue.facet())
+    evidence.has(clue)
+      or (is_asked(history, traced, clue.facet()) returns _
+        and not is_asked(history, traced, clue.facet()))
   }
 
-  claim every population in possible_populations(history, traced) {
-    possible_populations(history, retraced).has(population)
+  claim if possible_populations(history, traced) returns before
+      and possible_populations(history, retraced) returns after {
+    every population in before { after.has(population) }
   }
+
+  :settled(species) = traced.outcome else return
+  prove retraced.starts == traced.starts and retraced.today == traced.today
+  prove retraced.outcome == :settled(species)
+  prove every clue in fuller {
+    evidence.has(clue) or not splits(history, traced, species, clue.facet())
+  }
+
+  idle_clues_rule_out_nothing(history, traced, retraced, species)
 }

@@ -2,9 +2,12 @@
 import ./differences { open_questions }
 import ./drawer { Row }
 import ./features { Facet }
-import ./filing { Filing, filing_in, is_true_of, one_species_is_one_filing, possible_populations }
+import ./filing {
+  Filing, filing_in, is_true_of, one_species_is_one_filing, possible_populations,
+  true_population_is_possible,
+}
 import ./history { History, holder_among }
-import ./label { read_name, read_year }
+import ./label { Label, read_name, read_year }
 import ./reading { read_and_trace }
 import ./tracing { Tracing, true_species_is_never_hidden }
 import ./verdict { fits }
@@ -125,6 +128,11 @@ pub fn ready_specimens(history: History, entries: [TracedRow]) -> List<Specimen>
 fn TracedRow.specimen(self, history: History) -> Specimen? {
   claim (result is none) == (@state() != :ready)
 
+  // So in every year, the tally files it just as the tracer does.
+  claim if result is some(specimen) {
+    @traced is some(tracing) and specimen.populations == possible_populations(history, tracing)
+  }
+
   if @state() != :ready { return none }
   Specimen { number: @row.pasted.number, populations: possible_populations(history, try @traced) }
 }
@@ -192,6 +200,47 @@ pub proof fn each_ready_row_is_tallied_once(
   }
 }
 
+// The tracer's line hides no specimen's name, whatever the verdict. Whichever book it was rightly
+// named from, so long as it's truly described, the line has what its beetle was in the year.
+pub proof fn tracer_has_the_true_name(
+  history: History,
+  binomials: [Text],
+  present: Int,
+  written: Label,
+  population: Int,
+  meant: Int,
+  today: Int,
+  year: Int,
+) {
+  spec concepts = history.concepts
+  spec traced = read_and_trace(history, binomials, present, written)
+
+  require 0 <= meant < concepts.size and 0 <= today < concepts.size
+  require read_name(written.name, binomials) == concepts[meant].name.binomial()
+  require if read_year(written.date, present) is some(dated) { concepts[meant].from <= dated }
+  require concepts[meant].populations.has(population)
+  require concepts[today].until is none and concepts[today].populations.has(population)
+  require is_true_of(history, written.evidence, population)
+
+  claim traced is not none
+  claim if traced is some(tracing)
+      and possible_populations(history, tracing) returns possible
+      and filing_in(history, possible, year) returns filed {
+    if holder_among(history.concepts, population, year) is some(holder) {
+      filed.species.has(holder)
+    } else {
+      filed.may_be_undescribed
+    }
+  }
+
+  if traced is some(tracing) {
+    true_population_is_possible(
+      history, tracing.binomial, tracing.dated, written.evidence, written.allows_older_books,
+      population, meant, today,
+    )
+  }
+}
+
 // No tally sends a specimen to the wrong tray. Whichever book it was rightly named from, so long as
 // it's truly described, its entry has what its beetle was in the year, even if that's undescribed.
 pub proof fn tally_has_the_true_name(
@@ -223,7 +272,7 @@ pub proof fn tally_has_the_true_name(
     }
   }
 
-  named_species_is_the_true_one(history, binomials, present, row, population, meant, today)
+  tracer_has_the_true_name(history, binomials, present, row.label, population, meant, today, year)
 }
 
 // From the year that a Ready row's species began, the tally gives it just its name today.

@@ -97,6 +97,11 @@ pub fn Tracing.meanings_in_use(self, history: History) -> List<Int> {
 
 // Returns the candidates that aren't ruled out, and then the species that the caution names.
 pub fn Tracing.species_in_question(self) -> List<Int> {
+  claim every id: Int {
+    result.has(id)
+      == (@outcome.still_possible(@today).has(id) or any lead in @cautions { lead.species == id })
+  }
+
   @outcome.still_possible(@today) + @cautions.map(lead => lead.species)
 }
 
