@@ -111,7 +111,6 @@ pub proof fn true_population_is_possible(
     history, binomial, dated, evidence, allows_older_books, population, meant, today,
   )
   prove traced.species_in_question().has(today)
-  prove could_be_meant(history, traced, population)
   prove is_agreed(history, traced, population)
 }
 
