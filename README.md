@@ -129,17 +129,21 @@ the catalog of that year gives its beetle, whether that's before or after the la
   rex* or not yet described" in 1910. Giving the row more evidence may narrow that.
 - Two species that had the same name in the year keep an entry each, with their authors, as the two
   called *Noctivella obscura* do from 1930 to 1956.
-- Before 2027, the tracer says where a label "would have been filed" by the same rule and in the same
-  words, whether or not it's in the drawer. Unless it's settled with no caution, the rule is applied
-  to the forms of all its possible and cautioned species together.
+
+**The tracer goes by the tally's rule,** whether or not a label is in the drawer, and on a beetle's
+page too.
+
+- Before 2027, it says where the specimen "would have been filed", in the tally's words. Unless the
+  label is settled with no caution, the rule is applied to the forms of all its possible and
+  cautioned species together.
+- A settled label is also asked each question whose answer could narrow its entry in some year,
+  wherever the slider is. An answered question stays, so that it can be changed.
+- A settled label's large picture is of a form of its species that the rule leaves. Of those, it's
+  the one with the most of the traits that were given. If the species has other looks, a note says so.
 
 **Settling.** Opening a row shows it in the tracer. The address has only its number, so the tracer
 always shows the row as it's saved, and Back goes to the last screen without undoing anything.
 
-- A settled label, in a row or not, is also asked each question whose answer could narrow its entry
-  in some year, wherever the slider is. An answered question stays, so that it can be changed.
-- A settled label's large picture is of a form of its species that the tally's rule leaves, and the
-  one with the most of the traits that were given. If the species has other looks, a note says so.
 - Its evidence and "Allow for older books" are saved as they change.
 - Correcting its name or date, or picking a suggestion from the page or the field, keeps its evidence
   and turns older books off. Entering the same name and date again changes nothing. What was first
@@ -222,6 +226,15 @@ A **form** is one of the kinds of beetle that a species takes in, which another 
   year, or allows that it wasn't yet described. That holds if it was rightly named from any book that
   was out by its label's year, and its own form has the locality and traits that were given. That
   the row's label and evidence narrow the entry, so that it has no needless "or", is only tested.
+- **The tracer's line hides no specimen's true name,** on the same terms as the tally, and whatever
+  the label's verdict. For a Ready row, the two are made from the same forms, so they agree in every
+  year. Putting the line into words is only tested.
+- **Whatever would narrow a Ready row's entry is asked.** Answers to the questions that aren't
+  asked, alone or together, would rule out none of its forms. An answered question is always asked.
+  That no needless question is added, and the questions for a label with a caution, are only tested.
+- **A suggestion doesn't pick between two authors.** If two coined a name, and the label has words
+  after it but cites neither, it's offered with each, and not bare. Finding those words and authors
+  in the text, and entering the one that's picked, are only tested.
 - **Working on one row never changes another,** or what was first pasted, and removing one leaves
   the rest in order. A changed name or date keeps the evidence, and turns older books off. "Empty
   the drawer" does nothing without a yes.
@@ -238,7 +251,7 @@ The proofs stop at these, which are only tested:
 |-|-|
 | Reading a typed name, author and date | Every published name and citation, every span of years, and generated doubts |
 | Suggesting a name | Three abbreviations of every name, each way of cutting or miscopying a shared name's author, and examples |
-| The tracer's line on where a specimen "would have been filed" | Every name beside the tally's plain model, and every real specimen, in each monograph's year |
+| The words of the tracer's line on where a specimen "would have been filed", and that it has no needless name | Every name beside the tally's plain model, and every real specimen, in each monograph's year |
 | The caution's words, and turning older books on and off | Every real specimen, named from each book in every later era, and examples on the page |
 | That a revision loses no form | Every revision in the catalog |
 | That the invented species get the right names, ranges and traits | Each species' features beside its forms', and examples of naming |
@@ -252,6 +265,7 @@ The proofs stop at these, which are only tested:
 | That pasted rows are saved, and that the page says so if they can't be | Examples on the page, with reloads, full storage and an unreadable drawer |
 | That the tracer shows and saves the open row, through Back, reloads and other tabs | Examples on the page, one with three tabs, and one with a thousand rows |
 | That a typed correction is entered on leaving, for its own row, and that the bar says when it isn't saved | Random work on the page beside a plain model, and examples, one with four tabs |
+| That a settled label is asked just the questions that it needs | Every name in three eras, with each clue that settles it and each further one, and an example on the page |
 | A settled label's picture, and its note | Every real specimen beside the tally's plain model, and examples on the page |
 | Which questions a row lists or a caution adds, and the caution's mention | The rules that pick the questions are proved, and examples read the page back |
 | That the CSV file has every row, its other cells and its quoting, the words on a slip, and that only slips are printed | Generated text that's read back, and examples. Page breaks were only checked by hand |
