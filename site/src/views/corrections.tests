@@ -4,7 +4,7 @@ import random { Rng }
 import test_tabs { BrowserTab, css, open_tab }
 import ../rules/drawer { Drawer }
 import ../rules/label { Label }
-import ./drawer_page { open_drawer }
+import ./drawer_page { four, open_drawer, rows }
 
 with test_tabs
 
@@ -110,4 +110,17 @@ test "what's typed is saved to its own row and no other, and until then the bar 
         == (step, not model.is_saved())
     }
   }
+}
+
+test "the browser's Back drops a typed correction, and Forward doesn't bring it back" {
+  set_time_limit(2m)
+  tab = open_drawer(four)
+  before = rows(tab)
+  tab.click("Open C3")
+  tab.type("Date on the label", "1925")
+  tab.back()
+  expect rows(tab) == before and before[0].contains("Ambiguous")
+  tab.forward()
+  expect tab.value("Date on the label") == "1908"
+  expect tab.texts(css(".row-bar small")) == ["Changes are saved to this row."]
 }

@@ -13,6 +13,21 @@ pub const seven = """
   D7 | Aurelissa picta | c. 1925 | near Great Wood
   """
 
+// C3 and B2 are Ambiguous, A1 doesn't fit, and D4 is Ready.
+pub const four = """
+  C3 | Aurelissa picta | 1908
+  B2 | Aurelissa vidua | 1925
+  A1 | Aurelissa picta | 1925 | Ash Mountains
+  D4 | Chrysalba picta | 1950
+  """
+
+// Downloads the CSV file, and returns each line's cells, beginning with the header's.
+pub fn download_csv(tab: BrowserTab) -> List<List<Text>> {
+  tab.click("Download CSV")
+  file = tab.downloads().last() else panic("nothing was downloaded")
+  csv.rows(file.text(), ',')
+}
+
 pub fn add(tab: BrowserTab, lines: Str) {
   tab.paste("Specimens to add", lines)
   tab.click("Add to the drawer")
@@ -212,4 +227,17 @@ test "a refused line can be put right in the box, and the others keep their reas
   expect tab.texts(css(".refusals li")) == ["D9 It has no name."]
   tab.click("Add to the drawer")
   expect numbers(tab) == ["D8"] and tab.value("Specimens to add") == " D9 "
+}
+
+test "a drawer that an earlier version saved still opens" {
+  pasted = `{"number":"A1","name":"Aurelisa picta","date":"1925","locality":"Ash Mountains"}`
+  evidence = `"evidence":[{"region":"mountains"},{"markings":"stripes"}]`
+  label = `{"name":"Aurelissa picta","date":"1925",` + evidence + `,"allows_older_books":true}`
+  tab = open_tab("/?page=drawer")
+  tab.store(:unsent, "drawer", `{"rows":[{"pasted":` + pasted + `,"label":` + label + "}]}")
+  tab.reload()
+  expect rows(tab) == [
+    "A1 | Aurelisa picta 1925 · Ash Mountains Traced as Aurelissa picta · 1925 | "
+      + "Ash Mountains, Striped Older books allowed for | Aurelissa montana |  | Ready",
+  ]
 }

@@ -1,5 +1,7 @@
 import test_tabs { BrowserTab, css, open_tab }
-import ./drawer_page { add, counts, open_drawer, piles, rows, seven, seven_rows }
+import ./drawer_page {
+  add, counts, download_csv, four, numbers, open_drawer, piles, rows, seven, seven_rows,
+}
 import ./slip_sheet { slips_on }
 
 with test_tabs
@@ -287,4 +289,64 @@ test "corrections that are typed in several tabs at once each go to their own ro
   for tab in [third, second, first] { tab.click("Back to the drawer") }
   expect rows(list).map(row => row.contains("Traced as Aurelissa picta · 1908")) == [true, false]
   expect rows(list).map(row => row.contains("Traced as Aurelissa picta · 1913")) == [false, true]
+}
+
+test "sorting the list changes neither the CSV file nor the next row to settle, and outlasts them" {
+  set_time_limit(2m)
+  tab = open_drawer(four)
+  tab.click("Number")
+  expect numbers(tab) == ["A1", "B2", "C3", "D4"]
+  expect download_csv(tab)[1..].map(cells => cells[0]) == ["C3", "B2", "A1", "D4"]
+  tab.click("Open C3")
+  for opened in ["B2: Ambiguous", "A1: Doesn’t fit", "C3: Ambiguous"] {
+    tab.click("Next to settle")
+    expect tab.texts(css(".row-bar b")) == [opened]
+  }
+
+  tab.click("Back to the drawer")
+  expect numbers(tab) == ["A1", "B2", "C3", "D4"]
+}
+
+test "turning older books on and off is saved to the row, and never to the address" {
+  set_time_limit(2m)
+  tab = open_drawer(four)
+  tab.click("Open A1")
+  expect tab.address() == "/?page=trace&row=A1"
+  tab.click("Allow for older books")
+  expect tab.texts(css("h1, .row-bar b")) == ["Today it is Aurelissa montana", "A1: Ready"]
+  expect tab.address() == "/?page=trace&row=A1"
+  tab.click("Stop allowing for older books")
+  expect tab.texts(css(".row-bar b")) == ["A1: Doesn’t fit"]
+  expect tab.has_text(css(".caution"), "Aurelissa montana")
+  expect tab.address() == "/?page=trace&row=A1"
+  tab.reload()
+  tab.click("Back to the drawer")
+  cells = download_csv(tab)[3]
+  expect cells[0] == "A1" and cells[7..10] == ["No", "Doesn’t fit", ""]
+}
+
+test "a label that's entered for a row that isn't in the drawer is traced on its own" {
+  set_time_limit(2m)
+  tab = open_drawer(four)
+  before = rows(tab)
+  tab.visit("/?page=trace&row=Z9")
+  expect heading(tab) == ["Trace a label", "That specimen isn’t in the drawer"]
+  tab.type("Name on the label", "Chrysalba picta")
+  tab.type("Date on the label", "1950")
+  tab.click("Trace it")
+  expect tab.address() == "/?page=trace&name=Chrysalba+picta&date=1950"
+  expect heading(tab) == ["Trace a label", "Today it is Chrysalba picta"]
+  expect tab.count(css(".row-bar")) == 0
+  tab.click("Drawer")
+  expect rows(tab) == before and before.size == 4
+}
+
+test "an open row wins over a label in the address" {
+  set_time_limit(2m)
+  tab = open_drawer(four)
+  tab.visit("/?page=trace&row=d4&name=Taurella+rex&date=1990&seen=red")
+  expect heading(tab) == ["Specimen D4", "Today it is Chrysalba picta"]
+  expect tab.texts(css(".row-bar b")) == ["D4: Ready"]
+  expect tab.value("Name on the label") == "Chrysalba picta"
+  expect tab.value("Date on the label") == "1950"
 }

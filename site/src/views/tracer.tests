@@ -209,3 +209,37 @@ test "the catalog still pictures a variable species in the form that it was name
   tab.visit("/?page=devia&name=Aurelissa+spinilabris&date=1940")
   expect tab.texts(css(".profile .state"))[..2] == ["Violet", "Spotted"]
 }
+
+test "the field's list has the first eight names that fit, and the page has them all" {
+  set_time_limit(2m)
+  tab = open_tab("/?page=trace")
+  tab.type("Name on the label", "Ocellina")
+  listed = tab.texts(css("[role=option]"))
+  expect listed.size == 8 and listed[0] == "Ocellina acuta" and listed[7] == "Ocellina dilaticeps"
+  tab.press("enter")
+  offered = tab.texts(css(".guesses a"))
+  expect offered.size == 25 and offered == offered.sorted() and offered[..8] == listed
+}
+
+test "a name that's typed on the front page, and not entered, doesn't follow to the tracer" {
+  set_time_limit(2m)
+  tab = open_tab("/")
+  tab.type("Name on the label", "Taurella rex")
+  tab.click("Trace a label")
+  expect tab.value("Name on the label") == "" and tab.value("Date on the label") == ""
+  expect tab.texts(css("h1")) == ["What does the label say?"]
+}
+
+test "one trait can lift a caution, change the picture and narrow the tracer's line" {
+  set_time_limit(2m)
+  tab = open_tab("/?page=trace&name=Taurella+rex&date=2022&year=1948")
+  filed = "In 1948, it would have been filed under Aurelissa vidua"
+  expect tab.texts(css("h1")) == ["Today it is Taurella rex"]
+  expect tab.has_text(css(".caution"), "Taurella regulus")
+  expect picture(tab).contains("Shape: Stout") and picture(tab).contains("Head: Horned")
+  expect tab.is_visible(other_looks) and tab.texts(css(".filing")) == ["{filed} or Cornavia rex."]
+  tab.type("Head", "Bare")
+  expect tab.count(css(".caution")) == 0
+  expect picture(tab).contains("Shape: Oval") and picture(tab).contains("Head: Bare")
+  expect tab.texts(css(".filing")) == ["{filed}."]
+}
