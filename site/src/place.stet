@@ -60,7 +60,7 @@ fn is_on_this_chart(entered: Label) -> Bool {
   :species(population) = @here.screen else return false
   found = trace_label(entered) else return false
   family = family_of(fauna.history, holders_of(population))
-  found.starts.all(id => family.has(id))
+  found.pins.all(id => family.has(id))
 }
 
 pub fn link_to_label(name: Str, date: Str) -> Href {

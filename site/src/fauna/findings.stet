@@ -23,7 +23,7 @@ pub fn offers_for(text: Str, max_names: Int = binomials.size) -> List<Offer> {
 }
 
 pub fn headline(traced: Tracing) -> Text {
-  match traced.outcome {
+  match traced.verdict {
     :settled(only) => "Today it is *{binomial_of(only)}*"
     :ambiguous(left) if left.size == 2 => "Today it could be either of two species"
     :ambiguous(left) => "Today it could be any of {left.size} species"
@@ -46,7 +46,7 @@ pub fn caution(traced: Tracing) -> Text? {
       names,
     ) => "{in_words(names, conjunction: "or")}, going by {work.author.label}, {work.year}"
   )
-  opening = if traced.outcome == :contradicted {
+  opening = if traced.verdict == :contradicted {
     "An older book would explain the specimen as"
   } else {
     "If it was named from an older book, it could also be"
@@ -113,7 +113,7 @@ fn distinct_name(id: Int, year: Int) -> Text {
 // Picks the form that a candidate is drawn in. The specimen is checked against the one that it's
 // settled as, so that has to be a form that it could be.
 pub fn pictured_form(traced: Tracing, id: Int) -> Traits {
-  if traced.outcome != :settled(id) { return closest_form(id, traced.evidence) }
+  if traced.verdict != :settled(id) { return closest_form(id, traced.evidence) }
   closest_form_among(populations_left(fauna.history, traced, [id]), id, traced.evidence)
 }
 
@@ -133,15 +133,15 @@ pub fn progress(traced: Tracing) -> Text {
 }
 
 fn progress_among_candidates(traced: Tracing) -> Text {
-  match traced.outcome {
+  match traced.verdict {
     :contradicted =>
       "No candidate fits all of that, so none is ruled out. Look again, or suspect the label."
-    :settled(only) if traced.today.size == 1 => "The name leads only to *{binomial_of(only)}*."
+    :settled(only) if traced.candidates.size == 1 => "The name leads only to *{binomial_of(only)}*."
     :settled(only) => "That settles it: only *{binomial_of(only)}* fits."
     :ambiguous(left) if not can_be_narrowed(fauna.history.concepts_of(left), traced.evidence) =>
       "Still ambiguous, and nothing else on the specimen can tell these {left.size} apart."
     :ambiguous(_) if traced.evidence.is_empty() =>
       "The label alone can’t say which. Where was the specimen caught, and what does it look like?"
-    :ambiguous(left) => "Still ambiguous: {left.size} of the {traced.today.size} fit."
+    :ambiguous(left) => "Still ambiguous: {left.size} of the {traced.candidates.size} fit."
   }
 }

@@ -15,8 +15,8 @@ test "no real specimen is ever settled wrongly, or has its own species ruled out
       written = Label { name: concept.name.binomial(), date: "{concept.from}", evidence }
       traced = trace_label(written) else panic("a published name wasn't read")
       truth = holder_in(index, present_year) else panic("a population was lost")
-      expect traced.outcome != :contradicted
-      expect traced.outcome.still_possible(traced.today).has(truth)
+      expect traced.verdict != :contradicted
+      expect traced.verdict.still_possible(traced.candidates).has(truth)
     }
   }
 }
@@ -32,7 +32,7 @@ test "no real specimen's species is hidden, however old the book that it was nam
       written = Label { name: concept.name.binomial(), date: "{year}", evidence }
       traced = trace_label(written) else panic("a published name wasn't read")
       truth = holder_in(index, present_year) else panic("a population was lost")
-      expect traced.outcome.still_possible(traced.today).has(truth)
+      expect traced.verdict.still_possible(traced.candidates).has(truth)
         or (caution(traced) is some(warning) and warning.contains("*{binomial_of(truth)}*"))
     }
   }
@@ -71,7 +71,7 @@ const four_jewels: List<Text> = [
 
 fn could_be(name: Str, date: Str) -> List<Text> {
   traced = trace_label(Label { name, date }) else panic("no such name")
-  traced.today.map(binomial_of)
+  traced.candidates.map(binomial_of)
 }
 
 test "an approximate date leaves every candidate" {
@@ -126,7 +126,7 @@ test "every name that's cited in full is pinned in its own author's sense, in an
   for name in Set.of(fauna.history.concepts.map(concept => concept.name)) {
     written = Label { name: "{name.binomial()} {name.citation()}", date }
     traced = trace_label(written) else panic("a published name wasn't read")
-    expect traced.starts.map(id => concept_of(id).name).has(name)
+    expect traced.pins.map(id => concept_of(id).name).has(name)
   }
 }
 
@@ -234,7 +234,7 @@ test "however its author is miscopied, a label is offered its own sense, and no 
         offered = picks(typed, name.binomial())
         expect (typed, offered) == (typed, authors.map(one => "{name.binomial()} {one.label}"))
         for date in ["1900", "1925", "1941", "1960"] {
-          pins = offered.flat_map(pick => trace_label(Label { name: pick, date })?.starts else [])
+          pins = offered.flat_map(pick => trace_label(Label { name: pick, date })?.pins else [])
           expect pins.any(id => concept_of(id).name == name)
         }
       }

@@ -39,8 +39,8 @@ fn catalog_names(year: Int) -> Map<Int, Text> {
 
 fn is_plainly_ready(name: Str, dated: Int?, clues: [Feature]) -> Bool {
   trail = plain_trail(name, dated, clues)
-  [today] = trail.possible else return false
-  trail.cautioned.is_empty() and clues.all(clue => concept_of(today).features.has(clue))
+  [species] = trail.possible else return false
+  trail.cautioned.is_empty() and clues.all(clue => concept_of(species).features.has(clue))
 }
 
 // Returns the forms that a specimen could be, of its possible and cautioned species together.
@@ -202,7 +202,7 @@ test "a settled specimen is pictured in a form that it could be, with every trai
     each(0, 1, 2, 7),
   ) {
     traced = trace_label(written) else panic("a published name wasn't read")
-    :settled(id) = traced.outcome else continue
+    :settled(id) = traced.verdict else continue
 
     // Its true species may be one that the caution names, which has no picture.
     if not concept_of(id).populations.has(population) { continue }

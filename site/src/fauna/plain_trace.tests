@@ -79,11 +79,11 @@ fn expect_plain_trail(name: Str, dated: Int?, clues: [Feature]) {
     written = Label { name, date, evidence: clues, allows_older_books }
     traced = trace_label(written) else panic("{name} wasn't read")
     trail = Trail {
-      pinned: traced.starts,
-      lit: traced.followed,
-      pale: traced.reached.filter(id => not traced.followed.has(id)),
-      candidates: traced.today,
-      possible: traced.outcome.still_possible(traced.today),
+      pinned: traced.pins,
+      lit: traced.lit,
+      pale: traced.reached.filter(id => not traced.lit.has(id)),
+      candidates: traced.candidates,
+      possible: traced.verdict.still_possible(traced.candidates),
       cautioned: traced.cautions.map(lead => (lead.species, concept_of(lead.meaning).from)),
     }
 
@@ -132,6 +132,7 @@ test "the index has every name once, with all of its candidates" {
   entries = entries_in(2027)
   expect entries.map(entry => entry.name) == Set.of(names).keys().sorted()
   for entry in entries {
-    expect entry.today == plain_trail(entry.name, none, []).candidates.map(binomial_of).join(", ")
+    expect entry.candidates
+      == plain_trail(entry.name, none, []).candidates.map(binomial_of).join(", ")
   }
 }

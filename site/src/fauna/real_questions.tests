@@ -33,7 +33,7 @@ fn narrowing_facets(written: Label) -> List<Facet> {
   clues_for(before.species_in_question())
     .filter(clue => {
       after = traced(written.observing(clue.facet(), clue))
-      after.outcome == before.outcome
+      after.verdict == before.verdict
         and any at, filed in entries(after) { trays(filed) < trays_before[at] }
     })
     .map(clue => clue.facet())
@@ -42,8 +42,9 @@ fn narrowing_facets(written: Label) -> List<Facet> {
 // Returns a name's labels that are settled by at most one clue.
 fn settled_labels(name: Str, date: Str, allows_older_books: Bool) -> List<Label> {
   bare = Label { name, date, allows_older_books }
-  labels = [bare] + clues_for(traced(bare).today).map(clue => bare.observing(clue.facet(), clue))
-  labels.filter(written => traced(written).outcome is :settled(_))
+  labels =
+    [bare] + clues_for(traced(bare).candidates).map(clue => bare.observing(clue.facet(), clue))
+  labels.filter(written => traced(written).verdict is :settled(_))
 }
 
 test "a settled label is also asked just those questions that could narrow its entry in some year" {
@@ -52,7 +53,7 @@ test "a settled label is also asked just those questions that could narrow its e
   for name in binomials {
     // A sole candidate is asked everything, whatever its evidence.
     bare = traced(Label { name, date, allows_older_books })
-    if bare.today.size == 1 {
+    if bare.candidates.size == 1 {
       expect Facet.all.all(facet => is_asked(fauna.history, bare, facet))
       continue
     }
@@ -63,7 +64,7 @@ test "a settled label is also asked just those questions that could narrow its e
       for facet in Facet.all.filter(facet => facet.is_observable()) {
         is_needed = narrowing.has(facet)
           or written.evidence.any(clue => clue.facet() == facet)
-          or tells_apart(facet, fauna.history.concepts_of(tracing.today))
+          or tells_apart(facet, fauna.history.concepts_of(tracing.candidates))
           or bears_on_caution(fauna.history, tracing, facet)
         expect (written, facet, is_asked(fauna.history, tracing, facet))
           == (written, facet, is_needed)

@@ -28,7 +28,7 @@ fn cells_of(entry: TracedRow) -> List<Text> {
   }
 
   (pasted, label) = (entry.row.pasted, entry.row.label)
-  today = entry.species().map(id => concept_of(id).name)
+  name_today = entry.species().map(id => concept_of(id).name)
   [
     pasted.number,
     pasted.name,
@@ -39,8 +39,8 @@ fn cells_of(entry: TracedRow) -> List<Text> {
     evidence_in_words(label.evidence),
     if label.allows_older_books { "Yes" } else { "No" },
     entry.state().label,
-    today?.binomial() else "",
-    today?.citation() else "",
+    name_today?.binomial() else "",
+    name_today?.citation() else "",
     entry.possible().map(binomial_of).join(", "),
     entry.cautioned().map(binomial_of).join(", "),
   ]

@@ -1,9 +1,9 @@
 // The index of names, which has an entry for every name that was ever used.
 import fields
-import ../rules/trace { candidates, meanings }
+import ../rules/trace { candidates_of, meanings }
 import ./fauna { binomial_of, binomials, concept_of, fauna, holder_in }
 
-pub data Entry { name: Text, author: Text, since: Int, standing: Text = "", today: Text }
+pub data Entry { name: Text, author: Text, since: Int, standing: Text = "", candidates: Text }
 
 pub Entry is fields.Fields
 
@@ -15,7 +15,7 @@ fn entry_for(concepts: [Int]) -> Entry {
     name: binomial_of(concepts[0]),
     author: Set.of(concepts.map(id => concept_of(id).name.citation())).keys().join(" and "),
     since: concept_of(concepts[0]).from,
-    today: candidates(fauna.history, concepts).map(binomial_of).join(", "),
+    candidates: candidates_of(fauna.history, concepts).map(binomial_of).join(", "),
   }
 }
 

@@ -75,12 +75,12 @@ pub fn open_questions(rivals: [Concept], evidence: [Feature]) -> List<Facet> {
 pub fn bears_on_caution(history: History, traced: Tracing, facet: Facet) -> Bool {
   spec concepts = history.concepts
   require every lead in traced.cautions { 0 <= lead.species < history.concepts.size }
-  require every id in traced.outcome.still_possible(traced.today) {
+  require every id in traced.verdict.still_possible(traced.candidates) {
     0 <= id < history.concepts.size
   }
 
   claim result == any lead in traced.cautions {
-    any id in traced.outcome.still_possible(traced.today) {
+    any id in traced.verdict.still_possible(traced.candidates) {
       any clue: Feature {
         clue.facet() == facet
           and concepts[lead.species].features.has(clue) != concepts[id].features.has(clue)
@@ -88,7 +88,7 @@ pub fn bears_on_caution(history: History, traced: Tracing, facet: Facet) -> Bool
     }
   }
 
-  remaining = traced.outcome.still_possible(traced.today)
+  remaining = traced.verdict.still_possible(traced.candidates)
   traced.cautions.any(lead => remaining.any(id => tells_apart(facet, history.concepts_of([
     lead.species,
     id,
@@ -97,25 +97,33 @@ pub fn bears_on_caution(history: History, traced: Tracing, facet: Facet) -> Bool
 
 // A candidate's trait or region is highlighted exactly when the label is ambiguous without it, and
 // it alone would settle the label as that candidate.
-pub proof fn highlight_settles_the_label(history: History, today: [Int], id: Int, clue: Feature) {
-  require has_no_repeats(today) and every other in today { 0 <= other < history.concepts.size }
-  require today.has(id) and history.concepts[id].features.has(clue)
-  claim is_decisive(clue, history.concepts_of(today))
-    == (judge(history, today, []) is :ambiguous(_)
-      and judge(history, today, [clue]) == :settled(id))
+pub proof fn highlight_settles_the_label(
+  history: History,
+  candidates: [Int],
+  id: Int,
+  clue: Feature,
+) {
+  require has_no_repeats(candidates)
+    and every other in candidates { 0 <= other < history.concepts.size }
+  require candidates.has(id) and history.concepts[id].features.has(clue)
+  claim is_decisive(clue, history.concepts_of(candidates))
+    == (judge(history, candidates, []) is :ambiguous(_)
+      and judge(history, candidates, [clue]) == :settled(id))
 
-  rivals = history.concepts_of(today)
-  only = today.find(id) else return
-  prove every at, other in today { (other == id) == (at == only) }
+  rivals = history.concepts_of(candidates)
+  only = candidates.find(id) else return
+  prove every at, other in candidates { (other == id) == (at == only) }
 
-  prove if judge(history, today, [clue]) == :settled(id) {
+  prove if judge(history, candidates, [clue]) == :settled(id) {
     every at, rival in rivals { rival.features.has(clue) == (at == only) }
   }
 }
 
 // If the candidates are called alike in a facet, no observation of it rules any of them out.
-pub proof fn likeness_rules_nothing_out(history: History, today: [Int], clue: Feature) {
-  require every id in today { 0 <= id < history.concepts.size }
-  require not tells_apart(clue.facet(), history.concepts_of(today))
-  claim every id in today { judge(history, today, [clue]).still_possible(today).has(id) }
+pub proof fn likeness_rules_nothing_out(history: History, candidates: [Int], clue: Feature) {
+  require every id in candidates { 0 <= id < history.concepts.size }
+  require not tells_apart(clue.facet(), history.concepts_of(candidates))
+  claim every id in candidates {
+    judge(history, candidates, [clue]).still_possible(candidates).has(id)
+  }
 }

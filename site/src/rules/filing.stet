@@ -9,7 +9,7 @@ import ./verdict { fits, mismatches }
 // Returns the populations that a specimen could be from, of all its possible and cautioned species.
 // The tally and the tracer both go by this.
 pub fn possible_populations(history: History, traced: Tracing) -> List<Int> {
-  claim if traced.outcome is :settled(species) and traced.cautions.is_empty() {
+  claim if traced.verdict is :settled(species) and traced.cautions.is_empty() {
     held = history.concepts[species].populations
     every population: Int {
       result.has(population)
@@ -51,7 +51,7 @@ fn agrees_with(history: History, traced: Tracing, population: Int) -> Bool {
     if not concept.populations.has(population) { continue }
     if not mismatches(concept, traced.evidence).is_empty() { return false }
     was_out = traced.dated is some(year) and concept.from <= year
-    if traced.starts.has(id) or (was_out and concept.name.binomial() == traced.binomial) {
+    if traced.pins.has(id) or (was_out and concept.name.binomial() == traced.binomial) {
       is_named = true
     }
   }
@@ -69,7 +69,7 @@ spec fn is_agreed(history: History, traced: Tracing, population: Int) -> Bool {
 spec fn could_be_meant(history: History, traced: Tracing, population: Int) -> Bool {
   any id, concept in history.concepts {
     concept.populations.has(population)
-      and (traced.starts.has(id)
+      and (traced.pins.has(id)
         or (concept.name.binomial() == traced.binomial
           and traced.dated is some(year)
           and concept.from <= year))
@@ -93,31 +93,32 @@ pub proof fn true_population_is_possible(
   allows_older_books: Bool,
   population: Int,
   meant: Int,
-  today: Int,
+  true_species: Int,
 ) {
   spec concepts = history.concepts
 
-  require 0 <= meant < concepts.size and 0 <= today < concepts.size
+  require 0 <= meant < concepts.size and 0 <= true_species < concepts.size
   require concepts[meant].name.binomial() == binomial
     and concepts[meant].populations.has(population)
   require if dated is some(year) { concepts[meant].from <= year }
-  require concepts[today].until is none and concepts[today].populations.has(population)
+  require concepts[true_species].until is none
+    and concepts[true_species].populations.has(population)
   require is_true_of(history, evidence, population)
 
   spec traced = Tracing(history, binomial, dated, evidence, allows_older_books)
   claim if possible_populations(history, traced) returns possible { possible.has(population) }
 
   true_species_is_never_hidden(
-    history, binomial, dated, evidence, allows_older_books, population, meant, today,
+    history, binomial, dated, evidence, allows_older_books, population, meant, true_species,
   )
-  prove traced.species_in_question().has(today)
+  prove traced.species_in_question().has(true_species)
   prove is_agreed(history, traced, population)
 }
 
 // Whether some observation of this facet would keep one of a specimen's populations, and rule out
 // another. If none agrees with the label and its evidence, more evidence can't make one agree.
 pub fn tells_populations_apart(history: History, traced: Tracing, facet: Facet) -> Bool {
-  claim if traced.outcome is :settled(species) and splits(history, traced, species, facet) {
+  claim if traced.verdict is :settled(species) and splits(history, traced, species, facet) {
     result
   }
 
@@ -151,9 +152,9 @@ pub proof fn idle_clues_rule_out_nothing(
   species: Int,
 ) {
   require 0 <= species < history.concepts.size
-  require traced.outcome == :settled(species) and traced.cautions.is_empty()
-  require retraced.outcome == :settled(species) and retraced.cautions.is_empty()
-  require retraced.starts == traced.starts
+  require traced.verdict == :settled(species) and traced.cautions.is_empty()
+  require retraced.verdict == :settled(species) and retraced.cautions.is_empty()
+  require retraced.pins == traced.pins
     and retraced.binomial == traced.binomial
     and retraced.dated == traced.dated
   require every clue in traced.evidence { retraced.evidence.has(clue) }

@@ -1,7 +1,7 @@
 // People go on using the books that they own, so a label may have a meaning that had already ended.
 import ./features { Feature }
 import ./history { History }
-import ./trace { candidates, has_no_repeats, leads_to_any, meanings }
+import ./trace { candidates_of, has_no_repeats, leads_to_any, meanings }
 import ./verdict { fits, mismatches }
 
 // Returns the meanings of a name that had ended before a label's year, however long before.
@@ -56,7 +56,7 @@ pub data OlderLead { species: Int, meaning: Int }
 pub fn older_leads(
   history: History,
   older: [Int],
-  today: [Int],
+  candidates: [Int],
   evidence: [Feature],
 ) -> List<OlderLead> {
   require every id in older { 0 <= id < history.concepts.size }
@@ -64,10 +64,12 @@ pub fn older_leads(
 
   claim never panics
   claim result.all_distinct(lead => lead.species)
-  claim if every id in candidates(history, older) { today.has(id) } { result.is_empty() }
+  claim if every id in candidates_of(history, older) { candidates.has(id) } { result.is_empty() }
   claim every id: Int {
     (any lead in result { lead.species == id })
-      == (candidates(history, older).has(id) and not today.has(id) and fits(concepts[id], evidence))
+      == (candidates_of(history, older).has(id)
+        and not candidates.has(id)
+        and fits(concepts[id], evidence))
   }
 
   claim every lead in result {
@@ -80,8 +82,8 @@ pub fn older_leads(
       }
   }
 
-  candidates(history, older)
-    .filter(id => not today.has(id) and mismatches(history.concepts[id], evidence).is_empty())
+  candidates_of(history, older)
+    .filter(id => not candidates.has(id) and mismatches(history.concepts[id], evidence).is_empty())
     .map(species => OlderLead { species, meaning: latest_leading_to(history, older, species) })
 }
 

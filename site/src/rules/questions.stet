@@ -13,14 +13,14 @@ pub fn is_asked(history: History, traced: Tracing, facet: Facet) -> Bool {
     if clue.facet() == facet { result }
   }
 
-  claim if traced.outcome is :settled(species) and splits(history, traced, species, facet) {
+  claim if traced.verdict is :settled(species) and splits(history, traced, species, facet) {
     result
   }
 
   traced.evidence.any(clue => clue.facet() == facet)
-    or is_compared(facet, history.concepts_of(traced.today))
+    or is_compared(facet, history.concepts_of(traced.candidates))
     or bears_on_caution(history, traced, facet)
-    or (traced.outcome is :settled(_) and tells_populations_apart(history, traced, facet))
+    or (traced.verdict is :settled(_) and tells_populations_apart(history, traced, facet))
 }
 
 // Whatever would narrow a Ready label's entry can be given. Answers to questions that aren't asked,
@@ -36,8 +36,8 @@ pub proof fn unasked_evidence_narrows_nothing(
   spec traced = Tracing(history, binomial, dated, evidence, allows_older_books)
   spec retraced = Tracing(history, binomial, dated, fuller, allows_older_books)
 
-  require traced.outcome is :settled(_) and traced.cautions.is_empty()
-  require retraced.outcome is :settled(_) and retraced.cautions.is_empty()
+  require traced.verdict is :settled(_) and traced.cautions.is_empty()
+  require retraced.verdict is :settled(_) and retraced.cautions.is_empty()
   require every clue in evidence { fuller.has(clue) }
   require every clue in fuller {
     evidence.has(clue)
@@ -50,9 +50,9 @@ pub proof fn unasked_evidence_narrows_nothing(
     every population in before { after.has(population) }
   }
 
-  :settled(species) = traced.outcome else return
-  prove retraced.starts == traced.starts and retraced.today == traced.today
-  prove retraced.outcome == :settled(species)
+  :settled(species) = traced.verdict else return
+  prove retraced.pins == traced.pins and retraced.candidates == traced.candidates
+  prove retraced.verdict == :settled(species)
   prove every clue in fuller {
     evidence.has(clue) or not splits(history, traced, species, clue.facet())
   }

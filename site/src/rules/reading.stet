@@ -3,7 +3,7 @@ import ./history { History }
 import ./label { Label, Offer, cites, has_words_after, read_name, read_year }
 import ./names { Author, Name }
 import ./older_books { pinned_meanings }
-import ./trace { candidates, meanings }
+import ./trace { candidates_of, meanings }
 import ./tracing { Tracing }
 
 pub fn read_and_trace(
@@ -88,11 +88,11 @@ pub proof fn undated_covers_every_year(
   year: Int,
   allows_older_books: Bool,
 ) {
-  claim every id in candidates(
+  claim every id in candidates_of(
     history,
     pinned_meanings(history, binomial, year, allows_older_books),
   ) {
-    candidates(history, pinned_meanings(history, binomial, none, allows_older_books)).has(id)
+    candidates_of(history, pinned_meanings(history, binomial, none, allows_older_books)).has(id)
   }
 }
 
@@ -120,7 +120,7 @@ pub proof fn unclear_date_loses_nothing(
   claim if read_and_trace(history, binomials, present, Label { ..written, date: meant })
       is some(exact) {
     read_and_trace(history, binomials, present, written) is some(traced)
-      and every id in exact.today { traced.today.has(id) }
+      and every id in exact.candidates { traced.candidates.has(id) }
   }
 
   if read_name(written.name, binomials) is some(name) and read_year(meant, present) is some(year) {
@@ -140,7 +140,7 @@ pub proof fn cited_author_is_followed(
   require read_name(written.name, binomials) == cited.binomial()
   require cites(written.name, cited.author)
   claim read_and_trace(history, binomials, present, written) is some(traced)
-    and any id in traced.starts { history.concepts[id].name.author == cited.author }
+    and any id in traced.pins { history.concepts[id].name.author == cited.author }
 
   // The author's name is among the label's own meanings, which older books only add to.
   dated = year_to_trace(history, cited.binomial(), present, written)
@@ -171,7 +171,7 @@ pub proof fn author_rules_nothing_out(
   require read_name(written.name, binomials) == binomial
 
   claim read_and_trace(history, binomials, present, written) is some(traced)
-    and every id in by_date.today { traced.today.has(id) }
+    and every id in by_date.candidates { traced.candidates.has(id) }
   claim if every author: Author { not cites(written.name, author) } {
     read_and_trace(history, binomials, present, written) == by_date
   }

@@ -26,14 +26,14 @@ pub data TracedRow { row: Row, traced: Tracing? }
 pub fn TracedRow.state(self) -> State {
   claim (result == :unknown) == (@traced is none)
   claim if @traced is some(tracing) {
-    (result == :ready) == (tracing.outcome is :settled(_) and tracing.cautions.is_empty())
+    (result == :ready) == (tracing.verdict is :settled(_) and tracing.cautions.is_empty())
       and (result == :caution)
-        == (tracing.outcome is :settled(_) and not tracing.cautions.is_empty())
-      and (result == :ambiguous) == (tracing.outcome is :ambiguous(_))
+        == (tracing.verdict is :settled(_) and not tracing.cautions.is_empty())
+      and (result == :ambiguous) == (tracing.verdict is :ambiguous(_))
   }
 
   tracing = @traced else return :unknown
-  match tracing.outcome {
+  match tracing.verdict {
     :settled(_) => if tracing.cautions.is_empty() { :ready } else { :caution }
     :ambiguous(_) => :ambiguous
     :contradicted => :misfit
@@ -42,7 +42,7 @@ pub fn TracedRow.state(self) -> State {
 
 pub fn TracedRow.possible(self) -> List<Int> {
   tracing = @traced else return []
-  tracing.outcome.still_possible(tracing.today)
+  tracing.verdict.still_possible(tracing.candidates)
 }
 
 pub fn TracedRow.cautioned(self) -> List<Int> {
@@ -75,7 +75,7 @@ pub proof fn each_row_counts_once(entries: [TracedRow]) {
 // Only a Ready row is given a name today. The tally, the slips and the CSV file all go by this.
 pub fn TracedRow.species(self) -> Int? {
   claim (result is none) == (@state() != :ready)
-  claim if result is some(id) { @traced is some(tracing) and tracing.outcome == :settled(id) }
+  claim if result is some(id) { @traced is some(tracing) and tracing.verdict == :settled(id) }
 
   if @state() != :ready { return none }
   @possible().first()
@@ -90,24 +90,25 @@ pub proof fn named_species_is_the_true_one(
   row: Row,
   population: Int,
   meant: Int,
-  today: Int,
+  true_species: Int,
 ) {
   spec concepts = history.concepts
   spec traced = read_and_trace(history, binomials, present, row.label)
 
-  require 0 <= meant < concepts.size and 0 <= today < concepts.size
+  require 0 <= meant < concepts.size and 0 <= true_species < concepts.size
   require read_name(row.label.name, binomials) == concepts[meant].name.binomial()
   require if read_year(row.label.date, present) is some(year) { concepts[meant].from <= year }
   require concepts[meant].populations.has(population)
-  require concepts[today].until is none and concepts[today].populations.has(population)
-  require fits(concepts[today], row.label.evidence)
+  require concepts[true_species].until is none
+    and concepts[true_species].populations.has(population)
+  require fits(concepts[true_species], row.label.evidence)
 
-  claim if TracedRow { row, traced }.species() is some(named) { named == today }
+  claim if TracedRow { row, traced }.species() is some(named) { named == true_species }
 
   if traced is some(tracing) {
     true_species_is_never_hidden(
       history, tracing.binomial, tracing.dated, row.label.evidence, row.label.allows_older_books,
-      population, meant, today,
+      population, meant, true_species,
     )
   }
 }
@@ -209,17 +210,18 @@ pub proof fn tracer_has_the_true_name(
   written: Label,
   population: Int,
   meant: Int,
-  today: Int,
+  true_species: Int,
   year: Int,
 ) {
   spec concepts = history.concepts
   spec traced = read_and_trace(history, binomials, present, written)
 
-  require 0 <= meant < concepts.size and 0 <= today < concepts.size
+  require 0 <= meant < concepts.size and 0 <= true_species < concepts.size
   require read_name(written.name, binomials) == concepts[meant].name.binomial()
   require if read_year(written.date, present) is some(dated) { concepts[meant].from <= dated }
   require concepts[meant].populations.has(population)
-  require concepts[today].until is none and concepts[today].populations.has(population)
+  require concepts[true_species].until is none
+    and concepts[true_species].populations.has(population)
   require is_true_of(history, written.evidence, population)
 
   claim traced is not none
@@ -236,7 +238,7 @@ pub proof fn tracer_has_the_true_name(
   if traced is some(tracing) {
     true_population_is_possible(
       history, tracing.binomial, tracing.dated, written.evidence, written.allows_older_books,
-      population, meant, today,
+      population, meant, true_species,
     )
   }
 }
@@ -250,17 +252,18 @@ pub proof fn tally_has_the_true_name(
   row: Row,
   population: Int,
   meant: Int,
-  today: Int,
+  true_species: Int,
   year: Int,
 ) {
   spec concepts = history.concepts
   spec traced = read_and_trace(history, binomials, present, row.label)
 
-  require 0 <= meant < concepts.size and 0 <= today < concepts.size
+  require 0 <= meant < concepts.size and 0 <= true_species < concepts.size
   require read_name(row.label.name, binomials) == concepts[meant].name.binomial()
   require if read_year(row.label.date, present) is some(dated) { concepts[meant].from <= dated }
   require concepts[meant].populations.has(population)
-  require concepts[today].until is none and concepts[today].populations.has(population)
+  require concepts[true_species].until is none
+    and concepts[true_species].populations.has(population)
   require is_true_of(history, row.label.evidence, population)
 
   claim if TracedRow { row, traced }.specimen(history) is some(specimen) {
@@ -272,7 +275,9 @@ pub proof fn tally_has_the_true_name(
     }
   }
 
-  tracer_has_the_true_name(history, binomials, present, row.label, population, meant, today, year)
+  tracer_has_the_true_name(
+    history, binomials, present, row.label, population, meant, true_species, year,
+  )
 }
 
 // From the year that a Ready row's species began, the tally gives it just its name today.

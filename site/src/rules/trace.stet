@@ -58,7 +58,7 @@ pub fn descendants(history: History, starts: [Int]) -> List<Int> {
 }
 
 // Returns all of today's species that the starts lead to.
-pub fn candidates(history: History, starts: [Int]) -> List<Int> {
+pub fn candidates_of(history: History, starts: [Int]) -> List<Int> {
   claim has_no_repeats(result)
   claim every id in result { 0 <= id < history.concepts.size }
   claim every id in 0..history.concepts.size {
@@ -94,21 +94,21 @@ pub proof fn true_species_is_a_candidate(
   history: History,
   starts: [Int],
   start: Int,
-  today: Int,
+  true_species: Int,
   population: Int,
 ) {
   require starts.has(start) and 0 <= start < history.concepts.size
-  require 0 <= today < history.concepts.size and history.concepts[today].until is none
+  require 0 <= true_species < history.concepts.size and history.concepts[true_species].until is none
   require history.concepts[start].populations.has(population)
-  require history.concepts[today].populations.has(population)
-  claim candidates(history, starts).has(today)
+  require history.concepts[true_species].populations.has(population)
+  claim candidates_of(history, starts).has(true_species)
 
-  if start <= today {
-    follows_population(history, start, today, population)
+  if start <= true_species {
+    follows_population(history, start, true_species, population)
   } else {
     // This can't happen, since today's species would lead to the start, and so would have ended.
-    follows_population(history, today, start, population)
-    ends_before_successors(history, today, start)
+    follows_population(history, true_species, start, population)
+    ends_before_successors(history, true_species, start)
   }
 }
 
@@ -116,15 +116,15 @@ pub proof fn true_species_is_a_candidate(
 pub proof fn candidates_of_both(history: History, first: [Int], second: [Int], both: [Int]) {
   require every id: Int { both.has(id) == (first.has(id) or second.has(id)) }
   claim every id: Int {
-    candidates(history, both).has(id)
-      == (candidates(history, first).has(id) or candidates(history, second).has(id))
+    candidates_of(history, both).has(id)
+      == (candidates_of(history, first).has(id) or candidates_of(history, second).has(id))
   }
 }
 
 // No name is a dead end.
 pub proof fn some_candidate_exists(history: History, starts: [Int], start: Int) {
   require starts.has(start) and 0 <= start < history.concepts.size
-  claim not candidates(history, starts).is_empty()
+  claim not candidates_of(history, starts).is_empty()
 
   follow_to_today(history, starts, start, start)
 }
@@ -132,10 +132,10 @@ pub proof fn some_candidate_exists(history: History, starts: [Int], start: Int) 
 // Nor is any ribbon that a label reaches.
 pub proof fn leads_to_a_candidate(history: History, starts: [Int], id: Int) {
   require any start in starts { history.leads_to(start, id) }
-  claim any end in candidates(history, starts) { history.leads_to(id, end) }
+  claim any end in candidates_of(history, starts) { history.leads_to(id, end) }
 
   some_candidate_exists(history, [id], id)
-  end = candidates(history, [id])[0]
+  end = candidates_of(history, [id])[0]
   if starts.first_where(start => history.leads_to(start, id)) is some(start) {
     chains_join(history, start, id, end)
   }
@@ -143,7 +143,7 @@ pub proof fn leads_to_a_candidate(history: History, starts: [Int], id: Int) {
 
 proof fn follow_to_today(history: History, starts: [Int], start: Int, reached: Int) {
   require starts.has(start) and history.leads_to(start, reached)
-  claim not candidates(history, starts).is_empty()
+  claim not candidates_of(history, starts).is_empty()
   decreases history.concepts.size - reached
 
   if history.concepts.find_where(concept => concept.parents.has(reached)) is some(child) {

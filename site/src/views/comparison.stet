@@ -16,7 +16,7 @@ import ./range_map { RangeMap }
 const observable: List<Facet> = Facet.all.filter(facet => facet.is_observable())
 
 pub view Comparison(traced: Tracing) {
-  live rivals = fauna.history.concepts_of(traced.today)
+  live rivals = fauna.history.concepts_of(traced.candidates)
   live compared = observable.filter(facet => is_compared(facet, @rivals))
   live alike = observable.filter(facet => not @compared.has(facet))
 
@@ -42,7 +42,7 @@ pub view Comparison(traced: Tracing) {
     </p>
     <Questions traced={traced}/>
     <ul class="candidates" class.sole={@rivals.size == 1}>
-      for id in traced.today {
+      for id in traced.candidates {
         <Candidate id={id} traced={traced} compared={@compared}/>
       }
     </ul>
@@ -82,8 +82,8 @@ view Candidate(id: Int, traced: Tracing, compared: [Facet]) {
   concept = concept_of(id)
   objections =
     in_words(mismatches(concept, traced.evidence).map(clue => clue.facet().label.lower_ascii()))
-  is_possible = traced.outcome.still_possible(traced.today).has(id)
-  is_answer = traced.outcome == :settled(id)
+  is_possible = traced.verdict.still_possible(traced.candidates).has(id)
+  is_answer = traced.verdict == :settled(id)
   pictured = pictured_form(traced, id)
 
   // A note on the picture would mislead about a trait that varies within the species.
@@ -112,14 +112,16 @@ view Candidate(id: Int, traced: Tracing, compared: [Facet]) {
       }
     </div>
     <dl>
-      for facet in compared { <States id={id} facet={facet} today={traced.today}/> }
+      for facet in compared {
+        <States id={id} facet={facet} candidates={traced.candidates}/>
+      }
     </dl>
     <div class="range"><RangeMap features={concept.features}/></div>
   </li>
 }
 
-view States(id: Int, facet: Facet, today: [Int]) {
-  rivals = fauna.history.concepts_of(today)
+view States(id: Int, facet: Facet, candidates: [Int]) {
+  rivals = fauna.history.concepts_of(candidates)
 
   <dt>{facet.label}</dt>
   <dd>

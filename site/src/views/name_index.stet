@@ -14,7 +14,7 @@ pub view NameIndex() {
     data_table.column("author", "Author"),
     data_table.column("since", "First used"),
     data_table.column("standing", "In {place.year}"),
-    data_table.column("today", "Today, an undated label could be"),
+    data_table.column("candidates", "Today, an undated label could be"),
   ]
   live table = data_table.table(
     @entries,
@@ -39,7 +39,7 @@ pub view NameIndex() {
         </a>
         "since" => "{entry.since}"
         "standing" => <span><Prose text={entry.standing}/></span>
-        "today" => <i class="candidates">{entry.today}</i>
+        "candidates" => <i class="candidates">{entry.candidates}</i>
         else => "{@table.cell_text(entry, field)}"
       }
     }

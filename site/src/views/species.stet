@@ -68,7 +68,7 @@ view Biography(holders: [Int]) {
 
 view NameHistory(holders: [Int]) {
   // A label that came in the address may have a meaning outside this beetle's own family.
-  live family = family_of(fauna.history, holders + (place.traced?.starts else []))
+  live family = family_of(fauna.history, holders + (place.traced?.pins else []))
   live lighting = if place.traced is some(traced) {
     lighting_for(traced)
   } else {

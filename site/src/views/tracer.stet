@@ -44,10 +44,7 @@ pub view Tracer() {
     <section class="graphic">
       <h2>"The paths that it could have taken"</h2>
       <TrailLegend traced={traced}/>
-      <RibbonChart
-        family={family_of(fauna.history, traced.starts)}
-        lighting={lighting_for(traced)}
-      />
+      <RibbonChart family={family_of(fauna.history, traced.pins)} lighting={lighting_for(traced)}/>
     </section>
     <Comparison traced={traced}/>
   }
@@ -55,7 +52,7 @@ pub view Tracer() {
 }
 
 pub fn lighting_for(traced: Tracing) -> Lighting {
-  Lighting { lit: traced.followed, faded: traced.reached, pinned: traced.starts }
+  Lighting { lit: traced.lit, faded: traced.reached, pinned: traced.pins }
 }
 
 pub view TrailLegend(traced: Tracing) {
