@@ -1,14 +1,14 @@
 // The screen, the year, the filters and the label are in the address, so they can be bookmarked or
 // shared. Only the query is used, so that any host of plain files can serve it.
 import url
-import ./fauna/fauna { fauna, population_named }
+import ./fauna/fauna { fauna, form_named }
 import ./fauna/literature { first_year, present_year }
 import ./rules/features { Feature, read_slugs, write_slugs }
 import ./rules/label { Label, describes_one_specimen }
 
 pub type Year = Int where first_year <= it <= present_year
 
-pub type Screen = catalog | tracer | index | drawer | slips | species(population: Int)
+pub type Screen = catalog | tracer | index | drawer | slips | species(form: Int)
 
 pub data Address {
   screen: Screen = :catalog,
@@ -27,10 +27,10 @@ spec fn Address.is_tidy(self) -> Bool {
 }
 
 spec fn Screen.exists(self) -> Bool {
-  :species(population) = self else return true
-  0 <= population < fauna.populations.size
-    and population_named(fauna.populations[population].epithet) == population
-    and fauna.populations[population].epithet is not "trace" | "index" | "drawer" | "slips"
+  :species(form) = self else return true
+  0 <= form < fauna.forms.size
+    and form_named(fauna.forms[form].epithet) == form
+    and fauna.forms[form].epithet is not "trace" | "index" | "drawer" | "slips"
 }
 
 // A year outside the catalog's span becomes the nearest one inside it.
@@ -71,7 +71,7 @@ fn Screen.from_word(word: Str) -> Screen {
     "index" => :index
     "drawer" => :drawer
     "slips" => :slips
-    epithet => :species(population_named(epithet) else return :catalog)
+    epithet => :species(form_named(epithet) else return :catalog)
   }
 }
 
@@ -136,7 +136,7 @@ fn Screen.word(self) -> Text? {
     :index => "index"
     :drawer => "drawer"
     :slips => "slips"
-    :species(population) => fauna.populations[population].epithet
+    :species(form) => fauna.forms[form].epithet
   }
 }
 

@@ -20,8 +20,8 @@ test "any text on a label survives the address" (
 
 // The proofs don't look at the catalog's epithets, and a beetle called "index" would have no page.
 test "every species has an address that leads to its own page" {
-  for population in fauna.name_bearers {
-    address = Address { screen: :species(population) }
+  for form in fauna.name_bearers {
+    address = Address { screen: :species(form) }
     expect Address.of_link("{address.href()}") == address
   }
 }

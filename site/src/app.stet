@@ -25,7 +25,7 @@ view Page() {
         :index => <NameIndex/>
         :drawer => <DrawerPage/>
         :slips => <SlipSheet/>
-        :species(population) => <SpeciesPage population={population}/>
+        :species(form) => <SpeciesPage form={form}/>
       }
     </main>
     <dialog.ConfirmDialog/>

@@ -52,17 +52,17 @@ test "playing starts over from 1901, and stops when the slider is moved" {
   expect tab.value("Year") == "2027" and tab.is_visible("Play the century")
 }
 
-// This counts from the populations, and not from the features that each concept lists.
-fn count_by_population(year: Int, feature: Feature) -> Int {
+// This counts from the forms, and not from the features that each concept lists.
+fn count_by_form(year: Int, feature: Feature) -> Int {
   var species = Set<Int>()
-  for index, population in fauna.populations {
+  for index, form in fauna.forms {
     holder = holder_in(index, year) else continue
     name = fauna.history.concepts[holder].name
     has_feature = match feature {
       :genus(genus) => name.genus == genus
       :author(author) => name.author == author
-      :region(region) => population.regions.has(region)
-      else => features_of(population.traits).has(feature)
+      :region(region) => form.regions.has(region)
+      else => features_of(form.traits).has(feature)
     }
 
     if has_feature { species.add(holder) }
@@ -76,8 +76,7 @@ test "every facet's count matches the species accepted in the year" {
   tab = open_tab("/")
   for year in [1901, 1947, 1948, 2027] {
     tab.type("Year", "{year}")
-    expect tab.texts(css(".count"))
-      == all_features.map(feature => "{count_by_population(year, feature)}")
+    expect tab.texts(css(".count")) == all_features.map(feature => "{count_by_form(year, feature)}")
   }
 }
 

@@ -57,9 +57,9 @@ pub fn allow_older_books(is_allowed: Bool) {
 pub fn remove_label() { router.step(Address { ..@here, written: none }.href()) }
 
 fn is_on_this_chart(entered: Label) -> Bool {
-  :species(population) = @here.screen else return false
+  :species(form) = @here.screen else return false
   found = trace_label(entered) else return false
-  family = family_of(fauna.history, holders_of(population))
+  family = family_of(fauna.history, holders_of(form))
   found.pins.all(id => family.has(id))
 }
 

@@ -3,7 +3,7 @@
 import ../rules/history { History, relatives_overlap }
 import ./paths { Point, curve_to }
 
-// A ribbon has one strand for each of its populations, and each population has one lane of room.
+// A ribbon has one strand for each of its forms, and each form has one lane of room.
 const strand = 38.0
 const lane = 68.0
 const top_margin = 10.0
@@ -28,15 +28,15 @@ pub data Band { top: F64, bottom: F64 }
 
 fn Band.middle(self) -> F64 { (@top + @bottom) / 2.0 }
 
-fn populations_of(history: History, concepts: [Int]) -> List<Int> {
+fn forms_of(history: History, concepts: [Int]) -> List<Int> {
   require every id in concepts { 0 <= id < history.concepts.size }
   claim every id in concepts {
-    every held in history.concepts[id].populations { result.has(held) }
+    every held in history.concepts[id].forms { result.has(held) }
   }
 
-  var populations = concepts.flat_map(id => history.concepts[id].populations).sorted()
-  populations.dedup()
-  populations
+  var forms = concepts.flat_map(id => history.concepts[id].forms).sorted()
+  forms.dedup()
+  forms
 }
 
 // Returns all the concepts that revisions connect to these, in either direction.
@@ -47,9 +47,8 @@ pub fn family_of(history: History, members: [Int]) -> List<Int> {
     every parent in concept.parents { result.has(parent) == result.has(id) }
   }
 
-  populations = populations_of(history, members)
-  family =
-    history.ids().filter(id => history.concepts[id].populations.any(held => populations.has(held)))
+  forms = forms_of(history, members)
+  family = history.ids().filter(id => history.concepts[id].forms.any(held => forms.has(held)))
 
   // A member shares beetles with itself, with its parents and with its children.
   prove every member in members {
@@ -81,7 +80,7 @@ pub fn Chart.new(history: History, family: [Int]) -> Chart {
   Chart {
     years,
     column_width: max(least_column_width, least_span / F64(years.size)),
-    height: top_margin + lane * F64(populations_of(history, family).size) + bottom_margin,
+    height: top_margin + lane * F64(forms_of(history, family).size) + bottom_margin,
     bands: years.map(year => stack(history, family, year)),
   }
 }
@@ -94,8 +93,8 @@ fn stack(history: History, family: [Int], year: Int) -> Map<Int, Band> {
   })
 
   var bands = Map<Int, Band>(), y = top_margin
-  for id in present.sorted_by(id => history.concepts[id].populations.sorted()) {
-    size = F64(history.concepts[id].populations.size)
+  for id in present.sorted_by(id => history.concepts[id].forms.sorted()) {
+    size = F64(history.concepts[id].forms.size)
     top = y + size * (lane - strand) / 2.0
     if history.concepts[id].is_accepted_in(year) {
       bands[id] = Band { top, bottom: top + size * strand }
@@ -136,7 +135,7 @@ pub fn Chart.ribbon(self, concept: Int) -> Ribbon {
   Ribbon { concept, outline: outline(stations), left: middles[0], right: middles[middles.size - 1] }
 }
 
-// There's a link from each parent to each of its children, as wide as the populations they share.
+// There's a link from each parent to each of its children, as wide as the forms they share.
 pub fn Chart.links(self, history: History) -> List<Link> {
   var links = List<Link>()
   for column in 1..@years.size {
@@ -178,8 +177,8 @@ fn part_facing(
 }
 
 fn shared_width(history: History, one: Int, other: Int) -> F64 {
-  held = history.concepts[one].populations
-  strand * F64(history.concepts[other].populations.count(population => held.has(population)))
+  held = history.concepts[one].forms
+  strand * F64(history.concepts[other].forms.count(form => held.has(form)))
 }
 
 fn outline(stations: [(F64, Band)]) -> Text {

@@ -7,11 +7,11 @@ const green = Traits {
   length: :small,
 }
 
-// The younger name is the first population's, so that priority can't be mistaken for position.
+// The younger name is the first form's, so that priority can't be mistaken for position.
 fn merged_pair() -> Chronicle {
   var chronicle = Chronicle()
-  young = chronicle.add_population("junior", [:gull], Traits { ..green, color: :blue })
-  elder = chronicle.add_population("senior", [:wood], green)
+  young = chronicle.add_form("junior", [:gull], Traits { ..green, color: :blue })
+  elder = chronicle.add_form("senior", [:wood], green)
   chronicle.revise(:thorne_1901, :aurelissa, [[elder]])
   chronicle.revise(:voss_1911, :aurelissa, [[young]])
   chronicle.revise(:grimsdale_1948, :chrysalba, [[young, elder]])

@@ -3,14 +3,14 @@
 import ../rules/features { Feature, features_of }
 import ../rules/history { Concept, History, holder_among }
 import ../rules/traits { Traits }
-import ./chronicle { Chronicle, Population, Revision }
+import ./chronicle { Chronicle, Form, Revision }
 import ./invention { invent_species }
 import ./literature { present_year }
 import ./tangles { write_tangles }
 
 pub data Fauna {
   history: History,
-  populations: List<Population>,
+  forms: List<Form>,
   name_bearers: List<Int>,
   revisions: List<Revision>,
 }
@@ -23,7 +23,7 @@ fn compile() -> Fauna {
   invent_species(edit book)
   Fauna {
     history: History(book.concepts),
-    populations: book.populations,
+    forms: book.forms,
     name_bearers: book.name_bearers,
     revisions: book.revisions,
   }
@@ -33,46 +33,41 @@ pub fn concept_of(id: Int) -> read Concept { fauna.history.concepts[id] }
 
 pub fn binomial_of(id: Int) -> Text { concept_of(id).name.binomial() }
 
-// Returns the population that a concept's name was coined for.
-pub fn name_bearer(id: Int) -> read Population { fauna.populations[fauna.name_bearers[id]] }
+// Returns the form that a concept's name was coined for.
+pub fn name_bearer(id: Int) -> read Form { fauna.forms[fauna.name_bearers[id]] }
 
-pub fn holder_in(population: Int, year: Int) -> Int? {
-  holder_among(fauna.history.concepts, population, year)
+pub fn holder_in(form: Int, year: Int) -> Int? { holder_among(fauna.history.concepts, form, year) }
+
+// A form that no survey happened to find has no page.
+pub fn form_named(epithet: Str) -> Int? {
+  form = try fauna.forms.find_where(other => other.epithet == epithet)
+  if holder_in(form, present_year) is none { none } else { form }
 }
 
-// A population that no survey happened to find has no page.
-pub fn population_named(epithet: Str) -> Int? {
-  population = try fauna.populations.find_where(other => other.epithet == epithet)
-  if holder_in(population, present_year) is none { none } else { population }
-}
-
-// Returns every species that a population has belonged to, the earliest first.
-pub fn holders_of(population: Int) -> List<Int> {
-  fauna.history.ids().filter(id => concept_of(id).populations.has(population))
+// Returns every species that a form has belonged to, the earliest first.
+pub fn holders_of(form: Int) -> List<Int> {
+  fauna.history.ids().filter(id => concept_of(id).forms.has(form))
 }
 
 // Every name that was ever used, in alphabetical order.
 pub const binomials: List<Text> = Set.of(fauna.history.ids().map(binomial_of)).keys().sorted()
 
-// A variable species is drawn in the form that has the most of the wanted features, so that a
-// search for red beetles shows red ones. The name's own population wins a tie.
-pub fn closest_form(id: Int, wanted: [Feature]) -> Traits {
-  closest_form_among(concept_of(id).populations, id, wanted)
+// Returns the traits to draw a species with. They are those of its form that has the most of the
+// wanted features, so that a search for red beetles shows red ones. The name's own form wins a tie.
+pub fn closest_traits(id: Int, wanted: [Feature]) -> Traits {
+  closest_traits_among(concept_of(id).forms, id, wanted)
 }
 
-pub fn closest_form_among(populations: [Int], id: Int, wanted: [Feature]) -> Traits {
-  best = populations.max_by(
-    population => (
-      likeness(fauna.populations[population].traits, wanted),
-      population == fauna.name_bearers[id],
-    )
+pub fn closest_traits_among(forms: [Int], id: Int, wanted: [Feature]) -> Traits {
+  best = forms.max_by(
+    form => (likeness(fauna.forms[form].traits, wanted), form == fauna.name_bearers[id])
   ) else panic("there's no form to draw")
-  fauna.populations[best].traits
+  fauna.forms[best].traits
 }
 
 // Whether a species has a form that doesn't look like this one.
 pub fn has_other_looks(id: Int, traits: Traits) -> Bool {
-  concept_of(id).populations.any(population => fauna.populations[population].traits != traits)
+  concept_of(id).forms.any(form => fauna.forms[form].traits != traits)
 }
 
 fn likeness(traits: Traits, wanted: [Feature]) -> Int {

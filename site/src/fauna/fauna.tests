@@ -30,9 +30,8 @@ expect candidates("Nasuvia gemina", 1964) == "Cryptavia gemina, Cryptavia occult
 
 expect 250 <= listing(fauna.history, present_year, []).size <= 400
 
-test "each population has an epithet of its own, since that's its address" {
-  expect Set.of(fauna.populations.map(population => population.epithet)).size
-    == fauna.populations.size
+test "each form has an epithet of its own, since that's its address" {
+  expect Set.of(fauna.forms.map(form => form.epithet)).size == fauna.forms.size
 }
 
 test "no name is accepted twice at once, apart from the two called Noctivella obscura" {
@@ -53,10 +52,10 @@ test "no species is in a genus before it's founded, or while it's abolished" {
   expect genera.has(:cryptavia) == (year >= 2016)
 }
 
-test "once a population is known, it's in some species ever after" {
+test "once a form is known, it's in some species ever after" {
   for concept in fauna.history.concepts {
     until = concept.until else continue
-    expect concept.populations.all(population => holder_in(population, until) is not none)
+    expect concept.forms.all(form => holder_in(form, until) is not none)
   }
 }
 
@@ -67,13 +66,13 @@ test "no revision is later than today" {
 }
 
 // A feature too few would rule out a true specimen, and one too many would be counted.
-test "each species has just the regions and traits of its populations, and its own genus and author" {
+test "each species has just the regions and traits of its forms, and its own genus and author" {
   for concept in fauna.history.concepts {
     var wanted: List<Feature> = [:genus(concept.name.genus), :author(concept.name.author)]
-    for index in concept.populations {
-      population = fauna.populations[index]
-      traits = population.traits
-      wanted += population.regions.map(region => Feature.region(region))
+    for index in concept.forms {
+      form = fauna.forms[index]
+      traits = form.traits
+      wanted += form.regions.map(region => Feature.region(region))
       wanted += [:shape(traits.shape), :color(traits.color), :markings(traits.markings)]
       wanted += [:antennae(traits.antennae), :head(traits.head), :length(traits.length)]
     }
@@ -84,17 +83,16 @@ test "each species has just the regions and traits of its populations, and its o
 
 test "the catalog draws a species in the form that it was named for, unless another fits better" {
   for id, concept in fauna.history.concepts {
-    expect closest_form(id, []) == name_bearer(id).traits
-    for population in concept.populations {
-      traits = fauna.populations[population].traits
-      expect closest_form(id, features_of(traits)) == traits
+    expect closest_traits(id, []) == name_bearer(id).traits
+    for form in concept.forms {
+      traits = fauna.forms[form].traits
+      expect closest_traits(id, features_of(traits)) == traits
     }
   }
 }
 
 test "twins have no other looks, though they're two forms" {
-  twins =
-    holder_in(population_named("gemina") else panic("no such beetle"), 2000) else panic("unknown")
-  expect concept_of(twins).populations.size == 2
+  twins = holder_in(form_named("gemina") else panic("no such beetle"), 2000) else panic("unknown")
+  expect concept_of(twins).forms.size == 2
   expect not has_other_looks(twins, name_bearer(twins).traits)
 }

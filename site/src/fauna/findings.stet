@@ -1,12 +1,12 @@
 // Traces a label through the catalog, and puts the result into words. Asterisks mark the italics.
 import ../rules/differences { can_be_narrowed }
 import ../rules/features { Feature }
-import ../rules/filing { Filing, filing_in, populations_left, possible_populations }
+import ../rules/filing { Filing, filing_in, forms_left, possible_forms }
 import ../rules/label { Label, Offer, read_year, suggestions }
 import ../rules/reading { offers, read_and_trace }
 import ../rules/tracing { Tracing }
 import ../rules/traits { Traits }
-import ./fauna { binomial_of, binomials, closest_form, closest_form_among, concept_of, fauna }
+import ./fauna { binomial_of, binomials, closest_traits, closest_traits_among, concept_of, fauna }
 import ./literature { Work, latest_work, present_year }
 import ./stories { in_words }
 
@@ -86,7 +86,7 @@ pub fn reading(traced: Tracing, date: Str) -> Text {
 
 // Says what the specimen would have been called in a year, in the tally's own words.
 pub fn filing(traced: Tracing, year: Int) -> Text {
-  filed = filing_in(fauna.history, possible_populations(fauna.history, traced), year)
+  filed = filing_in(fauna.history, possible_forms(fauna.history, traced), year)
   if filed.species.is_empty() { return "In {year}, it was not yet described." }
   "In {year}, it would have been filed under {filed_under(filed, year)}."
 }
@@ -112,9 +112,9 @@ fn distinct_name(id: Int, year: Int) -> Text {
 
 // Picks the form that a candidate is drawn in. The specimen is checked against the one that it's
 // settled as, so that has to be a form that it could be.
-pub fn pictured_form(traced: Tracing, id: Int) -> Traits {
-  if traced.verdict != :settled(id) { return closest_form(id, traced.evidence) }
-  closest_form_among(populations_left(fauna.history, traced, [id]), id, traced.evidence)
+pub fn pictured_traits(traced: Tracing, id: Int) -> Traits {
+  if traced.verdict != :settled(id) { return closest_traits(id, traced.evidence) }
+  closest_traits_among(forms_left(fauna.history, traced, [id]), id, traced.evidence)
 }
 
 // Joins a label's parts, and leaves out any that are blank.

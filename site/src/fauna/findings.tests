@@ -4,17 +4,17 @@ import ../rules/label { corrected, read_name }
 import ../rules/names { Author }
 import ./literature { Work }
 
-// Takes a beetle from each population of a concept, labels it as a collector of the day would
-// have, and describes it truthfully.
+// Takes a beetle from each form of a concept, labels it as a collector of the day would have, and
+// describes it truthfully.
 test "no real specimen is ever settled wrongly, or has its own species ruled out" {
   set_time_limit(2m)
   for concept in fauna.history.concepts {
-    for index in concept.populations {
-      specimen = fauna.populations[index]
+    for index in concept.forms {
+      specimen = fauna.forms[index]
       evidence = features_of(specimen.traits) + [Feature.region(specimen.regions[0])]
       written = Label { name: concept.name.binomial(), date: "{concept.from}", evidence }
       traced = trace_label(written) else panic("a published name wasn't read")
-      truth = holder_in(index, present_year) else panic("a population was lost")
+      truth = holder_in(index, present_year) else panic("a form was lost")
       expect traced.verdict != :contradicted
       expect traced.verdict.still_possible(traced.candidates).has(truth)
     }
@@ -26,12 +26,12 @@ test "no real specimen's species is hidden, however old the book that it was nam
   set_time_limit(2m)
   year = each(Work.all).year + each(0, 1)
   for concept in fauna.history.concepts.filter(concept => concept.from <= year) {
-    for index in concept.populations {
-      specimen = fauna.populations[index]
+    for index in concept.forms {
+      specimen = fauna.forms[index]
       evidence = features_of(specimen.traits) + [Feature.region(specimen.regions[0])]
       written = Label { name: concept.name.binomial(), date: "{year}", evidence }
       traced = trace_label(written) else panic("a published name wasn't read")
-      truth = holder_in(index, present_year) else panic("a population was lost")
+      truth = holder_in(index, present_year) else panic("a form was lost")
       expect traced.verdict.still_possible(traced.candidates).has(truth)
         or (caution(traced) is some(warning) and warning.contains("*{binomial_of(truth)}*"))
     }

@@ -1,5 +1,5 @@
-// Invents the routine species. Each cluster of similar populations is walked through the
-// monographs in order, and each author may describe it, split it, lump it or move it.
+// Invents the routine species. Each cluster of similar forms is walked through the monographs in
+// order, and each author may describe it, split it, lump it or move it.
 import random { Rng }
 import ../rules/features { Region }
 import ../rules/traits { Markings, Traits }
@@ -25,7 +25,7 @@ table neighbors(region: Region) -> List<Region> {
 
 type Inventor { rng: Rng, epithets: List<Text> }
 
-// Each item of `known` and of `unknown` holds the populations that pass for one species.
+// Each item of `known` and of `unknown` holds the forms that pass for one species.
 type Cluster { stock: Stock, unknown: List<List<Int>>, known: List<List<Int>> = [] }
 
 pub fn invent_species(edit book: Chronicle) {
@@ -53,7 +53,7 @@ fn Inventor.new_cluster(edit self, edit book: Chronicle, stock: Stock, size: Int
   var groups = List<List<Int>>()
   for _ in 0..size {
     epithet = @epithets.pop() else panic("there are too few epithets")
-    id = book.add_population(epithet, @range_around(home), traits)
+    id = book.add_form(epithet, @range_around(home), traits)
     if groups.is_empty() or @rng.chance(0.45) { groups.push([]) }
     groups[groups.size - 1].push(id)
     traits = @varied(stock, traits)

@@ -6,7 +6,7 @@ import ../rules/features { Feature, Region, features_of }
 import ../rules/label { Label }
 import ../rules/survey { ready_specimens, tally }
 import ./fauna { binomial_of, binomials, concept_of, fauna }
-import ./findings { filed_under, filing, pictured_form, trace_label }
+import ./findings { filed_under, filing, pictured_traits, trace_label }
 import ./literature { Work }
 import ./plain_trace { plain_trail }
 import ./traced_drawer { trace_rows }
@@ -25,13 +25,13 @@ fn tallies(lines: [Text]) -> List<List<(Text, List<Text>)>> {
   )
 }
 
-// Has the name that the catalog of a year gives each population that it knows of.
+// Has the name that the catalog of a year gives each form that it knows of.
 fn catalog_names(year: Int) -> Map<Int, Text> {
   var names = Map<Int, Text>()
   for id in listing(fauna.history, year, []) {
     is_shared = binomial_of(id) == "Noctivella obscura" and 1930 <= year <= 1956
     author = if is_shared { " {concept_of(id).name.citation()}" } else { "" }
-    for population in concept_of(id).populations { names[population] = binomial_of(id) + author }
+    for form in concept_of(id).forms { names[form] = binomial_of(id) + author }
   }
 
   names
@@ -52,13 +52,13 @@ fn plain_forms(
 ) -> List<Int> {
   trail = plain_trail(name, dated, clues, allows_older_books)
   species = trail.possible + trail.cautioned.map(((id, _)) => id)
-  forms = species.flat_map(id => concept_of(id).populations)
+  forms = species.flat_map(id => concept_of(id).forms)
   meant = plain_trail(name, dated, clues, allows_older_books: true).pinned
   lacking =
     fauna.history.concepts.filter(concept => clues.any(clue => not concept.features.has(clue)))
   left = forms.filter(
-    form => meant.any(id => concept_of(id).populations.has(form))
-      and not lacking.any(concept => concept.populations.has(form))
+    form => meant.any(id => concept_of(id).forms.has(form))
+      and not lacking.any(concept => concept.forms.has(form))
   )
   if left.is_empty() { forms } else { left }
 }
@@ -108,11 +108,11 @@ test "no real specimen is sent only to trays that aren't its own, whichever book
   (is_recent, has_locality) = (each(false, true), each(false, true))
   var lines = List<Text>(), truth = Map<Text, Int>()
   for id, concept in fauna.history.concepts {
-    for population in concept.populations {
+    for form in concept.forms {
       date = if is_recent { 2027 } else { concept.from }
-      locality = if has_locality { fauna.populations[population].regions[0].label } else { "" }
-      lines.push("{id}-{population}|{binomial_of(id)}|{date}|{locality}")
-      truth["{id}-{population}"] = population
+      locality = if has_locality { fauna.forms[form].regions[0].label } else { "" }
+      lines.push("{id}-{form}|{binomial_of(id)}|{date}|{locality}")
+      truth["{id}-{form}"] = form
     }
   }
 
@@ -170,12 +170,10 @@ fn real_specimens(era: Str, clues_given: Int) -> List<(Int, Label)> {
       else => ""
     }
 
-    for population in concept.populations {
-      specimen = fauna.populations[population]
+    for form in concept.forms {
+      specimen = fauna.forms[form]
       clues = features_of(specimen.traits) + [Feature.region(specimen.regions[0])]
-      found.push(
-        (population, Label { name: binomial_of(id), date, evidence: clues[..clues_given] })
-      )
+      found.push((form, Label { name: binomial_of(id), date, evidence: clues[..clues_given] }))
     }
   }
 
@@ -184,12 +182,9 @@ fn real_specimens(era: Str, clues_given: Int) -> List<(Int, Label)> {
 
 test "the tracer's line has every real specimen's own tray, whichever book named it" {
   set_time_limit(2m)
-  for (population, written) in real_specimens(
-    each("its own", "today", "unknown"),
-    each(0, 1, 6, 7),
-  ) {
+  for (form, written) in real_specimens(each("its own", "today", "unknown"), each(0, 1, 6, 7)) {
     for at, line in tracers_lines(written) {
-      tray = names_by_year[at].get(population) else "not yet described"
+      tray = names_by_year[at].get(form) else "not yet described"
       expect line.contains(tray)
     }
   }
@@ -197,19 +192,16 @@ test "the tracer's line has every real specimen's own tray, whichever book named
 
 test "a settled specimen is pictured in a form that it could be, with every trait that was given" {
   set_time_limit(2m)
-  for (population, written) in real_specimens(
-    each("its own", "today", "unknown"),
-    each(0, 1, 2, 7),
-  ) {
+  for (form, written) in real_specimens(each("its own", "today", "unknown"), each(0, 1, 2, 7)) {
     traced = trace_label(written) else panic("a published name wasn't read")
     :settled(id) = traced.verdict else continue
 
     // Its true species may be one that the caution names, which has no picture.
-    if not concept_of(id).populations.has(population) { continue }
+    if not concept_of(id).forms.has(form) { continue }
     looks = plain_forms(written.name, written.date.to_int(), written.evidence)
-      .filter(form => concept_of(id).populations.has(form))
-      .map(form => fauna.populations[form].traits)
-    pictured = pictured_form(traced, id)
+      .filter(other => concept_of(id).forms.has(other))
+      .map(other => fauna.forms[other].traits)
+    pictured = pictured_traits(traced, id)
     expect looks.has(pictured)
     expect written.evidence.all(clue => clue is :region(_) or features_of(pictured).has(clue))
   }

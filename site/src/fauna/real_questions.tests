@@ -1,7 +1,7 @@
 // Tries each further clue on the real catalog's settled labels, and watches the tracer's line.
 import ../rules/differences { bears_on_caution, tells_apart }
 import ../rules/features { Facet, Feature }
-import ../rules/filing { Filing, filing_in, possible_populations }
+import ../rules/filing { Filing, filing_in, possible_forms }
 import ../rules/label { Label }
 import ../rules/questions { is_asked }
 import ../rules/tracing { Tracing }
@@ -18,8 +18,8 @@ fn clues_for(species: [Int]) -> List<Feature> {
 }
 
 fn entries(tracing: Tracing) -> List<Filing> {
-  populations = possible_populations(fauna.history, tracing)
-  Work.all.map(work => filing_in(fauna.history, populations, work.year))
+  forms = possible_forms(fauna.history, tracing)
+  Work.all.map(work => filing_in(fauna.history, forms, work.year))
 }
 
 fn trays(filed: Filing) -> Int {

@@ -13,8 +13,8 @@ pub table Change | label: Str {
 // Returns how a concept came about.
 pub fn origin_of(id: Int) -> Change {
   concept = concept_of(id)
-  inherited = concept.parents.sum(parent => concept_of(parent).populations.size)
-  has_all = inherited == concept.populations.size
+  inherited = concept.parents.sum(parent => concept_of(parent).forms.size)
+  has_all = inherited == concept.forms.size
   match concept.parents {
     [] => :described
     [_] if not has_all => :split

@@ -1,7 +1,7 @@
-import ./fauna { holders_of, population_named }
+import ./fauna { holders_of, form_named }
 
 fn story_of(epithet: Str) -> List<Text> {
-  holders_of(population_named(epithet) else panic("no such beetle")).map(chapter)
+  holders_of(form_named(epithet) else panic("no such beetle")).map(chapter)
 }
 
 expect story_of("montana") == [

@@ -23,10 +23,10 @@ pub fn entries_in(year: Int) -> List<Entry> {
   List.filled_by(entries.size, i => Entry { ..entries[i], standing: standing(uses[i], year) })
 }
 
-// A name that's out of use is a synonym of the species that has the population it was coined for.
+// A name that's out of use is a synonym of the species that has the form it was coined for.
 fn standing(concepts: [Int], year: Int) -> Text {
   if concepts.any(id => concept_of(id).is_accepted_in(year)) { return "Accepted" }
   last = concepts.last_where(id => concept_of(id).from <= year) else return "Not yet used"
-  holder = holder_in(fauna.name_bearers[last], year) else panic("a population was lost")
+  holder = holder_in(fauna.name_bearers[last], year) else panic("a form was lost")
   "Synonym of *{binomial_of(holder)}*"
 }

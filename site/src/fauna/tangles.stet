@@ -36,15 +36,11 @@ fn body(
 fn jewels(edit book: Chronicle) {
   green = body(:oval, :green, :spots, :thread, :bare, :medium)
   blue = Traits { ..green, color: :blue }
-  picta = book.add_population("picta", [:wood, :coast], green)
-  montana =
-    book.add_population("montana", [:mountains, :wood], Traits { ..green, markings: :stripes })
-  insularis = book.add_population("insularis", [:gull], blue)
-  fumosa = book.add_population("fumosa", [:cinder, :coast], Traits {
-    ..blue,
-    markings: :bands,
-    antennae: :comb,
-  })
+  picta = book.add_form("picta", [:wood, :coast], green)
+  montana = book.add_form("montana", [:mountains, :wood], Traits { ..green, markings: :stripes })
+  insularis = book.add_form("insularis", [:gull], blue)
+  fumosa =
+    book.add_form("fumosa", [:cinder, :coast], Traits { ..blue, markings: :bands, antennae: :comb })
 
   book.revise(
     :thorne_1901,
@@ -88,9 +84,9 @@ fn jewels(edit book: Chronicle) {
 fn namesakes(edit book: Chronicle) {
   black = body(:slender, :black, :plain, :whip, :bare, :large)
   violet = Traits { ..black, color: :violet, markings: :chevrons }
-  senior = book.add_population("obscura", [:fells, :mountains], black)
-  junior = book.add_population("obscura", [:cinder], violet)
-  lucerna = book.add_population("lucerna", [:coast, :cinder], Traits { ..violet, markings: :bands })
+  senior = book.add_form("obscura", [:fells, :mountains], black)
+  junior = book.add_form("obscura", [:cinder], violet)
+  lucerna = book.add_form("lucerna", [:coast, :cinder], Traits { ..violet, markings: :bands })
   book.revise(
     :thorne_1906,
     :noctivella,
@@ -121,11 +117,9 @@ fn namesakes(edit book: Chronicle) {
 // The two sexes of one species are described in different genera.
 fn couple(edit book: Chronicle) {
   male = body(:stout, :copper, :plain, :fan, :horn, :large)
-  vidua =
-    book.add_population("vidua", [:plains, :coast], Traits { ..male, head: :bare, shape: :oval })
-  rex = book.add_population("rex", [:plains, :coast], male)
-  regulus =
-    book.add_population("regulus", [:marshes], Traits { ..male, color: :red, length: :medium })
+  vidua = book.add_form("vidua", [:plains, :coast], Traits { ..male, head: :bare, shape: :oval })
+  rex = book.add_form("rex", [:plains, :coast], male)
+  regulus = book.add_form("regulus", [:marshes], Traits { ..male, color: :red, length: :medium })
   book.revise(
     :thorne_1901,
     :cornavia,
@@ -157,10 +151,10 @@ fn couple(edit book: Chronicle) {
 fn crossing(edit book: Chronicle) {
   gold = body(:slender, :gold, :stripes, :comb, :bare, :medium)
   red = Traits { ..gold, color: :red }
-  aurora = book.add_population("aurora", [:marshes], gold)
-  flava = book.add_population("flava", [:wood], Traits { ..gold, antennae: :club })
-  rubella = book.add_population("rubella", [:plains, :marshes], red)
-  ignea = book.add_population("ignea", [:wood, :fells], Traits { ..red, antennae: :club })
+  aurora = book.add_form("aurora", [:marshes], gold)
+  flava = book.add_form("flava", [:wood], Traits { ..gold, antennae: :club })
+  rubella = book.add_form("rubella", [:plains, :marshes], red)
+  ignea = book.add_form("ignea", [:wood, :fells], Traits { ..red, antennae: :club })
   book.revise(
     :thorne_1906,
     :limnaria,
@@ -190,9 +184,9 @@ fn crossing(edit book: Chronicle) {
 // A species changes genus three times, and so has the same name twice with different meanings.
 fn round_trip(edit book: Chronicle) {
   red = body(:round, :red, :eyespots, :club, :bare, :small)
-  argus = book.add_population("argus", [:coast, :plains], red)
-  pavonina = book.add_population("pavonina", [:wood, :coast], Traits { ..red, color: :blue })
-  caeca = book.add_population("caeca", [:gull], Traits { ..red, markings: :spots })
+  argus = book.add_form("argus", [:coast, :plains], red)
+  pavonina = book.add_form("pavonina", [:wood, :coast], Traits { ..red, color: :blue })
+  caeca = book.add_form("caeca", [:gull], Traits { ..red, markings: :spots })
   book.revise(:thorne_1901, :guttella, [[argus, pavonina, caeca]])
   book.revise(
     :pellew_1926,
@@ -223,8 +217,8 @@ fn round_trip(edit book: Chronicle) {
 // Two species look the same, and one region has both.
 fn twins(edit book: Chronicle) {
   weevil = body(:pear, :violet, :bands, :club, :snout, :small)
-  gemina = book.add_population("gemina", [:fells, :mountains], weevil)
-  occulta = book.add_population("occulta", [:plains, :mountains], weevil)
+  gemina = book.add_form("gemina", [:fells, :mountains], weevil)
+  occulta = book.add_form("occulta", [:plains, :mountains], weevil)
   book.revise(
     :voss_1911,
     :nasuvia,

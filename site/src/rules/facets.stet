@@ -1,6 +1,6 @@
 // Lists and counts the species that were accepted in a year.
 import ./features { Feature }
-import ./history { Concept, History, ends_before_successors, follows_population }
+import ./history { Concept, History, ends_before_successors, follows_form }
 
 // Filters of one facet widen the search, and those of different facets narrow it.
 fn matches(concept: Concept, filters: [Feature]) -> Bool {
@@ -72,17 +72,15 @@ pub proof fn synonyms_are_listed_once(
   filters: [Feature],
   one: Int,
   other: Int,
-  population: Int,
+  form: Int,
 ) {
   require listing(history, year, filters).has(one) and listing(history, year, filters).has(other)
   require one < other
   claim not history.leads_to(one, other)
-  claim not (history.concepts[one].populations.has(population)
-    and history.concepts[other].populations.has(population))
+  claim not (history.concepts[one].forms.has(form) and history.concepts[other].forms.has(form))
 
-  if history.concepts[one].populations.has(population)
-      and history.concepts[other].populations.has(population) {
-    follows_population(history, one, other, population)
+  if history.concepts[one].forms.has(form) and history.concepts[other].forms.has(form) {
+    follows_form(history, one, other, form)
   }
 
   if history.leads_to(one, other) { ends_before_successors(history, one, other) }

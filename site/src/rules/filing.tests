@@ -2,7 +2,7 @@ import ./features { Feature }
 import ./history { Concept }
 import ./samples { named, sample_concepts, sample_history }
 
-// In 2000, the sample's montana (population 1) takes in its insularis (population 2).
+// In 2000, the sample's montana (form 1) takes in its insularis (form 2).
 fn lumped_history() -> History {
   var concepts = sample_concepts()
   (concepts[6].until, concepts[7].until) = (2000, 2000)
@@ -17,33 +17,33 @@ fn lumped_history() -> History {
   History(concepts)
 }
 
-fn populations_for(epithet: Str, dated: Int?, evidence: [Feature] = []) -> List<Int> {
+fn forms_for(epithet: Str, dated: Int?, evidence: [Feature] = []) -> List<Int> {
   history = lumped_history()
-  populations_left(history, Tracing(history, "Aurelissa {epithet}", dated, evidence), [8])
+  forms_left(history, Tracing(history, "Aurelissa {epithet}", dated, evidence), [8])
 }
 
-test "a label leaves the populations that its name had covered" {
-  expect populations_for("montana", each(1925, 1995)) == [1]
-  expect populations_for("insularis", 1925) == [2]
-  expect populations_for("montana", 2005) == [1, 2]
+test "a label leaves the forms that its name had covered" {
+  expect forms_for("montana", each(1925, 1995)) == [1]
+  expect forms_for("insularis", 1925) == [2]
+  expect forms_for("montana", 2005) == [1, 2]
 }
 
 test "a name that was out of use, or has no date, covers all that it ever did" {
-  expect populations_for("montana", each(some(1905), some(1970), none)) == [1, 2]
+  expect forms_for("montana", each(some(1905), some(1970), none)) == [1, 2]
 }
 
 test "an older book's meaning counts, though it isn't allowed for" {
-  expect populations_for("insularis", 1995) == [1, 2]
+  expect forms_for("insularis", 1995) == [1, 2]
 }
 
-test "evidence narrows the populations" {
-  expect populations_for("montana", 2005, [:region(:mountains)]) == [1]
-  expect populations_for("montana", 2005, [:color(:blue)]) == [2]
+test "evidence narrows the forms" {
+  expect forms_for("montana", 2005, [:region(:mountains)]) == [1]
+  expect forms_for("montana", 2005, [:color(:blue)]) == [2]
 }
 
-test "if no population agrees with both the label and the evidence, none is ruled out" {
-  expect populations_for("montana", 2005, [:region(:mountains), :color(:blue)]) == [1, 2]
-  expect populations_for("montana", 1925, [:color(:blue)]) == [1, 2]
+test "if no form agrees with both the label and the evidence, none is ruled out" {
+  expect forms_for("montana", 2005, [:region(:mountains), :color(:blue)]) == [1, 2]
+  expect forms_for("montana", 1925, [:color(:blue)]) == [1, 2]
 }
 
 test "the species of a label and of its caution are taken together" {
@@ -51,9 +51,9 @@ test "the species of a label and of its caution are taken together" {
   picta = "Aurelissa picta"
 
   // The name never covered insularis, which stays out though it's all that its species has.
-  expect possible_populations(history, Tracing(history, picta, each(1905, 1925), [])) == [0, 1]
-  expect possible_populations(history, Tracing(history, picta, 1925, [:region(:mountains)])) == [1]
-  expect possible_populations(history, Tracing(history, picta, 1905, [:color(:red)])) == [0, 1, 2]
+  expect possible_forms(history, Tracing(history, picta, each(1905, 1925), [])) == [0, 1]
+  expect possible_forms(history, Tracing(history, picta, 1925, [:region(:mountains)])) == [1]
+  expect possible_forms(history, Tracing(history, picta, 1905, [:color(:red)])) == [0, 1, 2]
 }
 
 test "a beetle is filed by a revision from that revision's own year" {
@@ -61,7 +61,7 @@ test "a beetle is filed by a revision from that revision's own year" {
     == [[0], [3], [3], [5], [6]]
 }
 
-test "a filing has each species that the populations were in, once and alphabetically" {
+test "a filing has each species that the forms were in, once and alphabetically" {
   history = sample_history()
   expect filing_in(history, [1, 2], 1900) == Filing { species: [], may_be_undescribed: true }
   expect filing_in(history, [1, 2], 1909) == Filing { species: [0], may_be_undescribed: true }

@@ -1,6 +1,6 @@
-// The beetles never change, but opinions about them do. A population is a real group of beetles,
-// and a concept is one opinion: that certain populations are one species, with a certain name.
-// Every revision ends some concepts and begins others, which have the ended ones as their parents.
+// The beetles never change, but opinions about them do. A form is a real kind of beetle, and a
+// concept is one opinion: that certain forms are one species, with a certain name. Every revision
+// ends some concepts and begins others, which have the ended ones as their parents.
 import ./features { Feature }
 import ./names { Name }
 
@@ -10,7 +10,7 @@ pub data Concept {
   from: Int,
   until: Int? = none,
   parents: List<Int> = [],
-  populations: List<Int> = [],
+  forms: List<Int> = [],
   features: List<Feature> = [],
 }
 
@@ -50,20 +50,19 @@ fn is_never_lost(concepts: [Concept], id: Int) -> Bool {
 
 // A concept holds some beetles, and has had some from each of its parents.
 fn takes_from_each_parent(concepts: [Concept], id: Int) -> Bool {
-  held = concepts[id].populations
+  held = concepts[id].forms
   not held.is_empty()
     and concepts[id].parents.all(
-      parent => 0 <= parent < id
-        and concepts[parent].populations.any(population => held.has(population))
+      parent => 0 <= parent < id and concepts[parent].forms.any(form => held.has(form))
     )
 }
 
-// Each population that an earlier concept held too has been handed down through a parent.
+// Each form that an earlier concept held too has been handed down through a parent.
 fn inherits_from(concepts: [Concept], id: Int, earlier: Int) -> Bool {
-  concepts[id].populations.all(
-    population => not concepts[earlier].populations.has(population)
+  concepts[id].forms.all(
+    form => not concepts[earlier].forms.has(form)
       or concepts[id].parents.any(
-        parent => earlier <= parent < id and concepts[parent].populations.has(population)
+        parent => earlier <= parent < id and concepts[parent].forms.has(form)
       )
   )
 }
@@ -76,11 +75,9 @@ pub fn History.concepts_of(self, ids: [Int]) -> List<Concept> {
   ids.map(id => @concepts[id])
 }
 
-// Returns the species that a population belonged to in a year, unless it was still unknown.
-pub fn holder_among(concepts: [Concept], population: Int, year: Int) -> Int? {
-  concepts.find_where(
-    concept => concept.is_accepted_in(year) and concept.populations.has(population)
-  )
+// Returns the species that a form belonged to in a year, unless it was still unknown.
+pub fn holder_among(concepts: [Concept], form: Int, year: Int) -> Int? {
+  concepts.find_where(concept => concept.is_accepted_in(year) and concept.forms.has(form))
 }
 
 // Whether some chain of revisions, which may be empty, leads from one concept to another.
@@ -97,7 +94,7 @@ pub spec fn History.overlap(self, one: Int, other: Int) -> Bool {
 
   0 <= one < @concepts.size
     and 0 <= other < @concepts.size
-    and any held in @concepts[one].populations { @concepts[other].populations.has(held) }
+    and any held in @concepts[one].forms { @concepts[other].forms.has(held) }
 }
 
 pub proof fn relatives_overlap(history: History) {
@@ -133,33 +130,31 @@ pub proof fn ends_before_successors(history: History, start: Int, end: Int) {
 }
 
 // Revisions connect any two concepts that hold the same beetles.
-pub proof fn follows_population(history: History, start: Int, end: Int, population: Int) {
+pub proof fn follows_form(history: History, start: Int, end: Int, form: Int) {
   require 0 <= start <= end < history.concepts.size
-  require history.concepts[start].populations.has(population)
-  require history.concepts[end].populations.has(population)
+  require history.concepts[start].forms.has(form)
+  require history.concepts[end].forms.has(form)
   claim history.leads_to(start, end)
   decreases end
 
   if start < end {
     holder = history.concepts[end].parents.first_where(
-      parent => start <= parent < end and history.concepts[parent].populations.has(population)
+      parent => start <= parent < end and history.concepts[parent].forms.has(form)
     )
-    if holder is some(parent) { follows_population(history, start, parent, population) }
+    if holder is some(parent) { follows_form(history, start, parent, form) }
   }
 }
 
-// A population's holder is whichever species was accepted in the year and held it, since no two
-// did.
-pub proof fn holder_is_the_accepted_one(history: History, population: Int, year: Int, id: Int) {
+// A form's holder is whichever species was accepted in the year and held it, since no two did.
+pub proof fn holder_is_the_accepted_one(history: History, form: Int, year: Int, id: Int) {
   require 0 <= id < history.concepts.size
-  claim (holder_among(history.concepts, population, year) == id)
-    == (history.concepts[id].is_accepted_in(year)
-      and history.concepts[id].populations.has(population))
+  claim (holder_among(history.concepts, form, year) == id)
+    == (history.concepts[id].is_accepted_in(year) and history.concepts[id].forms.has(form))
 
-  if holder_among(history.concepts, population, year) is some(first)
+  if holder_among(history.concepts, form, year) is some(first)
       and first < id
-      and history.concepts[id].populations.has(population) {
-    follows_population(history, first, id, population)
+      and history.concepts[id].forms.has(form) {
+    follows_form(history, first, id, form)
     ends_before_successors(history, first, id)
   }
 }

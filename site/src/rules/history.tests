@@ -21,7 +21,7 @@ test "a name can't outlast the revision that replaced it" {
 
 test "two species can't hold the same beetles" {
   var concepts = sample_concepts()
-  concepts[7].populations.push(1)
+  concepts[7].forms.push(1)
   expect not is_sound(concepts) and not inherits_from(concepts, 7, 6)
 }
 
@@ -39,5 +39,5 @@ test "a concept can't have a parent that handed it no beetles" {
 
 test "a concept has to hold some beetles" {
   lone = Concept { name: sample_concepts()[0].name, from: 1901 }
-  expect not is_sound([lone]) and is_sound([Concept { ..lone, populations: [0] }])
+  expect not is_sound([lone]) and is_sound([Concept { ..lone, forms: [0] }])
 }

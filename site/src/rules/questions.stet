@@ -1,9 +1,7 @@
 // Picks the questions that the tracer asks about a specimen.
 import ./differences { bears_on_caution, is_compared }
 import ./features { Facet, Feature }
-import ./filing {
-  idle_clues_rule_out_nothing, possible_populations, splits, tells_populations_apart,
-}
+import ./filing { idle_clues_rule_out_nothing, possible_forms, splits, tells_forms_apart }
 import ./history { History }
 import ./tracing { Tracing }
 
@@ -20,11 +18,11 @@ pub fn is_asked(history: History, traced: Tracing, facet: Facet) -> Bool {
   traced.evidence.any(clue => clue.facet() == facet)
     or is_compared(facet, history.concepts_of(traced.candidates))
     or bears_on_caution(history, traced, facet)
-    or (traced.verdict is :settled(_) and tells_populations_apart(history, traced, facet))
+    or (traced.verdict is :settled(_) and tells_forms_apart(history, traced, facet))
 }
 
 // Whatever would narrow a Ready label's entry can be given. Answers to questions that aren't asked,
-// alone or together, would leave every population that the entry is made from.
+// alone or together, would leave every form that the entry is made from.
 pub proof fn unasked_evidence_narrows_nothing(
   history: History,
   binomial: Str,
@@ -45,9 +43,9 @@ pub proof fn unasked_evidence_narrows_nothing(
         and not is_asked(history, traced, clue.facet()))
   }
 
-  claim if possible_populations(history, traced) returns before
-      and possible_populations(history, retraced) returns after {
-    every population in before { after.has(population) }
+  claim if possible_forms(history, traced) returns before
+      and possible_forms(history, retraced) returns after {
+    every form in before { after.has(form) }
   }
 
   :settled(species) = traced.verdict else return

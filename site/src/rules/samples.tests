@@ -18,35 +18,22 @@ pub fn sample_concepts() -> List<Concept> {
   mountain: List<Feature> = [:region(:mountains), :color(:green)]
   island: List<Feature> = [:region(:gull), :color(:blue)]
   [
-    Concept {
-      name: picta,
-      from: 1901,
-      until: 1920,
-      populations: [0, 1],
-      features: wood + mountain,
-    },
-    Concept { name: insularis, from: 1910, until: 1950, populations: [2], features: island },
-    Concept {
-      name: picta,
-      from: 1920,
-      until: 1950,
-      parents: [0],
-      populations: [0],
-      features: wood,
-    },
+    Concept { name: picta, from: 1901, until: 1920, forms: [0, 1], features: wood + mountain },
+    Concept { name: insularis, from: 1910, until: 1950, forms: [2], features: island },
+    Concept { name: picta, from: 1920, until: 1950, parents: [0], forms: [0], features: wood },
     Concept {
       name: montana,
       from: 1920,
       until: 1950,
       parents: [0],
-      populations: [1],
+      forms: [1],
       features: mountain,
     },
     Concept {
       name: named(:chrysalba, "picta"),
       from: 1950,
       parents: [2],
-      populations: [0],
+      forms: [0],
       features: wood,
     },
     Concept {
@@ -54,11 +41,11 @@ pub fn sample_concepts() -> List<Concept> {
       from: 1950,
       until: 1990,
       parents: [1, 3],
-      populations: [1, 2],
+      forms: [1, 2],
       features: mountain + island,
     },
-    Concept { name: montana, from: 1990, parents: [5], populations: [1], features: mountain },
-    Concept { name: insularis, from: 1990, parents: [5], populations: [2], features: island },
+    Concept { name: montana, from: 1990, parents: [5], forms: [1], features: mountain },
+    Concept { name: insularis, from: 1990, parents: [5], forms: [2], features: island },
   ]
 }
 

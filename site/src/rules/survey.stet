@@ -3,8 +3,7 @@ import ./differences { open_questions }
 import ./drawer { Row }
 import ./features { Facet }
 import ./filing {
-  Filing, filing_in, is_true_of, one_species_is_one_filing, possible_populations,
-  true_population_is_possible,
+  Filing, filing_in, is_true_of, one_species_is_one_filing, possible_forms, true_form_is_possible,
 }
 import ./history { History, holder_among }
 import ./label { Label, read_name, read_year }
@@ -88,7 +87,7 @@ pub proof fn named_species_is_the_true_one(
   binomials: [Text],
   present: Int,
   row: Row,
-  population: Int,
+  form: Int,
   meant: Int,
   true_species: Int,
 ) {
@@ -98,9 +97,8 @@ pub proof fn named_species_is_the_true_one(
   require 0 <= meant < concepts.size and 0 <= true_species < concepts.size
   require read_name(row.label.name, binomials) == concepts[meant].name.binomial()
   require if read_year(row.label.date, present) is some(year) { concepts[meant].from <= year }
-  require concepts[meant].populations.has(population)
-  require concepts[true_species].until is none
-    and concepts[true_species].populations.has(population)
+  require concepts[meant].forms.has(form)
+  require concepts[true_species].until is none and concepts[true_species].forms.has(form)
   require fits(concepts[true_species], row.label.evidence)
 
   claim if TracedRow { row, traced }.species() is some(named) { named == true_species }
@@ -108,13 +106,13 @@ pub proof fn named_species_is_the_true_one(
   if traced is some(tracing) {
     true_species_is_never_hidden(
       history, tracing.binomial, tracing.dated, row.label.evidence, row.label.allows_older_books,
-      population, meant, true_species,
+      form, meant, true_species,
     )
   }
 }
 
-// A Ready row, with the populations that its beetle could be from. No year changes those.
-pub data Specimen { number: Text, populations: List<Int> }
+// A Ready row, with the forms that its beetle could be. No year changes those.
+pub data Specimen { number: Text, forms: List<Int> }
 
 pub fn ready_specimens(history: History, entries: [TracedRow]) -> List<Specimen> {
   claim result.map(specimen => specimen.number)
@@ -131,11 +129,11 @@ fn TracedRow.specimen(self, history: History) -> Specimen? {
 
   // So in every year, the tally files it just as the tracer does.
   claim if result is some(specimen) {
-    @traced is some(tracing) and specimen.populations == possible_populations(history, tracing)
+    @traced is some(tracing) and specimen.forms == possible_forms(history, tracing)
   }
 
   if @state() != :ready { return none }
-  Specimen { number: @row.pasted.number, populations: possible_populations(history, try @traced) }
+  Specimen { number: @row.pasted.number, forms: possible_forms(history, try @traced) }
 }
 
 // The numbers of the Ready specimens that are filed alike.
@@ -145,13 +143,13 @@ pub fn tally(history: History, specimens: [Specimen], year: Int) -> List<Pile> {
   claim result.all_distinct(pile => pile.filing)
   claim every filing: Filing {
     (any pile in result { pile.filing == filing })
-      == any specimen in specimens { filing_in(history, specimen.populations, year) == filing }
+      == any specimen in specimens { filing_in(history, specimen.forms, year) == filing }
   }
 
   claim every pile in result {
     pile.numbers
       == specimens
-        .filter(specimen => filing_in(history, specimen.populations, year) == pile.filing)
+        .filter(specimen => filing_in(history, specimen.forms, year) == pile.filing)
         .map(specimen => specimen.number)
   }
 
@@ -166,13 +164,13 @@ pub fn tally(history: History, specimens: [Specimen], year: Int) -> List<Pile> {
       pile.filing == filing
         and pile.numbers
           == specimens[..at]
-            .filter(done => filing_in(history, done.populations, year) == filing)
+            .filter(done => filing_in(history, done.forms, year) == filing)
             .map(done => done.number)
     }
 
     invariant every filing: Filing {
       piles.has(filing)
-        == any done in specimens[..at] { filing_in(history, done.populations, year) == filing }
+        == any done in specimens[..at] { filing_in(history, done.forms, year) == filing }
     }
 
     invariant every number: Text {
@@ -180,7 +178,7 @@ pub fn tally(history: History, specimens: [Specimen], year: Int) -> List<Pile> {
         == specimens[..at].count(done => done.number == number)
     }
 
-    filing = filing_in(history, specimen.populations, year)
+    filing = filing_in(history, specimen.forms, year)
     piles.get_or_insert(filing, Pile { filing, numbers: [] }).numbers.push(specimen.number)
   }
 
@@ -208,7 +206,7 @@ pub proof fn tracer_has_the_true_name(
   binomials: [Text],
   present: Int,
   written: Label,
-  population: Int,
+  form: Int,
   meant: Int,
   true_species: Int,
   year: Int,
@@ -219,16 +217,15 @@ pub proof fn tracer_has_the_true_name(
   require 0 <= meant < concepts.size and 0 <= true_species < concepts.size
   require read_name(written.name, binomials) == concepts[meant].name.binomial()
   require if read_year(written.date, present) is some(dated) { concepts[meant].from <= dated }
-  require concepts[meant].populations.has(population)
-  require concepts[true_species].until is none
-    and concepts[true_species].populations.has(population)
-  require is_true_of(history, written.evidence, population)
+  require concepts[meant].forms.has(form)
+  require concepts[true_species].until is none and concepts[true_species].forms.has(form)
+  require is_true_of(history, written.evidence, form)
 
   claim traced is not none
   claim if traced is some(tracing)
-      and possible_populations(history, tracing) returns possible
+      and possible_forms(history, tracing) returns possible
       and filing_in(history, possible, year) returns filed {
-    if holder_among(history.concepts, population, year) is some(holder) {
+    if holder_among(history.concepts, form, year) is some(holder) {
       filed.species.has(holder)
     } else {
       filed.may_be_undescribed
@@ -236,9 +233,9 @@ pub proof fn tracer_has_the_true_name(
   }
 
   if traced is some(tracing) {
-    true_population_is_possible(
-      history, tracing.binomial, tracing.dated, written.evidence, written.allows_older_books,
-      population, meant, true_species,
+    true_form_is_possible(
+      history, tracing.binomial, tracing.dated, written.evidence, written.allows_older_books, form,
+      meant, true_species,
     )
   }
 }
@@ -250,7 +247,7 @@ pub proof fn tally_has_the_true_name(
   binomials: [Text],
   present: Int,
   row: Row,
-  population: Int,
+  form: Int,
   meant: Int,
   true_species: Int,
   year: Int,
@@ -261,23 +258,20 @@ pub proof fn tally_has_the_true_name(
   require 0 <= meant < concepts.size and 0 <= true_species < concepts.size
   require read_name(row.label.name, binomials) == concepts[meant].name.binomial()
   require if read_year(row.label.date, present) is some(dated) { concepts[meant].from <= dated }
-  require concepts[meant].populations.has(population)
-  require concepts[true_species].until is none
-    and concepts[true_species].populations.has(population)
-  require is_true_of(history, row.label.evidence, population)
+  require concepts[meant].forms.has(form)
+  require concepts[true_species].until is none and concepts[true_species].forms.has(form)
+  require is_true_of(history, row.label.evidence, form)
 
   claim if TracedRow { row, traced }.specimen(history) is some(specimen) {
-    filed = filing_in(history, specimen.populations, year)
-    if holder_among(history.concepts, population, year) is some(holder) {
+    filed = filing_in(history, specimen.forms, year)
+    if holder_among(history.concepts, form, year) is some(holder) {
       filed.species.has(holder)
     } else {
       filed.may_be_undescribed
     }
   }
 
-  tracer_has_the_true_name(
-    history, binomials, present, row.label, population, meant, true_species, year,
-  )
+  tracer_has_the_true_name(history, binomials, present, row.label, form, meant, true_species, year)
 }
 
 // From the year that a Ready row's species began, the tally gives it just its name today.
@@ -286,11 +280,11 @@ pub proof fn recent_tally_has_todays_name(history: History, entry: TracedRow, ye
     and 0 <= id < history.concepts.size
     and history.concepts[id].is_accepted_in(year)
   claim if entry.specimen(history) is some(specimen) and entry.species() is some(id) {
-    filing_in(history, specimen.populations, year) == Filing { species: [id] }
+    filing_in(history, specimen.forms, year) == Filing { species: [id] }
   }
 
   if entry.specimen(history) is some(specimen) and entry.species() is some(id) {
-    one_species_is_one_filing(history, specimen.populations, year, id)
+    one_species_is_one_filing(history, specimen.forms, year, id)
   }
 }
 

@@ -1,5 +1,5 @@
 // Follows the name on a label through the revisions, to the species that it could be today.
-import ./history { Concept, History, chains_join, ends_before_successors, follows_population }
+import ./history { Concept, History, chains_join, ends_before_successors, follows_form }
 
 // The page counts these lists of concepts, so none may hold one twice.
 pub spec fn has_no_repeats(ids: [Int]) -> Bool { ids.all_distinct(id => id) }
@@ -95,19 +95,19 @@ pub proof fn true_species_is_a_candidate(
   starts: [Int],
   start: Int,
   true_species: Int,
-  population: Int,
+  form: Int,
 ) {
   require starts.has(start) and 0 <= start < history.concepts.size
   require 0 <= true_species < history.concepts.size and history.concepts[true_species].until is none
-  require history.concepts[start].populations.has(population)
-  require history.concepts[true_species].populations.has(population)
+  require history.concepts[start].forms.has(form)
+  require history.concepts[true_species].forms.has(form)
   claim candidates_of(history, starts).has(true_species)
 
   if start <= true_species {
-    follows_population(history, start, true_species, population)
+    follows_form(history, start, true_species, form)
   } else {
     // This can't happen, since today's species would lead to the start, and so would have ended.
-    follows_population(history, true_species, start, population)
+    follows_form(history, true_species, start, form)
     ends_before_successors(history, true_species, start)
   }
 }

@@ -1,6 +1,6 @@
 // Gathers all that the page says about one label.
 import ./features { Feature }
-import ./history { History, follows_population }
+import ./history { History, follows_form }
 import ./older_books { OlderLead, older_leads, older_meanings, pinned_meanings }
 import ./trace {
   candidates_of, candidates_of_both, descendants, has_no_repeats, leads_to_a_candidate, on_the_way,
@@ -117,18 +117,16 @@ pub proof fn true_path_is_lit(
   dated: Int?,
   evidence: [Feature],
   allows_older_books: Bool,
-  population: Int,
+  form: Int,
   start: Int,
   true_species: Int,
 ) {
   spec concepts = history.concepts
 
   require 0 <= start <= true_species < concepts.size
-  require concepts[start].name.binomial() == binomial
-    and concepts[start].populations.has(population)
+  require concepts[start].name.binomial() == binomial and concepts[start].forms.has(form)
   require if dated is some(year) { was_in_use(concepts[start], year) }
-  require concepts[true_species].until is none
-    and concepts[true_species].populations.has(population)
+  require concepts[true_species].until is none and concepts[true_species].forms.has(form)
   require fits(concepts[true_species], evidence)
 
   spec traced = Tracing(history, binomial, dated, evidence, allows_older_books)
@@ -136,17 +134,17 @@ pub proof fn true_path_is_lit(
   claim traced.verdict == :settled(true_species)
     or (traced.verdict is :ambiguous(left) and left.has(true_species))
   claim every id in start..=true_species {
-    if concepts[id].populations.has(population) { traced.lit.has(id) }
+    if concepts[id].forms.has(form) { traced.lit.has(id) }
   }
 
-  // The specimen's own population joins each of those names to the pin, and to today's species.
+  // The specimen's own form joins each of those names to the pin, and to today's species.
   prove every id in start..=true_species {
-    if concepts[id].populations.has(population) {
+    if concepts[id].forms.has(form) {
       history.leads_to(start, id) and history.leads_to(id, true_species)
     }
   } by {
-    follows_population(history, start, id, population)
-    follows_population(history, id, true_species, population)
+    follows_form(history, start, id, form)
+    follows_form(history, id, true_species, form)
   }
 }
 
@@ -158,25 +156,23 @@ pub proof fn true_species_is_never_hidden(
   dated: Int?,
   evidence: [Feature],
   allows_older_books: Bool,
-  population: Int,
+  form: Int,
   meant: Int,
   true_species: Int,
 ) {
   spec concepts = history.concepts
 
   require 0 <= meant < concepts.size and 0 <= true_species < concepts.size
-  require concepts[meant].name.binomial() == binomial
-    and concepts[meant].populations.has(population)
+  require concepts[meant].name.binomial() == binomial and concepts[meant].forms.has(form)
   require if dated is some(year) { concepts[meant].from <= year }
-  require concepts[true_species].until is none
-    and concepts[true_species].populations.has(population)
+  require concepts[true_species].until is none and concepts[true_species].forms.has(form)
   require fits(concepts[true_species], evidence)
 
   spec traced = Tracing(history, binomial, dated, evidence, allows_older_books)
   claim traced.verdict.still_possible(traced.candidates).has(true_species)
     or any lead in traced.cautions { lead.species == true_species }
 
-  true_species_is_a_candidate(history, [meant], meant, true_species, population)
+  true_species_is_a_candidate(history, [meant], meant, true_species, form)
 }
 
 // Allowing for older books loses no candidate, and adds exactly the older-book species.

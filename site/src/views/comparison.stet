@@ -1,6 +1,6 @@
 // A label's candidates side by side, under the questions that could settle it.
 import ../fauna/fauna { concept_of, fauna, has_other_looks }
-import ../fauna/findings { pictured_form, progress }
+import ../fauna/findings { pictured_traits, progress }
 import ../fauna/stories { in_words }
 import ../place
 import ../rules/differences { is_compared, is_decisive, states_of }
@@ -84,7 +84,7 @@ view Candidate(id: Int, traced: Tracing, compared: [Facet]) {
     in_words(mismatches(concept, traced.evidence).map(clue => clue.facet().label.lower_ascii()))
   is_possible = traced.verdict.still_possible(traced.candidates).has(id)
   is_answer = traced.verdict == :settled(id)
-  pictured = pictured_form(traced, id)
+  pictured = pictured_traits(traced, id)
 
   // A note on the picture would mislead about a trait that varies within the species.
   constant = compared.filter(facet => states_of(concept, facet).size == 1)

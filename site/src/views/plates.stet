@@ -1,5 +1,5 @@
 // The catalog's species, on one plate for each genus.
-import ../fauna/fauna { closest_form, concept_of, fauna }
+import ../fauna/fauna { closest_traits, concept_of, fauna }
 import ../fauna/literature { first_year, latest_work }
 import ../fauna/stories { origin_of }
 import ../place
@@ -30,7 +30,7 @@ view Card(id: Int) {
   name = concept_of(id).name
 
   <li class="specimen">
-    <Beetle traits={closest_form(id, place.filters)}/>
+    <Beetle traits={closest_traits(id, place.filters)}/>
     <a href={place.link_to_species(id)}><i>{name.binomial()}</i></a>
     <small>{name.citation()}</small>
     if is_fresh(id) {

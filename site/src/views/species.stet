@@ -1,4 +1,4 @@
-// A species' page. It follows one population, so the slider shows what that beetle was called.
+// A species' page. It follows one form, so the slider shows what that beetle was called.
 import ../drawing/ribbons { family_of }
 import ../fauna/fauna { binomial_of, concept_of, fauna, holder_in, holders_of }
 import ../fauna/findings { headline, reading }
@@ -15,9 +15,9 @@ import ./range_map { RangeMap }
 import ./ribbon_chart { Lighting, RibbonChart }
 import ./tracer { TrailLegend, lighting_for }
 
-pub view SpeciesPage(population: Int) {
-  live holders = holders_of(population)
-  live holder = holder_in(population, place.year)
+pub view SpeciesPage(form: Int) {
+  live holders = holders_of(form)
+  live holder = holder_in(form, place.year)
   live shown = concept_of(@holder else @holders[0])
 
   <title>"{@shown.name.binomial()} · Beetle Names Through Time"</title>
@@ -36,15 +36,13 @@ pub view SpeciesPage(population: Int) {
     </header>
     <figure>
       <figcaption>"How to know it"</figcaption>
-      <Portrait traits={fauna.populations[population].traits} noted={Facet.all}/>
+      <Portrait traits={fauna.forms[form].traits} noted={Facet.all}/>
     </figure>
     <figure>
       <figcaption>"Its range in Ilvaria, as known in {place.year}"</figcaption>
       <RangeMap features={if @holder is none { [] } else { @shown.features }}/>
       <OtherForms
-        populations={
-          if @holder is none { [] } else { @shown.populations.filter(other => other != population) }
-        }
+        forms={if @holder is none { [] } else { @shown.forms.filter(other => other != form) }}
       />
     </figure>
   </article>
@@ -102,11 +100,11 @@ view NameHistory(holders: [Int]) {
   </section>
 }
 
-view OtherForms(populations: [Int]) {
+view OtherForms(forms: [Int]) {
   <div class="forms">
-    if not populations.is_empty() { <p>"The species also takes in beetles like this:"</p> }
-    for other in populations {
-      traits = fauna.populations[other].traits
+    if not forms.is_empty() { <p>"The species also takes in beetles like this:"</p> }
+    for other in forms {
+      traits = fauna.forms[other].traits
       <a
         href={place.link_to(:species(other))}
         aria-label={describe(traits)}
