@@ -99,10 +99,10 @@ test "moving the slider keeps the filters, even through years when nothing fits 
 
   expect tab.texts(css(".specimen i")) == ["Ocellina pavonina"]
   tab.type("Year", "1960")
-  expect tab.texts(css(".tally")) == ["0 species in 0 genera, as accepted in 1960"]
+  expect tab.texts(css(".totals")) == ["0 species in 0 genera, as accepted in 1960"]
   expect tab.is_checked("Ocellina") and tab.has_text(css(".notice"), "Try another year")
   tab.type("Year", "1940")
-  expect tab.texts(css(".tally")) == ["1 species in 1 genus, as accepted in 1940"]
+  expect tab.texts(css(".totals")) == ["1 species in 1 genus, as accepted in 1940"]
   tab.click("Remove Blue")
   expect not tab.is_checked("Blue") and tab.is_checked("Marchetti")
   tab.click("Clear filters")
@@ -383,7 +383,7 @@ test "each plate counts its own species, and marks only the latest monograph's c
     cards => "{tab.count(cards)} species"
   )
   expect tab.texts(css(".plate h3 small")) == totals
-  expect Set.of(tab.texts(css(".change"))).keys() == ["Merged 1948"]
+  expect Set.of(tab.texts(css(".origin"))).keys() == ["Merged 1948"]
 }
 
 test "the portrait and the map are drawn from the beetle's own traits and range" {

@@ -1,7 +1,7 @@
 // The curator's drawer, which is kept in this browser.
 import storage
 import ./fauna/traced_drawer { TracedDrawer, trace_rows }
-import ./rules/drawer { Change, Drawer, Refusal }
+import ./rules/drawer { LabelChange, Drawer, Refusal }
 import ./rules/survey { next_to_settle }
 
 // This area outlasts a crash of the browser, and the drawer has no other copy.
@@ -13,7 +13,7 @@ live current = trace_rows(@drawer.rows, earlier: @earlier)
 
 pub live drawer = @saved.value
 pub live is_unreadable = @saved.is_unreadable
-pub live traced_rows = @current.entries
+pub live traced_rows = @current.rows
 
 pub fn add_lines(text: Str) -> List<Refusal> {
   @earlier = @current
@@ -27,7 +27,7 @@ pub fn remove(number: Str) {
 
 pub fn empty() { @saved.set(Drawer()) }
 
-pub fn change_row(number: Str, change: Change) {
+pub fn change_row(number: Str, change: LabelChange) {
   @earlier = @current
   @saved.change(it => it.change(number, change))
 }

@@ -56,7 +56,7 @@ pub fn caution(traced: Tracing) -> Text? {
 }
 
 // Explains which meanings of the name were followed, and why.
-pub fn reading(traced: Tracing, date: Str) -> Text {
+pub fn pins_in_words(traced: Tracing, date: Str) -> Text {
   name = "*{traced.binomial}*"
   fallback = "so every meaning that {name} has had is followed."
   year = traced.dated else {
@@ -85,7 +85,7 @@ pub fn reading(traced: Tracing, date: Str) -> Text {
 }
 
 // Says what the specimen would have been called in a year, in the tally's own words.
-pub fn filing(traced: Tracing, year: Int) -> Text {
+pub fn filing_line(traced: Tracing, year: Int) -> Text {
   filed = filing_in(fauna.history, possible_forms(fauna.history, traced), year)
   if filed.species.is_empty() { return "In {year}, it was not yet described." }
   "In {year}, it would have been filed under {filed_under(filed, year)}."

@@ -52,14 +52,14 @@ test "an older meaning isn't counted among those that the name had in the label'
     by_default = trace_label(Label { name, date }) else panic("no such name")
     allowing =
       trace_label(Label { name, date, allows_older_books: true }) else panic("no such name")
-    expect reading(allowing, date) == reading(by_default, date)
+    expect pins_in_words(allowing, date) == pins_in_words(by_default, date)
   }
 }
 
 test "a specimen isn't filed anywhere before its name was published" {
   traced = trace_label(Label { name: "Aurelissa vidua" }) else panic("no such name")
-  expect filing(traced, 1916) == "In 1916, it was not yet described."
-  expect filing(traced, 1917) == "In 1917, it would have been filed under *Aurelissa vidua*."
+  expect filing_line(traced, 1916) == "In 1916, it was not yet described."
+  expect filing_line(traced, 1917) == "In 1917, it would have been filed under *Aurelissa vidua*."
 }
 
 const four_jewels: List<Text> = [
@@ -135,7 +135,7 @@ expect could_be("Aurelissa picta {each("Thorne", "Marchetti")}", "1925") == ["Ch
 
 test "the page says why an author made it set a clear year aside" {
   written = Label { name: "Noctivella obscura Marchetti", date: "1960" }
-  expect reading(trace_label(written) else panic("no such name"), written.date)
+  expect pins_in_words(trace_label(written) else panic("no such name"), written.date)
     == "The name wasn’t in use in that author’s sense in 1960, "
       + "so every meaning that *Noctivella obscura* has had is followed."
 }
@@ -179,7 +179,7 @@ test "a specimen isn't said to have been filed by a meaning that its label may n
   written = Label { name: "Aurelissa insularis", evidence: [:markings(:stripes)] }
   traced = trace_label(written) else panic("no such name")
   expect headline(traced) == "Today it is *Aurelissa montana*"
-  expect filing(traced, 1930) == "In 1930, it would have been filed under *Aurelissa montana*."
+  expect filing_line(traced, 1930) == "In 1930, it would have been filed under *Aurelissa montana*."
 }
 
 test "evidence may mix the forms of a variable species" {

@@ -6,7 +6,7 @@ import ../rules/features { Feature, Region, features_of }
 import ../rules/label { Label }
 import ../rules/survey { ready_specimens, tally }
 import ./fauna { binomial_of, binomials, concept_of, fauna }
-import ./findings { filed_under, filing, pictured_traits, trace_label }
+import ./findings { filed_under, filing_line, pictured_traits, trace_label }
 import ./literature { Work }
 import ./plain_trace { plain_trail }
 import ./traced_drawer { trace_rows }
@@ -18,10 +18,10 @@ const years: List<Int> = Work.all.map(work => work.year) + [1947, 2027]
 fn tallies(lines: [Text]) -> List<List<(Text, List<Text>)>> {
   var drawer = Drawer()
   expect drawer.add_lines(lines.join("\n")).is_empty()
-  specimens = ready_specimens(fauna.history, trace_rows(drawer.rows).entries)
+  specimens = ready_specimens(fauna.history, trace_rows(drawer.rows).rows)
   years.map(
     year => tally(fauna.history, specimens, year)
-      .map(pile => (filed_under(pile.filing, year).replace("*", ""), pile.numbers))
+      .map(entry => (filed_under(entry.filing, year).replace("*", ""), entry.numbers))
   )
 }
 
@@ -133,7 +133,7 @@ const names_by_year: List<Map<Int, Text>> = years.map(year => catalog_names(year
 // For each year, this returns the tracer's line without its italics.
 fn tracers_lines(written: Label) -> List<Text> {
   traced = trace_label(written) else panic("a published name wasn't read")
-  years.map(year => filing(traced, year).replace("*", ""))
+  years.map(year => filing_line(traced, year).replace("*", ""))
 }
 
 fn plain_line(forms: [Int], at: Int) -> Text {

@@ -4,7 +4,7 @@ import ../rules/features { Feature }
 import ../rules/label { Label }
 import ./fauna { binomial_of, concept_of, fauna }
 import ./findings { trace_label }
-import ./synonymy { entries_in }
+import ./synonymy { index_in }
 
 const ids: List<Int> = List.filled_by(fauna.history.concepts.size, id => id)
 const names: List<Text> = ids.map(binomial_of)
@@ -129,10 +129,10 @@ test "every caution is narrowed as the model does it, given any one feature of i
 }
 
 test "the index has every name once, with all of its candidates" {
-  entries = entries_in(2027)
-  expect entries.map(entry => entry.name) == Set.of(names).keys().sorted()
-  for entry in entries {
-    expect entry.candidates
-      == plain_trail(entry.name, none, []).candidates.map(binomial_of).join(", ")
+  index = index_in(2027)
+  expect index.map(indexed => indexed.name) == Set.of(names).keys().sorted()
+  for indexed in index {
+    expect indexed.candidates
+      == plain_trail(indexed.name, none, []).candidates.map(binomial_of).join(", ")
   }
 }

@@ -10,25 +10,25 @@ const header: List<Text> = [
   "Possible species", "Cautioned species",
 ]
 
-pub fn write_csv(entries: [TracedRow]) -> Text {
+pub fn write_csv(traced_rows: [TracedRow]) -> Text {
   var writer = csv.Writer.for_people(',')
   writer.write_row(header)
-  for entry in entries { writer.write_row(cells_of(entry)) }
+  for traced_row in traced_rows { writer.write_row(cells_of(traced_row)) }
 
   // Excel garbles accents unless the file begins with a byte order mark.
   "\u{feff}{writer.take_text()}"
 }
 
-fn cells_of(entry: TracedRow) -> List<Text> {
+fn cells_of(traced_row: TracedRow) -> List<Text> {
   // The tenth and eleventh cells are the name today and its citation.
-  claim if entry.species() is some(id) {
+  claim if traced_row.species() is some(id) {
     result[9] == binomial_of(id) and result[10] == concept_of(id).name.citation()
   } else {
     result[9] == "" and result[10] == ""
   }
 
-  (pasted, label) = (entry.row.pasted, entry.row.label)
-  name_today = entry.species().map(id => concept_of(id).name)
+  (pasted, label) = (traced_row.row.pasted, traced_row.row.label)
+  name_today = traced_row.species().map(id => concept_of(id).name)
   [
     pasted.number,
     pasted.name,
@@ -38,10 +38,10 @@ fn cells_of(entry: TracedRow) -> List<Text> {
     label.date,
     evidence_in_words(label.evidence),
     if label.allows_older_books { "Yes" } else { "No" },
-    entry.state().label,
+    traced_row.state().label,
     name_today?.binomial() else "",
     name_today?.citation() else "",
-    entry.possible().map(binomial_of).join(", "),
-    entry.cautioned().map(binomial_of).join(", "),
+    traced_row.possible().map(binomial_of).join(", "),
+    traced_row.cautioned().map(binomial_of).join(", "),
   ]
 }

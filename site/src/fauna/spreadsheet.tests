@@ -3,7 +3,7 @@ import ../rules/pasting { Pasted }
 import ./traced_drawer { trace_rows }
 
 fn cells_in(drawer: Drawer) -> List<List<Text>> {
-  csv.rows(write_csv(trace_rows(drawer.rows).entries), ',')
+  csv.rows(write_csv(trace_rows(drawer.rows).rows), ',')
 }
 
 test "a corrected row has both what was pasted and what was traced" {

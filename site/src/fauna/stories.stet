@@ -1,7 +1,7 @@
 // Puts revisions into words. Asterisks mark the italics.
 import ./fauna { binomial_of, concept_of, fauna, name_bearer }
 
-pub table Change | label: Str {
+pub table Origin | label: Str {
   described      | "Described"
   split          | "Split"
   merged         | "Merged"
@@ -11,7 +11,7 @@ pub table Change | label: Str {
 }
 
 // Returns how a concept came about.
-pub fn origin_of(id: Int) -> Change {
+pub fn origin_of(id: Int) -> Origin {
   concept = concept_of(id)
   inherited = concept.parents.sum(parent => concept_of(parent).forms.size)
   has_all = inherited == concept.forms.size

@@ -1,17 +1,17 @@
-// The index of names, which has an entry for every name that was ever used.
+// The index of names, which has every name that was ever used.
 import fields
 import ../rules/trace { candidates_of, meanings }
 import ./fauna { binomial_of, binomials, concept_of, fauna, holder_in }
 
-pub data Entry { name: Text, author: Text, since: Int, standing: Text = "", candidates: Text }
+pub data IndexedName { name: Text, author: Text, since: Int, standing: Text = "", candidates: Text }
 
-pub Entry is fields.Fields
+pub IndexedName is fields.Fields
 
 const uses: List<List<Int>> = binomials.map(binomial => meanings(fauna.history, binomial, none))
-const entries: List<Entry> = uses.map(concepts => entry_for(concepts))
+const index: List<IndexedName> = uses.map(concepts => indexed_name(concepts))
 
-fn entry_for(concepts: [Int]) -> Entry {
-  Entry {
+fn indexed_name(concepts: [Int]) -> IndexedName {
+  IndexedName {
     name: binomial_of(concepts[0]),
     author: Set.of(concepts.map(id => concept_of(id).name.citation())).keys().join(" and "),
     since: concept_of(concepts[0]).from,
@@ -19,8 +19,8 @@ fn entry_for(concepts: [Int]) -> Entry {
   }
 }
 
-pub fn entries_in(year: Int) -> List<Entry> {
-  List.filled_by(entries.size, i => Entry { ..entries[i], standing: standing(uses[i], year) })
+pub fn index_in(year: Int) -> List<IndexedName> {
+  List.filled_by(index.size, i => IndexedName { ..index[i], standing: standing(uses[i], year) })
 }
 
 // A name that's out of use is a synonym of the species that has the form it was coined for.

@@ -4,18 +4,18 @@ import ../rules/drawer { Row }
 import ../rules/survey { TracedRow }
 import ./findings { trace_label }
 
-pub type TracedDrawer { pub readonly entries: List<TracedRow> = [] }
+pub type TracedDrawer { pub readonly rows: List<TracedRow> = [] }
   // Each row has just what the tracer gives for its label, evidence and setting.
-  claim every entry in @entries { entry.traced == trace_label(entry.row.label) }
+  claim every traced_row in @rows { traced_row.traced == trace_label(traced_row.row.label) }
 
 pub fn TracedDrawer.new() -> TracedDrawer { TracedDrawer {} }
 
 pub fn trace_rows(rows: [Row], earlier: TracedDrawer = TracedDrawer()) -> TracedDrawer {
-  claim result.entries.map(entry => entry.row) == rows
+  claim result.rows.map(traced_row => traced_row.row) == rows
 
-  known = Map.of(earlier.entries, entry => (entry.row.label, entry.traced))
+  known = Map.of(earlier.rows, traced_row => (traced_row.row.label, traced_row.traced))
   TracedDrawer {
-    entries: rows.map(row => TracedRow {
+    rows: rows.map(row => TracedRow {
       row,
       traced: known.get(row.label) else trace_label(row.label),
     }),

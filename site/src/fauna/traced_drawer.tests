@@ -24,19 +24,19 @@ test "a drawer of every name has the plain model's states and species, and its t
     expect drawer.add_lines("{at}|{name}|{year}|{region_for(at)?.label else "Unknown"}").is_empty()
   }
 
-  entries = trace_rows(drawer.rows).entries
+  traced_rows = trace_rows(drawer.rows).rows
   var ready = Set<Text>()
-  for at, entry in entries {
+  for at, traced_row in traced_rows {
     clues: List<Feature> = if region_for(at) is some(region) { [:region(region)] } else { [] }
     trail = plain_trail(binomials[at], year, clues)
-    expect (at, entry.state()) == (at, plain_state(trail, clues))
-    expect entry.possible() == trail.possible
-    expect entry.cautioned() == trail.cautioned.map(((species, _)) => species)
+    expect (at, traced_row.state()) == (at, plain_state(trail, clues))
+    expect traced_row.possible() == trail.possible
+    expect traced_row.cautioned() == trail.cautioned.map(((species, _)) => species)
     if plain_state(trail, clues) == :ready { ready.add(binomial_of(trail.possible[0])) }
   }
 
-  expect Set.of(entries.map(entry => entry.state())).size == 4
-  piles = tally(fauna.history, ready_specimens(fauna.history, entries), 2027)
-  expect piles.map(pile => pile.filing.species.map(binomial_of).join(" or "))
+  expect Set.of(traced_rows.map(traced_row => traced_row.state())).size == 4
+  entries = tally(fauna.history, ready_specimens(fauna.history, traced_rows), 2027)
+  expect entries.map(entry => entry.filing.species.map(binomial_of).join(" or "))
     == ready.keys().sorted()
 }

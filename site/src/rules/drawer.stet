@@ -130,13 +130,13 @@ pub fn Drawer.remove(edit self, number: Str) {
 }
 
 // What the curator can do to a row while it's open in the tracer.
-pub type Change =
+pub type LabelChange =
   | observe(facet: Facet, clue: Feature?)
   | allow_older_books(Bool)
   | correct(name: Text, date: Text)
 
 // This does nothing if the row has gone, as it may have in another tab.
-pub fn Drawer.change(edit self, number: Str, change: Change) {
+pub fn Drawer.change(edit self, number: Str, change: LabelChange) {
   // Working on one row never changes another, or what was first pasted.
   claim @rows.size == old @rows.size
   claim every at, row in old @rows {
@@ -151,7 +151,7 @@ pub fn Drawer.change(edit self, number: Str, change: Change) {
   @rows[at].label = changed(@rows[at].label, change)
 }
 
-fn changed(label: Label, change: Change) -> Label {
+fn changed(label: Label, change: LabelChange) -> Label {
   claim if change is not :observe(_, _) { result.evidence == label.evidence }
   claim if change is :correct(name, date) {
     result.name == name and result.date == date

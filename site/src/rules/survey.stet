@@ -54,21 +54,21 @@ pub fn TracedRow.questions(self, history: History) -> List<Facet> {
   open_questions(history.concepts_of(@possible()), @row.label.evidence)
 }
 
-pub fn in_state(entries: [TracedRow], state: State) -> List<TracedRow> {
-  claim every entry: TracedRow {
-    result.has(entry) == (entries.has(entry) and entry.state() == state)
+pub fn in_state(traced_rows: [TracedRow], state: State) -> List<TracedRow> {
+  claim every traced_row: TracedRow {
+    result.has(traced_row) == (traced_rows.has(traced_row) and traced_row.state() == state)
   }
 
-  entries.filter(entry => entry.state() == state)
+  traced_rows.filter(traced_row => traced_row.state() == state)
 }
 
-pub proof fn each_row_counts_once(entries: [TracedRow]) {
-  claim in_state(entries, :ready).size
-      + in_state(entries, :caution).size
-      + in_state(entries, :ambiguous).size
-      + in_state(entries, :misfit).size
-      + in_state(entries, :unknown).size
-    == entries.size
+pub proof fn each_row_counts_once(traced_rows: [TracedRow]) {
+  claim in_state(traced_rows, :ready).size
+      + in_state(traced_rows, :caution).size
+      + in_state(traced_rows, :ambiguous).size
+      + in_state(traced_rows, :misfit).size
+      + in_state(traced_rows, :unknown).size
+    == traced_rows.size
 }
 
 // Only a Ready row is given a name today. The tally, the slips and the CSV file all go by this.
@@ -112,19 +112,20 @@ pub proof fn named_species_is_the_true_one(
 }
 
 // A Ready row, with the forms that its beetle could be. No year changes those.
-pub data Specimen { number: Text, forms: List<Int> }
+pub data ReadySpecimen { number: Text, forms: List<Int> }
 
-pub fn ready_specimens(history: History, entries: [TracedRow]) -> List<Specimen> {
+pub fn ready_specimens(history: History, traced_rows: [TracedRow]) -> List<ReadySpecimen> {
   claim result.map(specimen => specimen.number)
-    == in_state(entries, :ready).map(entry => entry.row.pasted.number)
-  claim every specimen: Specimen {
-    result.has(specimen) == any entry in entries { entry.specimen(history) == specimen }
+    == in_state(traced_rows, :ready).map(traced_row => traced_row.row.pasted.number)
+  claim every specimen: ReadySpecimen {
+    result.has(specimen)
+      == any traced_row in traced_rows { traced_row.specimen(history) == specimen }
   }
 
-  entries.filter_map(entry => entry.specimen(history))
+  traced_rows.filter_map(traced_row => traced_row.specimen(history))
 }
 
-fn TracedRow.specimen(self, history: History) -> Specimen? {
+fn TracedRow.specimen(self, history: History) -> ReadySpecimen? {
   claim (result is none) == (@state() != :ready)
 
   // So in every year, the tally files it just as the tracer does.
@@ -133,69 +134,69 @@ fn TracedRow.specimen(self, history: History) -> Specimen? {
   }
 
   if @state() != :ready { return none }
-  Specimen { number: @row.pasted.number, forms: possible_forms(history, try @traced) }
+  ReadySpecimen { number: @row.pasted.number, forms: possible_forms(history, try @traced) }
 }
 
-// The numbers of the Ready specimens that are filed alike.
-pub data Pile { filing: Filing, numbers: List<Text> }
+// An entry of the tally has the numbers of the Ready specimens that are filed alike.
+pub data Entry { filing: Filing, numbers: List<Text> }
 
-pub fn tally(history: History, specimens: [Specimen], year: Int) -> List<Pile> {
-  claim result.all_distinct(pile => pile.filing)
+pub fn tally(history: History, specimens: [ReadySpecimen], year: Int) -> List<Entry> {
+  claim result.all_distinct(entry => entry.filing)
   claim every filing: Filing {
-    (any pile in result { pile.filing == filing })
+    (any entry in result { entry.filing == filing })
       == any specimen in specimens { filing_in(history, specimen.forms, year) == filing }
   }
 
-  claim every pile in result {
-    pile.numbers
+  claim every entry in result {
+    entry.numbers
       == specimens
-        .filter(specimen => filing_in(history, specimen.forms, year) == pile.filing)
+        .filter(specimen => filing_in(history, specimen.forms, year) == entry.filing)
         .map(specimen => specimen.number)
   }
 
   claim every number: Text {
-    result.sum(pile => pile.numbers.count(other => other == number))
+    result.sum(entry => entry.numbers.count(other => other == number))
       == specimens.count(specimen => specimen.number == number)
   }
 
-  var piles = Map<Filing, Pile>()
+  var entries = Map<Filing, Entry>()
   for at, specimen in specimens {
-    invariant every filing, pile in piles {
-      pile.filing == filing
-        and pile.numbers
+    invariant every filing, entry in entries {
+      entry.filing == filing
+        and entry.numbers
           == specimens[..at]
             .filter(done => filing_in(history, done.forms, year) == filing)
             .map(done => done.number)
     }
 
     invariant every filing: Filing {
-      piles.has(filing)
+      entries.has(filing)
         == any done in specimens[..at] { filing_in(history, done.forms, year) == filing }
     }
 
     invariant every number: Text {
-      piles.values().sum(pile => pile.numbers.count(other => other == number))
+      entries.values().sum(entry => entry.numbers.count(other => other == number))
         == specimens[..at].count(done => done.number == number)
     }
 
     filing = filing_in(history, specimen.forms, year)
-    piles.get_or_insert(filing, Pile { filing, numbers: [] }).numbers.push(specimen.number)
+    entries.get_or_insert(filing, Entry { filing, numbers: [] }).numbers.push(specimen.number)
   }
 
-  piles.values().sorted_by(pile => pile.filing.order(history))
+  entries.values().sorted_by(entry => entry.filing.order(history))
 }
 
 // In every year, the tally has each Ready row exactly once, and no other row.
 pub proof fn each_ready_row_is_tallied_once(
   history: History,
-  entries: [TracedRow],
+  traced_rows: [TracedRow],
   year: Int,
   number: Text,
 ) {
-  claim if ready_specimens(history, entries) returns specimens
-      and tally(history, specimens, year) returns piles {
-    piles.sum(pile => pile.numbers.count(other => other == number))
-      == in_state(entries, :ready).count(entry => entry.row.pasted.number == number)
+  claim if ready_specimens(history, traced_rows) returns specimens
+      and tally(history, specimens, year) returns entries {
+    entries.sum(entry => entry.numbers.count(other => other == number))
+      == in_state(traced_rows, :ready).count(traced_row => traced_row.row.pasted.number == number)
   }
 }
 
@@ -275,54 +276,55 @@ pub proof fn tally_has_the_true_name(
 }
 
 // From the year that a Ready row's species began, the tally gives it just its name today.
-pub proof fn recent_tally_has_todays_name(history: History, entry: TracedRow, year: Int) {
-  require entry.species() is some(id)
+pub proof fn recent_tally_has_todays_name(history: History, traced_row: TracedRow, year: Int) {
+  require traced_row.species() is some(id)
     and 0 <= id < history.concepts.size
     and history.concepts[id].is_accepted_in(year)
-  claim if entry.specimen(history) is some(specimen) and entry.species() is some(id) {
+  claim if traced_row.specimen(history) is some(specimen) and traced_row.species() is some(id) {
     filing_in(history, specimen.forms, year) == Filing { species: [id] }
   }
 
-  if entry.specimen(history) is some(specimen) and entry.species() is some(id) {
+  if traced_row.specimen(history) is some(specimen) and traced_row.species() is some(id) {
     one_species_is_one_filing(history, specimen.forms, year, id)
   }
 }
 
 // Returns the position of the next row after `open` that isn't Ready, wrapping around.
-pub fn next_to_settle(entries: [TracedRow], open: Int) -> Int? {
-  require 0 <= open < entries.size
-  claim (result is none) == every at, entry in entries { at == open or entry.state() == :ready }
+pub fn next_to_settle(traced_rows: [TracedRow], open: Int) -> Int? {
+  require 0 <= open < traced_rows.size
+  claim (result is none)
+    == every at, traced_row in traced_rows { at == open or traced_row.state() == :ready }
   claim if result is some(next) {
-    0 <= next < entries.size
+    0 <= next < traced_rows.size
       and next != open
-      and entries[next].state() != :ready
-      and every at, entry in entries {
+      and traced_rows[next].state() != :ready
+      and every at, traced_row in traced_rows {
         if open < at < next or (next < open and (at > open or at < next)) {
-          entry.state() == :ready
+          traced_row.state() == :ready
         }
       }
   }
 
-  for at in open + 1..entries.size {
-    if entries[at].state() != :ready { return at }
+  for at in open + 1..traced_rows.size {
+    if traced_rows[at].state() != :ready { return at }
   }
 
-  entries[..open].find_where(entry => entry.state() != :ready)
+  traced_rows[..open].find_where(traced_row => traced_row.state() != :ready)
 }
 
 pub data Slip { number: Text, species: Int, pasted_name: Text }
 
-pub fn slips(entries: [TracedRow]) -> List<Slip> {
-  claim result.size == in_state(entries, :ready).size
+pub fn slips(traced_rows: [TracedRow]) -> List<Slip> {
+  claim result.size == in_state(traced_rows, :ready).size
   claim every slip: Slip {
-    result.has(slip) == any entry in entries {
-      entry.species() == slip.species
-        and entry.row.pasted.number == slip.number
-        and entry.row.pasted.name == slip.pasted_name
+    result.has(slip) == any traced_row in traced_rows {
+      traced_row.species() == slip.species
+        and traced_row.row.pasted.number == slip.number
+        and traced_row.row.pasted.name == slip.pasted_name
     }
   }
 
-  entries.filter_map(entry => entry.slip())
+  traced_rows.filter_map(traced_row => traced_row.slip())
 }
 
 fn TracedRow.slip(self) -> Slip? {

@@ -19,7 +19,7 @@ pub view Catalog() {
     <Filters/>
     <div>
       <header tabindex="-1">
-        <h2 class="tally" aria-live="polite">
+        <h2 class="totals" aria-live="polite">
           "{@species.size} species in {@genera.with_noun("genus", "genera")}, as accepted in {place.year}"
         </h2>
         <ChosenFilters/>

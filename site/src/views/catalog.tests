@@ -59,7 +59,7 @@ fn expect_plain_catalog(steps: [Step]) {
 
     species = plain_listing(year, filters)
     expect tab.texts(css(".specimen i")) == species.map(one => one.name.binomial()).sorted()
-    expect tab.texts(css(".tally"))[0].starts_with("{species.size} species")
+    expect tab.texts(css(".totals"))[0].starts_with("{species.size} species")
     expect tab.texts(css(".count")) == plain_counts(year, filters)
     expect tab.texts(css(".chosen")) == filters.map(filter => filter.label())
   }

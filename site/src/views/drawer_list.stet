@@ -28,8 +28,8 @@ data Line {
 
 Line is fields.Fields
 
-fn line_for(entry: TracedRow) -> Line {
-  (pasted, label) = (entry.row.pasted, entry.row.label)
+fn line_for(traced_row: TracedRow) -> Line {
+  (pasted, label) = (traced_row.row.pasted, traced_row.row.label)
   is_corrected = label.name != pasted.name or label.date != pasted.date
   Line {
     number: pasted.number,
@@ -40,10 +40,12 @@ fn line_for(entry: TracedRow) -> Line {
     correction: if is_corrected { as_written([label.name, label.date]) } else { "" },
     evidence: evidence_in_words(label.evidence),
     allows_older_books: label.allows_older_books,
-    possible: entry.possible().map(binomial_of).join(", "),
-    cautioned: entry.cautioned().map(binomial_of).join(", "),
-    state: entry.state(),
-    questions: in_words(entry.questions(fauna.history).map(facet => facet.label.lower_ascii())),
+    possible: traced_row.possible().map(binomial_of).join(", "),
+    cautioned: traced_row.cautioned().map(binomial_of).join(", "),
+    state: traced_row.state(),
+    questions: in_words(
+      traced_row.questions(fauna.history).map(facet => facet.label.lower_ascii())
+    ),
   }
 }
 

@@ -5,7 +5,7 @@ import ../fauna/spreadsheet { write_csv }
 import ../place
 import ./drawer_list { DrawerList }
 import ./paste_box { PasteBox }
-import ./refiling { Refiling }
+import ./tally { Tally }
 
 pub view DrawerPage() {
   live total = cabinet.drawer.rows.size
@@ -42,6 +42,6 @@ pub view DrawerPage() {
   }
   if @total > 0 {
     <DrawerList/>
-    <Refiling/>
+    <Tally/>
   }
 }

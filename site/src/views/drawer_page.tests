@@ -103,7 +103,7 @@ pub fn numbers(tab: BrowserTab) -> List<Text> { tab.texts(css(".specimen-number"
 
 pub fn counts(tab: BrowserTab) -> Text { tab.texts(css(".states button")).join(", ") }
 
-pub fn piles(tab: BrowserTab) -> List<Text> { tab.texts(css(".piles li")) }
+pub fn entries(tab: BrowserTab) -> List<Text> { tab.texts(css(".entries li")) }
 
 test "each state has a count, and can be listed alone without changing the counts or the tally" {
   set_time_limit(2m)
@@ -119,7 +119,7 @@ test "each state has a count, and can be listed alone without changing the count
     tab.click(button)
     expect numbers(tab).join(" ") == listed and tab.texts(css("[aria-pressed=true]")) == [button]
     expect counts(tab) == "All 7, Ready 2, Caution 1, Ambiguous 2, Doesn’t fit 1, Unknown name 1"
-    expect piles(tab) == ["Aurelissa montana D2", "Chrysalba picta D4"]
+    expect entries(tab) == ["Aurelissa montana D2", "Chrysalba picta D4"]
   }
 }
 
@@ -128,14 +128,14 @@ test "the tally has a species once, whichever names led to it" {
     "9 | Chrysalba picta\n5 | Aurelissa picta | | Ash Mountains\n1 | Aurelissa picta | 1925 | Amber Coast\n"
       + "2 | Aurelissa montana | | Ash Mountains\n3 | Chrysalba picta | 1990"
   )
-  expect piles(tab) == ["Aurelissa montana 5, 2", "Chrysalba picta 9, 3"]
+  expect entries(tab) == ["Aurelissa montana 5, 2", "Chrysalba picta 9, 3"]
 }
 
 test "a removed row's number can be used again, by a new row at the end" {
   set_time_limit(2m)
   tab = open_drawer(seven)
   tab.click("Remove D2")
-  expect piles(tab) == ["Chrysalba picta D4"]
+  expect entries(tab) == ["Chrysalba picta D4"]
   add(tab, "D2 | Aurelissa picta | 1908")
   tab.reload()
   expect rows(tab) == [seven_rows[0]] + seven_rows[2..] + [seven_rows[0].replace("D1", "D2")]

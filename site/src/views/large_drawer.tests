@@ -1,7 +1,7 @@
 import csv
 import test_tabs { css, open_tab }
 import ../fauna/fauna { binomials }
-import ./drawer_page { add, numbers, piles }
+import ./drawer_page { add, numbers, entries }
 
 with test_tabs
 
@@ -52,7 +52,7 @@ test "a thousand rows' tally has each Ready one once, wherever the slider is" {
   expect ready.size > 300
   for year in ["1901", "1930", "1948", "1983", "2027"] {
     tab.type("Year", year)
-    words = piles(tab).join(" ").replace(",", "")
+    words = entries(tab).join(" ").replace(",", "")
     expect words.words().list().filter(word => word.starts_with("MZ-")).sorted().join(" ")
       == ready.sorted().join(" ")
   }

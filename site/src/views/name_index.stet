@@ -1,5 +1,5 @@
 import extra/data_table { DataTable, Query }
-import ../fauna/synonymy { entries_in }
+import ../fauna/synonymy { index_in }
 import ../place
 import ./prose { Prose }
 
@@ -8,7 +8,7 @@ var query = Query {}
 live column_choices = data_table.column_choices()
 
 pub view NameIndex() {
-  live entries = entries_in(place.year)
+  live index = index_in(place.year)
   live columns = [
     data_table.column("name", "Name"),
     data_table.column("author", "Author"),
@@ -17,8 +17,8 @@ pub view NameIndex() {
     data_table.column("candidates", "Today, an undated label could be"),
   ]
   live table = data_table.table(
-    @entries,
-    entry => entry.name,
+    @index,
+    indexed => indexed.name,
     @columns,
     @query,
     default_sort: "name",
@@ -29,18 +29,18 @@ pub view NameIndex() {
   <title>"Index of names · Beetle Names Through Time"</title>
   <header>
     <p class="kicker">"Index of names"</p>
-    <h1>"All {@entries.size} names, and what became of them"</h1>
+    <h1>"All {@index.size} names, and what became of them"</h1>
   </header>
   <DataTable table={@table} label="Names">
-    view cell(entry, field) {
+    view cell(indexed, field) {
       match field {
-        "name" => <a class="row-link" href={place.link_to_label(entry.name, "")}>
-          <i>{entry.name}</i>
+        "name" => <a class="row-link" href={place.link_to_label(indexed.name, "")}>
+          <i>{indexed.name}</i>
         </a>
-        "since" => "{entry.since}"
-        "standing" => <span><Prose text={entry.standing}/></span>
-        "candidates" => <i class="candidates">{entry.candidates}</i>
-        else => "{@table.cell_text(entry, field)}"
+        "since" => "{indexed.since}"
+        "standing" => <span><Prose text={indexed.standing}/></span>
+        "candidates" => <i class="candidates">{indexed.candidates}</i>
+        else => "{@table.cell_text(indexed, field)}"
       }
     }
   </DataTable>

@@ -1,6 +1,6 @@
 import test_tabs { BrowserTab, css, open_tab }
 import ./drawer_page {
-  add, counts, download_csv, four, numbers, open_drawer, piles, rows, seven, seven_rows,
+  add, counts, download_csv, four, numbers, open_drawer, entries, rows, seven, seven_rows,
 }
 import ./slip_sheet { slips_on }
 
@@ -39,7 +39,7 @@ test "Back shows a row as it is now, or says that it has gone" {
   tab.click("Open D1")
   tab.type("Caught in", "Gull Islands")
   tab.back()
-  expect piles(tab)[0] == "Aurelissa insularis D1"
+  expect entries(tab)[0] == "Aurelissa insularis D1"
   tab.back()
   expect heading(tab) == ["Specimen D1", "Today it is Aurelissa insularis"]
   expect tab.value("Caught in") == "gull-islands"
@@ -132,7 +132,7 @@ test "several tabs work on one drawer, and none loses another's work" {
     expect heading(tab) == ["Specimen D1", "Today it is Aurelissa montana"]
   }
 
-  expect piles(list) == ["Aurelissa montana D1", "Chrysalba picta D4, D8"]
+  expect entries(list) == ["Aurelissa montana D1", "Chrysalba picta D4, D8"]
   expect counts(list) == "All 7, Ready 3, Caution 1, Ambiguous 1, Doesn’t fit 1, Unknown name 1"
 }
 
@@ -148,7 +148,7 @@ test "the next row to settle is the next that isn't Ready, and the tally takes i
   tab.type("Markings", "Spotted")
   expect tab.texts(css(".row-bar b")) == ["D3: Ready"]
   expect back_to_rows(tab) == [seven_rows[6]]
-  expect piles(tab) == ["Aurelissa montana D2", "Chrysalba picta D1, D3, D4"]
+  expect entries(tab) == ["Aurelissa montana D2", "Chrysalba picta D1, D3, D4"]
 }
 
 test "the next row to settle wraps around" {

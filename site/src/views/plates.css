@@ -33,7 +33,7 @@ ul {
 /* The link covers the whole card. */
 .specimen a::after { content: ""; position: absolute; inset: 0; }
 
-.change {
+.origin {
   display: block;
   width: fit-content;
   margin: 0.2rem auto 0;

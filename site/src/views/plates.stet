@@ -34,7 +34,7 @@ view Card(id: Int) {
     <a href={place.link_to_species(id)}><i>{name.binomial()}</i></a>
     <small>{name.citation()}</small>
     if is_fresh(id) {
-      <span class="change">"{origin_of(id).label} {concept_of(id).from}"</span>
+      <span class="origin">"{origin_of(id).label} {concept_of(id).from}"</span>
     }
   </li>
 }

@@ -65,11 +65,11 @@ pub view RibbonChart(family: [Int], lighting: Lighting) {
 }
 
 view Annotation(family: [Int], year: Int) {
-  changes = Set.of(family.filter(id => concept_of(id).from == year).map(origin_of))
+  origins = Set.of(family.filter(id => concept_of(id).from == year).map(origin_of))
 
   <div>
     <b>"{year}"</b>
-    <span class="deed">" {changes.keys().map(change => Text(change.label)).join(", ")}"</span>
+    <span class="deed">" {origins.keys().map(origin => Text(origin.label)).join(", ")}"</span>
     for note in notes_on(family, year) { <p><Prose text={note}/></p> }
   </div>
 }

@@ -1,7 +1,7 @@
 // A species' page. It follows one form, so the slider shows what that beetle was called.
 import ../drawing/ribbons { family_of }
 import ../fauna/fauna { binomial_of, concept_of, fauna, holder_in, holders_of }
-import ../fauna/findings { headline, reading }
+import ../fauna/findings { headline, pins_in_words }
 import ../fauna/stories { chapter }
 import ../place
 import ../rules/features { Facet }
@@ -81,7 +81,7 @@ view NameHistory(holders: [Int]) {
           <h2><Prose text={headline(traced)}/></h2>
           <OlderBooks traced={traced}/>
           <p>
-            <Prose text="{reading(traced, written.date)} "/>
+            <Prose text="{pins_in_words(traced, written.date)} "/>
             <button class="link" on.click={place.remove_label()}>"Put the label away"</button>
           </p>
           <TrailLegend traced={traced}/>

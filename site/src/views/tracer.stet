@@ -1,7 +1,7 @@
 // The page for tracing a label.
 import ../drawing/ribbons { family_of }
 import ../fauna/fauna { fauna }
-import ../fauna/findings { filing, headline, offers_for, reading }
+import ../fauna/findings { filing_line, headline, offers_for, pins_in_words }
 import ../fauna/literature { present_year }
 import ../place
 import ../rules/label { Label, corrected }
@@ -25,7 +25,7 @@ pub view Tracer() {
         (some(written), some(traced)) => {
           <h1><Prose text={headline(traced)}/></h1>
           <OlderBooks traced={traced}/>
-          <p class="standfirst"><Prose text={reading(traced, written.date)}/></p>
+          <p class="standfirst"><Prose text={pins_in_words(traced, written.date)}/></p>
         }
         (some(written), none) => <UnknownName written={written}/>
         _ if place.open_number is some(number) => <MissingRow number={number}/>
@@ -63,7 +63,7 @@ pub view TrailLegend(traced: Tracing) {
       if place.year == present_year {
         "Move the year slider to see where it would have been filed along the way."
       } else {
-        <Prose text={filing(traced, place.year)}/>
+        <Prose text={filing_line(traced, place.year)}/>
       }
     </span>
   </p>

@@ -1,5 +1,5 @@
 import test_tabs { BrowserTab, css, open_tab, role, wait }
-import ./drawer_page { add, counts, numbers, open_drawer, piles, rows }
+import ./drawer_page { add, counts, numbers, open_drawer, entries, rows }
 import ./slip_sheet { slips_on }
 
 with test_tabs
@@ -13,19 +13,19 @@ const six = """
   E6 | Aurelissa picta | 1925 | Great Wood
   """
 
-const piles_today: List<Text> = [
+const entries_today: List<Text> = [
   "Aurelissa fumosa E4",
   "Aurelissa insularis E3",
   "Aurelissa montana E1",
   "Chrysalba picta E2",
 ]
 
-const piles_of_1948: List<Text> = ["Aurelissa insularis E1, E3, E4", "Chrysalba picta E2"]
-const piles_of_1910: List<Text> = ["Aurelissa picta E1, E2", "Not yet described E3, E4"]
+const entries_of_1948: List<Text> = ["Aurelissa insularis E1, E3, E4", "Chrysalba picta E2"]
+const entries_of_1910: List<Text> = ["Aurelissa picta E1, E2", "Not yet described E3, E4"]
 
-fn piles_in(tab: BrowserTab, year: Int) -> List<Text> {
+fn entries_in(tab: BrowserTab, year: Int) -> List<Text> {
   tab.type("Year", "{year}")
-  piles(tab)
+  entries(tab)
 }
 
 fn legend(tab: BrowserTab) -> Text { tab.texts(css(".legend")).join(" ") }
@@ -37,43 +37,43 @@ fn names_of(year: Int) -> Text {
 test "the tally has today's names from 1995, and says which year's it uses until 2027" {
   set_time_limit(2m)
   tab = open_drawer(six)
-  expect piles(tab) == piles_today
-  expect piles_in(tab, 1995) == piles_today and legend(tab) == names_of(1995)
-  expect piles_in(tab, 2026) == piles_today and legend(tab) == names_of(2026)
-  expect piles_in(tab, 2027) == piles_today
+  expect entries(tab) == entries_today
+  expect entries_in(tab, 1995) == entries_today and legend(tab) == names_of(1995)
+  expect entries_in(tab, 2026) == entries_today and legend(tab) == names_of(2026)
+  expect entries_in(tab, 2027) == entries_today
   expect legend(tab) == "The Ready specimens, under today’s names."
 }
 
 test "specimens that Grimsdale lumped share an entry, whatever is filtered or listed" {
   set_time_limit(2m)
   tab = open_drawer(six)
-  expect piles_in(tab, 1948) == piles_of_1948 and legend(tab) == names_of(1948)
+  expect entries_in(tab, 1948) == entries_of_1948 and legend(tab) == names_of(1948)
   tab.reload()
-  expect piles(tab) == piles_of_1948 and legend(tab) == names_of(1948)
+  expect entries(tab) == entries_of_1948 and legend(tab) == names_of(1948)
   tab.visit("/?page=drawer&year=1948&only=red")
-  expect piles(tab) == piles_of_1948
+  expect entries(tab) == entries_of_1948
   tab.click("Ambiguous 1")
-  expect numbers(tab) == ["E5"] and piles(tab) == piles_of_1948
-  expect piles_in(tab, 1994) == piles_of_1948
+  expect numbers(tab) == ["E5"] and entries(tab) == entries_of_1948
+  expect entries_in(tab, 1994) == entries_of_1948
 }
 
 test "a specimen has the year's name, even before its label was written" {
   set_time_limit(2m)
   tab = open_drawer(six)
-  expect piles_in(tab, 1947)
+  expect entries_in(tab, 1947)
     == ["Aurelissa insularis E3, E4", "Aurelissa montana E1", "Chrysalba picta E2"]
-  expect piles_in(tab, 1930)
+  expect entries_in(tab, 1930)
     == ["Aurelissa insularis E3, E4", "Aurelissa montana E1", "Aurelissa picta E2"]
 }
 
 test "beetles that hadn't been described come last, after any name" {
   set_time_limit(2m)
   tab = open_drawer(six)
-  expect piles_in(tab, 1910) == piles_of_1910
-  expect tab.texts(css(".piles i")) == ["Aurelissa picta"]
-  expect piles_in(tab, 1911) == ["Aurelissa insularis E3, E4", "Aurelissa picta E1, E2"]
+  expect entries_in(tab, 1910) == entries_of_1910
+  expect tab.texts(css(".entries i")) == ["Aurelissa picta"]
+  expect entries_in(tab, 1911) == ["Aurelissa insularis E3, E4", "Aurelissa picta E1, E2"]
   add(tab, "E7 | Vesperina mutabilis | 1905 | Sedge Marshes")
-  expect piles_in(tab, 1910) == [piles_of_1910[0], "Vesperina mutabilis E7", piles_of_1910[1]]
+  expect entries_in(tab, 1910) == [entries_of_1910[0], "Vesperina mutabilis E7", entries_of_1910[1]]
 }
 
 test "the year outlasts settling a row, and the tally follows the drawer" {
@@ -85,9 +85,9 @@ test "the year outlasts settling a row, and the tally follows the drawer" {
   tab.type("Markings", "Striped")
   tab.click("Back to the drawer")
   expect tab.value("Year") == "1948"
-  expect piles(tab) == ["Aurelissa insularis E1, E3, E4, E5", "Chrysalba picta E2"]
+  expect entries(tab) == ["Aurelissa insularis E1, E3, E4, E5", "Chrysalba picta E2"]
   tab.click("Remove E2")
-  expect piles(tab) == ["Aurelissa insularis E1, E3, E4, E5"]
+  expect entries(tab) == ["Aurelissa insularis E1, E3, E4, E5"]
 }
 
 // Returns all that the drawer's screens give, apart from the tally, and what's saved.
@@ -126,17 +126,17 @@ test "the tally keeps up as the century plays" {
   set_time_limit(2m)
   tab = open_drawer(six)
   tab.click("Play the century")
-  expect piles(tab) == piles_of_1910 and legend(tab) == names_of(1901)
+  expect entries(tab) == entries_of_1910 and legend(tab) == names_of(1901)
   wait(11s)
-  expect piles(tab) == piles_of_1948 and legend(tab) == names_of(1948)
+  expect entries(tab) == entries_of_1948 and legend(tab) == names_of(1948)
   wait(20s)
-  expect piles(tab) == piles_today
+  expect entries(tab) == entries_today
 }
 
 test "a tally with no Ready row has no entry in any year" {
   tab = open_drawer("E5 | Aurelissa picta | 1908")
-  expect piles(tab).is_empty() and legend(tab) == "No specimen is Ready yet."
-  expect piles_in(tab, 1901).is_empty()
+  expect entries(tab).is_empty() and legend(tab) == "No specimen is Ready yet."
+  expect entries_in(tab, 1901).is_empty()
   expect legend(tab) == "No specimen is Ready yet. {names_of(1901)}"
 }
 
@@ -150,10 +150,10 @@ const kings = """
 test "a specimen that could have had either of two names is listed once, with both" {
   set_time_limit(2m)
   tab = open_drawer(kings)
-  expect piles_in(tab, 1983) == ["Taurella rex K1, K2, K3"]
-  expect piles_in(tab, 1948)
+  expect entries_in(tab, 1983) == ["Taurella rex K1, K2, K3"]
+  expect entries_in(tab, 1948)
     == ["Aurelissa vidua K2", "Aurelissa vidua or Cornavia rex K1", "Cornavia rex K3"]
-  expect piles_in(tab, 1910)
+  expect entries_in(tab, 1910)
     == ["Cornavia rex K3", "Cornavia rex or not yet described K1", "Not yet described K2"]
 }
 
@@ -168,9 +168,9 @@ test "the tally says how to narrow an entry that's in doubt, and evidence does" 
   tab.click("Open K1")
   tab.type("Head", "Horned")
   tab.click("Back to the drawer")
-  expect piles(tab) == ["Aurelissa vidua K2", "Cornavia rex K1, K3"]
+  expect entries(tab) == ["Aurelissa vidua K2", "Cornavia rex K1, K3"]
   expect legend(tab) == names_of(1948)
-  expect piles_in(tab, 1910) == ["Cornavia rex K1, K3", "Not yet described K2"]
+  expect entries_in(tab, 1910) == ["Cornavia rex K1, K3", "Not yet described K2"]
   expect legend(tab) == names_of(1910)
 }
 
@@ -181,13 +181,13 @@ test "two species that shared a name keep an entry each, with their authors" {
   )
   senior = "Noctivella obscura Thorne, 1906 N2"
   junior = "Noctivella obscura Marchetti, 1930 N1, N3"
-  expect piles_in(tab, 1929) == ["Noctivella obscura N2", "Not yet described N1, N3"]
-  expect piles_in(tab, 1930) == [senior, junior] and piles_in(tab, 1956) == [senior, junior]
-  expect piles_in(tab, 1957) == ["Noctivella marchettii N1, N3", "Noctivella obscura N2"]
+  expect entries_in(tab, 1929) == ["Noctivella obscura N2", "Not yet described N1, N3"]
+  expect entries_in(tab, 1930) == [senior, junior] and entries_in(tab, 1956) == [senior, junior]
+  expect entries_in(tab, 1957) == ["Noctivella marchettii N1, N3", "Noctivella obscura N2"]
 
   // The cabinet has both trays, even if this drawer has specimens for only one.
   tab.click("Remove N2")
-  expect piles_in(tab, 1948) == [junior]
+  expect entries_in(tab, 1948) == [junior]
 }
 
 fn line_in(tab: BrowserTab, year: Int) -> Text {
@@ -216,7 +216,7 @@ test "the tracer gives a Ready label the tally's tray, whether or not it's in th
   ] {
     line = if year == 1910 { "In 1910, it was not yet described." } else { filed(year, tray) }
     tab.visit("/?page=drawer")
-    expect piles_in(tab, year).has("{tray} {number}")
+    expect entries_in(tab, year).has("{tray} {number}")
     tab.click("Open {number}")
     expect line_in(tab, year) == line
     tab.visit("/?page=trace&name={label}")
@@ -242,7 +242,7 @@ test "the tracer asks for the color that tells which tray a settled specimen goe
   set_time_limit(2m)
   list = open_drawer("V1 | Vesperina aurora | | Sedge Marshes")
   both = "Limnaria aurora or Limnaria ignea"
-  expect piles_in(list, 1948) == ["{both} V1"]
+  expect entries_in(list, 1948) == ["{both} V1"]
   tab = open_tab("/?page=trace&row=V1")
   expect tab.is_visible(role(:field, "Color"))
   expect line_in(tab, 1948) == filed(1948, both)
@@ -253,7 +253,7 @@ test "the tracer asks for the color that tells which tray a settled specimen goe
   ] {
     tab.type("Color", color)
     expect tab.texts(css("h1, .row-bar b")) == ["Today it is Vesperina aurora", "V1: Ready"]
-    expect tab.texts(css(".filing")) == [filed(1948, tray)] and piles(list) == ["{tray} V1"]
+    expect tab.texts(css(".filing")) == [filed(1948, tray)] and entries(list) == ["{tray} V1"]
     if color != "Not known" {
       expect tab.count(css(".answer .shell-{color.lower_ascii()}")) == 1
     }
