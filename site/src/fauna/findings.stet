@@ -1,9 +1,10 @@
 // Traces a label through the catalog, and puts the result into words. Asterisks mark the italics.
+import ../rules/dates { read_year }
 import ../rules/differences { can_be_narrowed }
 import ../rules/features { Feature }
 import ../rules/filing { Filing, filing_in, forms_left, possible_forms }
-import ../rules/label { Label, Offer, read_year, suggestions }
-import ../rules/reading { offers, read_and_trace }
+import ../rules/label { Label }
+import ../rules/reading { read_and_trace }
 import ../rules/tracing { Tracing }
 import ../rules/traits { Traits }
 import ./fauna { binomial_of, binomials, closest_traits, closest_traits_among, concept_of, fauna }
@@ -13,13 +14,6 @@ import ./stories { in_words }
 // Returns none if nobody ever published the name.
 pub fn trace_label(written: Label) -> Tracing? {
   read_and_trace(fauna.history, binomials, present_year, written)
-}
-
-// The limit counts names, so that it never leaves just one of a name's authors.
-pub fn offers_for(text: Str, max_names: Int = binomials.size) -> List<Offer> {
-  suggestions(text, binomials)
-    .first_items(max_names)
-    .flat_map(binomial => offers(fauna.history, text, binomial))
 }
 
 pub fn headline(traced: Tracing) -> Text {

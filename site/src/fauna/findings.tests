@@ -1,7 +1,8 @@
-import ./fauna { holder_in }
 import ../rules/features { Feature, features_of }
-import ../rules/label { corrected, read_name }
 import ../rules/names { Author }
+import ../rules/suggestions { corrected, offers_for, suggestions }
+import ../rules/written_names { read_name }
+import ./fauna { holder_in }
 import ./literature { Work }
 
 // Takes a beetle from each form of a concept, labels it as a collector of the day would have, and
@@ -193,7 +194,7 @@ test "a date that could be a span, or whose year isn't set off, leaves every can
 
 // Returns what each suggestion of one name would put in place of the typed text.
 fn picks(typed: Str, binomial: Str) -> List<Text> {
-  offers_for(typed)
+  offers_for(fauna.history, binomials, typed)
     .filter(offer => offer.binomial == binomial)
     .map(offer => corrected(typed, offer))
 }
@@ -261,7 +262,7 @@ test "a label whose author isn't in doubt is offered its name once, with any aut
 }
 
 test "a short list never has one of a name's authors without the other" {
-  offered = offers_for("Noctivella Voss", max_names: each(1..=50))
+  offered = offers_for(fauna.history, binomials, "Noctivella Voss", max_names: each(1..=50))
   expect offered.count(offer => offer.binomial == "Noctivella obscura") is 0 | 2
 }
 

@@ -1,6 +1,7 @@
 // Draws dates as collectors write them, with and without a doubt, and traces labels that bear them.
 import unicode
-import ../rules/label { Label, read_year }
+import ../rules/dates { read_year }
+import ../rules/label { Label }
 import ../rules/tracing { Tracing }
 import ./fauna { fauna }
 import ./findings { trace_label }

@@ -3,7 +3,7 @@ import ./features { Facet, Feature }
 import ./history { Concept, History }
 import ./trace { has_no_repeats }
 import ./tracing { Tracing }
-import ./verdict { fits, judge }
+import ./verdict { judge }
 
 pub fn states_of(concept: Concept, facet: Facet) -> List<Feature> {
   claim every state: Feature {

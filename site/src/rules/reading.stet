@@ -1,10 +1,12 @@
 // Goes from a label, as it was typed, to its tracing.
+import ./dates { read_year }
 import ./history { History }
-import ./label { Label, Offer, cites, has_words_after, read_name, read_year }
+import ./label { Label }
 import ./names { Author, Name }
 import ./older_books { pinned_meanings }
 import ./trace { candidates_of, meanings }
 import ./tracing { Tracing }
+import ./written_names { cites, read_name }
 
 pub fn read_and_trace(
   history: History,
@@ -40,44 +42,6 @@ fn year_to_trace(history: History, binomial: Str, present: Int, written: Label) 
   )
 
   if cites_another { none } else { year }
-}
-
-// Returns the ways to offer a suggested name. Words after it may be an author who's abbreviated or
-// misspelled, so if that could matter, the curator is asked which.
-pub fn offers(history: History, text: Str, binomial: Str) -> List<Offer> {
-  // A name is only offered bare if it has one author, or the label cites one or says nothing more.
-  claim every one in history.concepts {
-    every other in history.concepts {
-      if one.name.binomial() == binomial
-          and other.name.binomial() == binomial
-          and one.name.author != other.name.author
-          and has_words_after(text, binomial)
-          and every cited in history.concepts {
-            cited.name.binomial() != binomial or not cites(text, cited.name.author)
-          } {
-        result.has(Offer { binomial, author: one.name.author })
-          and not result.has(Offer { binomial })
-      }
-    }
-  }
-
-  authors = authors_of(history, binomial)
-  is_in_doubt = authors.size > 1
-    and has_words_after(text, binomial)
-    and not authors.any(author => cites(text, author))
-  if is_in_doubt { authors.map(author => Offer { binomial, author }) } else { [Offer { binomial }] }
-}
-
-fn authors_of(history: History, binomial: Str) -> List<Author> {
-  claim result.all_distinct(author => author)
-  claim every author: Author {
-    result.has(author) == any concept in history.concepts {
-      concept.name.binomial() == binomial and concept.name.author == author
-    }
-  }
-
-  uses = meanings(history, binomial, none)
-  Set.of(uses.map(id => history.concepts[id].name.author)).keys()
 }
 
 // Whichever year an unclear date stands for, tracing it as undated loses none of that year's

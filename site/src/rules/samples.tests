@@ -50,3 +50,5 @@ pub fn sample_concepts() -> List<Concept> {
 }
 
 pub fn sample_history() -> History { History(sample_concepts()) }
+
+pub const known: List<Text> = ["Aurelissa montana", "Aurelissa picta", "Chrysalba picta"]

@@ -1,4 +1,5 @@
 // Sorts a drawer's rows by what the tracer makes of their labels.
+import ./dates { read_year }
 import ./differences { open_questions }
 import ./drawer { Row }
 import ./features { Facet }
@@ -6,10 +7,11 @@ import ./filing {
   Filing, filing_in, is_true_of, one_species_is_one_filing, possible_forms, true_form_is_possible,
 }
 import ./history { History, holder_among }
-import ./label { Label, read_name, read_year }
+import ./label { Label }
 import ./reading { read_and_trace }
 import ./tracing { Tracing, true_species_is_never_hidden }
 import ./verdict { fits }
+import ./written_names { read_name }
 
 pub table State | label: Str {
   ready         | "Ready"
@@ -259,6 +261,7 @@ pub proof fn tally_has_the_true_name(
   require 0 <= meant < concepts.size and 0 <= true_species < concepts.size
   require read_name(row.label.name, binomials) == concepts[meant].name.binomial()
   require if read_year(row.label.date, present) is some(dated) { concepts[meant].from <= dated }
+
   require concepts[meant].forms.has(form)
   require concepts[true_species].until is none and concepts[true_species].forms.has(form)
   require is_true_of(history, row.label.evidence, form)

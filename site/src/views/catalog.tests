@@ -2,7 +2,7 @@
 import random
 import test_tabs { css, open_tab }
 import ../address { Year }
-import ../rules/features { Facet, Feature, all_features }
+import ../rules/features { Facet, Feature }
 import ../rules/history { Concept }
 
 with test_tabs

@@ -1,7 +1,7 @@
 // Works through a drawer at random, beside a plain model of what's typed and what's saved.
 import json
 import random { Rng }
-import test_tabs { BrowserTab, css, open_tab }
+import test_tabs { BrowserTab, css }
 import ../rules/drawer { Drawer }
 import ../rules/label { Label }
 import ./drawer_page { four, open_drawer, rows }

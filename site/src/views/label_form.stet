@@ -1,9 +1,9 @@
 // A form that looks like the label on a specimen's pin.
 import widgets/combobox { Combobox }
-import ../fauna/fauna { binomials }
-import ../fauna/findings { offers_for }
+import ../fauna/fauna { binomials, fauna }
 import ../place
-import ../rules/label { Offer, corrected, read_name }
+import ../rules/suggestions { Offer, corrected, offers_for }
+import ../rules/written_names { read_name }
 
 const max_suggestions = 8
 
@@ -39,7 +39,7 @@ fn enter() { place.enter_label(@typed.name.trim(), @typed.date.trim()) }
 pub view LabelForm() {
   // Once the name is complete, the list would only cover the date's field.
   live offered: List<Offer> = if read_name(@typed.name, binomials) is none {
-    offers_for(@typed.name, max_names: max_suggestions)
+    offers_for(fauna.history, binomials, @typed.name, max_names: max_suggestions)
   } else {
     []
   }

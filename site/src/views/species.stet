@@ -1,6 +1,6 @@
 // A species' page. It follows one form, so the slider shows what that beetle was called.
 import ../drawing/ribbons { family_of }
-import ../fauna/fauna { binomial_of, concept_of, fauna, holder_in, holders_of }
+import ../fauna/fauna { concept_of, fauna, holder_in, holders_of }
 import ../fauna/findings { headline, pins_in_words }
 import ../fauna/stories { chapter }
 import ../place

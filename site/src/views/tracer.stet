@@ -1,10 +1,11 @@
 // The page for tracing a label.
 import ../drawing/ribbons { family_of }
-import ../fauna/fauna { fauna }
-import ../fauna/findings { filing_line, headline, offers_for, pins_in_words }
+import ../fauna/fauna { binomials, fauna }
+import ../fauna/findings { filing_line, headline, pins_in_words }
 import ../fauna/literature { present_year }
 import ../place
-import ../rules/label { Label, corrected }
+import ../rules/label { Label }
+import ../rules/suggestions { corrected, offers_for }
 import ../rules/tracing { Tracing }
 import ./comparison { Comparison }
 import ./label_form { LabelForm, OfferedName, take_suggestion }
@@ -70,7 +71,7 @@ pub view TrailLegend(traced: Tracing) {
 }
 
 view UnknownName(written: Label) {
-  live offered = offers_for(written.name)
+  live offered = offers_for(fauna.history, binomials, written.name)
 
   <h1>"No monograph has quite that name"</h1>
   if @offered.is_empty() {
