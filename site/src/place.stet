@@ -5,8 +5,7 @@ import router
 import ./address { Address, Screen }
 import ./cabinet
 import ./drawing/ribbons { family_of }
-import ./fauna/fauna { concept_of, fauna, holders_of }
-import ./fauna/findings { trace_label }
+import ./fauna/fauna { concept_of, fauna, holders_of, trace_label }
 import ./fauna/literature { present_year }
 import ./rules/features { Facet, Feature }
 import ./rules/label { Label }

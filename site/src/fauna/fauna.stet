@@ -1,8 +1,9 @@
 // The catalog's contents. They're worked out when the page is built, and an unsound history stops
 // the build.
-import ../rules/features { Feature, features_of }
 import ../rules/history { Concept, History, holder_among }
-import ../rules/traits { Traits }
+import ../rules/label { Label }
+import ../rules/reading { read_and_trace }
+import ../rules/tracing { Tracing }
 import ./chronicle { Chronicle, Form, Revision }
 import ./invention { invent_species }
 import ./literature { present_year }
@@ -52,24 +53,7 @@ pub fn holders_of(form: Int) -> List<Int> {
 // Every name that was ever used, in alphabetical order.
 pub const binomials: List<Text> = Set.of(fauna.history.ids().map(binomial_of)).keys().sorted()
 
-// Returns the traits to draw a species with. They are those of its form that has the most of the
-// wanted features, so that a search for red beetles shows red ones. The name's own form wins a tie.
-pub fn closest_traits(id: Int, wanted: [Feature]) -> Traits {
-  closest_traits_among(concept_of(id).forms, id, wanted)
-}
-
-pub fn closest_traits_among(forms: [Int], id: Int, wanted: [Feature]) -> Traits {
-  best = forms.max_by(
-    form => (likeness(fauna.forms[form].traits, wanted), form == fauna.name_bearers[id])
-  ) else panic("there's no form to draw")
-  fauna.forms[best].traits
-}
-
-// Whether a species has a form that doesn't look like this one.
-pub fn has_other_looks(id: Int, traits: Traits) -> Bool {
-  concept_of(id).forms.any(form => fauna.forms[form].traits != traits)
-}
-
-fn likeness(traits: Traits, wanted: [Feature]) -> Int {
-  features_of(traits).count(feature => wanted.has(feature))
+// Returns none if nobody ever published the name.
+pub fn trace_label(written: Label) -> Tracing? {
+  read_and_trace(fauna.history, binomials, present_year, written)
 }

@@ -1,20 +1,12 @@
-// Traces a label through the catalog, and puts the result into words. Asterisks mark the italics.
+// Puts what was found out about a label into words. Asterisks mark the italics.
 import ../rules/dates { read_year }
 import ../rules/differences { can_be_narrowed }
 import ../rules/features { Feature }
-import ../rules/filing { Filing, filing_in, forms_left, possible_forms }
-import ../rules/label { Label }
-import ../rules/reading { read_and_trace }
+import ../rules/filing { Filing, filing_in, possible_forms }
 import ../rules/tracing { Tracing }
-import ../rules/traits { Traits }
-import ./fauna { binomial_of, binomials, closest_traits, closest_traits_among, concept_of, fauna }
+import ./fauna { binomial_of, concept_of, fauna }
 import ./literature { Work, latest_work, present_year }
 import ./stories { in_words }
-
-// Returns none if nobody ever published the name.
-pub fn trace_label(written: Label) -> Tracing? {
-  read_and_trace(fauna.history, binomials, present_year, written)
-}
 
 pub fn headline(traced: Tracing) -> Text {
   match traced.verdict {
@@ -102,13 +94,6 @@ fn distinct_name(id: Int, year: Int) -> Text {
       and other.is_accepted_in(year)
   )
   if bearers > 1 { "*{name.binomial()}* {name.citation()}" } else { "*{name.binomial()}*" }
-}
-
-// Picks the form that a candidate is drawn in. The specimen is checked against the one that it's
-// settled as, so that has to be a form that it could be.
-pub fn pictured_traits(traced: Tracing, id: Int) -> Traits {
-  if traced.verdict != :settled(id) { return closest_traits(id, traced.evidence) }
-  closest_traits_among(forms_left(fauna.history, traced, [id]), id, traced.evidence)
 }
 
 // Joins a label's parts, and leaves out any that are blank.

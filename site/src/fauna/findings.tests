@@ -1,8 +1,9 @@
 import ../rules/features { Feature, features_of }
+import ../rules/label { Label }
 import ../rules/names { Author }
 import ../rules/suggestions { corrected, offers_for, suggestions }
 import ../rules/written_names { read_name }
-import ./fauna { holder_in }
+import ./fauna { binomials, holder_in, trace_label }
 import ./literature { Work }
 
 // Takes a beetle from each form of a concept, labels it as a collector of the day would have, and

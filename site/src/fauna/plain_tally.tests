@@ -5,9 +5,10 @@ import ../rules/facets { listing }
 import ../rules/features { Feature, Region, features_of }
 import ../rules/label { Label }
 import ../rules/survey { ready_specimens, tally }
-import ./fauna { binomial_of, binomials, concept_of, fauna }
-import ./findings { filed_under, filing_line, pictured_traits, trace_label }
+import ./fauna { binomial_of, binomials, concept_of, fauna, trace_label }
+import ./findings { filed_under, filing_line }
 import ./literature { Work }
+import ./pictures { pictured_traits }
 import ./plain_trace { plain_trail }
 import ./traced_drawer { trace_rows }
 

@@ -2,8 +2,7 @@
 // this checks what feeds them: the catalog, its list of names and the present year.
 import ../rules/features { Feature }
 import ../rules/label { Label }
-import ./fauna { binomial_of, concept_of, fauna }
-import ./findings { trace_label }
+import ./fauna { binomial_of, concept_of, fauna, trace_label }
 import ./synonymy { index_in }
 
 const ids: List<Int> = List.filled_by(fauna.history.concepts.size, id => id)

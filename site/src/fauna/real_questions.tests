@@ -5,8 +5,7 @@ import ../rules/filing { Filing, filing_in, possible_forms }
 import ../rules/label { Label }
 import ../rules/questions { is_asked }
 import ../rules/tracing { Tracing }
-import ./fauna { binomials, concept_of, fauna }
-import ./findings { trace_label }
+import ./fauna { binomials, concept_of, fauna, trace_label }
 import ./literature { Work }
 
 fn traced(written: Label) -> Tracing { trace_label(written) else panic("no such name") }

@@ -2,7 +2,7 @@
 // labels that are new are traced.
 import ../rules/drawer { Row }
 import ../rules/survey { TracedRow }
-import ./findings { trace_label }
+import ./fauna { trace_label }
 
 pub type TracedDrawer { pub readonly rows: List<TracedRow> = [] }
   // Each row has just what the tracer gives for its label, evidence and setting.

@@ -3,8 +3,7 @@ import unicode
 import ../rules/dates { read_year }
 import ../rules/label { Label }
 import ../rules/tracing { Tracing }
-import ./fauna { fauna }
-import ./findings { trace_label }
+import ./fauna { fauna, trace_label }
 import ./tangles { Tangle }
 
 table Month | numeral: Str | short: Str {

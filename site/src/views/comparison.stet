@@ -1,6 +1,7 @@
 // A label's candidates side by side, under the questions that could settle it.
-import ../fauna/fauna { concept_of, fauna, has_other_looks }
-import ../fauna/findings { pictured_traits, progress }
+import ../fauna/fauna { concept_of, fauna }
+import ../fauna/findings { progress }
+import ../fauna/pictures { has_other_looks, pictured_traits }
 import ../fauna/stories { in_words }
 import ../place
 import ../rules/differences { is_compared, is_decisive, states_of }

@@ -1,6 +1,7 @@
 // The catalog's species, on one plate for each genus.
-import ../fauna/fauna { closest_traits, concept_of, fauna }
+import ../fauna/fauna { concept_of, fauna }
 import ../fauna/literature { first_year, latest_work }
+import ../fauna/pictures { closest_traits }
 import ../fauna/stories { origin_of }
 import ../place
 import ../rules/names { Genus }
