@@ -1,8 +1,8 @@
 // The curator's drawer, which is kept in this browser.
 import storage
 import ./fauna/traced_drawer { TracedDrawer, trace_rows }
-import ./rules/drawer { LabelChange, Drawer, Refusal }
-import ./rules/survey { next_to_settle }
+import ./rules/drawer { Drawer, LabelChange, Refusal }
+import ./rules/next_row { next_to_settle }
 
 // This area outlasts a crash of the browser, and the drawer has no other copy.
 live saved = storage.slot("drawer", Drawer(), area: :unsent)

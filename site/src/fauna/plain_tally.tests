@@ -4,7 +4,7 @@ import ../rules/drawer { Drawer }
 import ../rules/facets { listing }
 import ../rules/features { Feature, Region, features_of }
 import ../rules/label { Label }
-import ../rules/survey { ready_specimens, tally }
+import ../rules/tally { ready_specimens, tally }
 import ./fauna { binomial_of, binomials, concept_of, fauna, trace_label }
 import ./findings { filed_under, filing_line }
 import ./literature { Work }

@@ -1,6 +1,6 @@
 // Writes a drawer as a CSV file.
 import csv
-import ../rules/survey { TracedRow }
+import ../rules/row_states { TracedRow }
 import ./fauna { binomial_of, concept_of }
 import ./findings { evidence_in_words }
 

@@ -1,7 +1,7 @@
 // Traces a whole drawer. A thousand rows take about half a second, so after a change only the
 // labels that are new are traced.
 import ../rules/drawer { Row }
-import ../rules/survey { TracedRow }
+import ../rules/row_states { TracedRow }
 import ./fauna { trace_label }
 
 pub type TracedDrawer { pub readonly rows: List<TracedRow> = [] }

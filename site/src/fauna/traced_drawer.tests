@@ -1,7 +1,8 @@
 // The proofs begin at a row's label. This begins at the pasted line, and goes by the plain model.
 import ../rules/drawer { Drawer }
 import ../rules/features { Feature, Region }
-import ../rules/survey { State, ready_specimens, tally }
+import ../rules/row_states { State }
+import ../rules/tally { ready_specimens, tally }
 import ./fauna { binomial_of, binomials, concept_of, fauna }
 import ./plain_trace { Trail, plain_trail }
 

@@ -1,10 +1,14 @@
 // Works out what a specimen's beetle was called in some year. Today's species isn't enough to go
 // by, since it may join forms that an older book kept apart.
+import ./dates { read_year }
 import ./features { Facet, Feature }
 import ./history { History, holder_among, holder_is_the_accepted_one }
+import ./label { Label }
+import ./reading { read_and_trace }
 import ./trace { has_no_repeats }
 import ./tracing { Tracing, true_species_is_never_hidden }
 import ./verdict { fits, mismatches }
+import ./written_names { read_name }
 
 // Returns the forms that a specimen could be, of all its possible and cautioned species. The tally
 // and the tracer both go by this.
@@ -235,5 +239,46 @@ pub proof fn one_species_is_one_filing(history: History, forms: [Int], year: Int
 
   prove every form in forms { holder_among(history.concepts, form, year) == species } by {
     holder_is_the_accepted_one(history, form, year, species)
+  }
+}
+
+// The tracer's line hides no specimen's name, whatever the verdict. Whichever book it was rightly
+// named from, so long as it's truly described, the line has what its beetle was in the year.
+pub proof fn tracer_has_the_true_name(
+  history: History,
+  binomials: [Text],
+  present: Int,
+  written: Label,
+  form: Int,
+  meant: Int,
+  true_species: Int,
+  year: Int,
+) {
+  spec concepts = history.concepts
+  spec traced = read_and_trace(history, binomials, present, written)
+
+  require 0 <= meant < concepts.size and 0 <= true_species < concepts.size
+  require read_name(written.name, binomials) == concepts[meant].name.binomial()
+  require if read_year(written.date, present) is some(dated) { concepts[meant].from <= dated }
+  require concepts[meant].forms.has(form)
+  require concepts[true_species].until is none and concepts[true_species].forms.has(form)
+  require is_true_of(history, written.evidence, form)
+
+  claim traced is not none
+  claim if traced is some(tracing)
+      and possible_forms(history, tracing) returns possible
+      and filing_in(history, possible, year) returns filed {
+    if holder_among(history.concepts, form, year) is some(holder) {
+      filed.species.has(holder)
+    } else {
+      filed.may_be_undescribed
+    }
+  }
+
+  if traced is some(tracing) {
+    true_form_is_possible(
+      history, tracing.binomial, tracing.dated, written.evidence, written.allows_older_books, form,
+      meant, true_species,
+    )
   }
 }

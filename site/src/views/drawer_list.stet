@@ -8,7 +8,7 @@ import ../fauna/fauna { binomial_of, fauna }
 import ../fauna/findings { as_written, evidence_in_words }
 import ../fauna/stories { in_words }
 import ../place
-import ../rules/survey { State, TracedRow, in_state }
+import ../rules/row_states { State, TracedRow, in_state }
 
 // A row as the table sorts and searches it.
 data Line {

@@ -5,7 +5,7 @@ import ../fauna/findings { as_written }
 import ../place
 import ../rules/drawer { Row }
 import ../rules/pasting { Pasted }
-import ../rules/survey { TracedRow }
+import ../rules/row_states { TracedRow }
 import ./label_form
 
 pub view AsPasted(pasted: Pasted) {

@@ -2,7 +2,7 @@
 import ../cabinet
 import ../fauna/fauna { concept_of }
 import ../place
-import ../rules/survey { slips }
+import ../rules/slips { slips }
 
 pub view SlipSheet() {
   live printed = slips(cabinet.traced_rows)

@@ -4,7 +4,7 @@ import ../fauna/fauna { fauna }
 import ../fauna/findings { filed_under }
 import ../fauna/literature { present_year }
 import ../place
-import ../rules/survey { ready_specimens, tally }
+import ../rules/tally { ready_specimens, tally }
 import ./prose { Prose }
 
 pub view Tally() {

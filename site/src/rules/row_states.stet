@@ -1,0 +1,110 @@
+// Sorts a drawer's rows by what the tracer makes of their labels.
+import ./dates { read_year }
+import ./differences { open_questions }
+import ./drawer { Row }
+import ./features { Facet }
+import ./history { History }
+import ./reading { read_and_trace }
+import ./tracing { Tracing, true_species_is_never_hidden }
+import ./verdict { fits }
+import ./written_names { read_name }
+
+pub table State | label: Str {
+  ready         | "Ready"
+  caution       | "Caution"
+  ambiguous     | "Ambiguous"
+  misfit        | "Doesn’t fit"
+  unknown       | "Unknown name"
+}
+
+// `traced` is none if nobody ever published the name.
+pub data TracedRow { row: Row, traced: Tracing? }
+
+pub fn TracedRow.state(self) -> State {
+  claim (result == :unknown) == (@traced is none)
+  claim if @traced is some(tracing) {
+    (result == :ready) == (tracing.verdict is :settled(_) and tracing.cautions.is_empty())
+      and (result == :caution)
+        == (tracing.verdict is :settled(_) and not tracing.cautions.is_empty())
+      and (result == :ambiguous) == (tracing.verdict is :ambiguous(_))
+  }
+
+  tracing = @traced else return :unknown
+  match tracing.verdict {
+    :settled(_) => if tracing.cautions.is_empty() { :ready } else { :caution }
+    :ambiguous(_) => :ambiguous
+    :contradicted => :misfit
+  }
+}
+
+pub fn TracedRow.possible(self) -> List<Int> {
+  tracing = @traced else return []
+  tracing.verdict.still_possible(tracing.candidates)
+}
+
+pub fn TracedRow.cautioned(self) -> List<Int> {
+  tracing = @traced else return []
+  tracing.cautions.map(lead => lead.species)
+}
+
+// Returns the unanswered questions that tell the possible species apart.
+pub fn TracedRow.questions(self, history: History) -> List<Facet> {
+  open_questions(history.concepts_of(@possible()), @row.label.evidence)
+}
+
+pub fn in_state(traced_rows: [TracedRow], state: State) -> List<TracedRow> {
+  claim every traced_row: TracedRow {
+    result.has(traced_row) == (traced_rows.has(traced_row) and traced_row.state() == state)
+  }
+
+  traced_rows.filter(traced_row => traced_row.state() == state)
+}
+
+pub proof fn each_row_counts_once(traced_rows: [TracedRow]) {
+  claim in_state(traced_rows, :ready).size
+      + in_state(traced_rows, :caution).size
+      + in_state(traced_rows, :ambiguous).size
+      + in_state(traced_rows, :misfit).size
+      + in_state(traced_rows, :unknown).size
+    == traced_rows.size
+}
+
+// Only a Ready row is given a name today. The tally, the slips and the CSV file all go by this.
+pub fn TracedRow.species(self) -> Int? {
+  claim (result is none) == (@state() != :ready)
+  claim if result is some(id) { @traced is some(tracing) and tracing.verdict == :settled(id) }
+
+  if @state() != :ready { return none }
+  @possible().first()
+}
+
+// No row is named as one species while it could be another. Whichever book its specimen was rightly
+// named from, so long as it's truly described, any name that it's given today is its true one.
+pub proof fn named_species_is_the_true_one(
+  history: History,
+  binomials: [Text],
+  present: Int,
+  row: Row,
+  form: Int,
+  meant: Int,
+  true_species: Int,
+) {
+  spec concepts = history.concepts
+  spec traced = read_and_trace(history, binomials, present, row.label)
+
+  require 0 <= meant < concepts.size and 0 <= true_species < concepts.size
+  require read_name(row.label.name, binomials) == concepts[meant].name.binomial()
+  require if read_year(row.label.date, present) is some(year) { concepts[meant].from <= year }
+  require concepts[meant].forms.has(form)
+  require concepts[true_species].until is none and concepts[true_species].forms.has(form)
+  require fits(concepts[true_species], row.label.evidence)
+
+  claim if TracedRow { row, traced }.species() is some(named) { named == true_species }
+
+  if traced is some(tracing) {
+    true_species_is_never_hidden(
+      history, tracing.binomial, tracing.dated, row.label.evidence, row.label.allows_older_books,
+      form, meant, true_species,
+    )
+  }
+}
