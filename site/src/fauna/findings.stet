@@ -1,8 +1,9 @@
 // Puts what was found out about a label into words. Asterisks mark the italics.
 import ../rules/dates { read_year }
-import ../rules/differences { can_be_narrowed }
 import ../rules/features { Feature }
-import ../rules/filing { Filing, filing_in, possible_forms }
+import ../rules/filing { Filing, filing_in }
+import ../rules/forms { possible_forms }
+import ../rules/questions { can_be_narrowed }
 import ../rules/tracing { Tracing }
 import ./fauna { binomial_of, concept_of, fauna }
 import ./literature { Work, latest_work, present_year }

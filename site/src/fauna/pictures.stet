@@ -1,6 +1,6 @@
 // Picks the form that a species is drawn in, and gives its traits.
 import ../rules/features { Feature, features_of }
-import ../rules/filing { forms_left }
+import ../rules/forms { forms_left }
 import ../rules/tracing { Tracing }
 import ../rules/traits { Traits }
 import ./fauna { concept_of, fauna }

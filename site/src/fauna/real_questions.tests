@@ -1,9 +1,10 @@
 // Tries each further clue on the real catalog's settled labels, and watches the tracer's line.
-import ../rules/differences { bears_on_caution, tells_apart }
+import ../rules/differences { tells_apart }
 import ../rules/features { Facet, Feature }
-import ../rules/filing { Filing, filing_in, possible_forms }
+import ../rules/filing { Filing, filing_in }
+import ../rules/forms { possible_forms }
 import ../rules/label { Label }
-import ../rules/questions { is_asked }
+import ../rules/questions { bears_on_caution, is_asked }
 import ../rules/tracing { Tracing }
 import ./fauna { binomials, concept_of, fauna, trace_label }
 import ./literature { Work }

@@ -2,7 +2,6 @@
 import ./features { Facet, Feature }
 import ./history { Concept, History }
 import ./trace { has_no_repeats }
-import ./tracing { Tracing }
 import ./verdict { judge }
 
 pub fn states_of(concept: Concept, facet: Facet) -> List<Feature> {
@@ -38,61 +37,10 @@ pub fn is_decisive(clue: Feature, rivals: [Concept]) -> Bool {
       every at, rival in rivals { rival.features.has(clue) == (at == only) }
     })
 
-  // The page only asks about the facets that tell the candidates apart.
+  // So a decisive clue's facet is one that the page compares and asks about.
   claim if result { tells_apart(clue.facet(), rivals) }
 
   rivals.size > 1 and rivals.count(rival => rival.features.has(clue)) == 1
-}
-
-// Whether anything that's still to be observed on the specimen tells the rivals apart.
-pub fn can_be_narrowed(rivals: [Concept], evidence: [Feature]) -> Bool {
-  claim result == any facet: Facet {
-    facet is not :genus | :author
-      and (every clue in evidence { clue.facet() != facet })
-      and tells_apart(facet, rivals)
-  }
-
-  not open_questions(rivals, evidence).is_empty()
-}
-
-// Returns the facets that are still to be observed on the specimen, and that tell the rivals apart.
-pub fn open_questions(rivals: [Concept], evidence: [Feature]) -> List<Facet> {
-  claim every facet: Facet {
-    result.has(facet)
-      == (facet is not :genus | :author
-        and (every clue in evidence { clue.facet() != facet })
-        and tells_apart(facet, rivals))
-  }
-
-  Facet.all.filter(
-    facet => facet.is_observable()
-      and evidence.all(clue => clue.facet() != facet)
-      and tells_apart(facet, rivals)
-  )
-}
-
-// Whether some observation of this facet would tell a cautioned species from a remaining candidate.
-pub fn bears_on_caution(history: History, traced: Tracing, facet: Facet) -> Bool {
-  spec concepts = history.concepts
-  require every lead in traced.cautions { 0 <= lead.species < history.concepts.size }
-  require every id in traced.verdict.still_possible(traced.candidates) {
-    0 <= id < history.concepts.size
-  }
-
-  claim result == any lead in traced.cautions {
-    any id in traced.verdict.still_possible(traced.candidates) {
-      any clue: Feature {
-        clue.facet() == facet
-          and concepts[lead.species].features.has(clue) != concepts[id].features.has(clue)
-      }
-    }
-  }
-
-  remaining = traced.verdict.still_possible(traced.candidates)
-  traced.cautions.any(lead => remaining.any(id => tells_apart(facet, history.concepts_of([
-    lead.species,
-    id,
-  ]))))
 }
 
 // A candidate's trait or region is highlighted exactly when the label is ambiguous without it, and

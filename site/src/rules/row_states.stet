@@ -1,9 +1,9 @@
 // Sorts a drawer's rows by what the tracer makes of their labels.
 import ./dates { read_year }
-import ./differences { open_questions }
 import ./drawer { Row }
 import ./features { Facet }
 import ./history { History }
+import ./questions { open_questions }
 import ./reading { read_and_trace }
 import ./tracing { Tracing, true_species_is_never_hidden }
 import ./verdict { fits }

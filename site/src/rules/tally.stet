@@ -1,10 +1,8 @@
 // Groups a drawer's Ready rows by what their beetles were called in some year.
 import ./dates { read_year }
 import ./drawer { Row }
-import ./filing {
-  Filing, filing_in, is_true_of, one_species_is_one_filing, possible_forms,
-  tracer_has_the_true_name,
-}
+import ./filing { Filing, filing_in, one_species_is_one_filing, tracer_has_the_true_name }
+import ./forms { is_true_of, possible_forms }
 import ./history { History, holder_among }
 import ./reading { read_and_trace }
 import ./row_states { TracedRow, in_state }
