@@ -1,11 +1,10 @@
 // Works out what a specimen's beetle was called in some year, from the forms that it could be.
-import ./dates { read_year }
 import ./forms { is_true_of, possible_forms, true_form_is_possible }
 import ./history { History, holder_among, holder_is_the_accepted_one }
 import ./label { Label }
 import ./reading { read_and_trace }
+import ./specimen { Specimen }
 import ./trace { has_no_repeats }
-import ./written_names { read_name }
 
 // The species that a beetle could have been in some year, alphabetically. There's usually just one.
 pub data Filing { species: List<Int>, may_be_undescribed: Bool = false }
@@ -55,6 +54,15 @@ pub proof fn one_species_is_one_filing(history: History, forms: [Int], year: Int
   }
 }
 
+// A filing has the species that a form was in the year, or allows that it wasn't yet described.
+pub spec fn Filing.has_true_name(self, history: History, form: Int, year: Int) -> Bool {
+  if holder_among(history.concepts, form, year) is some(holder) {
+    @species.has(holder)
+  } else {
+    @may_be_undescribed
+  }
+}
+
 // The tracer's line hides no specimen's name, whatever the verdict. Whichever book it was rightly
 // named from, so long as it's truly described, the line has what its beetle was in the year.
 pub proof fn tracer_has_the_true_name(
@@ -62,36 +70,24 @@ pub proof fn tracer_has_the_true_name(
   binomials: [Text],
   present: Int,
   written: Label,
-  form: Int,
-  meant: Int,
-  true_species: Int,
+  specimen: Specimen,
   year: Int,
 ) {
-  spec concepts = history.concepts
+  require specimen.is_rightly_labeled(history, binomials, present, written)
+  require is_true_of(history, written.evidence, specimen.form)
+
   spec traced = read_and_trace(history, binomials, present, written)
-
-  require 0 <= meant < concepts.size and 0 <= true_species < concepts.size
-  require read_name(written.name, binomials) == concepts[meant].name.binomial()
-  require if read_year(written.date, present) is some(dated) { concepts[meant].from <= dated }
-  require concepts[meant].forms.has(form)
-  require concepts[true_species].until is none and concepts[true_species].forms.has(form)
-  require is_true_of(history, written.evidence, form)
-
   claim traced is not none
   claim if traced is some(tracing)
       and possible_forms(history, tracing) returns possible
       and filing_in(history, possible, year) returns filed {
-    if holder_among(history.concepts, form, year) is some(holder) {
-      filed.species.has(holder)
-    } else {
-      filed.may_be_undescribed
-    }
+    filed.has_true_name(history, specimen.form, year)
   }
 
   if traced is some(tracing) {
     true_form_is_possible(
-      history, tracing.binomial, tracing.dated, written.evidence, written.allows_older_books, form,
-      meant, true_species,
+      history, tracing.binomial, tracing.dated, written.evidence, written.allows_older_books,
+      specimen,
     )
   }
 }

@@ -2,6 +2,7 @@
 // join forms that an older book kept apart.
 import ./features { Feature }
 import ./history { History }
+import ./specimen { Specimen }
 import ./tracing { Tracing, true_species_is_never_hidden }
 import ./verdict { fits, mismatches }
 
@@ -90,24 +91,15 @@ pub proof fn true_form_is_possible(
   dated: Int?,
   evidence: [Feature],
   allows_older_books: Bool,
-  form: Int,
-  meant: Int,
-  true_species: Int,
+  specimen: Specimen,
 ) {
-  spec concepts = history.concepts
-
-  require 0 <= meant < concepts.size and 0 <= true_species < concepts.size
-  require concepts[meant].name.binomial() == binomial and concepts[meant].forms.has(form)
-  require if dated is some(year) { concepts[meant].from <= year }
-  require concepts[true_species].until is none and concepts[true_species].forms.has(form)
-  require is_true_of(history, evidence, form)
+  require specimen.is_rightly_named(history, binomial, dated)
+  require is_true_of(history, evidence, specimen.form)
 
   spec traced = Tracing(history, binomial, dated, evidence, allows_older_books)
-  claim if possible_forms(history, traced) returns possible { possible.has(form) }
+  claim if possible_forms(history, traced) returns possible { possible.has(specimen.form) }
 
-  true_species_is_never_hidden(
-    history, binomial, dated, evidence, allows_older_books, form, meant, true_species,
-  )
-  prove traced.species_in_question().has(true_species)
-  prove is_agreed(history, traced, form)
+  true_species_is_never_hidden(history, binomial, dated, evidence, allows_older_books, specimen)
+  prove traced.species_in_question().has(specimen.species)
+  prove is_agreed(history, traced, specimen.form)
 }

@@ -1,13 +1,12 @@
 // Sorts a drawer's rows by what the tracer makes of their labels.
-import ./dates { read_year }
 import ./drawer { Row }
 import ./features { Facet }
 import ./history { History }
 import ./questions { open_questions }
 import ./reading { read_and_trace }
+import ./specimen { Specimen }
 import ./tracing { Tracing, true_species_is_never_hidden }
 import ./verdict { fits }
-import ./written_names { read_name }
 
 pub table State | label: Str {
   ready         | "Ready"
@@ -85,26 +84,18 @@ pub proof fn named_species_is_the_true_one(
   binomials: [Text],
   present: Int,
   row: Row,
-  form: Int,
-  meant: Int,
-  true_species: Int,
+  specimen: Specimen,
 ) {
-  spec concepts = history.concepts
+  require specimen.is_rightly_labeled(history, binomials, present, row.label)
+  require fits(history.concepts[specimen.species], row.label.evidence)
+
   spec traced = read_and_trace(history, binomials, present, row.label)
-
-  require 0 <= meant < concepts.size and 0 <= true_species < concepts.size
-  require read_name(row.label.name, binomials) == concepts[meant].name.binomial()
-  require if read_year(row.label.date, present) is some(year) { concepts[meant].from <= year }
-  require concepts[meant].forms.has(form)
-  require concepts[true_species].until is none and concepts[true_species].forms.has(form)
-  require fits(concepts[true_species], row.label.evidence)
-
-  claim if TracedRow { row, traced }.species() is some(named) { named == true_species }
+  claim if TracedRow { row, traced }.species() is some(named) { named == specimen.species }
 
   if traced is some(tracing) {
     true_species_is_never_hidden(
       history, tracing.binomial, tracing.dated, row.label.evidence, row.label.allows_older_books,
-      form, meant, true_species,
+      specimen,
     )
   }
 }

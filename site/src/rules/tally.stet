@@ -1,12 +1,11 @@
 // Groups a drawer's Ready rows by what their beetles were called in some year.
-import ./dates { read_year }
 import ./drawer { Row }
 import ./filing { Filing, filing_in, one_species_is_one_filing, tracer_has_the_true_name }
 import ./forms { is_true_of, possible_forms }
-import ./history { History, holder_among }
+import ./history { History }
 import ./reading { read_and_trace }
 import ./row_states { TracedRow, in_state }
-import ./written_names { read_name }
+import ./specimen { Specimen }
 
 // A Ready row, with the forms that its beetle could be. No year changes those.
 pub data ReadySpecimen { number: Text, forms: List<Int> }
@@ -107,32 +106,18 @@ pub proof fn tally_has_the_true_name(
   binomials: [Text],
   present: Int,
   row: Row,
-  form: Int,
-  meant: Int,
-  true_species: Int,
+  specimen: Specimen,
   year: Int,
 ) {
-  spec concepts = history.concepts
+  require specimen.is_rightly_labeled(history, binomials, present, row.label)
+  require is_true_of(history, row.label.evidence, specimen.form)
+
   spec traced = read_and_trace(history, binomials, present, row.label)
-
-  require 0 <= meant < concepts.size and 0 <= true_species < concepts.size
-  require read_name(row.label.name, binomials) == concepts[meant].name.binomial()
-  require if read_year(row.label.date, present) is some(dated) { concepts[meant].from <= dated }
-
-  require concepts[meant].forms.has(form)
-  require concepts[true_species].until is none and concepts[true_species].forms.has(form)
-  require is_true_of(history, row.label.evidence, form)
-
-  claim if ready_specimen(history, TracedRow { row, traced }) is some(specimen) {
-    filed = filing_in(history, specimen.forms, year)
-    if holder_among(history.concepts, form, year) is some(holder) {
-      filed.species.has(holder)
-    } else {
-      filed.may_be_undescribed
-    }
+  claim if ready_specimen(history, TracedRow { row, traced }) is some(ready) {
+    filing_in(history, ready.forms, year).has_true_name(history, specimen.form, year)
   }
 
-  tracer_has_the_true_name(history, binomials, present, row.label, form, meant, true_species, year)
+  tracer_has_the_true_name(history, binomials, present, row.label, specimen, year)
 }
 
 // From the year that a Ready row's species began, the tally gives it just its name today.

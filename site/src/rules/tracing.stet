@@ -2,6 +2,7 @@
 import ./features { Feature }
 import ./history { History, follows_form }
 import ./older_books { OlderLead, older_leads, older_meanings, pinned_meanings }
+import ./specimen { Specimen }
 import ./trace {
   candidates_of, candidates_of_both, descendants, has_no_repeats, leads_to_a_candidate, on_the_way,
   some_candidate_exists, true_species_is_a_candidate, was_in_use,
@@ -117,34 +118,32 @@ pub proof fn true_path_is_lit(
   dated: Int?,
   evidence: [Feature],
   allows_older_books: Bool,
-  form: Int,
-  start: Int,
-  true_species: Int,
+  specimen: Specimen,
 ) {
   spec concepts = history.concepts
 
-  require 0 <= start <= true_species < concepts.size
-  require concepts[start].name.binomial() == binomial and concepts[start].forms.has(form)
-  require if dated is some(year) { was_in_use(concepts[start], year) }
-  require concepts[true_species].until is none and concepts[true_species].forms.has(form)
-  require fits(concepts[true_species], evidence)
+  require specimen.is_rightly_named(history, binomial, dated)
+  require specimen.meaning <= specimen.species
+  require if dated is some(year) { was_in_use(concepts[specimen.meaning], year) }
+  require fits(concepts[specimen.species], evidence)
 
   spec traced = Tracing(history, binomial, dated, evidence, allows_older_books)
-  claim traced.pins.has(start)
-  claim traced.verdict == :settled(true_species)
-    or (traced.verdict is :ambiguous(left) and left.has(true_species))
-  claim every id in start..=true_species {
-    if concepts[id].forms.has(form) { traced.lit.has(id) }
+  claim traced.pins.has(specimen.meaning)
+  claim traced.verdict == :settled(specimen.species)
+    or (traced.verdict is :ambiguous(left) and left.has(specimen.species))
+  claim every id in specimen.meaning..=specimen.species {
+    if concepts[id].forms.has(specimen.form) { traced.lit.has(id) }
   }
 
   // The specimen's own form joins each of those names to the pin, and to today's species.
-  prove every id in start..=true_species {
+  Specimen { form, meaning, species } = specimen
+  prove every id in meaning..=species {
     if concepts[id].forms.has(form) {
-      history.leads_to(start, id) and history.leads_to(id, true_species)
+      history.leads_to(meaning, id) and history.leads_to(id, species)
     }
   } by {
-    follows_form(history, start, id, form)
-    follows_form(history, id, true_species, form)
+    follows_form(history, meaning, id, form)
+    follows_form(history, id, species, form)
   }
 }
 
@@ -156,23 +155,17 @@ pub proof fn true_species_is_never_hidden(
   dated: Int?,
   evidence: [Feature],
   allows_older_books: Bool,
-  form: Int,
-  meant: Int,
-  true_species: Int,
+  specimen: Specimen,
 ) {
-  spec concepts = history.concepts
-
-  require 0 <= meant < concepts.size and 0 <= true_species < concepts.size
-  require concepts[meant].name.binomial() == binomial and concepts[meant].forms.has(form)
-  require if dated is some(year) { concepts[meant].from <= year }
-  require concepts[true_species].until is none and concepts[true_species].forms.has(form)
-  require fits(concepts[true_species], evidence)
+  require specimen.is_rightly_named(history, binomial, dated)
+  require fits(history.concepts[specimen.species], evidence)
 
   spec traced = Tracing(history, binomial, dated, evidence, allows_older_books)
-  claim traced.verdict.still_possible(traced.candidates).has(true_species)
-    or any lead in traced.cautions { lead.species == true_species }
+  claim traced.verdict.still_possible(traced.candidates).has(specimen.species)
+    or any lead in traced.cautions { lead.species == specimen.species }
 
-  true_species_is_a_candidate(history, [meant], meant, true_species, form)
+  Specimen { form, meaning, species } = specimen
+  true_species_is_a_candidate(history, [meaning], meaning, species, form)
 }
 
 // Allowing for older books loses no candidate, and adds exactly the older-book species.
