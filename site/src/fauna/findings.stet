@@ -108,7 +108,7 @@ pub fn evidence_in_words(evidence: [Feature]) -> Text {
 // Says how far the evidence has got. It mentions any caution, which may have scrolled out of sight.
 pub fn progress(traced: Tracing) -> Text {
   if traced.cautions.is_empty() { return progress_among_candidates(traced) }
-  names = in_words(traced.cautions.map(lead => "*{binomial_of(lead.species)}*"), conjunction: "or")
+  names = in_words(traced.cautioned().map(id => "*{binomial_of(id)}*"), conjunction: "or")
   "{progress_among_candidates(traced)} A caution stands: by an older book, it could be {names}."
 }
 

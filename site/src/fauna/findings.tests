@@ -18,7 +18,7 @@ test "no real specimen is ever settled wrongly, or has its own species ruled out
       traced = trace_label(written) else panic("a published name wasn't read")
       truth = holder_in(index, present_year) else panic("a form was lost")
       expect traced.verdict != :contradicted
-      expect traced.verdict.still_possible(traced.candidates).has(truth)
+      expect traced.possible().has(truth)
     }
   }
 }
@@ -34,7 +34,7 @@ test "no real specimen's species is hidden, however old the book that it was nam
       written = Label { name: concept.name.binomial(), date: "{year}", evidence }
       traced = trace_label(written) else panic("a published name wasn't read")
       truth = holder_in(index, present_year) else panic("a form was lost")
-      expect traced.verdict.still_possible(traced.candidates).has(truth)
+      expect traced.possible().has(truth)
         or (caution(traced) is some(warning) and warning.contains("*{binomial_of(truth)}*"))
     }
   }

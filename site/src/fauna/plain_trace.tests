@@ -82,7 +82,7 @@ fn expect_plain_trail(name: Str, dated: Int?, clues: [Feature]) {
       lit: traced.lit,
       pale: traced.reached.filter(id => not traced.lit.has(id)),
       candidates: traced.candidates,
-      possible: traced.verdict.still_possible(traced.candidates),
+      possible: traced.possible(),
       cautioned: traced.cautions.map(lead => (lead.species, concept_of(lead.meaning).from)),
     }
 

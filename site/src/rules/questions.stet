@@ -26,12 +26,10 @@ pub fn is_asked(history: History, traced: Tracing, facet: Facet) -> Bool {
 pub fn bears_on_caution(history: History, traced: Tracing, facet: Facet) -> Bool {
   spec concepts = history.concepts
   require every lead in traced.cautions { 0 <= lead.species < history.concepts.size }
-  require every id in traced.verdict.still_possible(traced.candidates) {
-    0 <= id < history.concepts.size
-  }
+  require every id in traced.possible() { 0 <= id < history.concepts.size }
 
   claim result == any lead in traced.cautions {
-    any id in traced.verdict.still_possible(traced.candidates) {
+    any id in traced.possible() {
       any clue: Feature {
         clue.facet() == facet
           and concepts[lead.species].features.has(clue) != concepts[id].features.has(clue)
@@ -39,7 +37,7 @@ pub fn bears_on_caution(history: History, traced: Tracing, facet: Facet) -> Bool
     }
   }
 
-  remaining = traced.verdict.still_possible(traced.candidates)
+  remaining = traced.possible()
   traced.cautions.any(lead => remaining.any(id => tells_apart(facet, history.concepts_of([
     lead.species,
     id,
@@ -118,8 +116,7 @@ pub proof fn unasked_evidence_narrows_nothing(
   spec traced = Tracing(history, binomial, dated, evidence, allows_older_books)
   spec retraced = Tracing(history, binomial, dated, fuller, allows_older_books)
 
-  require traced.verdict is :settled(_) and traced.cautions.is_empty()
-  require retraced.verdict is :settled(_) and retraced.cautions.is_empty()
+  require traced.is_ready() and retraced.is_ready()
   require every clue in evidence { fuller.has(clue) }
   require every clue in fuller {
     evidence.has(clue)
@@ -151,8 +148,8 @@ pub proof fn idle_clues_rule_out_nothing(
   species: Int,
 ) {
   require 0 <= species < history.concepts.size
-  require traced.verdict == :settled(species) and traced.cautions.is_empty()
-  require retraced.verdict == :settled(species) and retraced.cautions.is_empty()
+  require traced.is_ready() and retraced.is_ready()
+  require traced.verdict == :settled(species) and retraced.verdict == :settled(species)
   require retraced.pins == traced.pins
     and retraced.binomial == traced.binomial
     and retraced.dated == traced.dated

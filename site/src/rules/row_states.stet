@@ -22,7 +22,7 @@ pub data TracedRow { row: Row, traced: Tracing? }
 pub fn TracedRow.state(self) -> State {
   claim (result == :unknown) == (@traced is none)
   claim if @traced is some(tracing) {
-    (result == :ready) == (tracing.verdict is :settled(_) and tracing.cautions.is_empty())
+    (result == :ready) == tracing.is_ready()
       and (result == :caution)
         == (tracing.verdict is :settled(_) and not tracing.cautions.is_empty())
       and (result == :ambiguous) == (tracing.verdict is :ambiguous(_))
@@ -36,15 +36,9 @@ pub fn TracedRow.state(self) -> State {
   }
 }
 
-pub fn TracedRow.possible(self) -> List<Int> {
-  tracing = @traced else return []
-  tracing.verdict.still_possible(tracing.candidates)
-}
+pub fn TracedRow.possible(self) -> List<Int> { @traced?.possible() else [] }
 
-pub fn TracedRow.cautioned(self) -> List<Int> {
-  tracing = @traced else return []
-  tracing.cautions.map(lead => lead.species)
-}
+pub fn TracedRow.cautioned(self) -> List<Int> { @traced?.cautioned() else [] }
 
 // Returns the unanswered questions that tell the possible species apart.
 pub fn TracedRow.questions(self, history: History) -> List<Facet> {

@@ -50,9 +50,7 @@ pub fn Tracing.new(
   // A ribbon is lit exactly when it's on a path from a pin to a candidate that's still possible.
   claim every id: Int {
     result.lit.has(id)
-      == (result.reached.has(id) and any end in result.verdict.still_possible(result.candidates) {
-        history.leads_to(id, end)
-      })
+      == (result.reached.has(id) and any end in result.possible() { history.leads_to(id, end) })
   }
 
   // The page says how many meanings and candidates there are, and how many still fit.
@@ -99,15 +97,22 @@ pub fn Tracing.meanings_in_use(self, history: History) -> List<Int> {
   @pins.filter(id => was_in_use(history.concepts[id], year))
 }
 
-// Returns the candidates that aren't ruled out, and then the species that the caution names.
+// Returns the candidates that aren't ruled out.
+pub fn Tracing.possible(self) -> List<Int> { @verdict.still_possible(@candidates) }
+
+// Returns the species that the caution names.
+pub fn Tracing.cautioned(self) -> List<Int> { @cautions.map(lead => lead.species) }
+
+// A label is Ready if it's settled, and no caution stands.
+pub spec fn Tracing.is_ready(self) -> Bool { @verdict is :settled(_) and @cautions.is_empty() }
+
+// Returns every species that the specimen could be, by any book.
 pub fn Tracing.species_in_question(self) -> List<Int> {
   claim every id: Int {
-    result.has(id)
-      == (@verdict.still_possible(@candidates).has(id)
-        or any lead in @cautions { lead.species == id })
+    result.has(id) == (@possible().has(id) or any lead in @cautions { lead.species == id })
   }
 
-  @verdict.still_possible(@candidates) + @cautions.map(lead => lead.species)
+  @possible() + @cautioned()
 }
 
 // A specimen that was rightly labeled, and is truly described, is never sent down the wrong path.
@@ -161,7 +166,7 @@ pub proof fn true_species_is_never_hidden(
   require fits(history.concepts[specimen.species], evidence)
 
   spec traced = Tracing(history, binomial, dated, evidence, allows_older_books)
-  claim traced.verdict.still_possible(traced.candidates).has(specimen.species)
+  claim traced.possible().has(specimen.species)
     or any lead in traced.cautions { lead.species == specimen.species }
 
   Specimen { form, meaning, species } = specimen
@@ -205,5 +210,5 @@ pub proof fn only_evidence_dims_a_ribbon(
   claim traced.lit.has(id)
 
   leads_to_a_candidate(history, traced.pins, id)
-  prove every end in traced.candidates { traced.verdict.still_possible(traced.candidates).has(end) }
+  prove every end in traced.candidates { traced.possible().has(end) }
 }

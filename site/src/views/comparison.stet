@@ -83,7 +83,7 @@ view Candidate(id: Int, traced: Tracing, compared: [Facet]) {
   concept = concept_of(id)
   objections =
     in_words(mismatches(concept, traced.evidence).map(clue => clue.facet().label.lower_ascii()))
-  is_possible = traced.verdict.still_possible(traced.candidates).has(id)
+  is_possible = traced.possible().has(id)
   is_answer = traced.verdict == :settled(id)
   pictured = pictured_traits(traced, id)
 
