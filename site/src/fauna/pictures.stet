@@ -1,6 +1,6 @@
 // Picks the form that a species is drawn in, and gives its traits.
 import ../rules/features { Feature, features_of }
-import ../rules/forms { forms_left }
+import ../rules/forms { possible_forms }
 import ../rules/tracing { Tracing }
 import ../rules/traits { Traits }
 import ./fauna { concept_of, fauna }
@@ -9,7 +9,11 @@ import ./fauna { concept_of, fauna }
 // settled as, so that has to be a form that it could be.
 pub fn pictured_traits(traced: Tracing, id: Int) -> Traits {
   if traced.verdict != :settled(id) { return closest_traits(id, traced.evidence) }
-  closest_traits_among(forms_left(fauna.history, traced, [id]), id, traced.evidence)
+  own = concept_of(id).forms
+  left = possible_forms(fauna.history, traced).filter(form => own.has(form))
+
+  // The forms that are left may all be a cautioned species', and then any of its own will do.
+  closest_traits_among(if left.is_empty() { own } else { left }, id, traced.evidence)
 }
 
 // Returns the traits to draw a species with. They are those of its form that has the most of the

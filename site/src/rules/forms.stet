@@ -6,27 +6,14 @@ import ./specimen { Specimen }
 import ./tracing { Tracing, true_species_is_never_hidden }
 import ./verdict { fits, mismatches }
 
-// Returns the forms that a specimen could be, of all its possible and cautioned species. The tally
-// and the tracer both go by this.
+// Returns the forms that a specimen could be, of all its possible and cautioned species. The tally,
+// and the tracer's line, questions and picture, all go by this.
 pub fn possible_forms(history: History, traced: Tracing) -> List<Int> {
-  claim if traced.verdict is :settled(species) and traced.cautions.is_empty() {
-    held = history.concepts[species].forms
-    every form: Int {
-      result.has(form)
-        == (held.has(form)
-          and (is_agreed(history, traced, form)
-            or every other in held { not is_agreed(history, traced, other) }))
-    }
-  }
-
-  forms_left(history, traced, traced.species_in_question())
-}
-
-// Returns those of some species' forms that the label and its evidence don't rule out.
-pub fn forms_left(history: History, traced: Tracing, species: [Int]) -> List<Int> {
   spec concepts = history.concepts
-  require every id in species { 0 <= id < history.concepts.size }
+  spec species = traced.species_in_question()
   claim result.is_empty() == species.is_empty()
+
+  // Just the forms that agree with the label and its evidence are left, unless none does.
   claim every form: Int {
     result.has(form)
       == ((any id in species { concepts[id].forms.has(form) })
@@ -35,7 +22,10 @@ pub fn forms_left(history: History, traced: Tracing, species: [Int]) -> List<Int
         }))
   }
 
-  all = species.flat_map(id => history.concepts[id].forms)
+  all = traced.species_in_question().flat_map(id => history.concepts[id].forms)
+
+  // A sole form is left whether it agrees or not. Most species have just one, so this spares a
+  // large drawer a search of the whole history for each of their rows.
   if all.size == 1 { return all }
   agreeing = all.filter(form => agrees_with(history, traced, form))
   if agreeing.is_empty() { all } else { agreeing }
@@ -59,6 +49,8 @@ pub fn agrees_with(history: History, traced: Tracing, form: Int) -> Bool {
   is_named
 }
 
+// This is opaque because the proofs in questions.stet mostly need to know just which forms agree,
+// and not why. If the prover looks inside at every use, it gets lost, and two of them fail.
 pub spec fn is_agreed(history: History, traced: Tracing, form: Int) -> Bool {
   opaque
 

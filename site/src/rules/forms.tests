@@ -19,7 +19,7 @@ fn lumped_history() -> History {
 
 fn forms_for(epithet: Str, dated: Int?, evidence: [Feature] = []) -> List<Int> {
   history = lumped_history()
-  forms_left(history, Tracing(history, "Aurelissa {epithet}", dated, evidence), [8])
+  possible_forms(history, Tracing(history, "Aurelissa {epithet}", dated, evidence))
 }
 
 test "a label leaves the forms that its name had covered" {

@@ -98,7 +98,13 @@ pub fn Tracing.meanings_in_use(self, history: History) -> List<Int> {
 }
 
 // Returns the candidates that aren't ruled out.
-pub fn Tracing.possible(self) -> List<Int> { @verdict.still_possible(@candidates) }
+pub fn Tracing.possible(self) -> List<Int> {
+  claim every id: Int {
+    result.has(id) == @verdict.still_possible(@candidates).has(id)
+  }
+
+  @verdict.still_possible(@candidates)
+}
 
 // Returns the species that the caution names.
 pub fn Tracing.cautioned(self) -> List<Int> { @cautions.map(lead => lead.species) }
