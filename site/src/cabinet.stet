@@ -1,13 +1,13 @@
 // The curator's drawer, which is kept in this browser.
 import storage
 import ./fauna/traced_drawer { TracedDrawer, trace_rows }
-import ./rules/drawer { Drawer, LabelChange, Refusal }
+import ./rules/drawer { Drawer, Refusal }
+import ./rules/label { LabelChange }
 import ./rules/next_row { next_to_settle }
 
 // This area outlasts a crash of the browser, and the drawer has no other copy.
 live saved = storage.slot("drawer", Drawer(), area: :unsent)
 
-// Each change keeps the tracings from before it, which saves time and alters no answer.
 var earlier = TracedDrawer()
 live current = trace_rows(@drawer.rows, earlier: @earlier)
 
@@ -15,22 +15,19 @@ pub live drawer = @saved.value
 pub live is_unreadable = @saved.is_unreadable
 pub live traced_rows = @current.rows
 
-pub fn add_lines(text: Str) -> List<Refusal> {
+// Each change keeps the tracings from before it, which saves time and alters no answer.
+fn edit_drawer<T: Owned>(step: fn(edit Drawer) -> T) -> T {
   @earlier = @current
-  @saved.change(it => it.add_lines(text))
+  @saved.change(it => step(edit it))
 }
 
-pub fn remove(number: Str) {
-  @earlier = @current
-  @saved.change(it => it.remove(number))
-}
+pub fn add_lines(text: Str) -> List<Refusal> { edit_drawer(it => it.add_lines(text)) }
+
+pub fn remove(number: Str) { edit_drawer(it => it.remove(number)) }
+
+pub fn change_row(number: Str, change: LabelChange) { edit_drawer(it => it.change(number, change)) }
 
 pub fn empty() { @saved.set(Drawer()) }
-
-pub fn change_row(number: Str, change: LabelChange) {
-  @earlier = @current
-  @saved.change(it => it.change(number, change))
-}
 
 // Returns the number of the next row to settle after this one, unless there's no other.
 pub fn next_after(number: Str) -> Text? {

@@ -7,28 +7,45 @@ import ./cabinet
 import ./drawing/ribbons { family_of }
 import ./fauna/fauna { concept_of, fauna, holders_of, trace_label }
 import ./fauna/literature { present_year }
-import ./rules/features { Facet, Feature }
-import ./rules/label { Label }
+import ./rules/drawer { Row }
+import ./rules/features { Feature }
+import ./rules/label { Label, LabelChange }
+
+// Where the label on the screen comes from, and so where a change to it goes.
+pub type LabelSource =
+  | address
+  | row(Row)
+  // The address names a row that isn't in the drawer, so there's no label.
+  | missing_row(number: Text)
 
 pub live here = Address.of_link(router.url)
 pub live year = @here.year
 pub live filters = @here.filters
-pub live open_number: Text? = if @here.screen == :tracer { @here.row } else { none }
-pub live open_row = if @open_number is some(number) { cabinet.drawer.row(number) } else { none }
-pub live written = if @open_number is none { @here.written } else { @open_row?.label }
+pub live source = source_for(@here)
+
+pub live written: Label? = match @source {
+  :address => @here.written
+  :row(row) => row.label
+  :missing_row(_) => none
+}
+
 pub live traced = if @written is some(written) { trace_label(written) } else { none }
+
+// Only the tracer opens a row, which then wins over any label in the address.
+fn source_for(address: Address) -> LabelSource {
+  if address.screen != :tracer { return :address }
+  number = address.row else return :address
+  :row(cabinet.drawer.row(number) else return :missing_row(number))
+}
 
 // A whole drag of the slider is one step for the Back button.
 pub fn show_year(new_year: Int) { router.step(@here.link_to_year(new_year), name: "year") }
 
 pub fn set_filters(chosen: [Feature]) { router.step(Address { ..@here, filters: chosen }.href()) }
 
-// A label is traced where it was entered, if the chart on that page has its ribbons.
+// Begins on another specimen, and so changes no row. Its label is traced where it was entered, if
+// the chart on that page has its ribbons.
 pub fn enter_label(name: Str, date: Str) {
-  if @open_row is some(row) {
-    return cabinet.change_row(row.pasted.number, :correct(name, date))
-  }
-
   entered = Label { name, date }
   if is_on_this_chart(entered) {
     router.step(Address { ..@here, written: entered }.href())
@@ -37,20 +54,12 @@ pub fn enter_label(name: Str, date: Str) {
   }
 }
 
-pub fn observe(facet: Facet, clue: Feature?) {
-  if @open_number is some(number) { return cabinet.change_row(number, :observe(facet, clue)) }
-  router.step(Address { ..@here, written: @written?.observing(facet, clue) }.href())
-}
-
-pub fn allow_older_books(is_allowed: Bool) {
-  if @open_number is some(number) {
-    return cabinet.change_row(number, :allow_older_books(is_allowed))
+pub fn change_label(change: LabelChange) {
+  match @source {
+    :address => router.step(Address { ..@here, written: @written?.changed(change) }.href())
+    :row(row) => cabinet.change_row(row.pasted.number, change)
+    :missing_row(_) => {}
   }
-
-  entered = @written else return
-  router.step(
-    Address { ..@here, written: Label { ..entered, allows_older_books: is_allowed } }.href()
-  )
 }
 
 pub fn remove_label() { router.step(Address { ..@here, written: none }.href()) }

@@ -1,8 +1,7 @@
 // A drawer has a row for each specimen, in the order that they were pasted.
 import json { Json }
 import unicode
-import ./features { Facet, Feature }
-import ./label { Label }
+import ./label { Label, LabelChange }
 import ./pasting { Flaw, Pasted, fields_of, nonblank_lines }
 
 // The label is what's traced. It starts as what was pasted, and takes any corrections and evidence.
@@ -129,43 +128,18 @@ pub fn Drawer.remove(edit self, number: Str) {
   @rows.retain(row => row.key() != key)
 }
 
-// What the curator can do to a row while it's open in the tracer.
-pub type LabelChange =
-  | observe(facet: Facet, clue: Feature?)
-  | allow_older_books(Bool)
-  | correct(name: Text, date: Text)
-
 // This does nothing if the row has gone, as it may have in another tab.
 pub fn Drawer.change(edit self, number: Str, change: LabelChange) {
   // Working on one row never changes another, or what was first pasted.
   claim @rows.size == old @rows.size
   claim every at, row in old @rows {
     if row.key() == key_of(number) {
-      @rows[at] == Row { ..row, label: changed(row.label, change) }
+      @rows[at] == Row { ..row, label: row.label.changed(change) }
     } else {
       @rows[at] == row
     }
   }
 
   at = @find(number) else return
-  @rows[at].label = changed(@rows[at].label, change)
-}
-
-fn changed(label: Label, change: LabelChange) -> Label {
-  claim if change is not :observe(_, _) { result.evidence == label.evidence }
-  claim if change is :correct(name, date) {
-    result.name == name and result.date == date
-  } else {
-    result.name == label.name and result.date == label.date
-  }
-
-  claim if result.name != label.name or result.date != label.date { not result.allows_older_books }
-
-  match change {
-    :observe(facet, clue) => label.observing(facet, clue)
-    :allow_older_books(is_allowed) => Label { ..label, allows_older_books: is_allowed }
-    :correct(name, date) if name == label.name and date == label.date => label
-    // It's still the same specimen, so it keeps its evidence.
-    :correct(name, date) => Label { name, date, evidence: label.evidence }
-  }
+  @rows[at].label = @rows[at].label.changed(change)
 }

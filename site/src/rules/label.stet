@@ -42,3 +42,27 @@ pub fn Label.new(name: Str, date: Str, clues: [Feature]) -> Label {
 
   written
 }
+
+// What the curator can do to the label that's being traced. It's still the same specimen's.
+pub type LabelChange =
+  | observe(facet: Facet, clue: Feature?)
+  | allow_older_books(Bool)
+  | correct(name: Text, date: Text)
+
+pub fn Label.changed(self, change: LabelChange) -> Label {
+  claim if change is not :observe(_, _) { result.evidence == @evidence }
+  claim if change is :correct(name, date) {
+    result.name == name and result.date == date
+  } else {
+    result.name == @name and result.date == @date
+  }
+
+  claim if result.name != @name or result.date != @date { not result.allows_older_books }
+
+  match change {
+    :observe(facet, clue) => @observing(facet, clue)
+    :allow_older_books(is_allowed) => Label { ..self, allows_older_books: is_allowed }
+    :correct(name, date) if name == @name and date == @date => self
+    :correct(name, date) => Label { name, date, evidence: @evidence }
+  }
+}

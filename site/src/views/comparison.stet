@@ -66,7 +66,7 @@ view Questions(traced: Tracing) {
         if facet == :region { "Caught in" } else { {facet.label} }
         <select
           value={answer?.slug() else ""}
-          on.change={place.observe(facet, Feature.from_slug(value))}
+          on.change={place.change_label(:observe(facet, Feature.from_slug(value)))}
         >
           <option value="">"Not known"</option>
           for state in facet.features() key state.slug() {

@@ -2,67 +2,60 @@
 import widgets/combobox { Combobox }
 import ../fauna/fauna { binomials, fauna }
 import ../place
+import ../rules/label { Label }
 import ../rules/suggestions { Offer, corrected, offers_for }
 import ../rules/written_names { read_name }
 
 const max_suggestions = 8
 
-// The two fields, and the number of the drawer's row that they're for, if one is open.
-data Fields { row: Text? = none, name: Text = "", date: Text = "" }
+// What's in the two fields.
+pub data Draft { name: Text = "", date: Text = "" }
 
-// A screen has at most one of these forms, and the open row's bar needs what's typed in it.
-var typed = Fields {}
+pub fn Draft.of(written: Label) -> Draft { Draft { name: written.name, date: written.date } }
 
-live entered = Fields {
-  row: place.open_row?.pasted.number,
-  name: place.written?.name else "",
-  date: place.written?.date else "",
-}
+pub fn Draft.trimmed(self) -> Draft { Draft { name: @name.trim(), date: @date.trim() } }
 
-// What was typed for another row is no correction of this one.
-pub live has_unsaved_correction = @typed.row is not none
-  and @typed.row == @entered.row
-  and (@typed.name.trim(), @typed.date.trim()) != (@entered.name, @entered.date)
-
-pub fn save_correction() {
-  if @has_unsaved_correction and not @typed.name.is_blank() { enter() }
-}
-
-// An open row takes the name at once, along with whatever date is typed.
-pub fn take_suggestion(name: Str) {
-  @typed.name = name
-  save_correction()
-}
-
-fn enter() { place.enter_label(@typed.name.trim(), @typed.date.trim()) }
-
+// This enters a new specimen's label. An open row has CorrectionForm in its place.
 pub view LabelForm() {
-  // Once the name is complete, the list would only cover the date's field.
-  live offered: List<Offer> = if read_name(@typed.name, binomials) is none {
-    offers_for(fauna.history, binomials, @typed.name, max_names: max_suggestions)
-  } else {
-    []
-  }
+  live entered = if place.written is some(written) { Draft.of(written) } else { Draft {} }
+  var draft = @entered
 
   task follow_address {
     restart on @entered
 
-    @typed = @entered
+    @draft = @entered
   }
 
-  <form class="specimen-label" on.submit={enter()}>
+  <LabelFields
+    draft={edit @draft}
+    button="Trace it"
+    on.pick={@draft.name = value}
+    on.enter={place.enter_label(@draft.name.trim(), @draft.date.trim())}
+  />
+}
+
+// on.pick is sent the name that a suggestion would put in place of the typed one.
+pub view LabelFields(edit draft: Draft, button: Str, on.pick: Text, on.enter) {
+  // Once the name is complete, the list would only cover the date's field.
+  live offered: List<Offer> = if read_name(@draft.name, binomials) is none {
+    offers_for(fauna.history, binomials, @draft.name, max_names: max_suggestions)
+  } else {
+    []
+  }
+
+  <form class="specimen-label" on.submit={on.enter()}>
     <label class="name">
       "Name on the label"
       <Combobox
         id="label-name"
         placeholder="Genus species"
         spellcheck="false"
-        text={@typed.name}
+        text={@draft.name}
         options={@offered}
         no_options=""
-        on.input={@typed.name = value}
+        on.input={@draft.name = value}
         on.pick={
-          take_suggestion(corrected(@typed.name, value))
+          on.pick(corrected(@draft.name, value))
           Window.focus("label-date")
         }
       >
@@ -75,12 +68,10 @@ pub view LabelForm() {
         id="label-date"
         placeholder="Year, if any"
         autocomplete="off"
-        value={edit @typed.date}
+        value={edit @draft.date}
       />
     </label>
-    <button class="primary" disabled={@typed.name.is_blank()}>
-      if place.open_row is none { "Trace it" } else { "Correct it" }
-    </button>
+    <button class="primary" disabled={@draft.name.is_blank()}>{button}</button>
   </form>
 }
 

@@ -16,7 +16,7 @@ pub view OlderBooks(traced: Tracing) {
   <p class="notice older-books" class.caution={not is_allowed}>
     <span><Prose text={notice}/></span>
     " "
-    <button class="link" on.click={place.allow_older_books(not is_allowed)}>
+    <button class="link" on.click={place.change_label(:allow_older_books(not is_allowed))}>
       if is_allowed { "Stop allowing for older books" } else { "Allow for older books" }
     </button>
   </p>

@@ -6,7 +6,7 @@ import ../place
 import ../rules/drawer { Row }
 import ../rules/pasting { Pasted }
 import ../rules/row_states { TracedRow }
-import ./label_form
+import ./correction
 
 pub view AsPasted(pasted: Pasted) {
   <p class="as-pasted">
@@ -30,7 +30,7 @@ pub view RowBar(row: Row) {
   live next = cabinet.next_after(row.pasted.number)
 
   fn open_next() {
-    label_form.save_correction()
+    correction.save(row)
     @has_asked = true
     if @next is some(number) { router.push(place.link_to_row(number)) }
   }
@@ -40,8 +40,8 @@ pub view RowBar(row: Row) {
   <footer class="row-bar">
     <p>
       <b>"{row.pasted.number}: {state.label}"</b> " "
-      <small aria-live="polite" class.unsaved={label_form.has_unsaved_correction}>
-        if label_form.has_unsaved_correction {
+      <small aria-live="polite" class.unsaved={correction.is_unsaved(row)}>
+        if correction.is_unsaved(row) {
           "Your correction isn’t saved yet."
         } else {
           "Changes are saved to this row."
@@ -51,9 +51,7 @@ pub view RowBar(row: Row) {
     <span role="status">
       if @has_asked and @next is none { "There’s no other row to settle." }
     </span>
-    <a href={place.link_to(:drawer)} on.click={label_form.save_correction()}>
-      "Back to the drawer"
-    </a>
+    <a href={place.link_to(:drawer)} on.click={correction.save(row)}>"Back to the drawer"</a>
     <button on.click={open_next()}>"Next to settle"</button>
   </footer>
 }

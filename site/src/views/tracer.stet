@@ -8,7 +8,8 @@ import ../rules/label { Label }
 import ../rules/suggestions { corrected, offers_for }
 import ../rules/tracing { Tracing }
 import ./comparison { Comparison }
-import ./label_form { LabelForm, OfferedName, take_suggestion }
+import ./correction
+import ./label_form { LabelForm, OfferedName }
 import ./older_books { OlderBooks }
 import ./open_row { AsPasted, MissingRow, RowBar }
 import ./prose { Prose }
@@ -20,7 +21,7 @@ pub view Tracer() {
   <div class="beside-form">
     <header aria-live="polite">
       <p class="kicker">
-        if place.open_row is some(row) { "Specimen {row.pasted.number}" } else { "Trace a label" }
+        if place.source is :row(row) { "Specimen {row.pasted.number}" } else { "Trace a label" }
       </p>
       match (place.written, place.traced) {
         (some(written), some(traced)) => {
@@ -29,7 +30,7 @@ pub view Tracer() {
           <p class="standfirst"><Prose text={pins_in_words(traced, written.date)}/></p>
         }
         (some(written), none) => <UnknownName written={written}/>
-        _ if place.open_number is some(number) => <MissingRow number={number}/>
+        _ if place.source is :missing_row(number) => <MissingRow number={number}/>
         else => {
           <h1>"What does the label say?"</h1>
           <p class="standfirst">
@@ -37,9 +38,9 @@ pub view Tracer() {
           </p>
         }
       }
-      if place.open_row is some(row) { <AsPasted pasted={row.pasted}/> }
+      if place.source is :row(row) { <AsPasted pasted={row.pasted}/> }
     </header>
-    <LabelForm/>
+    if place.source is :row(row) { <correction.CorrectionForm row={row}/> } else { <LabelForm/> }
   </div>
   if place.traced is some(traced) {
     <section class="graphic">
@@ -49,7 +50,7 @@ pub view Tracer() {
     </section>
     <Comparison traced={traced}/>
   }
-  if place.open_row is some(row) { <RowBar row={row}/> } else { <SampleLabels/> }
+  if place.source is :row(row) { <RowBar row={row}/> } else { <SampleLabels/> }
 }
 
 pub fn lighting_for(traced: Tracing) -> Lighting {
@@ -84,12 +85,12 @@ view UnknownName(written: Label) {
       for offer in @offered key offer {
         name = corrected(written.name, offer)
         <li>
-          if place.open_row is none {
-            <a href={place.link_to_label(name, written.date)}><OfferedName offer={offer}/></a>
-          } else {
-            <button class="link" on.click={take_suggestion(name)}>
+          if place.source is :row(row) {
+            <button class="link" on.click={correction.save_with_name(row, name)}>
               <OfferedName offer={offer}/>
             </button>
+          } else {
+            <a href={place.link_to_label(name, written.date)}><OfferedName offer={offer}/></a>
           }
         </li>
       }
