@@ -1,25 +1,17 @@
-import ../rules/features { Feature, features_of }
 import ../rules/label { Label }
 import ../rules/names { Author }
 import ../rules/suggestions { corrected, offers_for, suggestions }
 import ../rules/written_names { read_name }
-import ./fauna { binomials, holder_in, trace_label }
+import ./fauna { binomials, trace_label }
 import ./literature { Work }
+import ./real_labels { all_clues, could_be, real_specimens, species_today, trace_published }
 
-// Takes a beetle from each form of a concept, labels it as a collector of the day would have, and
-// describes it truthfully.
 test "no real specimen is ever settled wrongly, or has its own species ruled out" {
   set_time_limit(2m)
-  for concept in fauna.history.concepts {
-    for index in concept.forms {
-      specimen = fauna.forms[index]
-      evidence = features_of(specimen.traits) + [Feature.region(specimen.regions[0])]
-      written = Label { name: concept.name.binomial(), date: "{concept.from}", evidence }
-      traced = trace_label(written) else panic("a published name wasn't read")
-      truth = holder_in(index, present_year) else panic("a form was lost")
-      expect traced.verdict != :contradicted
-      expect traced.possible().has(truth)
-    }
+  for (form, written) in real_specimens(:by_its_book, all_clues) {
+    traced = trace_published(written)
+    expect traced.verdict != :contradicted
+    expect traced.possible().has(species_today(form))
   }
 }
 
@@ -27,21 +19,15 @@ test "no real specimen is ever settled wrongly, or has its own species ruled out
 test "no real specimen's species is hidden, however old the book that it was named from" {
   set_time_limit(2m)
   year = each(Work.all).year + each(0, 1)
-  for concept in fauna.history.concepts.filter(concept => concept.from <= year) {
-    for index in concept.forms {
-      specimen = fauna.forms[index]
-      evidence = features_of(specimen.traits) + [Feature.region(specimen.regions[0])]
-      written = Label { name: concept.name.binomial(), date: "{year}", evidence }
-      traced = trace_label(written) else panic("a published name wasn't read")
-      truth = holder_in(index, present_year) else panic("a form was lost")
-      expect traced.possible().has(truth)
-        or (caution(traced) is some(warning) and warning.contains("*{binomial_of(truth)}*"))
-    }
+  for (form, written) in real_specimens(:in_year(year), all_clues) {
+    (traced, truth) = (trace_published(written), species_today(form))
+    expect traced.possible().has(truth)
+      or (caution(traced) is some(warning) and warning.contains("*{binomial_of(truth)}*"))
   }
 }
 
 test "the caution gives each species its own book" {
-  traced = trace_label(Label { name: "Chrysalba egregia", date: "2025" }) else panic("no such name")
+  traced = trace_published(Label { name: "Chrysalba egregia", date: "2025" })
   expect caution(traced)
     == "If it was named from an older book, it could also be *Chrysalba otiosa*, going by Voss, 1934; "
       + "or *Chrysalba autumnalis*, going by Desai, 1995."
@@ -51,15 +37,14 @@ test "an older meaning isn't counted among those that the name had in the label'
   set_time_limit(2m)
   date = each("1922", "1925", "1958", "2027", "")
   for name in binomials {
-    by_default = trace_label(Label { name, date }) else panic("no such name")
-    allowing =
-      trace_label(Label { name, date, allows_older_books: true }) else panic("no such name")
+    by_default = trace_published(Label { name, date })
+    allowing = trace_published(Label { name, date, allows_older_books: true })
     expect pins_in_words(allowing, date) == pins_in_words(by_default, date)
   }
 }
 
 test "a specimen isn't filed anywhere before its name was published" {
-  traced = trace_label(Label { name: "Aurelissa vidua" }) else panic("no such name")
+  traced = trace_published(Label { name: "Aurelissa vidua" })
   expect filing_line(traced, 1916) == "In 1916, it was not yet described."
   expect filing_line(traced, 1917) == "In 1917, it would have been filed under *Aurelissa vidua*."
 }
@@ -70,11 +55,6 @@ const four_jewels: List<Text> = [
   "Aurelissa insularis",
   "Aurelissa fumosa",
 ]
-
-fn could_be(name: Str, date: Str) -> List<Text> {
-  traced = trace_label(Label { name, date }) else panic("no such name")
-  traced.candidates.map(binomial_of)
-}
 
 test "an approximate date leaves every candidate" {
   expect could_be("Aurelissa picta", each("before 1925", "pre-1925", "<1925")) == four_jewels
@@ -127,7 +107,7 @@ test "every name that's cited in full is pinned in its own author's sense, in an
   date = each("1900", "1925", "1941", "1960", "2027")
   for name in Set.of(fauna.history.concepts.map(concept => concept.name)) {
     written = Label { name: "{name.binomial()} {name.citation()}", date }
-    traced = trace_label(written) else panic("a published name wasn't read")
+    traced = trace_published(written)
     expect traced.pins.map(id => concept_of(id).name).has(name)
   }
 }
@@ -137,7 +117,7 @@ expect could_be("Aurelissa picta {each("Thorne", "Marchetti")}", "1925") == ["Ch
 
 test "the page says why an author made it set a clear year aside" {
   written = Label { name: "Noctivella obscura Marchetti", date: "1960" }
-  expect pins_in_words(trace_label(written) else panic("no such name"), written.date)
+  expect pins_in_words(trace_published(written), written.date)
     == "The name wasn’t in use in that author’s sense in 1960, "
       + "so every meaning that *Noctivella obscura* has had is followed."
 }
@@ -179,14 +159,14 @@ test "every abbreviation is offered the names that it could stand for, and no ot
 
 test "a specimen isn't said to have been filed by a meaning that its label may not have had" {
   written = Label { name: "Aurelissa insularis", evidence: [:markings(:stripes)] }
-  traced = trace_label(written) else panic("no such name")
+  traced = trace_published(written)
   expect headline(traced) == "Today it is *Aurelissa montana*"
   expect filing_line(traced, 1930) == "In 1930, it would have been filed under *Aurelissa montana*."
 }
 
 test "evidence may mix the forms of a variable species" {
   written = Label { name: "Aurelissa vidua", evidence: [:shape(:oval), :head(:horn)] }
-  expect headline(trace_label(written) else panic("no such name")) == "Today it is *Taurella rex*"
+  expect headline(trace_published(written)) == "Today it is *Taurella rex*"
 }
 
 test "a date that could be a span, or whose year isn't set off, leaves every candidate" {

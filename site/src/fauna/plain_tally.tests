@@ -1,25 +1,24 @@
 // Tallies large drawers by the real catalog, from the pasted line to the words of each heading. The
 // tracer's picture, and its line on where a specimen would have been filed, go by the same model.
-import ../rules/drawer { Drawer }
 import ../rules/facets { listing }
-import ../rules/features { Feature, Region, features_of }
+import ../rules/features { Feature, features_of }
 import ../rules/label { Label }
 import ../rules/tally { ready_specimens, tally }
-import ./fauna { binomial_of, binomials, concept_of, fauna, trace_label }
+import ./fauna { binomial_of, concept_of, fauna }
 import ./findings { filed_under, filing_line }
 import ./literature { Work }
 import ./pictures { pictured_traits }
 import ./plain_trace { plain_trail }
-import ./traced_drawer { trace_rows }
+import ./real_labels {
+  Dating, all_clues, every_dating, paste_and_trace, placed_names, real_specimens, trace_published,
+}
 
 // The catalog changes only in a monograph's year.
 const years: List<Int> = Work.all.map(work => work.year) + [1947, 2027]
 
 // For each of those years, this returns each entry's heading and numbers.
 fn tallies(lines: [Text]) -> List<List<(Text, List<Text>)>> {
-  var drawer = Drawer()
-  expect drawer.add_lines(lines.join("\n")).is_empty()
-  specimens = ready_specimens(fauna.history, trace_rows(drawer.rows).rows)
+  specimens = ready_specimens(fauna.history, paste_and_trace(lines))
   years.map(
     year => tally(fauna.history, specimens, year)
       .map(entry => (filed_under(entry.filing, year).replace("*", ""), entry.numbers))
@@ -81,10 +80,9 @@ test "a drawer of every name is tallied as the plain model does it, by every boo
   set_time_limit(2m)
   dated = each(1925, 1960, 2027)
   var lines = List<Text>(), ready = List<(Text, List<Int>)>()
-  for at, name in binomials {
-    region = Region.all.get(at % (2 * Region.all.size))
-    lines.push("{at}|{name}|{dated}|{region?.label else ""}")
-    clues: List<Feature> = if region is some(place) { [:region(place)] } else { [] }
+  for at, placed in placed_names() {
+    (name, clues) = (placed.name, placed.clues())
+    lines.push("{at}|{name}|{dated}|{placed.region?.label else ""}")
     if is_plainly_ready(name, dated, clues) {
       ready.push(("{at}", plain_forms(name, dated, clues)))
     }
@@ -106,15 +104,12 @@ test "a drawer of every name is tallied as the plain model does it, by every boo
 
 test "no real specimen is sent only to trays that aren't its own, whichever book named it" {
   set_time_limit(2m)
-  (is_recent, has_locality) = (each(false, true), each(false, true))
+  (dating, has_locality) = (each(Dating.by_its_book, Dating.in_year(2027)), each(false, true))
   var lines = List<Text>(), truth = Map<Text, Int>()
-  for id, concept in fauna.history.concepts {
-    for form in concept.forms {
-      date = if is_recent { 2027 } else { concept.from }
-      locality = if has_locality { fauna.forms[form].regions[0].label } else { "" }
-      lines.push("{id}-{form}|{binomial_of(id)}|{date}|{locality}")
-      truth["{id}-{form}"] = form
-    }
+  for at, (form, written) in real_specimens(dating, 0) {
+    locality = if has_locality { fauna.forms[form].regions[0].label } else { "" }
+    lines.push("{at}|{written.name}|{written.date}|{locality}")
+    truth["{at}"] = form
   }
 
   for at, entries in tallies(lines) {
@@ -133,7 +128,7 @@ const names_by_year: List<Map<Int, Text>> = years.map(year => catalog_names(year
 
 // For each year, this returns the tracer's line without its italics.
 fn tracers_lines(written: Label) -> List<Text> {
-  traced = trace_label(written) else panic("a published name wasn't read")
+  traced = trace_published(written)
   years.map(year => filing_line(traced, year).replace("*", ""))
 }
 
@@ -148,9 +143,8 @@ test "the tracer files every name as the plain model does, whatever its verdict,
   set_time_limit(2m)
   dated = each(some(1925), some(1960), some(2027), none)
   date = if dated is some(year) { "{year}" } else { "" }
-  for at, name in binomials {
-    region = Region.all.get(at % (2 * Region.all.size))
-    clues: List<Feature> = if region is some(place) { [:region(place)] } else { [] }
+  for placed in placed_names() {
+    (name, clues) = (placed.name, placed.clues())
     for allows_older_books in [false, true] {
       forms = plain_forms(name, dated, clues, allows_older_books)
       written = Label { name, date, evidence: clues, allows_older_books }
@@ -161,29 +155,9 @@ test "the tracer files every name as the plain model does, whatever its verdict,
   }
 }
 
-// Labels a beetle of every form from every book that named it, and gives its first few clues.
-fn real_specimens(era: Str, clues_given: Int) -> List<(Int, Label)> {
-  var found = List<(Int, Label)>()
-  for id, concept in fauna.history.concepts {
-    date: Text = match era {
-      "its own" => "{concept.from}"
-      "today" => "2027"
-      else => ""
-    }
-
-    for form in concept.forms {
-      specimen = fauna.forms[form]
-      clues = features_of(specimen.traits) + [Feature.region(specimen.regions[0])]
-      found.push((form, Label { name: binomial_of(id), date, evidence: clues[..clues_given] }))
-    }
-  }
-
-  found
-}
-
 test "the tracer's line has every real specimen's own tray, whichever book named it" {
   set_time_limit(2m)
-  for (form, written) in real_specimens(each("its own", "today", "unknown"), each(0, 1, 6, 7)) {
+  for (form, written) in real_specimens(each(every_dating), each(0, 1, 6, all_clues)) {
     for at, line in tracers_lines(written) {
       tray = names_by_year[at].get(form) else "not yet described"
       expect line.contains(tray)
@@ -193,8 +167,8 @@ test "the tracer's line has every real specimen's own tray, whichever book named
 
 test "a settled specimen is pictured in a form that it could be, with every trait that was given" {
   set_time_limit(2m)
-  for (form, written) in real_specimens(each("its own", "today", "unknown"), each(0, 1, 2, 7)) {
-    traced = trace_label(written) else panic("a published name wasn't read")
+  for (form, written) in real_specimens(each(every_dating), each(0, 1, 2, all_clues)) {
+    traced = trace_published(written)
     :settled(id) = traced.verdict else continue
 
     // Its true species may be one that the caution names, which has no picture.

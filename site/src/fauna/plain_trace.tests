@@ -2,7 +2,8 @@
 // this checks what feeds them: the catalog, its list of names and the present year.
 import ../rules/features { Feature }
 import ../rules/label { Label }
-import ./fauna { binomial_of, concept_of, fauna, trace_label }
+import ./fauna { binomial_of, concept_of, fauna }
+import ./real_labels { trace_published }
 import ./synonymy { index_in }
 
 const ids: List<Int> = List.filled_by(fauna.history.concepts.size, id => id)
@@ -76,7 +77,7 @@ fn expect_plain_trail(name: Str, dated: Int?, clues: [Feature]) {
   date = if dated is some(year) { "{year}" } else { "" }
   for allows_older_books in [false, true] {
     written = Label { name, date, evidence: clues, allows_older_books }
-    traced = trace_label(written) else panic("{name} wasn't read")
+    traced = trace_published(written)
     trail = Trail {
       pinned: traced.pins,
       lit: traced.lit,

@@ -6,10 +6,9 @@ import ../rules/forms { possible_forms }
 import ../rules/label { Label }
 import ../rules/questions { bears_on_caution, is_asked }
 import ../rules/tracing { Tracing }
-import ./fauna { binomials, concept_of, fauna, trace_label }
+import ./fauna { binomials, concept_of, fauna }
 import ./literature { Work }
-
-fn traced(written: Label) -> Tracing { trace_label(written) else panic("no such name") }
+import ./real_labels { trace_published }
 
 fn clues_for(species: [Int]) -> List<Feature> {
   Set.of(species.flat_map(id => concept_of(id).features))
@@ -28,11 +27,11 @@ fn trays(filed: Filing) -> Int {
 
 // Returns the facets in which some answer would take a tray off a settled label's line.
 fn narrowing_facets(written: Label) -> List<Facet> {
-  before = traced(written)
+  before = trace_published(written)
   trays_before = entries(before).map(filed => trays(filed))
   clues_for(before.species_in_question())
     .filter(clue => {
-      after = traced(written.observing(clue.facet(), clue))
+      after = trace_published(written.observing(clue.facet(), clue))
       after.verdict == before.verdict
         and any at, filed in entries(after) { trays(filed) < trays_before[at] }
     })
@@ -42,9 +41,9 @@ fn narrowing_facets(written: Label) -> List<Facet> {
 // Returns a name's labels that are settled by at most one clue.
 fn settled_labels(name: Str, date: Str, allows_older_books: Bool) -> List<Label> {
   bare = Label { name, date, allows_older_books }
-  labels =
-    [bare] + clues_for(traced(bare).candidates).map(clue => bare.observing(clue.facet(), clue))
-  labels.filter(written => traced(written).verdict is :settled(_))
+  labels = [bare]
+    + clues_for(trace_published(bare).candidates).map(clue => bare.observing(clue.facet(), clue))
+  labels.filter(written => trace_published(written).verdict is :settled(_))
 }
 
 test "a settled label is also asked just those questions that could narrow its entry in some year" {
@@ -52,14 +51,14 @@ test "a settled label is also asked just those questions that could narrow its e
   (date, allows_older_books) = each(("", false), ("1960", false), ("2027", false), ("2027", true))
   for name in binomials {
     // A sole candidate is asked everything, whatever its evidence.
-    bare = traced(Label { name, date, allows_older_books })
+    bare = trace_published(Label { name, date, allows_older_books })
     if bare.candidates.size == 1 {
       expect Facet.all.all(facet => is_asked(fauna.history, bare, facet))
       continue
     }
 
     for written in settled_labels(name, date, allows_older_books) {
-      tracing = traced(written)
+      tracing = trace_published(written)
       narrowing = narrowing_facets(written)
       for facet in Facet.all.filter(facet => facet.is_observable()) {
         is_needed = narrowing.has(facet)

@@ -3,7 +3,8 @@ import unicode
 import ../rules/dates { read_year }
 import ../rules/label { Label }
 import ../rules/tracing { Tracing }
-import ./fauna { fauna, trace_label }
+import ./fauna { fauna }
+import ./real_labels { trace_published }
 import ./tangles { Tangle }
 
 table Month | numeral: Str | short: Str {
@@ -103,7 +104,7 @@ fn span_ends(first: Int, last: Int) -> List<Text> {
 }
 
 fn expect_traced_as(tangle: Tangle, date: Str, year: Int?) {
-  traced = trace_label(Label { name: tangle.binomial, date }) else panic("no such name")
+  traced = trace_published(Label { name: tangle.binomial, date })
   expect (date, traced.dated) == (date, year)
   expect traced == Tracing(fauna.history, tangle.binomial, year, [])
 }
