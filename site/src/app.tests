@@ -3,6 +3,7 @@ import ./drawing/anatomy { build_of }
 import ./drawing/atlas { outline_of }
 import ./fauna/fauna { fauna, holder_in }
 import ./rules/features { Feature, all_features, features_of }
+import ./views/label_helpers { jewel_label, lit_ribbons, trace_on }
 
 with test_tabs
 
@@ -155,14 +156,6 @@ test "a real browser draws the ribbons" {
   expect tab.is_visible("Nobody has seen a reason to change that.")
 }
 
-fn trace_on(tab: BrowserTab, name: Str, date: Str) {
-  tab.type("Name on the label", name)
-  tab.type("Date on the label", date)
-  tab.click("Trace it")
-}
-
-fn lit_ribbons(tab: BrowserTab) -> List<Text> { tab.texts(css(".glow-lit > g > .epithet")) }
-
 test "a label's date decides which ribbons light up" {
   set_time_limit(2m)
   tab = open_tab("/?page=trace")
@@ -255,8 +248,6 @@ test "a species' page lights its own chart, and sends other labels to the tracer
   expect tab.texts(css("h1")) == ["Today it could be any of 3 species"]
     and tab.count(css(".pin")) == 2
 }
-
-const jewel_label = "/?page=trace&name=Aurelissa+picta&date=1908"
 
 fn standings(tab: BrowserTab) -> List<Text> { tab.texts(css(".candidate .kicker")) }
 

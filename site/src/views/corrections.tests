@@ -4,7 +4,7 @@ import random { Rng }
 import test_tabs { BrowserTab, css }
 import ../rules/drawer { Drawer }
 import ../rules/label { Label }
-import ./drawer_page { four, open_drawer, rows }
+import ./drawer_helpers { four, open_drawer, rows }
 
 with test_tabs
 

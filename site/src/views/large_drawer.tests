@@ -1,7 +1,6 @@
-import csv
-import test_tabs { css, open_tab }
+import test_tabs { css }
 import ../fauna/fauna { binomials }
-import ./drawer_page { add, numbers, entries }
+import ./drawer_helpers { add, download_csv, entries, numbers, open_drawer }
 
 with test_tabs
 
@@ -15,8 +14,7 @@ const thousand: Text = List
 
 test "a thousand rows are listed a page at a time, and can be settled and taken away" {
   set_time_limit(3m)
-  tab = open_tab("/?page=drawer")
-  add(tab, thousand)
+  tab = open_drawer(thousand)
   expect tab.texts(css("h1")) == ["1,000 specimens"] and numbers(tab).size == 25
   tab.click("Remove MZ-1")
   expect numbers(tab)[0] == "MZ-2"
@@ -34,8 +32,7 @@ test "a thousand rows are listed a page at a time, and can be settled and taken 
   expect numbers(tab) == ["Last"]
   tab.reload()
   expect numbers(tab)[0] == "MZ-2"
-  tab.click("Download CSV")
-  lines = csv.rows(tab.downloads()[0].text(), ',')
+  lines = download_csv(tab)
   expect lines.size == 1001 and lines[1000][9] == "Aurelissa insularis"
   tab.click("Print slips")
   expect tab.texts(css(".slips b"))
@@ -44,10 +41,8 @@ test "a thousand rows are listed a page at a time, and can be settled and taken 
 
 test "a thousand rows' tally has each Ready one once, wherever the slider is" {
   set_time_limit(3m)
-  tab = open_tab("/?page=drawer")
-  add(tab, thousand)
-  tab.click("Download CSV")
-  lines = csv.rows(tab.downloads()[0].text(), ',')
+  tab = open_drawer(thousand)
+  lines = download_csv(tab)
   ready = lines.filter(cells => cells[8] == "Ready").map(cells => cells[0])
   expect ready.size > 300
   for year in ["1901", "1930", "1948", "1983", "2027"] {

@@ -1,10 +1,7 @@
 import test_tabs { BrowserTab, css, open_tab, role }
+import ./label_helpers { label_on }
 
 with test_tabs
-
-fn label_on(page: Str, name: Str, date: Str) -> Text {
-  "/?page={page}&name={name}&date={date}".replace(" ", "+")
-}
 
 // Returns the verdict, and anything about older books that stands directly under it.
 fn verdict(tab: BrowserTab) -> List<Text> {

@@ -1,8 +1,7 @@
 import test_tabs { BrowserTab, css, open_tab }
-import ./drawer_page {
-  add, counts, download_csv, four, numbers, open_drawer, entries, rows, seven, seven_rows,
+import ./drawer_helpers {
+  add, counts, download_csv, entries, four, numbers, open_drawer, rows, seven, seven_rows, slips_on,
 }
-import ./slip_sheet { slips_on }
 
 with test_tabs
 

@@ -1,11 +1,7 @@
-import test_tabs { BrowserTab, css, open_tab }
-import ./drawer_page { open_drawer, seven }
+import test_tabs { css, open_tab }
+import ./drawer_helpers { open_drawer, seven, slips_on }
 
 with test_tabs
-
-pub fn slips_on(tab: BrowserTab) -> List<Text> {
-  tab.texts(css(".slips li > *")).chunks(4).map(lines => lines.join(" | "))
-}
 
 test "each Ready row gets a slip, whichever state is listed, and the screen counts the others" {
   set_time_limit(2m)

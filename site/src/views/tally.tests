@@ -1,6 +1,5 @@
 import test_tabs { BrowserTab, css, open_tab, role, wait }
-import ./drawer_page { add, counts, numbers, open_drawer, entries, rows }
-import ./slip_sheet { slips_on }
+import ./drawer_helpers { add, counts, entries, numbers, open_drawer, rows, slips_on }
 
 with test_tabs
 

@@ -5,12 +5,9 @@ import ../fauna/fauna { binomial_of, concept_of, name_bearer }
 import ../fauna/plain_trace { Trail, plain_trail }
 import ../fauna/tangles { Tangle }
 import ../rules/features { Feature, all_features }
+import ./label_helpers { jewel_label, label_on }
 
 with test_tabs
-
-fn label_on(page: Str, tangle: Tangle) -> Text {
-  "/?page={page}&name={tangle.binomial.replace(" ", "+")}&date={tangle.dated}"
-}
 
 fn ribbon_of(id: Int) -> Text {
   end: Text = if concept_of(id).until is some(until) { "{until}" } else { "today" }
@@ -47,7 +44,8 @@ test "each highlighted difference settles the label by itself, and lights just i
   tangle = each(Tangle.all)
   unsettled = plain_trail(tangle.binomial, tangle.dated, [])
   own_page = name_bearer(unsettled.candidates[0]).epithet
-  tab = open_tab(label_on(if each(true, false) { "trace" } else { own_page }, tangle))
+  page = if each(true, false) { "trace" } else { own_page }
+  tab = open_tab(label_on(page, tangle.binomial, "{tangle.dated}"))
   expect_chart(tab, unsettled)
   for column, id in unsettled.candidates {
     settling = all_features.filter(
@@ -77,7 +75,7 @@ test "older meanings are pinned and followed just while they're allowed for, eve
     ("trace", "Chrysalba egregia", 2000),
     ("obscura", "Noctivella obscura", 1958),
   )
-  tab = open_tab("/?page={page}&name={name.replace(" ", "+")}&date={year}")
+  tab = open_tab(label_on(page, name, "{year}"))
   tab.click("Allow for older books")
   expect_chart(tab, plain_trail(name, year, [], allows_older_books: true))
   tab.click("Stop allowing for older books")
@@ -85,7 +83,7 @@ test "older meanings are pinned and followed just while they're allowed for, eve
 }
 
 test "a beetle's page has every ribbon of a label from its address, even in another family" {
-  tab = open_tab(label_on("obscura", :namesakes))
+  tab = open_tab(label_on("obscura", "Noctivella obscura", "1941"))
   expect tab.count(css(".pin")) == 2
   expect tab.texts(css(".glow-lit .today .epithet")) == ["obscura", "marchettii", "lucerna"]
   tab.click("Put the label away")
@@ -93,7 +91,7 @@ test "a beetle's page has every ribbon of a label from its address, even in anot
 }
 
 test "a clue that leaves two candidates changes no highlight" {
-  tab = open_tab(label_on("trace", :jewels))
+  tab = open_tab(jewel_label)
   highlighted = tab.texts(css("mark"))
   tab.type("Color", "Green")
   expect tab.count(css(".ruled-out")) == 2 and tab.texts(css("mark")) == highlighted
@@ -109,7 +107,7 @@ test "a clue that doesn't fit a sole candidate unsettles it, and can be taken ba
 }
 
 test "a clue from a shared link can be taken back, even if the candidates are alike in it" {
-  tab = open_tab("{label_on("trace", :jewels)}&seen=horned")
+  tab = open_tab("{jewel_label}&seen=horned")
   expect tab.texts(css("h1")) == ["The specimen doesn’t fit its label"]
   tab.type("Head", "Not known")
   expect tab.texts(css("h1")) == ["Today it could be any of 4 species"]
