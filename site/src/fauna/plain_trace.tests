@@ -4,7 +4,6 @@ import ../rules/features { Feature }
 import ../rules/label { Label }
 import ./fauna { binomial_of, concept_of, fauna }
 import ./real_labels { trace_published }
-import ./synonymy { index_in }
 
 const ids: List<Int> = List.filled_by(fauna.history.concepts.size, id => id)
 const names: List<Text> = ids.map(binomial_of)
@@ -126,13 +125,4 @@ test "every caution is narrowed as the model does it, given any one feature of i
   }
 
   expect hiding.size == 149
-}
-
-test "the index has every name once, with all of its candidates" {
-  index = index_in(2027)
-  expect index.map(indexed => indexed.name) == Set.of(names).keys().sorted()
-  for indexed in index {
-    expect indexed.candidates
-      == plain_trail(indexed.name, none, []).candidates.map(binomial_of).join(", ")
-  }
 }

@@ -1,5 +1,6 @@
 import ../rules/facets { listing }
 import ./literature { Work }
+import ./plain_trace { plain_trail }
 
 test "the index accepts just the names that the catalog lists, and a synonym points to one" {
   year = each(Work.all).year
@@ -10,5 +11,15 @@ test "the index accepts just the names that the catalog lists, and a synonym poi
     if indexed.standing.strip_prefix("Synonym of *") is some(senior) {
       expect listed.has(senior.trim_suffix("*"))
     }
+  }
+}
+
+test "the index has every name once, with all of its candidates" {
+  index = index_in(2027)
+  expect index.map(indexed => indexed.name)
+    == Set.of(fauna.history.ids().map(binomial_of)).keys().sorted()
+  for indexed in index {
+    expect indexed.candidates
+      == plain_trail(indexed.name, none, []).candidates.map(binomial_of).join(", ")
   }
 }

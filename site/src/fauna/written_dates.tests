@@ -4,7 +4,7 @@ import ../rules/dates { read_year }
 import ../rules/label { Label }
 import ../rules/tracing { Tracing }
 import ./fauna { fauna }
-import ./real_labels { trace_published }
+import ./real_labels { could_be, trace_published }
 import ./tangles { Tangle }
 
 table Month | numeral: Str | short: Str {
@@ -180,4 +180,51 @@ test "a span has no clear year, however its end is shortened" {
       }
     }
   }
+}
+
+const four_jewels: List<Text> = [
+  "Chrysalba picta",
+  "Aurelissa montana",
+  "Aurelissa insularis",
+  "Aurelissa fumosa",
+]
+
+test "a date with a clear year follows that year's meaning alone" {
+  date = each(
+    "1925",
+    "14.vii.1925",
+    "14/7/1925",
+    "1925-07-14",
+    "July 14, 1925",
+    "Sept. 1925",
+    "3rd Aug 1925",
+  )
+  expect could_be("Aurelissa picta", date) == ["Chrysalba picta"]
+}
+
+test "an approximate date leaves every candidate" {
+  expect could_be("Aurelissa picta", each("before 1925", "pre-1925", "<1925")) == four_jewels
+}
+
+test "a guessed date leaves every candidate" {
+  expect could_be("Aurelissa picta", each("ca. 1923", "~1923", "1925?", "[1925]", "1930's"))
+    == four_jewels
+}
+
+test "an approximate date follows a name's later meanings too" {
+  expect could_be("Noctivella obscura", "after 1925")
+    == ["Noctivella obscura", "Filivora marchettii", "Filivora lucerna"]
+}
+
+test "a span of years leaves every candidate" {
+  expect could_be("Aurelissa picta", each("1923-25", "1923–1925")) == four_jewels
+}
+
+test "a span leaves every candidate, however briefly it's written" {
+  expect could_be("Aurelissa picta", each("1923-5", "1923/4", "vii.1934-5")) == four_jewels
+  expect could_be("Guttella argus", "1998-02") == could_be("Guttella argus", "1998-2002")
+}
+
+test "a date that could be a span, or whose year isn't set off, leaves every candidate" {
+  expect could_be("Aurelissa picta", each("1925 July 30", "Aug1925", "1925-")) == four_jewels
 }
