@@ -173,3 +173,8 @@ test "the line beside the questions mentions a caution, whatever the verdict" {
   tab.click(allow)
   expect tab.texts(css(".progress")) == ["That settles it: only Aurelissa montana fits."]
 }
+
+test "a striped picta that was named from Thorne's book in 1925 is offered its true species" {
+  tab = open_tab("/?page=trace&name=Aurelissa+picta&date=1925&seen=great-wood.striped")
+  expect tab.has_text(css(".beside-form header"), "Aurelissa montana")
+}

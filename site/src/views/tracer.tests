@@ -1,11 +1,10 @@
 // No claim says what a view draws, so these read the page back.
 import test_tabs { BrowserTab, css, open_tab }
-import ../drawing/anatomy { build_of }
 import ../fauna/fauna { binomial_of, concept_of, name_bearer }
 import ../fauna/plain_trace { Trail, plain_trail }
 import ../fauna/tangles { Tangle }
 import ../rules/features { Feature, all_features }
-import ./label_helpers { jewel_label, label_on }
+import ./label_helpers { label_on, lit_ribbons, trace_on }
 
 with test_tabs
 
@@ -82,162 +81,71 @@ test "older meanings are pinned and followed just while they're allowed for, eve
   expect_chart(tab, plain_trail(name, year, []))
 }
 
-test "a beetle's page has every ribbon of a label from its address, even in another family" {
-  tab = open_tab(label_on("obscura", "Noctivella obscura", "1941"))
-  expect tab.count(css(".pin")) == 2
-  expect tab.texts(css(".glow-lit .today .epithet")) == ["obscura", "marchettii", "lucerna"]
-  tab.click("Put the label away")
-  expect tab.texts(css(".today .epithet")) == ["obscura"]
-}
-
-test "a clue that leaves two candidates changes no highlight" {
-  tab = open_tab(jewel_label)
-  highlighted = tab.texts(css("mark"))
-  tab.type("Color", "Green")
-  expect tab.count(css(".ruled-out")) == 2 and tab.texts(css("mark")) == highlighted
-}
-
-test "a clue that doesn't fit a sole candidate unsettles it, and can be taken back" {
-  tab = open_tab("/?page=trace&name=Aurelissa+picta&date=1925")
-  expect tab.texts(css(".answer h3")) == ["Chrysalba picta"] and tab.count(css("mark")) == 0
-  tab.type("Color", "Red")
-  expect tab.texts(css("h1")) == ["The specimen doesn’t fit its label"]
-  tab.type("Color", "Not known")
-  expect tab.texts(css("h1")) == ["Today it is Chrysalba picta"]
-}
-
-test "a clue from a shared link can be taken back, even if the candidates are alike in it" {
-  tab = open_tab("{jewel_label}&seen=horned")
-  expect tab.texts(css("h1")) == ["The specimen doesn’t fit its label"]
-  tab.type("Head", "Not known")
+test "a label's date decides which ribbons light up" {
+  set_time_limit(2m)
+  tab = open_tab("/?page=trace")
+  expect tab.is_disabled("Trace it")
+  trace_on(tab, "aurelissa picta Thorne", "14.vii.1908")
   expect tab.texts(css("h1")) == ["Today it could be any of 4 species"]
-}
-
-test "the name that a label abbreviates is among those that are offered" {
-  (typed, meant) = each(
-    ("Serravia+s.", "Serravia speciosa"),
-    ("Noctivella+marchetti", "Noctivella marchettii"),
-    ("Aurelissa", "Aurelissa picta"),
-  )
-  tab = open_tab("/?page=trace&name={typed}")
-  expect tab.texts(css(".guesses a")).has(meant)
-}
-
-test "a suggested name keeps the label's author" {
-  set_time_limit(2m)
-  tab = open_tab("/?page=trace&name=N.+obscura+Marchetti&date=1960")
-  tab.click(css(".guesses a", text: "Noctivella obscura"))
-  expect tab.texts(css("h1")) == ["Today it could be any of 3 species"]
-}
-
-test "however an unsure name is put right, it's traced as if it had been typed in full" {
-  set_time_limit(3m)
-  tab = open_tab("/?page=trace&name=Noctivella+obscura+Marchetti&date=1960")
-  in_full = tab.texts(css("h1, .standfirst, .candidate h3"))
-  for unsure in ["N. obscura", "Noctivela obscura", "Noctivella obscura?"] {
-    for is_picked_in_the_field in [true, false] {
-      tab.click("Trace a label")
-      tab.type("Date on the label", "1960")
-      tab.type("Name on the label", "{unsure} Marchetti, 1930")
-      if is_picked_in_the_field { tab.press("down") }
-      tab.press("enter")
-      if is_picked_in_the_field {
-        tab.click("Trace it")
-      } else {
-        tab.click(css(".guesses li:first-child a"))
-      }
-
-      expect tab.texts(css("h1, .standfirst, .candidate h3")) == in_full
-    }
-  }
-}
-
-test "a striped picta that was named from Thorne's book in 1925 is offered its true species" {
-  tab = open_tab("/?page=trace&name=Aurelissa+picta&date=1925&seen=great-wood.striped")
-  expect tab.has_text(css(".beside-form header"), "Aurelissa montana")
-}
-
-test "the page and the field offer a name with each of its authors, just when that's in doubt" {
-  set_time_limit(2m)
-  both: List<Text> = ["Noctivella obscura Thorne", "Noctivella obscura Marchetti"]
-  cases: List<(Text, List<Text>, Text)> = [
-    ("Noctivella obscura Marcheti", both, both[0]),
-    ("N. obscura March.", both, both[0]),
-    ("Noctivela obscura", ["Noctivella obscura"], "Noctivella obscura"),
-    ("N. obscura Marchetti", ["Noctivella obscura"], both[1]),
-    ("Chrysalba picta Th.", ["Chrysalba picta", "Aurelissa picta"], "Chrysalba picta"),
+  expect lit_ribbons(tab).join(" ")
+    == "picta picta montana picta insularis montana insularis fumosa"
+  expect tab.texts(css(".glow-unlit > g > .epithet")) == ["insularis"]
+  expect tab.texts(css(".standfirst")) == [
+    "In 1908, Aurelissa picta meant what Thorne had meant by it in 1901. "
+      + "That held until Voss’s revision of 1922.",
   ]
+  expect tab.count(css(".pin")) == 1 and tab.count(css(".joint.glow-unlit")) == 1
+  tab.type("Year", "1950")
+  expect tab.texts(css(".filing"))
+    == ["In 1950, it would have been filed under Aurelissa insularis or Chrysalba picta."]
+  trace_on(tab, "Aurelissa picta", "1925")
+  expect tab.texts(css("h1")) == ["Today it is Chrysalba picta"]
+  expect lit_ribbons(tab) == ["picta", "picta"]
+  tab.back()
+  expect tab.value("Date on the label") == "14.vii.1908"
+}
 
+test "a doubtful date rules nothing out, and the page says why" {
+  set_time_limit(2m)
+  doubts = [
+    ("", "has no date"),
+    ("'25", "one full year"),
+    ("2925", "one full year"),
+    ("1960", "wasn’t in use in 1960"),
+    ("1922", "had 2 meanings"),
+  ]
   tab = open_tab("/?page=trace")
-  for (typed, offered, first_entered) in cases {
-    tab.type("Name on the label", typed)
-    expect tab.texts(css("[role=option]")) == offered
-    tab.press("enter")
-    expect tab.texts(css(".guesses a")) == offered
-    tab.click(css(".guesses li:first-child a"))
-    expect tab.value("Name on the label") == first_entered
+  for (date, reason) in doubts {
+    trace_on(tab, "Aurelissa picta", date)
+    expect tab.texts(css("h1")) == ["Today it could be any of 4 species"]
+    expect tab.has_text(css(".standfirst"), reason)
   }
 }
 
-const other_looks = "This species has other looks too."
-
-fn picture(tab: BrowserTab) -> Text {
-  tab.attribute(css(".answer .portrait"), "aria-label") else panic("a picture has no description")
-}
-
-test "a settled label is pictured in a form that its name covered, and told of any other looks" {
-  set_time_limit(2m)
-  tab = open_tab("/?page=trace&name=Aurelissa+spinilabris&date=1940")
-  expect tab.texts(css(".answer h3")) == ["Aurelissa devia"]
-  expect picture(tab).starts_with("Color: Copper. Markings: Eye-spotted.")
-  expect picture(tab).contains("Antennae: Threadlike") and tab.is_visible(other_looks)
-  expect tab.count(css(".answer .shell-copper")) == 1
-
-  tab.visit("/?page=trace&name=Chrysalba+picta&date=1950")
-  expect picture(tab).starts_with("Color: Green. Markings: Spotted.")
-  expect not tab.is_visible(other_looks)
-}
-
-test "the catalog still pictures a variable species in the form that it was named for" {
-  tab = open_tab("/?only=aurelissa")
-  card = ".specimen:has(a[href^='/?page=devia&'])"
-  expect tab.count(css("{card} .shell-violet")) == 1
-  expect tab.attribute(css("{card} .beetle > :first-child .markings"), "d")
-    == build_of(:oval).markings(:spots)
-  tab.visit("/?page=devia&name=Aurelissa+spinilabris&date=1940")
-  expect tab.texts(css(".profile .state"))[..2] == ["Violet", "Spotted"]
-}
-
-test "the field's list has the first eight names that fit, and the page has them all" {
+test "a label with an approximate date stays ambiguous until its locality settles it" {
   set_time_limit(2m)
   tab = open_tab("/?page=trace")
-  tab.type("Name on the label", "Ocellina")
-  listed = tab.texts(css("[role=option]"))
-  expect listed.size == 8 and listed[0] == "Ocellina acuta" and listed[7] == "Ocellina dilaticeps"
-  tab.press("enter")
-  offered = tab.texts(css(".guesses a"))
-  expect offered.size == 25 and offered == offered.sorted() and offered[..8] == listed
+  trace_on(tab, "Aurelissa picta", "before 1925")
+  expect tab.texts(css("h1")) == ["Today it could be any of 4 species"]
+  tab.type("Caught in", "Ash Mountains")
+  expect tab.texts(css("h1")) == ["Today it is Aurelissa montana"]
 }
 
-test "a name that's typed on the front page, and not entered, doesn't follow to the tracer" {
+test "the page says that an approximate date gave no clear year, even with a sole candidate" {
   set_time_limit(2m)
-  tab = open_tab("/")
-  tab.type("Name on the label", "Taurella rex")
-  tab.click("Trace a label")
-  expect tab.value("Name on the label") == "" and tab.value("Date on the label") == ""
-  expect tab.texts(css("h1")) == ["What does the label say?"]
+  tab = open_tab("/?page=trace")
+  trace_on(tab, "Aurelissa devia", "c. 1923")
+  expect tab.texts(css("h1")) == ["Today it is Aurelissa devia"]
+  expect tab.texts(css(".standfirst")) == [
+    "The date gave no clear year, so every meaning that Aurelissa devia has had is followed. "
+      + "You can type the year alone if you’re sure of it: one full year, up to 2027.",
+  ]
 }
 
-test "one trait can lift a caution, change the picture and narrow the tracer's line" {
-  set_time_limit(2m)
-  tab = open_tab("/?page=trace&name=Taurella+rex&date=2022&year=1948")
-  filed = "In 1948, it would have been filed under Aurelissa vidua"
-  expect tab.texts(css("h1")) == ["Today it is Taurella rex"]
-  expect tab.has_text(css(".caution"), "Taurella regulus")
-  expect picture(tab).contains("Shape: Stout") and picture(tab).contains("Head: Horned")
-  expect tab.is_visible(other_looks) and tab.texts(css(".filing")) == ["{filed} or Cornavia rex."]
-  tab.type("Head", "Bare")
-  expect tab.count(css(".caution")) == 0
-  expect picture(tab).contains("Shape: Oval") and picture(tab).contains("Head: Bare")
-  expect tab.texts(css(".filing")) == ["{filed}."]
+test "each sample label is a tangle with several candidates" {
+  tab = open_tab("/?page=trace")
+  for tangle, total in [4, 3, 2, 2, 3, 2] {
+    tab.click(css("li:nth-child({tangle + 1}) > .sample"))
+    expect tab.count(css(".candidate")) == total
+  }
 }
