@@ -67,3 +67,15 @@ pub fn download_csv(tab: BrowserTab) -> List<List<Text>> {
 pub fn slips_on(tab: BrowserTab) -> List<Text> {
   tab.texts(css(".slips li > *")).chunks(4).map(lines => lines.join(" | "))
 }
+
+pub fn heading(tab: BrowserTab) -> List<Text> { tab.texts(css(".beside-form .kicker, h1")) }
+
+pub fn back_to_rows(tab: BrowserTab) -> List<Text> {
+  tab.click("Back to the drawer")
+  rows(tab)
+}
+
+pub fn entries_in(tab: BrowserTab, year: Int) -> List<Text> {
+  tab.type("Year", "{year}")
+  entries(tab)
+}

@@ -66,14 +66,6 @@ test "each state has a count, and can be listed alone without changing the count
   }
 }
 
-test "the tally has a species once, whichever names led to it" {
-  tab = open_drawer(
-    "9 | Chrysalba picta\n5 | Aurelissa picta | | Ash Mountains\n1 | Aurelissa picta | 1925 | Amber Coast\n"
-      + "2 | Aurelissa montana | | Ash Mountains\n3 | Chrysalba picta | 1990"
-  )
-  expect entries(tab) == ["Aurelissa montana 5, 2", "Chrysalba picta 9, 3"]
-}
-
 test "a removed row's number can be used again, by a new row at the end" {
   set_time_limit(2m)
   tab = open_drawer(seven)

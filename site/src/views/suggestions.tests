@@ -1,4 +1,5 @@
 import test_tabs { css, open_tab }
+import ./drawer_helpers { back_to_rows, heading, open_drawer, seven, seven_rows }
 import ./label_helpers { trace_on }
 
 with test_tabs
@@ -91,5 +92,52 @@ test "the page and the field offer a name with each of its authors, just when th
     expect tab.texts(css(".guesses a")) == offered
     tab.click(css(".guesses li:first-child a"))
     expect tab.value("Name on the label") == first_entered
+  }
+}
+
+test "a suggestion corrects the open row, which keeps its evidence and what was pasted" {
+  set_time_limit(2m)
+  tab = open_drawer(seven)
+  tab.click("Open D5")
+  if each(true, false) {
+    tab.click(css(".guesses button", text: "Aurelissa picta"))
+  } else {
+    tab.type("Name on the label", "Aurelissa pict")
+    tab.press("down")
+    tab.press("enter")
+  }
+
+  expect heading(tab) == ["Specimen D5", "Today it is Aurelissa insularis"]
+  expect tab.texts(css(".as-pasted")) == ["Pasted as Aurelisa picta · 1908 · Gull Islands"]
+  corrected = "D5 | Aurelisa picta 1908 · Gull Islands Traced as Aurelissa picta · 1908 | Gull Islands | Aurelissa insularis |  | Ready"
+  expect back_to_rows(tab) == seven_rows[..4] + [corrected] + seven_rows[5..]
+}
+
+const both_authors: List<Text> = ["Noctivella obscura Thorne", "Noctivella obscura Marchetti"]
+
+test "a row whose author is abbreviated is offered the name with each author who coined it" {
+  set_time_limit(2m)
+  tab = open_drawer("N2 | Noctivella obscura March., 1930 | 1925")
+  tab.click("Open N2")
+  expect tab.texts(css(".row-bar b")) == ["N2: Unknown name"]
+  expect tab.texts(css(".guesses button")) == both_authors
+  is_thornes = each(false, true)
+  picked = both_authors[if is_thornes { 0 } else { 1 }]
+  if each(true, false) {
+    tab.click(css(".guesses button", text: picked))
+  } else {
+    tab.type("Name on the label", "Noctivella obscura March.")
+    tab.click(css("[role=option]", text: picked))
+  }
+
+  expect tab.value("Name on the label") == picked and tab.value("Date on the label") == "1925"
+  (state, species) = (tab.texts(css(".row-bar b")), tab.texts(css(".candidate h3")))
+  tab.click("Back to the drawer")
+  tab.click("Print slips")
+  if is_thornes {
+    expect state == ["N2: Ready"] and tab.texts(css(".slips i")) == ["Noctivella obscura"]
+  } else {
+    expect state == ["N2: Ambiguous"] and tab.texts(css(".slips i")).is_empty()
+    expect species == ["Noctivella obscura", "Filivora marchettii", "Filivora lucerna"]
   }
 }

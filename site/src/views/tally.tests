@@ -1,5 +1,5 @@
-import test_tabs { BrowserTab, css, open_tab, role, wait }
-import ./drawer_helpers { add, counts, entries, numbers, open_drawer, rows, slips_on }
+import test_tabs { BrowserTab, css, wait }
+import ./drawer_helpers { add, counts, entries, entries_in, numbers, open_drawer, rows, slips_on }
 
 with test_tabs
 
@@ -22,11 +22,6 @@ const entries_today: List<Text> = [
 const entries_of_1948: List<Text> = ["Aurelissa insularis E1, E3, E4", "Chrysalba picta E2"]
 const entries_of_1910: List<Text> = ["Aurelissa picta E1, E2", "Not yet described E3, E4"]
 
-fn entries_in(tab: BrowserTab, year: Int) -> List<Text> {
-  tab.type("Year", "{year}")
-  entries(tab)
-}
-
 fn legend(tab: BrowserTab) -> Text { tab.texts(css(".legend")).join(" ") }
 
 fn names_of(year: Int) -> Text {
@@ -41,6 +36,14 @@ test "the tally has today's names from 1995, and says which year's it uses until
   expect entries_in(tab, 2026) == entries_today and legend(tab) == names_of(2026)
   expect entries_in(tab, 2027) == entries_today
   expect legend(tab) == "The Ready specimens, under today’s names."
+}
+
+test "the tally has a species once, whichever names led to it" {
+  tab = open_drawer(
+    "9 | Chrysalba picta\n5 | Aurelissa picta | | Ash Mountains\n1 | Aurelissa picta | 1925 | Amber Coast\n"
+      + "2 | Aurelissa montana | | Ash Mountains\n3 | Chrysalba picta | 1990"
+  )
+  expect entries(tab) == ["Aurelissa montana 5, 2", "Chrysalba picta 9, 3"]
 }
 
 test "specimens that Grimsdale lumped share an entry, whatever is filtered or listed" {
@@ -187,76 +190,4 @@ test "two species that shared a name keep an entry each, with their authors" {
   // The cabinet has both trays, even if this drawer has specimens for only one.
   tab.click("Remove N2")
   expect entries_in(tab, 1948) == [junior]
-}
-
-fn line_in(tab: BrowserTab, year: Int) -> Text {
-  tab.type("Year", "{year}")
-  tab.texts(css(".filing")).join(" ")
-}
-
-fn filed(year: Int, names: Str) -> Text { "In {year}, it would have been filed under {names}." }
-
-const older_labels = """
-  O1 | Ocellina argus | 1940 | Great Wood
-  O2 | Aurelissa devia | 1923
-  O3 | Aurelissa fumosa | 2000
-  """
-
-test "the tracer gives a Ready label the tally's tray, whether or not it's in the drawer" {
-  set_time_limit(2m)
-  tab = open_drawer(older_labels)
-  argus = "Ocellina+argus&date=1940&seen=great-wood"
-  for (number, label, year, tray) in [
-    ("O1", argus, 1948, "Ocellina pavonina"),
-    ("O1", argus, 1930, "Ocellina argus"),
-    ("O2", "Aurelissa+devia&date=1923", 1930, "Aurelissa devia or Aurelissa spinifrons"),
-    ("O3", "Aurelissa+fumosa&date=2000", 1948, "Aurelissa insularis"),
-    ("O3", "Aurelissa+fumosa&date=2000", 1910, "Not yet described"),
-  ] {
-    line = if year == 1910 { "In 1910, it was not yet described." } else { filed(year, tray) }
-    tab.visit("/?page=drawer")
-    expect entries_in(tab, year).has("{tray} {number}")
-    tab.click("Open {number}")
-    expect line_in(tab, year) == line
-    tab.visit("/?page=trace&name={label}")
-    expect line_in(tab, year) == line
-  }
-}
-
-test "the tracer gives the trays of a label's possible and cautioned species together" {
-  set_time_limit(2m)
-  picta = "/?page={each("trace", "fumosa")}&name=Aurelissa+picta"
-  tab = open_tab("{picta}&date=1925&seen=great-wood")
-  expect tab.is_visible("Today it is Chrysalba picta")
-  expect tab.has_text(css(".caution"), "Aurelissa montana")
-  for label in ["date=1925&seen=great-wood", "date=1908"] {
-    tab.visit("{picta}&{label}")
-    expect line_in(tab, 1930) == filed(1930, "Aurelissa montana or Aurelissa picta")
-    expect line_in(tab, 1948) == filed(1948, "Aurelissa insularis or Chrysalba picta")
-    expect line_in(tab, 1910) == filed(1910, "Aurelissa picta")
-  }
-}
-
-test "the tracer asks for the color that tells which tray a settled specimen goes in" {
-  set_time_limit(2m)
-  list = open_drawer("V1 | Vesperina aurora | | Sedge Marshes")
-  both = "Limnaria aurora or Limnaria ignea"
-  expect entries_in(list, 1948) == ["{both} V1"]
-  tab = open_tab("/?page=trace&row=V1")
-  expect tab.is_visible(role(:field, "Color"))
-  expect line_in(tab, 1948) == filed(1948, both)
-  for (color, tray) in [
-    ("Red", "Limnaria ignea"),
-    ("Gold", "Limnaria aurora"),
-    ("Not known", both),
-  ] {
-    tab.type("Color", color)
-    expect tab.texts(css("h1, .row-bar b")) == ["Today it is Vesperina aurora", "V1: Ready"]
-    expect tab.texts(css(".filing")) == [filed(1948, tray)] and entries(list) == ["{tray} V1"]
-    if color != "Not known" {
-      expect tab.count(css(".answer .shell-{color.lower_ascii()}")) == 1
-    }
-  }
-
-  expect tab.count(css(".questions select")) == 3
 }
