@@ -1,5 +1,5 @@
-// What's typed over the open row's name and date. It's saved to the row once it's entered, which
-// the form, a suggestion and the row's bar can each do.
+// The tracer's form, and what's typed in it over an open row's name and date. That's saved to the
+// row once it's entered, which the form, a suggestion and the row's bar can each do.
 import ../place
 import ../rules/drawer { Row }
 import ./label_form { Draft, LabelFields }
@@ -14,7 +14,7 @@ pub fn is_unsaved(row: Row) -> Bool {
 }
 
 pub fn save(row: Row) {
-  if is_unsaved(row) and not @draft.name.is_blank() { enter() }
+  if is_unsaved(row) and not @draft.name.is_blank() { correct() }
 }
 
 // The row takes the name at once, along with whatever date is typed.
@@ -23,24 +23,29 @@ pub fn save_with_name(row: Row, name: Str) {
   save(row)
 }
 
-fn enter() {
+fn correct() {
   place.change_label(:correct(@draft.name.trim(), @draft.date.trim()))
 }
 
-pub view CorrectionForm(row: Row) {
-  live saved = (row.pasted.number, Draft.of(row.label))
+// This corrects the open row, and otherwise enters a new label. It's one form for both, so that it
+// keeps the keyboard's focus as a row comes and goes.
+pub view TracerForm() {
+  live number: Text? = if place.source is :row(row) { row.pasted.number } else { none }
+  live entered = Draft.of(place.written)
 
   // What's typed is dropped when the form appears, and when its row, name or date changes.
-  task follow_row {
-    restart on @saved
+  task follow_label {
+    restart on @number, @entered
 
-    (@drafted_for, @draft) = @saved
+    (@drafted_for, @draft) = (@number, @entered)
   }
 
   <LabelFields
     draft={edit @draft}
-    button="Correct it"
-    on.pick={save_with_name(row, value)}
-    on.enter={enter()}
+    button={if @number is none { "Trace it" } else { "Correct it" }}
+    on.pick={
+      if place.source is :row(row) { save_with_name(row, value) } else { @draft.name = value }
+    }
+    on.enter={if @number is none { @draft.enter() } else { correct() }}
   />
 }

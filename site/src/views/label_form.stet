@@ -11,13 +11,17 @@ const max_suggestions = 8
 // What's in the two fields.
 pub data Draft { name: Text = "", date: Text = "" }
 
-pub fn Draft.of(written: Label) -> Draft { Draft { name: written.name, date: written.date } }
+pub fn Draft.of(written: read Label?) -> Draft {
+  Draft { name: written?.name else "", date: written?.date else "" }
+}
 
 pub fn Draft.trimmed(self) -> Draft { Draft { name: @name.trim(), date: @date.trim() } }
 
-// This enters a new specimen's label. An open row has CorrectionForm in its place.
+pub fn Draft.enter(self) { place.enter_label(@name.trim(), @date.trim()) }
+
+// This enters a new specimen's label, on a screen that never has a row open.
 pub view LabelForm() {
-  live entered = if place.written is some(written) { Draft.of(written) } else { Draft {} }
+  live entered = Draft.of(place.written)
   var draft = @entered
 
   task follow_address {
@@ -30,7 +34,7 @@ pub view LabelForm() {
     draft={edit @draft}
     button="Trace it"
     on.pick={@draft.name = value}
-    on.enter={place.enter_label(@draft.name.trim(), @draft.date.trim())}
+    on.enter={@draft.enter()}
   />
 }
 

@@ -1,4 +1,5 @@
 import test_tabs { css, open_tab }
+import ./drawer_helpers { four, open_drawer }
 import ./label_helpers { trace_on }
 
 with test_tabs
@@ -18,4 +19,16 @@ test "a name that's typed on the front page, and not entered, doesn't follow to 
   tab.click("Trace a label")
   expect tab.value("Name on the label") == "" and tab.value("Date on the label") == ""
   expect tab.texts(css("h1")) == ["What does the label say?"]
+}
+
+test "the form keeps the focus as Back and Forward go between a row and a label of its own" {
+  set_time_limit(2m)
+  tab = open_drawer(four)
+  tab.click("Open C3")
+  tab.click("Trace a label")
+  tab.focus("Date on the label")
+  tab.back()
+  expect tab.is_visible("Correct it") and tab.is_focused("Date on the label")
+  tab.forward()
+  expect tab.is_visible("Trace it") and tab.is_focused("Date on the label")
 }

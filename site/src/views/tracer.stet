@@ -9,7 +9,7 @@ import ../rules/suggestions { corrected, offers_for }
 import ../rules/tracing { Tracing }
 import ./comparison { Comparison }
 import ./correction
-import ./label_form { LabelForm, OfferedName }
+import ./label_form { OfferedName }
 import ./older_books { OlderBooks }
 import ./open_row { AsPasted, MissingRow, RowBar }
 import ./prose { Prose }
@@ -40,7 +40,7 @@ pub view Tracer() {
       }
       if place.source is :row(row) { <AsPasted pasted={row.pasted}/> }
     </header>
-    if place.source is :row(row) { <correction.CorrectionForm row={row}/> } else { <LabelForm/> }
+    <correction.TracerForm/>
   </div>
   if place.traced is some(traced) {
     <section class="graphic">
