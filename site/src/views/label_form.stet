@@ -40,9 +40,12 @@ pub view LabelForm() {
 
 // on.pick is sent the name that a suggestion would put in place of the typed one.
 pub view LabelFields(edit draft: Draft, button: Str, on.pick: Text, on.enter) {
+  // This is apart from the draft so that typing the date doesn't search for suggestions again.
+  live name = @draft.name
+
   // Once the name is complete, the list would only cover the date's field.
-  live offered: List<Offer> = if read_name(@draft.name, binomials) is none {
-    offers_for(fauna.history, binomials, @draft.name, max_names: max_suggestions)
+  live offered: List<Offer> = if read_name(@name, binomials) is none {
+    offers_for(fauna.history, binomials, @name, max_names: max_suggestions)
   } else {
     []
   }
@@ -54,7 +57,7 @@ pub view LabelFields(edit draft: Draft, button: Str, on.pick: Text, on.enter) {
         id="label-name"
         placeholder="Genus species"
         spellcheck="false"
-        text={@draft.name}
+        text={@name}
         options={@offered}
         no_options=""
         on.input={@draft.name = value}
@@ -75,7 +78,7 @@ pub view LabelFields(edit draft: Draft, button: Str, on.pick: Text, on.enter) {
         value={edit @draft.date}
       />
     </label>
-    <button class="primary" disabled={@draft.name.is_blank()}>{button}</button>
+    <button class="primary" disabled={@name.is_blank()}>{button}</button>
   </form>
 }
 

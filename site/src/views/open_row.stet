@@ -28,6 +28,7 @@ pub view MissingRow(number: Str) {
 pub view RowBar(row: Row) {
   var has_asked = false
   live next = cabinet.next_after(row.pasted.number)
+  live is_unsaved = correction.is_unsaved(row)
 
   fn open_next() {
     correction.save(row)
@@ -40,8 +41,8 @@ pub view RowBar(row: Row) {
   <footer class="row-bar">
     <p>
       <b>"{row.pasted.number}: {state.label}"</b> " "
-      <small aria-live="polite" class.unsaved={correction.is_unsaved(row)}>
-        if correction.is_unsaved(row) {
+      <small aria-live="polite" class.unsaved={@is_unsaved}>
+        if @is_unsaved {
           "Your correction isn’t saved yet."
         } else {
           "Changes are saved to this row."
